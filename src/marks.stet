@@ -1,0 +1,129 @@
+// Reads and writes text that's marked with <b>, <strong> and <a …>.
+import ./ranges { Range }
+
+pub table Element | is_link: Bool {
+  b               | false
+  strong          | false
+  a               | true
+}
+
+// A whole tag, from its < to its >.
+pub type Tag = Text where is_tag(it)
+
+// Text in which nothing could be taken for a tag.
+pub type PlainText = Text where is_plain(it)
+
+// `opening` is the tag as it was written, so that a link keeps its address and other attributes.
+pub data Span { element: Element, opening: Tag, range: Range }
+
+// The spans are in the order in which they open, and their ranges count bytes of `text`.
+pub data Marked { text: Text, spans: List<Span> }
+
+pub type MarkError =
+  | unfinished_tag
+  | unknown_tag(Text)
+  | unexpected_closing(Text)
+  | never_closed(Text)
+  | link_in_link
+
+pub fn MarkError.message(self) -> Text {
+  match self {
+    :unfinished_tag => "a tag is missing its > or a quotation mark"
+    :unknown_tag(tag) => "{tag} isn't <b>, <strong> or <a>"
+    :unexpected_closing(tag) => "{tag} doesn't close the last tag that was opened"
+    :never_closed(tag) => "{tag} is never closed"
+    :link_in_link => "a link is inside another link"
+  }
+}
+
+// A browser reads < as the start of a tag only before one of these, so "< 5 km" is plain text.
+fn can_start_tag(byte: u8) -> Bool { byte is 'a'..='z' | 'A'..='Z' | '/' | '!' | '?' }
+
+fn has_tag_at(bytes: [u8], at: Size) -> Bool {
+  at < bytes.size - 1 and bytes[at] == '<' and can_start_tag(bytes[at + 1])
+}
+
+fn is_plain(bytes: [u8]) -> Bool {
+  for at in 0..bytes.size {
+    if has_tag_at(bytes, at) { return false }
+  }
+
+  true
+}
+
+fn is_tag(bytes: [u8]) -> Bool { has_tag_at(bytes, 0) and bytes.find('>') == bytes.size - 1 }
+
+fn read_tag(rest: Str) -> Tag {
+  end = rest.find('>') else fail MarkError.unfinished_tag
+  tag = rest[..end + 1]
+
+  // An odd count means that the > was inside an attribute, or that an attribute never ends.
+  if tag.count("\"") % 2 == 1 { fail MarkError.unfinished_tag }
+  tag
+}
+
+fn element_of(tag: Str) -> Element {
+  name = tag.trim_prefix("<").trim_prefix("/").trim_suffix(">").words().first() else ""
+  Element.from_name(name.lower_ascii()) else fail MarkError.unknown_tag(tag)
+}
+
+pub fn parse(marked: Str) -> Marked {
+  var text = "", spans = List<Span>(), open = List<Size>(), is_in_link = false, rest = marked
+  while not rest.is_empty() {
+    if not has_tag_at(rest, 0) {
+      text.push_char(rest.next_char() else panic("the rest isn't empty"))
+      continue
+    }
+
+    tag = read_tag(rest)
+    rest = rest[tag.size..]
+    element = element_of(tag)
+    if tag.starts_with("</") {
+      edit span = spans[open.pop() else fail MarkError.unexpected_closing(tag)]
+      if span.element != element { fail MarkError.unexpected_closing(tag) }
+      span.range.end = text.size
+      if element.is_link { is_in_link = false }
+    } else {
+      if element.is_link and is_in_link { fail MarkError.link_in_link }
+      if element.is_link { is_in_link = true }
+      open.push(spans.size)
+      spans.push(Span { element, opening: tag, range: Range { start: text.size, end: text.size } })
+    }
+  }
+
+  if open.last() is some(index) { fail MarkError.never_closed(spans[index].opening) }
+  Marked { text, spans }
+}
+
+data Insertion { at: Size, tag: Tag }
+
+fn Span.closing(self) -> Insertion { Insertion { at: @range.end, tag: "</{@element.name}>" } }
+
+// Lists the tags from left to right. Of two spans with the same range, the first goes outside.
+fn insertions_for(spans: [Span]) -> List<Insertion> {
+  var insertions = List<Insertion>(), closings = List<Insertion>()
+  for span in spans.sorted_by(each => (each.range.start, -each.range.end)) {
+    while closings.last() is some(closing) and closing.at <= span.range.start {
+      insertions.push(closing)
+      _ = closings.pop()
+    }
+
+    insertions.push(Insertion { at: span.range.start, tag: span.opening })
+    closings.push(span.closing())
+  }
+
+  insertions + closings.reversed()
+}
+
+// Adds the spans' tags to the text. The spans may be in any order, but must not cross.
+pub fn render(text: PlainText, spans: [Span]) -> Text {
+  var marked = "", done: Size = 0
+  for insertion in insertions_for(spans) {
+    marked.add(text[done..insertion.at])
+    marked.add(insertion.tag)
+    done = insertion.at
+  }
+
+  marked.add(text[done..])
+  marked
+}

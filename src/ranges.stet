@@ -1,0 +1,17 @@
+// A part of a text, counted in bytes or in words. It includes `start` and leaves out `end`.
+pub data Range { start: Size, end: Size } where start <= end
+
+pub fn Range.size(self) -> Size { @end - @start }
+
+pub fn Range.contains(self, other: Range) -> Bool { @start <= other.start and other.end <= @end }
+
+// An empty range overlaps nothing.
+pub fn Range.overlaps(self, other: Range) -> Bool {
+  max(@start, other.start) < min(@end, other.end)
+}
+
+pub fn Range.of_text(self, text: Str) -> Str { text[@start..@end] }
+
+expect Range { start: 0, end: 2 }.overlaps(Range { start: 1, end: 3 })
+expect not Range { start: 0, end: 2 }.overlaps(Range { start: 2, end: 3 })
+expect not Range { start: 0, end: 2 }.overlaps(Range { start: 1, end: 1 })
