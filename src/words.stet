@@ -1,0 +1,184 @@
+// Splits text in any language into words, and notes where its clauses and sentences begin.
+import unicode
+import ./ranges { Range }
+
+pub type Kind = letters | number | address
+
+pub data Word {
+  range: Range,  // in bytes
+  kind: Kind,
+  key: Text,     // the same for two spellings of one word or number
+  clause: Size,  // counted from the start of the text, and not of the sentence
+  sentence: Size,
+}
+
+// A character as a reader sees it. Words are made of whole glyphs, so that a mark never comes
+// between a letter and its accent.
+data Glyph { range: Range, base: Char }
+
+type Pause = no_pause | clause | sentence
+
+const sentence_ends: List<Char> = "!?。！？؟۔।॥።។။\n\r\u{2028}\u{2029}".char_list()
+const clause_ends: List<Char> = ",;:()[]–—…•|、，；：（）،؛፣፤၊·".char_list()
+const address_symbols: List<Char> = ".-_/:@?=&#%+~".char_list()
+
+fn glyphs_of(text: Str) -> List<Glyph> {
+  var glyphs = List<Glyph>(), start: Size = 0
+  for grapheme in unicode.graphemes(text) {
+    var rest = grapheme
+    base = rest.next_char() else panic("a grapheme isn't empty")
+    glyphs.push(Glyph { range: Range { start, end: start + grapheme.size }, base })
+    start += grapheme.size
+  }
+
+  glyphs
+}
+
+// These scripts put no spaces between words, so each glyph counts as a word, and the glossary finds
+// the real words as phrases.
+fn is_unspaced(script: unicode.Script) -> Bool {
+  script is :han | :hiragana | :katakana | :thai | :lao | :khmer | :myanmar | :tibetan
+}
+
+// A change of script ends a word, which parts a name from its particle in "Lismore에서".
+fn letters_size(glyphs: [Glyph]) -> Size {
+  script = unicode.script(glyphs[0].base)
+  if is_unspaced(script) or script == :common { return 1 }
+  glyphs.find_where(glyph => {
+    other = unicode.script(glyph.base)
+    not unicode.is_letter(glyph.base) or (other != script and other != :common)
+  }) else glyphs.size
+}
+
+// Ignores case, and the accents that writers of Greek, Arabic and Hebrew may leave out. Other
+// accents count, since in Vietnamese they tell words apart.
+fn letters_key(word: Str) -> Text {
+  var key = "", drops_accents = false
+  for char in unicode.nfkd(unicode.fold_full(word.replace("İ", "i"))).chars {
+    is_accent = unicode.category(char) == :nonspacing_mark
+    if not is_accent {
+      drops_accents = unicode.script(char) is :greek | :arabic | :hebrew
+    }
+
+    if (is_accent and drops_accents) or unicode.is_default_ignorable(char) { continue }
+    key.push_char(char)
+  }
+
+  key
+}
+
+fn leading_digits(glyphs: [Glyph]) -> Text {
+  var digits = ""
+  for glyph in glyphs { digits.add_int(unicode.digit_value(glyph.base) else break) }
+  digits
+}
+
+// Says how a separator between two groups of digits is written in a number's key, or returns none
+// if it parts two numbers. So 132 500, 132-500 and 132500 are equal, as are 2.5 and 2,5.
+fn joint(before: Str, separator: Char, after: Str) -> Str? {
+  match separator {
+    ',' | '.' | '٬' if after.size == 3 => ""
+    ',' | '.' | '٫' | ':' if after.size > 0 => "."
+    ' ' | '\u{a0}' | '\u{2009}' | '\u{202f}' if after.size >= 2 and not before.has('.') => ""
+    '-' | '\u{2011}' if before.size >= 3 and after.size >= 3 => ""
+    else => none
+  }
+}
+
+// Returns the size and the key of the number that the glyphs start with.
+fn read_number(glyphs: [Glyph]) -> (Size, Text) {
+  var key = leading_digits(glyphs), size = key.size
+  while glyphs.get(size) is some(separator) {
+    digits = leading_digits(glyphs[size + 1..])
+    key += (joint(key, separator.base, digits) else break) + digits
+    size += 1 + digits.size
+  }
+
+  (size, key)
+}
+
+fn Glyph.is_ascii_word(self) -> Bool { @base is 'a'..='z' | 'A'..='Z' | '0'..='9' }
+
+fn Glyph.fits_address(self) -> Bool { @is_ascii_word() or address_symbols.has(@base) }
+
+// Returns the size of the web or mail address that the glyphs start with. An address is known by a
+// dot and two small letters, as in .au, which "p.m." and "5.30pm" don't have.
+fn address_size(glyphs: [Glyph]) -> Size? {
+  run = glyphs[..glyphs.find_where(glyph => not glyph.fits_address()) else glyphs.size]
+  for dot in 1..run.size - 2 {
+    if run[dot - 1].is_ascii_word()
+        and run[dot].base == '.'
+        and run[dot + 1..dot + 3].all(glyph => glyph.base is 'a'..='z') {
+      return 1 + (try run.find_last_where(glyph => glyph.is_ascii_word()))
+    }
+  }
+
+  none
+}
+
+fn address_key(address: Str) -> Text {
+  address.lower_ascii().trim_prefix("https://").trim_prefix("http://").trim_prefix("www.")
+}
+
+// `between` is what parts a word from the one before it, and `next` is its first character.
+fn pause_for(between: Str, next: Char) -> Pause {
+  chars = between.char_list()
+  if chars.any(char => sentence_ends.has(char)) { return :sentence }
+
+  // A dot before a small letter belongs to an abbreviation.
+  if chars.has('.') and not unicode.is_lower(next) { return :sentence }
+  if chars.any(char => clause_ends.has(char)) or between.contains(" - ") { return :clause }
+  :no_pause
+}
+
+fn add_word(edit words: List<Word>, text: Str, glyphs: [Glyph], kind: Kind, take key: Text) {
+  range = range_of(glyphs)
+  (clause, sentence) = match words.last() {
+    none => (0, 0)
+    some(last) => match pause_for(text[last.range.end..range.start], glyphs[0].base) {
+      :no_pause => (last.clause, last.sentence)
+      :clause => (last.clause + 1, last.sentence)
+      :sentence => (last.clause + 1, last.sentence + 1)
+    }
+  }
+
+  words.push(Word { range, kind, key, clause, sentence })
+}
+
+fn range_of(glyphs: [Glyph]) -> Range {
+  Range { start: glyphs[0].range.start, end: glyphs[glyphs.size - 1].range.end }
+}
+
+pub fn split(text: Str) -> List<Word> {
+  glyphs = glyphs_of(text)
+  var words = List<Word>(), at = 0
+  while at < glyphs.size {
+    rest = glyphs[at..]
+
+    // Only the first word of a run like a-b-c is tried as an address, so that it's scanned once.
+    may_be_address = rest[0].is_ascii_word() and not follows_address_part(glyphs[..at])
+    if may_be_address and address_size(rest) is some(size) {
+      key = address_key(range_of(rest[..size]).of_text(text))
+      add_word(edit words, text, rest[..size], :address, key)
+      at += size
+    } else if unicode.is_digit(rest[0].base) {
+      (size, key) = read_number(rest)
+      add_word(edit words, text, rest[..size], :number, key)
+      at += size
+    } else if unicode.is_letter(rest[0].base) {
+      size = letters_size(rest)
+      key = letters_key(range_of(rest[..size]).of_text(text))
+      add_word(edit words, text, rest[..size], :letters, key)
+      at += size
+    } else {
+      at += 1
+    }
+  }
+
+  words
+}
+
+fn follows_address_part(before: [Glyph]) -> Bool {
+  last = before.last_where(glyph => not address_symbols.has(glyph.base)) else return false
+  last.is_ascii_word()
+}
