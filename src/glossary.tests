@@ -1,0 +1,48 @@
+fn hit_texts(hits: [Hit], text: Str) -> List<Text> {
+  parts = words.split(text)
+  hits.map(hit => "{text[parts[hit.words.start].range.start..parts[hit.words.end - 1].range.end]}")
+}
+
+// Searches for the phrase as each side of an entry, since both sides follow the same rules.
+fn found(phrase: Str, text: Str) -> List<Text> {
+  var glossary = Glossary()
+  glossary.add(phrase, phrase)
+  originals = glossary.find_originals(words.split(text))
+  expect glossary.find_translations(words.split(text), originals) == originals
+  hit_texts(originals, text)
+}
+
+test "a word matches whole, in any case" {
+  expect found("flood", "Flood, floods or FLOOD") == ["Flood", "FLOOD"]
+}
+
+test "a star allows a prefix or an ending" {
+  expect found("evacu*", "Evacuate to the evacuation centre") == ["Evacuate", "evacuation"]
+  expect found("*fire", "fire, bushfire, fires") == ["fire", "bushfire"]
+  expect found("*فيضان*", "والفيضانات") == ["والفيضانات"]
+  expect found("kit* de emergencia", "kits de emergencia") == ["kits de emergencia"]
+}
+
+test "a phrase is found in text that has no spaces" {
+  expect found("应急包", "准备好应急包。") == ["应急包"]
+}
+
+test "a phrase doesn't run across punctuation that it lacks" {
+  expect found("leave now", "Do not leave. Now wait. Leave") == []
+  expect found("St. Kilda", "St. Kilda or St Kilda") == ["St. Kilda", "St Kilda"]
+}
+
+test "only entries that are in the original are looked for in the translation" {
+  var glossary = Glossary()
+  glossary.add("water", "agua")
+  glossary.add("fire", "fuego")
+  originals = glossary.find_originals(words.split("fire"))
+  hits = glossary.find_translations(words.split("agua y fuego"), originals)
+  expect hit_texts(hits, "agua y fuego") == ["fuego"]
+}
+
+test "each side of an entry needs a word" {
+  var glossary = Glossary()
+  expect glossary.add("*", "agua") fails NoWords {}
+  expect glossary.add("water", "") fails NoWords {}
+}
