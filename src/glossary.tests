@@ -1,6 +1,6 @@
 fn hit_texts(hits: [Hit], text: Str) -> List<Text> {
-  parts = words.split(text)
-  hits.map(hit => "{text[parts[hit.words.start].range.start..parts[hit.words.end - 1].range.end]}")
+  passage = words.Passage(text)
+  hits.map(hit => "{passage.text_of(hit.words)}")
 }
 
 // Searches for the phrase as each side of an entry, since both sides follow the same rules.

@@ -12,6 +12,17 @@ pub data Word {
   sentence: Size,
 }
 
+pub data Passage { text: Text, words: List<Word> }
+
+pub fn Passage.new(text: Str) -> Passage { Passage { text, words: split(text) } }
+
+// Returns the bytes from the first of these words to the last. There has to be at least one.
+pub fn Passage.bytes_of(self, part: Range) -> Range {
+  Range { start: @words[part.start].range.start, end: @words[part.end - 1].range.end }
+}
+
+pub fn Passage.text_of(self, part: Range) -> Str { @bytes_of(part).of_text(@text) }
+
 // A character as a reader sees it. Words are made of whole glyphs, so that a mark never comes
 // between a letter and its accent.
 data Glyph { range: Range, base: Char }

@@ -1,0 +1,18 @@
+// The little that the program knows about English, the language of the originals.
+
+// Words that often have no word of their own in a translation. The fragments come from
+// contractions, which split at the apostrophe.
+const fillers: Set<Text> = word_set(
+  "a an the of to in on at for by with from as and or that this these those it its "
+    + "you your we our they their them am is are was were be been do does have has will please "
+    + "s re ll ve don doesn isn aren"
+)
+
+// "t" is what's left of n't.
+const negations: Set<Text> = word_set("no not never nor none nothing nobody cannot without t")
+
+fn word_set(list: Str) -> Set<Text> { Set.of(list.words().map(word => "{word}")) }
+
+pub fn is_filler(key: Str) -> Bool { fillers.has(key) }
+
+pub fn is_negation(key: Str) -> Bool { negations.has(key) }

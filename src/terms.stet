@@ -1,0 +1,66 @@
+// Finds what an original and its translation have in common.
+import unicode
+import ./english
+import ./glossary { Glossary, Hit }
+import ./ranges { Range }
+import ./words { Passage, Word }
+
+// Something that can be recognized in both languages.
+type Term = entry(Size) | number(Text) | address(Text) | name(Text)
+
+data Sighting { term: Term, words: Range }
+
+// Two mentions of the same term have the same `term`.
+pub data Mention { term: Size, words: Range }
+
+// Each list runs from left to right, and has only the terms that the other has too.
+pub data Shared { original: List<Mention>, translation: List<Mention> }
+
+// A name is carried over with its capital. Common words are ruled out, since "No" or "Do" may start
+// a sentence in both languages by chance.
+fn is_name(word: Word, text: Str) -> Bool {
+  chars = word.range.of_text(text).char_list()
+  chars.size >= 2
+    and unicode.is_upper(chars[0])
+    and not english.is_filler(word.key)
+    and not english.is_negation(word.key)
+}
+
+fn term_of(word: Word, text: Str) -> Term? {
+  match word.kind {
+    :number => :number(word.key)
+    :address => :address(word.key)
+    :letters => if is_name(word, text) { :name(word.key) } else { none }
+  }
+}
+
+fn sightings_in(passage: Passage, hits: [Hit]) -> List<Sighting> {
+  var sightings = hits.map(hit => Sighting { term: :entry(hit.entry), words: hit.words })
+  for at, word in passage.words {
+    term = term_of(word, passage.text) else continue
+    sightings.push(Sighting { term, words: Range { start: at, end: at + 1 } })
+  }
+
+  sightings.sort_by(sighting => sighting.words.start)
+  sightings
+}
+
+fn mentions_of(sightings: [Sighting], ids: Map<Term, Size>) -> List<Mention> {
+  sightings.filter_map(each => Mention { term: try ids.get(each.term), words: each.words })
+}
+
+pub fn find_shared(original: Passage, translation: Passage, glossary: Glossary) -> Shared {
+  hits = glossary.find_originals(original.words)
+  in_original = sightings_in(original, hits)
+  in_translation = sightings_in(translation, glossary.find_translations(translation.words, hits))
+
+  original_terms = Set.of(in_original.map(sighting => sighting.term))
+  var ids = Map<Term, Size>()
+  for sighting in in_translation {
+    if original_terms.has(sighting.term) and not ids.has(sighting.term) {
+      ids[sighting.term] = ids.size
+    }
+  }
+
+  Shared { original: mentions_of(in_original, ids), translation: mentions_of(in_translation, ids) }
+}
