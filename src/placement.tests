@@ -1,0 +1,42 @@
+import ./marks
+
+fn range(start: Size, end: Size) -> Range { Range { start, end } }
+
+// Each of the original's three letters is paired with the byte at 1, 3 or 5.
+fn outcomes(original: Str, stretches: [List<Range>]) -> List<Outcome> {
+  spans = marks.parse(original).spans
+  requests = List.filled_by(spans.size, at => Request { span: spans[at], stretches: stretches[at] })
+  pairs = List.filled_by(3, at => Match {
+    original: range(at, at + 1),
+    translation: range(2 * at + 1, 2 * at + 2),
+  })
+
+  decide(requests, pairs)
+}
+
+test "a span with no pair is not placed, whatever is proposed" {
+  expect outcomes("xyz<b>w</b>", [[range(0, 6)]]) == [:no_pair]
+  expect outcomes("x<b></b>yz", [[range(0, 6)]]) == [:no_pair]
+}
+
+test "a stretch that has none of the span's pairs is passed over" {
+  expect outcomes("<b>x</b>yz", [[range(2, 6), range(0, 2)]]) == [:placed(1, range(0, 2))]
+}
+
+test "a span that would cross another takes its next choice, or stays unplaced" {
+  expect outcomes("<b>x</b><b>y</b>z", [[range(0, 3)], [range(2, 4), range(3, 4)]])
+    == [:placed(0, range(0, 3)), :placed(1, range(3, 4))]
+  expect outcomes("<b>x</b><b>y</b>z", [[range(0, 3)], [range(2, 4)]])[1] == :no_room
+}
+
+test "a link may end up inside bold, but not inside or around a link" {
+  expect outcomes("<b>x</b><a>y</a>z", [[range(0, 6)], [range(3, 4)]])[1] == :placed(0, range(3, 4))
+  expect outcomes("<a>x</a><a>y</a>z", [[range(0, 6)], [range(3, 4)]])[1] == :no_room
+  expect outcomes("<a>x</a><a>y</a>z", [[range(1, 2)], [range(0, 6)]])[1] == :no_room
+}
+
+test "an inner span stays inside its outer one" {
+  expect outcomes("<b>x<a>y</a></b>z", [[range(1, 4)], [range(0, 6), range(3, 4)]])[1]
+    == :placed(1, range(3, 4))
+  expect outcomes("<b>x<a>y</a></b>z", [[range(1, 2)], [range(3, 4)]])[1] == :no_room
+}
