@@ -23,6 +23,12 @@ pub fn Passage.bytes_of(self, part: Range) -> Range {
 
 pub fn Passage.text_of(self, part: Range) -> Str { @bytes_of(part).of_text(@text) }
 
+// Returns the words that lie at least partly in these bytes.
+pub fn Passage.words_in(self, bytes: Range) -> Range {
+  start = @words.partition_point(word => word.range.end <= bytes.start)
+  Range { start, end: start + @words[start..].partition_point(word => word.range.overlaps(bytes)) }
+}
+
 // A character as a reader sees it. Words are made of whole glyphs, so that a mark never comes
 // between a letter and its accent.
 data Glyph { range: Range, base: Char }

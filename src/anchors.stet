@@ -1,0 +1,52 @@
+// Finds the words of the translation that a span's own pairs lead to. All ranges count words.
+import ./pairs { Pair, Pairing }
+import ./ranges { Range }
+import ./words { Passage }
+
+pub data Alignment { original: Passage, translation: Passage, pairing: Pairing }
+
+pub data Anchored {
+  span: Range,
+  pairs: List<Pair>,  // the pairs that place the span, in the translation's order
+  core: Range,        // from the first of their translations to the last
+}
+
+// Returns the pairs that these words of the original are in.
+pub fn Alignment.pairs_in(self, span: Range) -> List<Pair> {
+  var owners = @pairing.owners.original[span.start..span.end].filter_map(owner => owner)
+  owners.dedup()
+  owners.map(owner => @pairing.pairs[owner])
+}
+
+fn hull(pairs: [Pair]) -> Range {
+  Range {
+    start: pairs[0].words.translation.start,
+    end: pairs[pairs.size - 1].words.translation.end,
+  }
+}
+
+// Returns none if the span has no pair. Stray pairs count only if there are no others, since one
+// would stretch the span over whole sentences.
+pub fn Alignment.anchor(self, span: Range) -> Anchored? {
+  var pairs = @pairs_in(span)
+  if pairs.is_empty() { return none }
+  if pairs.any(pair => not pair.is_stray) { pairs.retain(pair => not pair.is_stray) }
+  pairs.sort_by(pair => pair.words.translation.start)
+  Anchored { span, pairs, core: hull(pairs) }
+}
+
+// Splits the core wherever it has a word that's paired with one outside the span.
+pub fn Alignment.unbroken_runs(self, anchored: Anchored) -> List<Range> {
+  var runs = List<Range>(), first = 0
+  for next in 1..anchored.pairs.size {
+    gap_start = anchored.pairs[next - 1].words.translation.end
+    gap_end = anchored.pairs[next].words.translation.start
+    if @pairing.owners.translation[gap_start..gap_end].any(owner => owner is not none) {
+      runs.push(hull(anchored.pairs[first..next]))
+      first = next
+    }
+  }
+
+  runs.push(hull(anchored.pairs[first..]))
+  runs
+}

@@ -1,0 +1,64 @@
+import ./samples { glossary_of }
+
+fn carried(original: Str, translation: Str, entries: Str) -> Carried {
+  carry(marks.parse(original), translation, glossary_of(entries))
+}
+
+// Strips the marks from `expected`, and checks that they're put back.
+fn expect_marks(original: Str, expected: Str, entries: Str = "") {
+  expect carried(original, marks.parse(expected).text, entries).marked == expected
+}
+
+test "a span follows its words when their order changes" {
+  expect_marks(
+    "Pack an <b>emergency kit</b> today.",
+    "Hoy prepare un <b>kit de emergencia</b>.",
+    "emergency=emergencia; kit=kit",
+  )
+  expect_marks(
+    `<b>Call <a href="tel:000">000</a></b> in an emergency.`,
+    `긴급 상황에서는 <b><a href="tel:000">000</a>으로 전화하세요</b>.`,
+    "call=전화*; emergency=긴급",
+  )
+}
+
+test "names, numbers and addresses need no glossary" {
+  expect_marks(
+    "<b>Wagga Wagga</b>: <b>132 500</b>, <a>ses.nsw.gov.au</a>",
+    "请访问<a>ses.nsw.gov.au</a>或致电<b>Wagga Wagga</b>的<b>132500</b>",
+  )
+}
+
+test "the right one of two equal words is marked" {
+  expect_marks(
+    "Store water, and boil <b>water</b>.",
+    "Hierva el <b>agua</b>, y guarde agua.",
+    "store=guarde; boil=hierva; water=agua",
+  )
+}
+
+test "a span with no pair stays unplaced, even if its neighbors leave only one place for it" {
+  result = carried("Call <b>now</b> 000", "Llame ya 000", "call=llame")
+  expect result.marked == "Llame ya 000" and result.outcomes == [:no_pair]
+  expect carried("<b>Go</b>", each("Vaya", ""), "").outcomes == [:no_pair]
+}
+
+test "a span keeps all of its words when the translation puts others between them" {
+  expect_marks(
+    "<b>Never drive</b> through <a>floodwater</a>.",
+    "<b>切勿在<a>洪水</a>中驾驶</b>。",
+    "never=切勿; drive=驾驶; floodwater=洪水",
+  )
+}
+
+test "of two spans that would cross, the later one shrinks" {
+  expect_marks("<b>1, 2</b>, <b>3, 4</b>", "<b>1, <b>3</b>, 2</b>, 4")
+}
+
+test "a stray pair doesn't drag a span into another sentence" {
+  expect_marks(
+    "<b>Boil water</b>. Wait. Rest.",
+    "<b>Hiérvala</b>. Espere. Descanse con agua.",
+    "boil=hiérvala; water=agua",
+  )
+}
