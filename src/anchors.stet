@@ -1,7 +1,8 @@
 // Finds the words of the translation that a span's own pairs lead to. All ranges count words.
+import ./english
 import ./pairs { Pair, Pairing }
 import ./ranges { Range }
-import ./words { Passage }
+import ./words { Passage, Word }
 
 pub data Alignment { original: Passage, translation: Passage, pairing: Pairing }
 
@@ -16,6 +17,24 @@ pub fn Alignment.pairs_in(self, span: Range) -> List<Pair> {
   var owners = @pairing.owners.original[span.start..span.end].filter_map(owner => owner)
   owners.dedup()
   owners.map(owner => @pairing.pairs[owner])
+}
+
+// Returns the words in this part of the original that have no pair, apart from fillers.
+pub fn Alignment.unpaired_in(self, part: Range) -> List<Word> {
+  var unpaired = List<Word>()
+  for at in part.start..part.end {
+    word = @original.words[at]
+    if @pairing.owners.original[at] is none and not english.is_filler(word.key) {
+      unpaired.push(word)
+    }
+  }
+
+  unpaired
+}
+
+// Estimates how many words the translation needs for this many of the original's.
+pub fn Alignment.translated_size(self, count: Int) -> Int {
+  (count * @translation.words.size).ceil_div(@original.words.size)
 }
 
 fn hull(pairs: [Pair]) -> Range {

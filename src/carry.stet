@@ -1,5 +1,6 @@
 // Carries the spans of one original onto its translation.
 import ./anchors { Alignment }
+import ./edges
 import ./glossary { Glossary }
 import ./marks { Marked, PlainText, Span }
 import ./pairs { Match }
@@ -28,7 +29,7 @@ fn pairs_in_bytes(alignment: Alignment) -> List<Match> {
 // Lists the best stretch, and then narrower ones in case other spans are in its way.
 fn propose(alignment: Alignment, span: Span) -> List<Range> {
   anchored = alignment.anchor(alignment.original.words_in(span.range)) else return []
-  var stretches: List<Range> = [anchored.core]
+  var stretches: List<Range> = [edges.widen(alignment, anchored), anchored.core]
   stretches.append(alignment.unbroken_runs(anchored).sorted_by(run => -run.size()))
   stretches.map(stretch => alignment.translation.bytes_of(stretch))
 }

@@ -62,3 +62,50 @@ test "a stray pair doesn't drag a span into another sentence" {
     "boil=hiérvala; water=agua",
   )
 }
+
+test "a whole clause is marked as a whole clause" {
+  expect_marks("Fire! <b>Leave now</b>.", "Cháy! <b>Hãy rời đi ngay</b>.", "leave=rời đi; now=ngay")
+  expect_marks(
+    "If told to, <b>stay inside the building</b>.",
+    "Si se lo indican, <b>permanezca dentro del edificio</b>.",
+    "inside=dentro",
+  )
+}
+
+test "a clause isn't widened over another that the translator joined to it" {
+  expect_marks(
+    "If flooded, <b>leave now</b>.",
+    "<b>Salga ahora</b> si inunda.",
+    each("leave=salga; now=ahora", "leave=salga; now=ahora; if=si"),
+  )
+  expect_marks("<b>Leave</b>. Don't wait.", "<b>Salga</b> sin esperar.", "leave=salga")
+}
+
+test "paired neighbors show where an unpaired word went" {
+  expect_marks(
+    "Wear <b>sturdy shoes</b> outside.",
+    "Use <b>zapatos resistentes</b> afuera.",
+    "wear=use; shoes=zapatos; outside=afuera",
+  )
+  expect_marks(
+    "<b>Never enter</b> floodwater.",
+    "<b>Nunca entre</b> en aguas de inundación.",
+    "enter=entre",
+  )
+}
+
+test "a span reaches the clauses of its own that have no pair" {
+  expect_marks(
+    "Wait. <b>Leave now, it is dangerous</b>. Wait.",
+    "Espere. <b>Salga ahora, es peligroso</b>. Espere.",
+    "leave=salga",
+  )
+}
+
+test "a gap that's too long for the missing words is left out" {
+  expect_marks(
+    "Take <b>spare keys</b> and anything else that you may need for a week",
+    "Lleve <b>llaves</b> extra y todo lo que pueda necesitar durante una semana",
+    "take=lleve; keys=llaves",
+  )
+}

@@ -23,10 +23,37 @@ pub fn Passage.bytes_of(self, part: Range) -> Range {
 
 pub fn Passage.text_of(self, part: Range) -> Str { @bytes_of(part).of_text(@text) }
 
+pub fn Passage.keys(self, part: Range) -> List<Text> {
+  @words[part.start..part.end].map(word => word.key)
+}
+
 // Returns the words that lie at least partly in these bytes.
 pub fn Passage.words_in(self, bytes: Range) -> Range {
   start = @words.partition_point(word => word.range.end <= bytes.start)
   Range { start, end: start + @words[start..].partition_point(word => word.range.overlaps(bytes)) }
+}
+
+// Returns the words of a clause, which are none if there's no such clause.
+pub fn Passage.clause(self, clause: Int) -> Range {
+  Range {
+    start: @words.partition_point(word => word.clause < clause),
+    end: @words.partition_point(word => word.clause <= clause),
+  }
+}
+
+// Returns the numbers of the clauses that these words are in. There has to be at least one word.
+pub fn Passage.clauses_of(self, part: Range) -> Range {
+  Range { start: @words[part.start].clause, end: @words[part.end - 1].clause + 1 }
+}
+
+// Widens some words to the whole clauses that they're in.
+pub fn Passage.whole_clauses(self, part: Range) -> Range {
+  clauses = @clauses_of(part)
+  Range { start: @clause(clauses.start).start, end: @clause(clauses.end - 1).end }
+}
+
+pub fn Passage.clause_count(self) -> Int {
+  if @words.last() is some(last) { last.clause + 1 } else { 0 }
 }
 
 // A character as a reader sees it. Words are made of whole glyphs, so that a mark never comes
