@@ -5,6 +5,7 @@ import ./glossary { Glossary }
 import ./marks { Marked, PlainText, Span }
 import ./pairs { Match }
 import ./placement { Outcome, Request }
+import ./punctuation
 import ./ranges { Range }
 import ./words { Passage }
 
@@ -26,12 +27,26 @@ fn pairs_in_bytes(alignment: Alignment) -> List<Match> {
   })
 }
 
+fn with_punctuation(alignment: Alignment, span: Span, stretch: Range) -> Range {
+  Alignment { original, translation, .. } = alignment
+  worded = original.bytes_of(original.words_in(span.range))
+  punctuation.include(
+    translation.text,
+    translation.bytes_of(stretch),
+    leading: original.text[min(span.range.start, worded.start)..worded.start],
+    trailing: original.text[worded.end..max(span.range.end, worded.end)],
+  )
+}
+
 // Lists the best stretch, and then narrower ones in case other spans are in its way.
 fn propose(alignment: Alignment, span: Span) -> List<Range> {
   anchored = alignment.anchor(alignment.original.words_in(span.range)) else return []
   var stretches: List<Range> = [edges.widen(alignment, anchored), anchored.core]
   stretches.append(alignment.unbroken_runs(anchored).sorted_by(run => -run.size()))
-  stretches.map(stretch => alignment.translation.bytes_of(stretch))
+  stretches.flat_map(stretch => [
+    with_punctuation(alignment, span, stretch),
+    alignment.translation.bytes_of(stretch),
+  ])
 }
 
 fn placed_spans(spans: [Span], outcomes: [Outcome]) -> List<Span> {

@@ -109,3 +109,21 @@ test "a gap that's too long for the missing words is left out" {
     "take=lleve; keys=llaves",
   )
 }
+
+test "punctuation is marked only if the original's is" {
+  expect_marks("<b>Leave!</b> Now.", "<b>¡Salga!</b> Ahora.", "leave=salga")
+  expect_marks("<b>Leave</b>! Now.", "¡<b>Salga</b>! Ahora.", "leave=salga")
+  expect_marks("<b>Leave!</b>", "<b>离开！</b>", "leave=离开")
+  expect_marks("From <b>$5</b> to <b>50%</b>.", "De <b>$5</b> a <b>50%</b>.")
+  expect_marks("See <b>Lismore.</b>", "见，<b>Lismore</b>（市）")
+}
+
+test "brackets and quotation marks stay in twos" {
+  expect_marks("Call <b>Triple Zero (000)</b>.", "致电<b>Triple Zero（000）</b>。")
+  expect_marks("See <b>SES Lismore</b>", `见<b>"SES" Lismore</b>`)
+  expect_marks("<b>Triple Zero (<a>000</a>)</b>", "<b>Triple Zero (<a>000</a>)</b>")
+}
+
+test "a span that covers part of a word marks the whole word" {
+  expect_marks("<b>Evac</b>uate", "<b>Evacúe</b>", "evacuate=evacúe")
+}
