@@ -1,5 +1,6 @@
 // Carries the spans of one original onto its translation.
 import ./anchors { Alignment }
+import ./doubts { Doubt }
 import ./edges
 import ./glossary { Glossary }
 import ./marks { Marked, PlainText, Span }
@@ -9,8 +10,12 @@ import ./punctuation
 import ./ranges { Range }
 import ./words { Passage }
 
-// There's one outcome for each span of the original.
-pub data Carried { marked: Text, outcomes: List<Outcome> }
+// What became of one span of the original. Only a placed span can have doubts.
+pub data Verdict { span: Span, outcome: Outcome, doubts: List<Doubt> }
+
+pub fn Verdict.needs_review(self) -> Bool { @outcome is not :placed(_) or not @doubts.is_empty() }
+
+pub data Carried { marked: Text, verdicts: List<Verdict> }
 
 fn align(original: Marked, translation_text: Str, glossary: Glossary) -> Alignment {
   passage = Passage(original.text)
@@ -49,18 +54,29 @@ fn propose(alignment: Alignment, span: Span) -> List<Range> {
   ])
 }
 
-fn placed_spans(spans: [Span], outcomes: [Outcome]) -> List<Span> {
-  var placed = List<Span>()
-  for index, span in spans {
-    if outcomes[index] is :placed(_, stretch) { placed.push(Span { ..span, range: stretch }) }
-  }
+fn judge(alignment: Alignment, span: Span, outcome: Outcome) -> List<Doubt> {
+  :placed(stretch) = outcome else return []
+  doubts.doubts_about(
+    alignment,
+    alignment.original.words_in(span.range),
+    alignment.translation.words_in(stretch),
+  )
+}
 
-  placed
+fn Verdict.placed_span(self) -> Span? {
+  :placed(stretch) = @outcome else return none
+  Span { ..@span, range: stretch }
 }
 
 pub fn carry(original: Marked, translation: PlainText, glossary: Glossary) -> Carried {
   alignment = align(original, translation, glossary)
   requests = original.spans.map(span => Request { span, stretches: propose(alignment, span) })
-  outcomes = placement.decide(requests, pairs_in_bytes(alignment))
-  Carried { marked: marks.render(translation, placed_spans(original.spans, outcomes)), outcomes }
+  var verdicts = List<Verdict>()
+  for index, outcome in placement.decide(requests, pairs_in_bytes(alignment)) {
+    span = original.spans[index]
+    verdicts.push(Verdict { span, outcome, doubts: judge(alignment, span, outcome) })
+  }
+
+  placed = verdicts.filter_map(verdict => verdict.placed_span())
+  Carried { marked: marks.render(translation, placed), verdicts }
 }

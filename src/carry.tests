@@ -39,8 +39,8 @@ test "the right one of two equal words is marked" {
 
 test "a span with no pair stays unplaced, even if its neighbors leave only one place for it" {
   result = carried("Call <b>now</b> 000", "Llame ya 000", "call=llame")
-  expect result.marked == "Llame ya 000" and result.outcomes == [:no_pair]
-  expect carried("<b>Go</b>", each("Vaya", ""), "").outcomes == [:no_pair]
+  expect result.marked == "Llame ya 000" and result.verdicts[0].outcome == :no_pair
+  expect carried("<b>Go</b>", each("Vaya", ""), "").verdicts[0].outcome == :no_pair
 }
 
 test "a span keeps all of its words when the translation puts others between them" {

@@ -8,9 +8,9 @@ import ./ranges { Range }
 pub data Request { span: Span, stretches: List<Range> }
 
 pub type Outcome =
-  | placed(choice: Size, stretch: Range)  // `choice` is the stretch's position in the request
-  | no_pair                               // none of the span's words has a pair
-  | no_room                               // every stretch was refused
+  | placed(stretch: Range)
+  | no_pair  // None of the span's words has a pair.
+  | no_room  // Every stretch was refused.
 
 fn supports(pair: Match, span: Span, stretch: Range) -> Bool {
   pair.original.overlaps(span.range) and stretch.contains(pair.translation)
@@ -27,8 +27,7 @@ fn can_coexist(earlier: Span, taken: Range, later: Span, wanted: Range) -> Bool 
 // `decided` has the outcomes of the requests that come before this span's.
 fn has_room(requests: [Request], decided: [Outcome], span: Span, stretch: Range) -> Bool {
   for index, outcome in decided {
-    if outcome is :placed(_, taken)
-        and not can_coexist(requests[index].span, taken, span, stretch) {
+    if outcome is :placed(taken) and not can_coexist(requests[index].span, taken, span, stretch) {
       return false
     }
   }
@@ -39,11 +38,9 @@ fn has_room(requests: [Request], decided: [Outcome], span: Span, stretch: Range)
 fn decide_next(requests: [Request], decided: [Outcome], pairs: [Match]) -> Outcome {
   Request { span, stretches } = requests[decided.size]
   if not pairs.any(pair => pair.original.overlaps(span.range)) { return :no_pair }
-  for choice, stretch in stretches {
+  for stretch in stretches {
     is_supported = pairs.any(pair => supports(pair, span, stretch))
-    if is_supported and has_room(requests, decided, span, stretch) {
-      return :placed(choice, stretch)
-    }
+    if is_supported and has_room(requests, decided, span, stretch) { return :placed(stretch) }
   }
 
   :no_room

@@ -20,23 +20,23 @@ test "a span with no pair is not placed, whatever is proposed" {
 }
 
 test "a stretch that has none of the span's pairs is passed over" {
-  expect outcomes("<b>x</b>yz", [[range(2, 6), range(0, 2)]]) == [:placed(1, range(0, 2))]
+  expect outcomes("<b>x</b>yz", [[range(2, 6), range(0, 2)]]) == [:placed(range(0, 2))]
 }
 
 test "a span that would cross another takes its next choice, or stays unplaced" {
   expect outcomes("<b>x</b><b>y</b>z", [[range(0, 3)], [range(2, 4), range(3, 4)]])
-    == [:placed(0, range(0, 3)), :placed(1, range(3, 4))]
+    == [:placed(range(0, 3)), :placed(range(3, 4))]
   expect outcomes("<b>x</b><b>y</b>z", [[range(0, 3)], [range(2, 4)]])[1] == :no_room
 }
 
 test "a link may end up inside bold, but not inside or around a link" {
-  expect outcomes("<b>x</b><a>y</a>z", [[range(0, 6)], [range(3, 4)]])[1] == :placed(0, range(3, 4))
+  expect outcomes("<b>x</b><a>y</a>z", [[range(0, 6)], [range(3, 4)]])[1] == :placed(range(3, 4))
   expect outcomes("<a>x</a><a>y</a>z", [[range(0, 6)], [range(3, 4)]])[1] == :no_room
   expect outcomes("<a>x</a><a>y</a>z", [[range(1, 2)], [range(0, 6)]])[1] == :no_room
 }
 
 test "an inner span stays inside its outer one" {
   expect outcomes("<b>x<a>y</a></b>z", [[range(1, 4)], [range(0, 6), range(3, 4)]])[1]
-    == :placed(1, range(3, 4))
+    == :placed(range(3, 4))
   expect outcomes("<b>x<a>y</a></b>z", [[range(1, 2)], [range(3, 4)]])[1] == :no_room
 }

@@ -1,0 +1,78 @@
+// Says why a placed span needs a reviewer. A match is weak if it has any doubt. All ranges count
+// words.
+import ./anchors { Alignment, Anchored }
+import ./edges
+import ./english
+import ./ranges { Range }
+
+pub table Doubt | message: Str {
+  lost_negation | "a negation has no pair"
+  lost_number   | "a number or an address has no pair"
+  few_pairs     | "fewer than half of its words have a pair"
+  unsure_edges  | "words with no pair leave its edges unsure"
+  ambiguous     | "a repeated word could be paired another way"
+  stray         | "a word's pair is in an unrelated sentence"
+  mixed         | "it takes in words from outside the span"
+  too_long      | "it's much longer than the original"
+  narrowed      | "it was narrowed to keep clear of another span"
+}
+
+fn has_few_pairs(alignment: Alignment, span: Range) -> Bool {
+  meaningful = alignment.original.keys(span).count(key => not english.is_filler(key))
+  2 * alignment.unpaired_in(span).size > meaningful
+}
+
+// Unpaired words are accounted for only if whole clauses went to whole clauses, each clause was
+// found, and the stretch has spare words for them.
+fn has_unsure_edges(alignment: Alignment, anchored: Anchored, stretch: Range) -> Bool {
+  Alignment { original, translation, pairing } = alignment
+  if alignment.unpaired_in(anchored.span).is_empty() { return false }
+  found_clauses =
+    Set.of(anchored.pairs.map(pair => original.words[pair.words.original.start].clause))
+  is_accounted_for = edges.owns_its_clauses(alignment, anchored)
+    and translation.whole_clauses(stretch) == stretch
+    and found_clauses.size == original.clauses_of(anchored.span).size()
+    and pairing.owners.translation[stretch.start..stretch.end].any(owner => owner is none)
+  not is_accounted_for
+}
+
+// A rival that lies in both the span and the stretch would change nothing.
+fn is_ambiguous(anchored: Anchored, stretch: Range) -> Bool {
+  anchored.pairs.any(pair => pair.rivals.any(rival => {
+    not (anchored.span.contains(rival.original) and stretch.contains(rival.translation))
+  }))
+}
+
+// This also finds a glossary phrase that's only partly in the span.
+fn is_mixed(alignment: Alignment, span: Range, stretch: Range) -> Bool {
+  alignment.pairing.owners.translation[stretch.start..stretch.end].any(owner => {
+    source = alignment.pairing.pairs[owner else return false].words.original
+    for at in source.start..source.end {
+      is_outside = at < span.start or at >= span.end
+      if is_outside and not english.is_filler(alignment.original.words[at].key) { return true }
+    }
+
+    false
+  })
+}
+
+fn applies(doubt: Doubt, alignment: Alignment, anchored: Anchored, stretch: Range) -> Bool {
+  span = anchored.span
+  match doubt {
+    :lost_negation => alignment.unpaired_in(span).any(word => english.is_negation(word.key))
+    :lost_number => alignment.unpaired_in(span).any(word => word.kind is :number | :address)
+    :few_pairs => has_few_pairs(alignment, span)
+    :unsure_edges => has_unsure_edges(alignment, anchored, stretch)
+    :ambiguous => is_ambiguous(anchored, stretch)
+    :stray => alignment.pairs_in(span).any(pair => pair.is_stray)
+    :mixed => is_mixed(alignment, span, stretch)
+    :too_long => stretch.size() > 2 * alignment.translated_size(span.size() + 1)
+    :narrowed => stretch != edges.widen(alignment, anchored)
+  }
+}
+
+// Judges the stretch of the translation that the span was placed on.
+pub fn doubts_about(alignment: Alignment, span: Range, stretch: Range) -> List<Doubt> {
+  anchored = alignment.anchor(span) else panic("a placed span has a pair")
+  Doubt.all.filter(doubt => applies(doubt, alignment, anchored, stretch))
+}

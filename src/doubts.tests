@@ -1,0 +1,73 @@
+import ./carry
+import ./marks
+import ./samples { glossary_of }
+
+// Returns the doubts about the last span, which has to be placed.
+fn doubts(original: Str, translation: Str, entries: Str = "") -> List<Doubt> {
+  verdicts = carry.carry(marks.parse(original), translation, glossary_of(entries)).verdicts
+  verdict = verdicts[verdicts.size - 1]
+  expect verdict.outcome is :placed(_)
+  verdict.doubts
+}
+
+test "a span whose words all have pairs is sure, whatever its fillers" {
+  expect doubts("Pack <b>your kit</b> today", "Prepare hoy su kit", "kit=kit") == []
+  expect doubts("Do <b>not</b> drive", "No conduzca", "do not=no") == []
+}
+
+test "a whole clause is sure if half of its words have pairs" {
+  original = "Fire! <b>Leave the area quickly</b>."
+  translation = "¡Fuego! Abandone la zona rápidamente."
+  expect doubts(original, translation, "leave=abandone; area=zona") == []
+  expect doubts(original, translation, "leave=abandone") == [:few_pairs]
+}
+
+test "a negation or a number with no pair is never sure" {
+  entries = "drive=conduzca; today=hoy; call=llame"
+  expect doubts(
+    each("<b>Do not drive today</b>", "<b>Don't drive today</b>"),
+    "No conduzca hoy",
+    entries,
+  ) == [:lost_negation]
+  expect doubts("<b>Call 132 500 today</b>", "Llame al 132 050 hoy", entries) == [:lost_number]
+  expect doubts("<b>Call ses.gov.au today</b>", "Llame a ses.gov hoy", entries) == [:lost_number]
+}
+
+test "an unpaired word in part of a clause leaves the edges unsure" {
+  expect doubts("Wear <b>sturdy shoes</b>", "Use zapatos resistentes", "wear=use; shoes=zapatos")
+    == [:unsure_edges]
+}
+
+test "a clause isn't sure if the translator split it, or has no words left for it" {
+  entries = "leave=abandone; area=zona"
+  expect doubts("<b>Leave the area now</b>", "Abandone la zona, ya", entries) == [:unsure_edges]
+  expect doubts("<b>Leave area now</b>", "Abandone zona", entries) == [:unsure_edges]
+  expect doubts("<b>Leave area, now</b>", "Abandone la zona", entries) == [:unsure_edges]
+}
+
+test "a repeated word is ambiguous only if the choice matters" {
+  expect doubts("Boil <b>water</b>", "agua o agua", "water=agua") == [:ambiguous]
+  expect doubts("<b>water</b>", "agua o agua", "water=agua") == []  // All three words are marked.
+  expect doubts("Near <b>Wagga Wagga</b>", "Cerca de Wagga Wagga") == []
+}
+
+test "a pair in an unrelated sentence is stray" {
+  expect doubts("Boil <b>water</b>. Wait.", "Hiérvala. Espere el agua.", "water=agua") == [:stray]
+}
+
+test "a stretch with other words in it is mixed" {
+  expect doubts(
+    "<b>Never drive</b> in floods",
+    "切勿在洪水中驾驶",
+    "never=切勿; drive=驾驶; floods=洪水",
+  ) == [:mixed]
+  expect doubts("an <b>emergency</b> kit", "应急包", "emergency kit=应急包") == [:mixed]
+}
+
+test "two pairs that are far apart make a stretch too long" {
+  expect doubts("<b>1 km</b> a a a a a a a a", "1 y y y y y y y y km", "km=km") == [:too_long]
+}
+
+test "a span that gave way to another is narrowed" {
+  expect doubts("<b>1, 2</b>, <b>3, 4</b>", "1, 3, 2, 4").has(:narrowed)
+}
