@@ -1,0 +1,98 @@
+// Builds the two CSV files that a run writes.
+import csv
+import unicode
+import ./carry { Verdict }
+import ./glossary { Glossary }
+import ./inputs { Notice }
+import ./ranges { Range }
+
+// How much of the text the reviewer sees on each side of a span.
+const context_bytes = 60
+
+data ReviewRow {
+  id: Text,
+  span: Size,  // counted from 1, in the order in which the spans open
+  mark: Text,
+  status: Text,
+  original: Text,
+  translation: Text,
+  reason: Text,
+}
+
+ReviewRow is csv.Csv
+
+pub data Reports { marked: Text, review: Text, tally: Tally }
+
+pub data Tally { sure: Int = 0, weak: Int = 0, unplaced: Int = 0 }
+
+fn Tally.add(edit self, verdict: Verdict) {
+  if verdict.outcome is not :placed(_) {
+    @unplaced += 1
+  } else if verdict.needs_review() {
+    @weak += 1
+  } else {
+    @sure += 1
+  }
+}
+
+fn excerpt(text: Str, range: Range) -> Text {
+  start = unicode.grapheme_start(text, max(range.start - context_bytes, 0))
+  end = unicode.grapheme_start(text, range.end + context_bytes)
+  before = if start > 0 { "…" } else { "" }
+  after = if end < text.size { "…" } else { "" }
+  "{before}{text[start..range.start]}⟦{range.of_text(text)}⟧{text[range.end..max(end, range.end)]}{after}"
+}
+
+fn review_row(notice: Notice, number: Size, verdict: Verdict) -> ReviewRow {
+  unplaced = ReviewRow {
+    id: notice.id,
+    span: number,
+    mark: verdict.span.opening,
+    status: "unplaced",
+    original: excerpt(notice.original.text, verdict.span.range),
+    translation: "",
+    reason: "none of its words has a pair",
+  }
+
+  match verdict.outcome {
+    :no_pair => unplaced
+    :no_room => ReviewRow { ..unplaced, reason: "it wouldn't nest with the other spans" }
+    :placed(stretch) => ReviewRow {
+      ..unplaced,
+      status: "weak",
+      translation: excerpt(notice.translation, stretch),
+      reason: verdict.doubts.map(doubt => doubt.message).join("; "),
+    }
+  }
+}
+
+fn review_rows(notice: Notice, verdicts: [Verdict]) -> List<ReviewRow> {
+  var rows = List<ReviewRow>()
+  for index, verdict in verdicts {
+    if verdict.needs_review() { rows.push(review_row(notice, index + 1, verdict)) }
+  }
+
+  rows
+}
+
+pub fn build(notices: [Notice], glossary: Glossary) -> Reports {
+  // The translations have to come out unchanged, so only the review is escaped for spreadsheets.
+  var marked = csv.Writer.for_programs(',', line_ending: :lf)
+  var review = csv.Writer.for_people(',', line_ending: :lf)
+  var tally = Tally {}
+  marked.write_row(["id", "needs_review", "translation"])
+  review.write_header<ReviewRow>()
+  for notice in notices {
+    carried = carry.carry(notice.original, notice.translation, glossary)
+    rows = review_rows(notice, carried.verdicts)
+    marked.write_row([notice.id, if rows.is_empty() { "no" } else { "yes" }, carried.marked])
+    for row in rows {
+      review.write_record(row) catch _ { panic("a row has only text and a number") }
+    }
+
+    for verdict in carried.verdicts { tally.add(verdict) }
+  }
+
+  // Without a byte-order mark, Excel garbles every language but English.
+  Reports { marked: marked.take_text(), review: "\u{feff}{review.take_text()}", tally }
+}

@@ -1,0 +1,42 @@
+import ./inputs
+import ./samples { glossary_of }
+
+fn reports_for(rows: Str) -> Reports {
+  build(inputs.read_notices("id,original,translation\n{rows}"), glossary_of("shoes=zapatos"))
+}
+
+test "weak and unplaced spans are listed, and their notices are flagged" {
+  reports = reports_for("""
+    n1,Call <b>000</b>,Llame al 000
+    n2,<b>Go</b> in <b>sturdy shoes</b>,Zapatos fuertes
+    n3,<a>1 2</a> <a>3</a>,1 3 2
+    n4,No spans,Nada
+    """)
+  expect reports.marked.lines() == [
+    "id,needs_review,translation",
+    "n1,no,Llame al <b>000</b>",
+    "n2,yes,<b>Zapatos fuertes</b>",
+    "n3,yes,<a>1 3 2</a>",
+    "n4,no,Nada",
+  ]
+  expect reports.review.starts_with("\u{feff}")
+  expect csv.rows(reports.review, ',').map(row => row.join(",")) == [
+    "id,span,mark,status,original,translation,reason",
+    "n2,1,<b>,unplaced,⟦Go⟧ in sturdy shoes,,none of its words has a pair",
+    "n2,2,<b>,weak,Go in ⟦sturdy shoes⟧,⟦Zapatos fuertes⟧,words with no pair leave its edges unsure",
+    "n3,1,<a>,weak,⟦1 2⟧ 3,⟦1 3 2⟧,it takes in words from outside the span",
+    "n3,2,<a>,unplaced,1 2 ⟦3⟧,,it wouldn't nest with the other spans",
+  ]
+  expect reports.tally == Tally { sure: 1, weak: 2, unplaced: 2 }
+}
+
+test "a formula is escaped in the review, and left alone in the translation" {
+  reports = reports_for("n1,=A1 <b>go</b>,=A1")
+  expect reports.marked.ends_with("n1,yes,=A1\n")
+  expect reports.review.contains("'=A1 ⟦go⟧")
+}
+
+test "an excerpt is cut between characters" {
+  text = "{"水".repeat(30)}x{"水".repeat(30)}"
+  expect excerpt(text, Range { start: 90, end: 91 }) == "…{"水".repeat(20)}⟦x⟧{"水".repeat(20)}…"
+}
