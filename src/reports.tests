@@ -40,3 +40,18 @@ test "an excerpt is cut between characters" {
   text = "{"水".repeat(30)}x{"水".repeat(30)}"
   expect excerpt(text, Range { start: 90, end: 91 }) == "…{"水".repeat(20)}⟦x⟧{"水".repeat(20)}…"
 }
+
+const sample_files: [(Str, Str)] = embed "../samples/"
+
+fn sample(name: Str) -> Text {
+  (_, text) =
+    sample_files.first_where(((each, _)) => each == name) else panic("there's no such sample")
+  text
+}
+
+test "the samples come out as shown" {
+  language = each("es", "zh", "ar")
+  notices = inputs.read_notices(sample("notices-{language}.csv"))
+  glossary = inputs.read_glossary(sample("glossary-{language}.csv"))
+  expect build(notices, glossary).marked == sample("marked-{language}.csv")
+}
