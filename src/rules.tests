@@ -1,0 +1,145 @@
+// Checks the rules in NOTES.md on generated notices. It reads the marked translation by its own
+// means, and has its own idea of which words can be paired.
+import random
+import ./carry { Carried }
+import ./marks
+import ./samples { glossary_of }
+
+const entries = "go=走; not=别; water=agua; go water=vaya ya"
+
+// `evidence` is what the translation needs, for the piece to have a pair.
+table Piece | original: Str | translation: Str | evidence: Str? {
+  go        | "go "         | "走"             | "走"
+  not_      | "not "        | "别"             | "别"
+  water     | "water "      | "agua "          | "agua"
+  number    | "7 "          | "7"              | "7"
+  name      | "Yass "       | "Yass "          | "Yass"
+  filler    | "the "        | "vaya ya "       | none
+  unknown   | "far "        | "lejos"          | none
+  comma     | ", "          | "，"             | none
+  stop      | "! "          | "!\r\n"          | none
+  opening   | "("           | "("              | none
+  closing   | ")"           | ")"              | none
+  angle     | "< "          | "<\u{301}>\""    | none
+}
+
+type Step = add(Piece) | bold | link | close
+
+// `parent` is the span that it's directly inside.
+data Expected { pieces: List<Piece>, parent: Size?, is_link: Bool }
+
+// Each span's tag has its number, so that it can be recognized in the result.
+fn write_original(steps: [Step]) -> (Text, List<Expected>) {
+  var text = "", spans = List<Expected>(), open = List<Size>()
+  for step in steps + List.filled(steps.size, Step.close) {
+    match step {
+      :add(piece) => {
+        text.add(piece.original)
+        for span in open { spans[span].pieces.push(piece) }
+      }
+      :bold | :link => {
+        is_link = step == :link and not open.any(span => spans[span].is_link)
+        text.add("<{if is_link { "a" } else { "b" }} {spans.size}>")
+        spans.push(Expected { pieces: [], parent: open.last(), is_link })
+        open.push(spans.size - 1)
+      }
+      :close => if open.pop() is some(span) {
+        text.add(if spans[span].is_link { "</a>" } else { "</b>" })
+      }
+    }
+  }
+
+  (text, spans)
+}
+
+// `inside` lists the spans that were open when this one opened.
+data Found { text: Text, inside: List<Int> }
+
+// Returns the text without its tags, and each span by its number. Fails the test if tags cross.
+fn read_result(marked: Str, spans: [Expected]) -> (Text, Map<Int, Found>) {
+  var plain = "", found = Map<Int, Found>(), open = List<Int>(), rest = marked
+  while not rest.is_empty() {
+    if rest.starts_with("<a ") or rest.starts_with("<b ") {
+      (tag, after) = rest.cut('>')
+      number = tag[3..].to_int() else panic("a tag has its number")
+      expect not found.has(number)
+      found[number] = Found { text: "", inside: open }
+      open.push(number)
+      rest = after else panic("a tag ends")
+    } else if rest.starts_with("</") {
+      number = open.pop() else panic("a span is open")
+      expect rest.starts_with(if spans[number].is_link { "</a>" } else { "</b>" })
+      rest = rest[4..]
+    } else {
+      char = rest.next_char() else panic("the rest isn't empty")
+      plain.push_char(char)
+      for number in open { found[number].text.push_char(char) }
+    }
+  }
+
+  expect open.is_empty()
+  (plain, found)
+}
+
+fn has_evidence(piece: Piece, stretch: Str) -> Bool {
+  is_in_phrase = piece is :go | :water and stretch.contains("vaya ya")
+  is_in_phrase or (piece.evidence is some(evidence) and stretch.contains(evidence))
+}
+
+fn check_rules(steps: [Step], pieces: [Piece]) {
+  (original, spans) = write_original(steps)
+  translation = pieces.map(piece => piece.translation).join("")
+  Carried { marked, verdicts } =
+    carry.carry(marks.parse(original), translation, glossary_of(entries))
+  (plain, found) = read_result(marked, spans)
+
+  expect plain == translation
+  expect verdicts.size == spans.size
+  for number, span in spans {
+    expect found.has(number) == (verdicts[number].outcome is :placed(_))
+    placed = found.get(number) else continue
+    expect not (span.is_link and placed.inside.any(outer => spans[outer].is_link))
+    if span.parent is some(parent) and found.has(parent) { expect placed.inside.has(parent) }
+    expect span.pieces.any(piece => has_evidence(piece, placed.text))
+    if not verdicts[number].needs_review() {
+      expect placed.text.count("别") >= span.pieces.count(piece => piece == :not_)
+      expect placed.text.count("7") >= span.pieces.count(piece => piece == :number)
+    }
+  }
+}
+
+test "the rules hold for any translation" (steps: List<Step>, pieces: List<Piece>) {
+  check_rules(steps, pieces)
+}
+
+test "the rules hold when the translation reorders the words" (steps: List<Step>, seed: u64) {
+  var pieces = steps.filter_map(step => if step is :add(piece) { piece } else { none })
+  var rng = random.new(seed)
+  rng.shuffle(edit pieces)
+  check_rules(steps, pieces)
+}
+
+// Generated lists are mostly short, and spans only get in each other's way in longer ones.
+test "the rules hold for crowded notices" {
+  var rng = random.new(1)
+  for _ in 0..5_000 {
+    var steps = List<Step>(), pieces = List<Piece>()
+    for _ in 0..rng.below(40) {
+      piece = Piece.all[rng.below(Piece.all.size)]
+      steps.push(match rng.below(8) {
+        0 => :bold
+        1 => :link
+        2 | 3 => :close
+        else => :add(piece)
+      })
+
+      if rng.below(2) == 0 { pieces.push(piece) }
+    }
+
+    for _ in 0..rng.below(3) {
+      if not pieces.is_empty() { pieces.swap(rng.below(pieces.size), rng.below(pieces.size)) }
+    }
+
+    check_rules(steps, pieces)
+  }
+}
