@@ -1,5 +1,6 @@
 // Reads and writes text that's marked with <b>, <strong> and <a …>.
 import ./ranges { Range }
+import ./removal
 
 pub table Element | is_link: Bool {
   b               | false
@@ -44,6 +45,8 @@ fn has_tag_at(bytes: [u8], at: Size) -> Bool {
 }
 
 fn is_plain(bytes: [u8]) -> Bool {
+  claim result == removal.has_no_tag(bytes)
+
   for at in 0..bytes.size {
     if has_tag_at(bytes, at) { return false }
   }
@@ -51,7 +54,11 @@ fn is_plain(bytes: [u8]) -> Bool {
   true
 }
 
-fn is_tag(bytes: [u8]) -> Bool { has_tag_at(bytes, 0) and bytes.find('>') == bytes.size - 1 }
+fn is_tag(bytes: [u8]) -> Bool {
+  claim result == removal.is_one_tag(bytes)
+
+  has_tag_at(bytes, 0) and bytes.find('>') == bytes.size - 1
+}
 
 fn read_tag(rest: Str) -> Tag {
   end = rest.find('>') else fail MarkError.unfinished_tag
@@ -117,13 +124,20 @@ fn insertions_for(spans: [Span]) -> List<Insertion> {
 
 // Adds the spans' tags to the text. The spans may be in any order, but must not cross.
 pub fn render(text: PlainText, spans: [Span]) -> Text {
+  claim removal.without_tags(result) == text.bytes
+
   var marked = "", done: Size = 0
   for insertion in insertions_for(spans) {
-    marked.add(text[done..insertion.at])
+    invariant done <= text.size and removal.stands_for(marked, text.bytes[..done])
+
+    between = text[done..insertion.at]
+    proof removal.add_text_and_tag(marked, text, done, insertion.at, insertion.tag)
+    marked.add(between)
     marked.add(insertion.tag)
     done = insertion.at
   }
 
+  proof removal.add_last_text(marked, text, done)
   marked.add(text[done..])
   marked
 }
