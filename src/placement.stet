@@ -12,6 +12,53 @@ pub type Outcome =
   | no_pair  // None of the span's words has a pair.
   | no_room  // Every stretch was refused.
 
+// The rules are spelled out in bytes here, so that they share no helper with the code.
+spec fn is_inside(inner: Range, outer: Range) -> Bool {
+  outer.start <= inner.start and inner.end <= outer.end
+}
+
+spec fn share_a_byte(a: Range, b: Range) -> Bool {
+  a.start < b.end and b.start < a.end and a.start < a.end and b.start < b.end
+}
+
+pub spec fn is_evidence(pair: Match, span: Span, stretch: Range) -> Bool {
+  share_a_byte(pair.original, span.range) and is_inside(pair.translation, stretch)
+}
+
+// `earlier` opens before `later` in the original, and they were placed at `first` and `second`.
+pub spec fn nest_properly(earlier: Span, first: Range, later: Span, second: Range) -> Bool {
+  are_apart = first.end <= second.start or second.end <= first.start
+  are_links = earlier.element.is_link and later.element.is_link
+  if is_inside(later.range, earlier.range) { return is_inside(second, first) and not are_links }
+  are_apart or (not are_links and (is_inside(second, first) or is_inside(first, second)))
+}
+
+spec fn fits_among(requests: [Request], decided: [Outcome], span: Span, stretch: Range) -> Bool {
+  every at in 0..decided.size {
+    if decided[at] is :placed(taken) { nest_properly(requests[at].span, taken, span, stretch) }
+  }
+}
+
+// An outcome is right for the request that follows the `decided` ones. Nothing is placed without
+// evidence or so that it breaks the nesting, and nothing is given up without cause.
+spec fn is_right(
+  outcome: Outcome,
+  requests: [Request],
+  decided: [Outcome],
+  pairs: [Match],
+) -> Bool {
+  Request { span, stretches } = requests[decided.size]
+  match outcome {
+    :placed(stretch) => pairs.any(pair => is_evidence(pair, span, stretch))
+      and fits_among(requests, decided, span, stretch)
+    :no_pair => every pair in pairs { not share_a_byte(pair.original, span.range) }
+    :no_room => every stretch in stretches {
+      not (pairs.any(pair => is_evidence(pair, span, stretch))
+        and fits_among(requests, decided, span, stretch))
+    }
+  }
+}
+
 fn supports(pair: Match, span: Span, stretch: Range) -> Bool {
   pair.original.overlaps(span.range) and stretch.contains(pair.translation)
 }
@@ -26,6 +73,9 @@ fn can_coexist(earlier: Span, taken: Range, later: Span, wanted: Range) -> Bool 
 
 // `decided` has the outcomes of the requests that come before this span's.
 fn has_room(requests: [Request], decided: [Outcome], span: Span, stretch: Range) -> Bool {
+  require decided.size <= requests.size
+  claim result == fits_among(requests, decided, span, stretch)
+
   for index, outcome in decided {
     if outcome is :placed(taken) and not can_coexist(requests[index].span, taken, span, stretch) {
       return false
@@ -36,6 +86,9 @@ fn has_room(requests: [Request], decided: [Outcome], span: Span, stretch: Range)
 }
 
 fn decide_next(requests: [Request], decided: [Outcome], pairs: [Match]) -> Outcome {
+  require decided.size < requests.size
+  claim is_right(result, requests, decided, pairs)
+
   Request { span, stretches } = requests[decided.size]
   if not pairs.any(pair => pair.original.overlaps(span.range)) { return :no_pair }
   for stretch in stretches {
@@ -48,7 +101,31 @@ fn decide_next(requests: [Request], decided: [Outcome], pairs: [Match]) -> Outco
 
 // Gives each span the first of its stretches that a pair supports and the earlier spans allow.
 pub fn decide(requests: [Request], pairs: [Match]) -> List<Outcome> {
+  claim result.size == requests.size
+  claim every at in 0..result.size { is_right(result[at], requests, result[..at], pairs) }
+
+  // A span with no pair is never placed.
+  claim every at in 0..result.size {
+    if result[at] is :placed(stretch) {
+      pairs.any(pair => is_evidence(pair, requests[at].span, stretch))
+    }
+  }
+
+  claim every later in 0..result.size {
+    every earlier in 0..later {
+      if result[earlier] is :placed(first) and result[later] is :placed(second) {
+        nest_properly(requests[earlier].span, first, requests[later].span, second)
+      }
+    }
+  }
+
   var outcomes = List<Outcome>()
-  for _ in requests { outcomes.push(decide_next(requests, outcomes, pairs)) }
+  for done in 0..requests.size {
+    invariant outcomes.size == done
+    invariant every at in 0..done { is_right(outcomes[at], requests, outcomes[..at], pairs) }
+
+    outcomes.push(decide_next(requests, outcomes, pairs))
+  }
+
   outcomes
 }
