@@ -8,6 +8,7 @@ import ./pairs { Match }
 import ./placement { Outcome, Request }
 import ./punctuation
 import ./ranges { Range }
+import ./removal
 import ./words { Passage }
 
 // What became of one span of the original. Only a placed span can have doubts.
@@ -69,10 +70,38 @@ fn Verdict.placed_span(self) -> Span? {
 }
 
 pub fn carry(original: Marked, translation: PlainText, glossary: Glossary) -> Carried {
+  claim removal.without_tags(result.marked) == translation.bytes
+
+  // Every span has its own verdict.
+  claim result.verdicts.size == original.spans.size
+  claim every at in 0..original.spans.size { result.verdicts[at].span == original.spans[at] }
+
+  claim every verdict in result.verdicts {
+    if verdict.outcome is :placed(stretch) {
+      pairs_in_bytes(align(original, translation, glossary))
+        .any(pair => placement.is_evidence(pair, verdict.span, stretch))
+    }
+  }
+
+  claim every later in 0..original.spans.size {
+    every earlier in 0..later {
+      if result.verdicts[earlier].outcome is :placed(first)
+          and result.verdicts[later].outcome is :placed(second) {
+        placement.nest_properly(original.spans[earlier], first, original.spans[later], second)
+      }
+    }
+  }
+
   alignment = align(original, translation, glossary)
   requests = original.spans.map(span => Request { span, stretches: propose(alignment, span) })
+  outcomes = placement.decide(requests, pairs_in_bytes(alignment))
   var verdicts = List<Verdict>()
-  for index, outcome in placement.decide(requests, pairs_in_bytes(alignment)) {
+  for index, outcome in outcomes {
+    invariant verdicts.size == index
+    invariant every at in 0..index {
+      verdicts[at].span == original.spans[at] and verdicts[at].outcome == outcomes[at]
+    }
+
     span = original.spans[index]
     verdicts.push(Verdict { span, outcome, doubts: judge(alignment, span, outcome) })
   }

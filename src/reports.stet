@@ -66,7 +66,21 @@ fn review_row(notice: Notice, number: Size, verdict: Verdict) -> ReviewRow {
   }
 }
 
+spec fn is_listed_if_needed(
+  rows: [ReviewRow],
+  notice: Notice,
+  number: Int,
+  verdict: Verdict,
+) -> Bool {
+  is_placed = verdict.outcome is :placed(_)
+  status = if is_placed { "weak" } else { "unplaced" }
+  (is_placed and verdict.doubts.is_empty())
+    or rows.any(row => row.id == notice.id and row.span == number and row.status == status)
+}
+
 fn review_rows(notice: Notice, verdicts: [Verdict]) -> List<ReviewRow> {
+  claim every at in 0..verdicts.size { is_listed_if_needed(result, notice, at + 1, verdicts[at]) }
+
   var rows = List<ReviewRow>()
   for index, verdict in verdicts {
     if verdict.needs_review() { rows.push(review_row(notice, index + 1, verdict)) }
