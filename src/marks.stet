@@ -128,6 +128,7 @@ pub fn render(text: PlainText, spans: [Span]) -> Text {
 
   var marked = "", done: Size = 0
   for insertion in insertions_for(spans) {
+    // What has been written is the text so far, with whole tags in it.
     invariant done <= text.size and removal.stands_for(marked, text.bytes[..done])
 
     between = text[done..insertion.at]

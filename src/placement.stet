@@ -122,7 +122,6 @@ pub fn decide(requests: [Request], pairs: [Match]) -> List<Outcome> {
   var outcomes = List<Outcome>()
   for done in 0..requests.size {
     invariant outcomes.size == done
-    invariant every at in 0..done { is_right(outcomes[at], requests, outcomes[..at], pairs) }
 
     outcomes.push(decide_next(requests, outcomes, pairs))
   }

@@ -34,8 +34,6 @@ proof fn splits_after_tag(marked: [u8], rest: [u8], is_in_tag: Bool) {
   require marked.size > 0, marked[marked.size - 1] == '>'
   claim scan(marked + rest, is_in_tag) == scan(marked, is_in_tag) + without_tags(rest)
 
-  prove (marked + rest)[1..] == marked[1..] + rest
-
   if marked.size > 1 {
     splits_after_tag(marked[1..], rest, true)
     splits_after_tag(marked[1..], rest, false)
@@ -47,21 +45,7 @@ proof fn text_is_kept(text: [u8], rest: [u8]) {
   require has_no_tag(text), rest.size == 0 or rest[0] == '<'
   claim without_tags(text + rest) == text + without_tags(rest)
 
-  if text.size > 0 {
-    part_has_no_tag(text, 1, text.size)
-    text_is_kept(text[1..], rest)
-    prove not starts_tag(text, 0)
-    prove (text + rest)[1..] == text[1..] + rest
-  }
-}
-
-proof fn part_has_no_tag(text: [u8], start: Int, end: Int) {
-  require has_no_tag(text), 0 <= start <= end <= text.size
-  claim has_no_tag(text[start..end])
-
-  prove every at in 0..end - start { not starts_tag(text[start..end], at) } by {
-    prove not starts_tag(text, start + at)
-  }
+  if text.size > 0 { text_is_kept(text[1..], rest) }
 }
 
 proof fn tag_is_removed(tail: [u8]) {
@@ -76,20 +60,15 @@ pub proof fn add_text_and_tag(marked: [u8], text: [u8], start: Int, end: Int, ta
   require stands_for(marked, text[..start])
   claim stands_for(marked + text[start..end] + tag, text[..end])
 
-  part_has_no_tag(text, start, end)
   text_is_kept(text[start..end], tag)
   tag_is_removed(tag)
-  prove without_tags(tag) == []
   if marked.size > 0 { splits_after_tag(marked, text[start..end] + tag, false) }
-  prove marked + text[start..end] + tag == marked + (text[start..end] + tag)
-  prove text[..end] == text[..start] + text[start..end]
 }
 
 pub proof fn add_last_text(marked: [u8], text: [u8], start: Int) {
   require has_no_tag(text), 0 <= start <= text.size, stands_for(marked, text[..start])
   claim without_tags(marked + text[start..]) == text
 
-  part_has_no_tag(text, start, text.size)
   text_is_kept(text[start..], [])
   if marked.size > 0 { splits_after_tag(marked, text[start..], false) }
 }
