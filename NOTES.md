@@ -12,3 +12,17 @@
 4. A span with no supporting word pair is never placed.
 5. A weak match always reaches the reviewer. In particular, a "not" or a number never drops out of a span unnoticed.
 6. A run never overwrites the files that it was given to read.
+
+## Other rules
+- A tag is a `<` followed by an ASCII letter, `/`, `!` or `?`, as in a browser. An original with an unknown, unclosed or crossed tag, or a link in a link, is refused.
+- One bad row refuses the whole run, with its line number. Extra columns are ignored, and ids needn't be unique.
+- An opening tag is copied as it was written, and a closing tag is written in small letters. Entities such as `&amp;` aren't decoded.
+- The review is always written, even if it's empty, and before the translations.
+- Case never matters in the glossary. Accents do, except in Greek, Arabic and Hebrew.
+- A name is a word of two or more letters that starts with a capital in both texts, and isn't a common English word like "Do" or "No".
+- Numbers match in any script's digits and with any grouping: 132 500 equals ١٣٢٥٠٠, and 2.5 equals 2,5. A comma or a dot before exactly three digits is read as grouping. A phone number matches only as a whole.
+- Addresses match with or without `https://` and `www.`.
+- A longer glossary phrase beats a shorter one, unless a span covers only part of it.
+- A span is placed as one stretch of whole words. In scripts without spaces, a stretch can end at any character.
+- A span takes in punctuation only if the original's does, or to complete a pair of brackets or quotation marks.
+- Where two spans would cross, the one that opens later in the original is narrowed, or else left unplaced. A span may end up inside another that it wasn't in before.
