@@ -60,6 +60,9 @@ fn run(options: Options) -> reports.Tally {
   // The review goes first, so that no weak match is written without its warning.
   Reports { marked, review, tally } = reports.build(notices, glossary)
   write(options.review, review)
+
+  // If one output is a link to the other, that may only show once the review exists.
+  if options.out is some(out) { refuse_overwrite(out, [options.review]) }
   write(options.out, marked)
   tally
 }

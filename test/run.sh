@@ -34,5 +34,10 @@ for link in soft.csv hard.csv; do
 done
 cmp notices.csv before.csv
 
+# The review isn't lost through a link to an output that doesn't exist yet.
+ln -s new.csv dangling.csv
+expect_exit 2 "$PROGRAM" notices.csv -g glossary.csv -r dangling.csv -o new.csv
+expect_text new.csv 'id,span,mark'
+
 expect_exit 0 "$PROGRAM" --help
 expect_text out usage
