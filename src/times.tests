@@ -1,5 +1,8 @@
 // Checks that a time keeps its "am" or "pm".
-import ./samples { expect_sure, expect_weak }
+import random
+import ./carry
+import ./marks
+import ./samples { expect_sure, expect_weak, glossary_of }
 
 const roads = "roads=carreteras; close=cierran"
 const leave = "leave=salga; before=antes"
@@ -25,4 +28,88 @@ test "the verb am doesn't count" {
   entries = "I=estoy; safe=a salvo; am=de la mañana"
   expect_sure("Text <b>I am safe</b> to them.", "Escriba <b>estoy a salvo</b> a ellos.", entries)
   expect_sure("1. <b>Am I safe</b> here?", "1. ¿<b>Estoy a salvo</b> aquí?", entries)
+}
+
+type Half = am | pm
+
+table Hour      | text: Str {
+  six           | "6"
+  seven         | "7"
+  half_past_ten | "10:30"
+}
+
+table Gap    | text: Str {
+  closed     | ""
+  space      | " "
+  two_spaces | "  "
+  no_break   | "\u{a0}"
+  narrow     | "\u{202f}"
+}
+
+data Spelling { gap: Gap, is_capital: Bool }
+
+data Time { hour: Hour, half: Half }
+
+fn Time.spelled(self, spelling: Spelling) -> Text {
+  text = "{@hour.text}{spelling.gap.text}{@half.name}"
+  if spelling.is_capital { text.upper_ascii() } else { text }
+}
+
+data KeptTime { original: Spelling, translation: Spelling, is_bold: Bool }
+
+fn bold_if(is_bold: Bool, text: Str) -> Text {
+  if is_bold { "<b>{text}</b>" } else { text }
+}
+
+test "different times are each marked whole, in any spelling and order" (
+  times: Map<Time, KeptTime>,
+  seed: u64,
+) {
+  originals = times.map((time, kept) => bold_if(kept.is_bold, time.spelled(kept.original)))
+  var expected = times.map((time, kept) => bold_if(kept.is_bold, time.spelled(kept.translation)))
+  var rng = random.new(seed)
+  rng.shuffle(edit expected)
+  expect_sure("At {originals.join(" or ")}.", "A las {expected.join(" o ")}.")
+}
+
+test "a sure span has its time of day, and am and pm get the same doubts" (
+  hour: Hour,
+  spelling: Spelling,
+) {
+  original = each(
+    "You must leave before <b>TIME</b>.",
+    "You must <b>leave before TIME</b>.",
+    "<b>Before TIME</b> you must leave.",
+    "<b>Leave before TIME</b>.",
+  )
+  translation = each(
+    "Salga antes de las {hour.text} del día.",
+    "Del día, salga antes de las {hour.text}.",
+    "Salga antes de las {hour.text}, del día.",
+  )
+  has_row = each(false, true)
+  doubts = Half.all.map(half => {
+    time = Time { hour, half }.spelled(spelling)
+    glossary = glossary_of(if has_row { "{leave}; {half.name}=del día" } else { "{leave}" })
+    carried = carry.carry(marks.parse(original.replace("TIME", time)), translation, glossary)
+    verdict = carried.verdicts[0]
+    if not verdict.needs_review() {
+      expect verdict.outcome is :placed(stretch) and stretch.of_text(translation).contains("día")
+    }
+
+    verdict.doubts
+  })
+
+  expect doubts[0] == doubts[1]
+}
+
+test "an am or a pm pairs only with that of the same time" (
+  time: Time,
+  spelling: Spelling,
+  other_spelling: Spelling,
+) {
+  other = Time { hour: each(Hour.all), half: each(Half.all) }
+  original = time.spelled(spelling).replace(time.hour.text, "{time.hour.text}<b>") + "</b>"
+  carried = carry.carry(marks.parse(original), other.spelled(other_spelling), glossary_of(""))
+  expect (carried.verdicts[0].outcome is :placed(_)) == (time == other)
 }
