@@ -4,6 +4,7 @@
 - **Which marks?** The spec doesn't name a format. Marks are the HTML tags `<b>`, `<strong>` and `<a …>`, because Markdown's `**` can't be told from a translator's own asterisks.
 - **Should a weak match be marked before it's reviewed?** It is, and its notice is flagged, so that the reviewer corrects a proposal instead of starting from nothing.
 - **What if a translation has something like a tag in it,** such as `<b>` or `<SUBURB>`? The run is refused. Escaping it would change the translation, and leaving it would make the added marks impossible to tell apart.
+- **Should an "am" or "pm" with no pair always go to review,** as a "not" does? It follows the usual rules for a word that counts, so a whole clause that went to a whole clause can be sure without it. `<b>Leave before 6 am</b>.` is then sure even if the translator left out the time of day, or wrote "6 pm".
 
 ## Rules that must always hold
 1. Removing the added marks gives back the translation exactly.
@@ -12,6 +13,7 @@
 4. A span with no supporting word pair is never placed.
 5. A weak match always reaches the reviewer. In particular, a "not" or a number never drops out of a span unnoticed.
 6. A run never overwrites the files that it was given to read.
+7. A time's "am" or "pm" never drops out of a span unnoticed.
 
 ## Other rules
 - A tag is a `<` followed by an ASCII letter, `/`, `!` or `?`, as in a browser. An original with an unknown, unclosed or crossed tag, or a link in a link, is refused.
@@ -21,6 +23,7 @@
 - Case never matters in the glossary. Accents do, except in Greek, Arabic and Hebrew.
 - A name is a word of two or more letters that starts with a capital in both texts, and isn't a common English word like "Do" or "No".
 - Numbers match in any script's digits and with any grouping: 132 500 equals ١٣٢٥٠٠, and 2.5 equals 2,5. A comma or a dot before exactly three digits is read as grouping. A phone number matches only as a whole.
+- "am" or "pm" after a number, with nothing or only white space between, is a word that counts, and never a name. It pairs by the glossary, or with the same "am" or "pm" after the same number, in either case. The verb "am" doesn't count.
 - Addresses match with or without `https://` and `www.`.
 - A longer glossary phrase beats a shorter one, unless a span covers only part of it.
 - A span is placed as one stretch of whole words. In scripts without spaces, a stretch can end at any character.

@@ -24,9 +24,7 @@ pub fn Alignment.unpaired_in(self, part: Range) -> List<Word> {
   var unpaired = List<Word>()
   for at in part.start..part.end {
     word = @original.words[at]
-    if @pairing.owners.original[at] is none and not english.is_filler(word.key) {
-      unpaired.push(word)
-    }
+    if @pairing.owners.original[at] is none and not english.is_filler(word) { unpaired.push(word) }
   }
 
   unpaired

@@ -18,7 +18,8 @@ pub table Doubt | message: Str {
 }
 
 fn has_few_pairs(alignment: Alignment, span: Range) -> Bool {
-  meaningful = alignment.original.keys(span).count(key => not english.is_filler(key))
+  meaningful =
+    alignment.original.words[span.start..span.end].count(word => not english.is_filler(word))
   2 * alignment.unpaired_in(span).size > meaningful
 }
 
@@ -49,7 +50,7 @@ fn is_mixed(alignment: Alignment, span: Range, stretch: Range) -> Bool {
     source = alignment.pairing.pairs[owner else return false].words.original
     for at in source.start..source.end {
       is_outside = at < span.start or at >= span.end
-      if is_outside and not english.is_filler(alignment.original.words[at].key) { return true }
+      if is_outside and not english.is_filler(alignment.original.words[at]) { return true }
     }
 
     false

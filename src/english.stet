@@ -1,4 +1,5 @@
 // The little that the program knows about English, the language of the originals.
+import ./words { Word }
 
 // Words that often have no word of their own in a translation. The fragments come from
 // contractions, which split at the apostrophe.
@@ -13,6 +14,7 @@ const negations: Set<Text> = word_set("no not never nor none nothing nobody cann
 
 fn word_set(list: Str) -> Set<Text> { Set.of(list.words().map(word => "{word}")) }
 
-pub fn is_filler(key: Str) -> Bool { fillers.has(key) }
+// The verb in "I am" is a filler, and the same letters in "6 am" aren't.
+pub fn is_filler(word: Word) -> Bool { word.kind == :letters and fillers.has(word.key) }
 
 pub fn is_negation(key: Str) -> Bool { negations.has(key) }

@@ -6,7 +6,13 @@ import ./ranges { Range }
 import ./words { Passage, Word }
 
 // Something that can be recognized in both languages.
-type Term = entry(Size) | number(Text) | address(Text) | name(Text)
+type Term =
+  | entry(Size)
+  | number(Text)
+  | address(Text)
+  | name(Text)
+  | time(Text)      // a number with its "am" or "pm"
+  | meridiem(Text)  // just the "am" or "pm" of that time
 
 data Sighting { term: Term, words: Range }
 
@@ -22,23 +28,30 @@ fn is_name(word: Word, text: Str) -> Bool {
   chars = word.range.of_text(text).char_list()
   chars.size >= 2
     and unicode.is_upper(chars[0])
-    and not english.is_filler(word.key)
+    and not english.is_filler(word)
     and not english.is_negation(word.key)
 }
 
-fn term_of(word: Word, text: Str) -> Term? {
+fn term_at(passage: Passage, at: Size) -> Term? {
+  word = passage.words[at]
   match word.kind {
     :number => :number(word.key)
     :address => :address(word.key)
-    :letters => if is_name(word, text) { :name(word.key) } else { none }
+    :meridiem => :meridiem(passage.words[at - 1].key + word.key)
+    :letters => if is_name(word, passage.text) { :name(word.key) } else { none }
   }
 }
 
 fn sightings_in(passage: Passage, hits: [Hit]) -> List<Sighting> {
   var sightings = hits.map(hit => Sighting { term: :entry(hit.entry), words: hit.words })
-  for at, word in passage.words {
-    term = term_of(word, passage.text) else continue
+  for at in 0..passage.words.size {
+    term = term_at(passage, at) else continue
     sightings.push(Sighting { term, words: Range { start: at, end: at + 1 } })
+
+    // A time is also a phrase, so that the 6 of "6 am" doesn't go to a "6 pm" beside it.
+    if term is :meridiem(time) {
+      sightings.push(Sighting { term: :time(time), words: Range { start: at - 1, end: at + 1 } })
+    }
   }
 
   sightings.sort_by(sighting => sighting.words.start)

@@ -30,6 +30,15 @@ test "the verb am doesn't count" {
   expect_sure("1. <b>Am I safe</b> here?", "1. ¿<b>Estoy a salvo</b> aquí?", entries)
 }
 
+test "a time keeps its own number, when another time has the same one" {
+  expect_sure("Open 6 am to <b>6 pm</b>.", "Abre hasta las <b>6 pm</b> desde las 6 am.")
+}
+
+test "a whole clause accounts for an unpaired am or pm, as for any word that counts" {
+  expect_sure("<b>Leave before 6 am</b>.", "<b>Salga antes de las 6 de la mañana</b>.", leave)
+  expect_sure("<b>Leave before 6 pm</b>.", "<b>Salga antes de las 6 de la tarde</b>.", leave)
+}
+
 type Half = am | pm
 
 table Hour      | text: Str {

@@ -2,7 +2,8 @@
 import unicode
 import ./ranges { Range }
 
-pub type Kind = letters | number | address
+// A meridiem is the "am" or "pm" of a time, so the word before it is always a number.
+pub type Kind = letters | number | address | meridiem
 
 pub data Word {
   range: Range,  // in bytes
@@ -111,6 +112,11 @@ fn letters_key(word: Str) -> Text {
   key
 }
 
+// `before` is the text up to the word, and `last` is the last word in it.
+fn is_meridiem(key: Str, before: Str, last: Word) -> Bool {
+  key is "am" | "pm" and last.kind == :number and unicode.trim(before[last.range.end..]).is_empty()
+}
+
 fn leading_digits(glyphs: [Glyph]) -> Text {
   var digits = ""
   for glyph in glyphs { digits.add_int(unicode.digit_value(glyph.base) else break) }
@@ -212,7 +218,8 @@ pub fn split(text: Str) -> List<Word> {
     } else if unicode.is_letter(rest[0].base) {
       size = letters_size(rest)
       key = letters_key(range_of(rest[..size]).of_text(text))
-      add_word(edit words, text, rest[..size], :letters, key)
+      ends_time = words.last() is some(last) and is_meridiem(key, text[..rest[0].range.start], last)
+      add_word(edit words, text, rest[..size], if ends_time { :meridiem } else { :letters }, key)
       at += size
     } else {
       at += 1
