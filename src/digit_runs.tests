@@ -1,7 +1,8 @@
 // Checks that a span doesn't run into the number beside it.
+import random
 import ./carry
 import ./marks
-import ./samples { expect_sure, glossary_of }
+import ./samples { bold_if, expect_sure, glossary_of }
 
 const link = `<a href="tel:132500">132 500</a>`
 
@@ -29,4 +30,74 @@ test "a span isn't sure if it takes in an outside number that was split, joined 
   )
   carried = carry.carry(marks.parse(original), translation, glossary_of("call=llame; now=ahora"))
   expect carried.verdicts[0].doubts == [:mixed]
+}
+
+// No spelling is part of another number's, so a search of the text tells them apart.
+table Number | text: Str      | respelled: Str {
+  ses        | "132 500"      | "13 25 00"
+  hotline    | "1800 226 226" | "1800226226"
+  police     | "131 444"      | "131-444"
+  emergency  | "000"          | "٠٠٠"
+  hours      | "24"           | "２４"
+  year       | "2029"         | "٢٠٢٩"
+  days       | "7"            | "٧"
+  time       | "10:30"        | "10.30"
+}
+
+const spaces: List<Text> = [" ", "\u{a0}", "\u{2009}", "\u{202f}"]
+
+fn one_of(edit rng: random.Rng, choices: [Text]) -> Text { choices[rng.below(choices.size)] }
+
+fn some_numbers(edit rng: random.Rng) -> List<Number> {
+  var numbers = Number.all.filter(_ => rng.below(2) == 0)
+  rng.shuffle(edit numbers)
+  numbers
+}
+
+test "in a row of numbers that the translation keeps, just the marked ones are marked" (seed: u64) {
+  var rng = random.new(seed), original = "", expected = ""
+  for number in some_numbers(edit rng) {
+    is_bold = rng.below(2) == 0
+    space = one_of(edit rng, spaces)
+
+    // The mark may be on either side of the space.
+    original += one_of(edit rng, [
+      bold_if(is_bold, number.text) + space,
+      bold_if(is_bold, number.text + space),
+    ])
+    expected += bold_if(is_bold, one_of(edit rng, [number.text, number.respelled]))
+    expected += one_of(edit rng, spaces)
+  }
+
+  expect_sure(original, expected)
+}
+
+// Shuffles the parts, and puts a space, a comma or an unknown word after each.
+fn jumble(edit rng: random.Rng, take parts: List<Text>) -> Text {
+  rng.shuffle(edit parts)
+  parts.map(part => part + one_of(edit rng, [" ", " ", "\u{a0}", ", ", " x "])).join("")
+}
+
+test "a sure span has its own numbers and no others, wherever the translation puts them" {
+  var rng = random.new(1), sure_count = 0
+  glossary = glossary_of("call=llame; now=ahora")
+  for _ in 0..5_000 {
+    numbers = some_numbers(edit rng)
+    inside = numbers.first_items(rng.below(3))
+    texts = numbers.map(number => "{number.text}")
+    span = jumble(edit rng, texts[..inside.size] + ["call", "now"])
+    original = jumble(edit rng, texts[inside.size..] + ["<b>{span.trim_end()}</b>"])
+    spellings = numbers.map(number => one_of(edit rng, [number.text, number.respelled]))
+    translation = jumble(edit rng, spellings + ["llame", "ahora"])
+
+    verdict = carry.carry(marks.parse(original), translation, glossary).verdicts[0]
+    if verdict.outcome is :placed(stretch) and not verdict.needs_review() {
+      sure_count += 1
+      for at, spelling in spellings {
+        expect stretch.of_text(translation).contains(spelling) == (at < inside.size)
+      }
+    }
+  }
+
+  expect sure_count >= 500
 }

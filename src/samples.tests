@@ -28,3 +28,7 @@ pub fn expect_sure(original: Str, expected: Str, entries: Str = "") {
 pub fn expect_weak(original: Str, expected: Str, entries: Str = "") {
   expect restore_marks(original, expected, entries).all(verdict => not verdict.doubts.is_empty())
 }
+
+pub fn bold_if(is_bold: Bool, text: Str) -> Text {
+  if is_bold { "<b>{text}</b>" } else { text }
+}

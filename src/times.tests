@@ -2,7 +2,7 @@
 import random
 import ./carry
 import ./marks
-import ./samples { expect_sure, expect_weak, glossary_of }
+import ./samples { bold_if, expect_sure, expect_weak, glossary_of }
 
 const roads = "roads=carreteras; close=cierran"
 const leave = "leave=salga; before=antes"
@@ -65,10 +65,6 @@ fn Time.spelled(self, spelling: Spelling) -> Text {
 }
 
 data KeptTime { original: Spelling, translation: Spelling, is_bold: Bool }
-
-fn bold_if(is_bold: Bool, text: Str) -> Text {
-  if is_bold { "<b>{text}</b>" } else { text }
-}
 
 test "different times are each marked whole, in any spelling and order" (
   times: Map<Time, KeptTime>,
