@@ -23,6 +23,7 @@
 - Case never matters in the glossary. Accents do, except in Greek, Arabic and Hebrew.
 - A name is a word of two or more letters that starts with a capital in both texts, and isn't a common English word like "Do" or "No".
 - Numbers match in any script's digits and with any grouping: 132 500 equals ١٣٢٥٠٠, and 2.5 equals 2,5. A comma or a dot before exactly three digits is read as grouping. A phone number matches only as a whole.
+- Where a span of the original begins or ends on either side of the space between two groups of digits, that space parts two numbers. Wherever the translation has that same whole run of digits, with a space at the same place, it's parted there too.
 - "am" or "pm" after a number, with nothing or only white space between, is a word that counts, and never a name. It pairs by the glossary, or with the same "am" or "pm" after the same number, in either case. The verb "am" doesn't count.
 - Addresses match with or without `https://` and `www.`.
 - A longer glossary phrase beats a shorter one, unless a span covers only part of it.

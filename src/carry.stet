@@ -1,5 +1,6 @@
 // Carries the spans of one original onto its translation.
 import ./anchors { Alignment }
+import ./digit_runs
 import ./doubts { Doubt }
 import ./edges
 import ./glossary { Glossary }
@@ -9,7 +10,6 @@ import ./placement { Outcome, Request }
 import ./punctuation
 import ./ranges { Range }
 import ./removal
-import ./words { Passage }
 
 // What became of one span of the original. Only a placed span can have doubts.
 pub data Verdict { span: Span, outcome: Outcome, doubts: List<Doubt> }
@@ -19,8 +19,11 @@ pub fn Verdict.needs_review(self) -> Bool { @outcome is not :placed(_) or not @d
 pub data Carried { marked: Text, verdicts: List<Verdict> }
 
 fn align(original: Marked, translation_text: Str, glossary: Glossary) -> Alignment {
-  passage = Passage(original.text)
-  translation = Passage(translation_text)
+  (passage, translation) = digit_runs.read_passages(
+    original.text,
+    original.spans.map(span => span.range),
+    translation_text,
+  )
   spans = original.spans.map(span => passage.words_in(span.range))
   pairing = pairs.pair_words(passage, translation, glossary, spans)
   Alignment { original: passage, translation, pairing }

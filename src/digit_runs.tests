@@ -22,6 +22,20 @@ test "a phone number doesn't match inside a longer one" {
   expect carried.verdicts[0].outcome == :no_pair
 }
 
+test "the translation isn't parted where it has no space" {
+  carried = carry.carry(marks.parse("{link} 24/7"), "132 50024/7", glossary_of(""))
+  expect carried.verdicts[0].outcome == :no_pair
+}
+
+test "a mark that isn't at a space doesn't part a number" {
+  expect_sure("Call <b>13</b>2 500", "Llame al <b>132 500</b>")
+  expect_sure("Call <b>132</b>-500", "Llame al <b>132 500</b>")
+}
+
+test "a marked time is parted from the year before it" {
+  expect_sure("8 Jan 2027 <b>10 am</b>", each("8 ene 2027 <b>10 am</b>", "<b>10am</b>, 8 ene 2027"))
+}
+
 test "a span isn't sure if it takes in an outside number that was split, joined or repeated" {
   (original, translation) = each(
     ("<b>Call now</b> 132 500 24 hours", "Llame al 132 500 ahora las 24 horas"),

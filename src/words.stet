@@ -15,7 +15,9 @@ pub data Word {
 
 pub data Passage { text: Text, words: List<Word> }
 
-pub fn Passage.new(text: Str) -> Passage { Passage { text, words: split(text) } }
+pub fn Passage.new(text: Str, partings: Set<Size> = Set()) -> Passage {
+  Passage { text, words: split(text, partings) }
+}
 
 // Returns the bytes from the first of these words to the last. There has to be at least one.
 pub fn Passage.bytes_of(self, part: Range) -> Range {
@@ -136,9 +138,9 @@ fn joint(before: Str, separator: Char, after: Str) -> Str? {
 }
 
 // Returns the size and the key of the number that the glyphs start with.
-fn read_number(glyphs: [Glyph]) -> (Size, Text) {
+fn read_number(glyphs: [Glyph], partings: Set<Size>) -> (Size, Text) {
   var key = leading_digits(glyphs), size = key.size
-  while glyphs.get(size) is some(separator) {
+  while glyphs.get(size) is some(separator) and not partings.has(separator.range.start) {
     digits = leading_digits(glyphs[size + 1..])
     key += (joint(key, separator.base, digits) else break) + digits
     size += 1 + digits.size
@@ -199,7 +201,8 @@ fn range_of(glyphs: [Glyph]) -> Range {
   Range { start: glyphs[0].range.start, end: glyphs[glyphs.size - 1].range.end }
 }
 
-pub fn split(text: Str) -> List<Word> {
+// `partings` are the byte offsets of spaces that are known to part two numbers.
+pub fn split(text: Str, partings: Set<Size> = Set()) -> List<Word> {
   glyphs = glyphs_of(text)
   var words = List<Word>(), at = 0
   while at < glyphs.size {
@@ -212,7 +215,7 @@ pub fn split(text: Str) -> List<Word> {
       add_word(edit words, text, rest[..size], :address, key)
       at += size
     } else if unicode.is_digit(rest[0].base) {
-      (size, key) = read_number(rest)
+      (size, key) = read_number(rest, partings)
       add_word(edit words, text, rest[..size], :number, key)
       at += size
     } else if unicode.is_letter(rest[0].base) {
