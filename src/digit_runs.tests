@@ -46,6 +46,14 @@ test "a span isn't sure if it takes in an outside number that was split, joined 
   expect carried.verdicts[0].doubts == [:mixed]
 }
 
+test "a number that translates a word of the span isn't an outside one" {
+  expect_sure(
+    "<b>Store two litres</b>. Call 132 500 24 hours a day.",
+    "<b>Guarde 2 litros</b>. Llame al 132 500 las 24 horas.",
+    "store=guarde; litres=litros",
+  )
+}
+
 // No spelling is part of another number's, so a search of the text tells them apart.
 table Number | text: Str      | respelled: Str {
   ses        | "132 500"      | "13 25 00"

@@ -1,6 +1,7 @@
 // Says why a placed span needs a reviewer. A match is weak if it has any doubt. All ranges count
 // words.
 import ./anchors { Alignment, Anchored }
+import ./digit_runs { Run }
 import ./edges
 import ./english
 import ./ranges { Range }
@@ -57,6 +58,28 @@ fn is_mixed(alignment: Alignment, span: Range, stretch: Range) -> Bool {
   })
 }
 
+// A number from outside the span has no pair if the translation repeats it, or if one text runs it
+// together with another. Its digits still give it away.
+fn has_outside_number(alignment: Alignment, span: Range, stretch: Range) -> Bool {
+  Alignment { original, translation, pairing } = alignment
+  var unpaired = List<Run>()
+  for at in stretch.start..stretch.end {
+    word = translation.words[at]
+    if word.kind == :number and pairing.owners.translation[at] is none {
+      unpaired.push(Run(word, translation.text))
+    }
+  }
+
+  if unpaired.is_empty() { return false }
+  for at, word in original.words {
+    if word.kind != :number or span.start <= at < span.end { continue }
+    outside = Run(word, original.text)
+    if unpaired.any(run => run.may_share_number(outside)) { return true }
+  }
+
+  false
+}
+
 fn applies(doubt: Doubt, alignment: Alignment, anchored: Anchored, stretch: Range) -> Bool {
   span = anchored.span
   match doubt {
@@ -66,7 +89,7 @@ fn applies(doubt: Doubt, alignment: Alignment, anchored: Anchored, stretch: Rang
     :unsure_edges => has_unsure_edges(alignment, anchored, stretch)
     :ambiguous => is_ambiguous(anchored, stretch)
     :stray => alignment.pairs_in(span).any(pair => pair.is_stray)
-    :mixed => is_mixed(alignment, span, stretch)
+    :mixed => is_mixed(alignment, span, stretch) or has_outside_number(alignment, span, stretch)
     :too_long => stretch.size() > 2 * alignment.translated_size(span.size() + 1)
     :narrowed => stretch != edges.widen(alignment, anchored)
   }
