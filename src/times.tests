@@ -34,6 +34,12 @@ test "a time keeps its own number, when another time has the same one" {
   expect_sure("Open 6 am to <b>6 pm</b>.", "Abre hasta las <b>6 pm</b> desde las 6 am.")
 }
 
+test "a translated pm isn't sure with the number of another time" {
+  original = marks.parse("Open 6 am to <b>6 pm</b>.")
+  carried = carry.carry(original, "上午6点至下午6点开放", glossary_of("am=上午; pm=下午"))
+  expect carried.verdicts[0].doubts == [:ambiguous]
+}
+
 test "a whole clause accounts for an unpaired am or pm, as for any word that counts" {
   expect_sure("<b>Leave before 6 am</b>.", "<b>Salga antes de las 6 de la mañana</b>.", leave)
   expect_sure("<b>Leave before 6 pm</b>.", "<b>Salga antes de las 6 de la tarde</b>.", leave)
