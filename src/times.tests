@@ -124,3 +124,32 @@ test "an am or a pm pairs only with that of the same time" (
   carried = carry.carry(marks.parse(original), other.spelled(other_spelling), glossary_of(""))
   expect (carried.verdicts[0].outcome is :placed(_)) == (time == other)
 }
+
+// # stands for the number.
+table Language | am: Str          | pm: Str         | joint: Str {
+  spanish      | "# de la mañana" | "# de la tarde" | " y "
+  chinese      | "上午#点"        | "下午#点"       | "和"
+  korean       | "오전 #시"       | "오후 #시"      | " 및 "
+  vietnamese   | "# giờ sáng"     | "# giờ chiều"   | " và "
+}
+
+const halves =
+  "am=de la mañana; pm=de la tarde; am=上午; pm=下午; am=오전; pm=오후; am=sáng; pm=chiều"
+
+test "of two translated times, a sure span has nothing of the other" {
+  language = each(Language.all)
+  marks_morning = each(false, true)
+  evening_hour = each("6", "7")
+  morning = language.am.replace("#", "6")
+  evening = language.pm.replace("#", evening_hour)
+  original =
+    "At {bold_if(marks_morning, "6 am")} and {bold_if(not marks_morning, "{evening_hour} pm")}"
+  translation = each([morning, evening], [evening, morning]).join(language.joint)
+
+  verdict = carry.carry(marks.parse(original), translation, glossary_of(halves)).verdicts[0]
+  if evening_hour != "6" { expect not verdict.needs_review() }
+  if verdict.outcome is :placed(stretch) and not verdict.needs_review() {
+    own = if marks_morning { morning } else { evening }
+    expect own.contains(stretch.of_text(translation))
+  }
+}
