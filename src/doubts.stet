@@ -45,6 +45,32 @@ fn is_ambiguous(anchored: Anchored, stretch: Range) -> Bool {
   }))
 }
 
+// Returns true if the translation of a time's "am" or "pm" is nearer to an equal number outside the
+// stretch than to its own. Neighbors alone can swap the sixes of "6 am to 6 pm".
+fn has_nearer_hour(alignment: Alignment, span: Range, stretch: Range) -> Bool {
+  Alignment { original, translation, .. } = alignment
+  for at in span.start + 1..span.end {
+    if original.words[at].kind != :meridiem { continue }
+    pairs = alignment.pairs_in(Range { start: at - 1, end: at + 1 })
+    [hour, half] = pairs.map(pair => pair.words.translation) else continue
+
+    // Of two numbers that are equally near, the one before counts as nearer, as in English.
+    nearer = if hour.end <= half.start {
+      Range { start: half.end, end: half.end + (half.start - hour.end) }
+    } else {
+      Range { start: max(half.start - (hour.start - half.end) - 1, 0), end: half.start }
+    }
+
+    clause = translation.whole_clauses(half)
+    for other in max(nearer.start, clause.start)..min(nearer.end, clause.end) {
+      is_outside = other < stretch.start or other >= stretch.end
+      if is_outside and translation.words[other].key == original.words[at - 1].key { return true }
+    }
+  }
+
+  false
+}
+
 // This also finds a glossary phrase that's only partly in the span.
 fn is_mixed(alignment: Alignment, span: Range, stretch: Range) -> Bool {
   alignment.pairing.owners.translation[stretch.start..stretch.end].any(owner => {
@@ -87,7 +113,7 @@ fn applies(doubt: Doubt, alignment: Alignment, anchored: Anchored, stretch: Rang
     :lost_number => alignment.unpaired_in(span).any(word => word.kind is :number | :address)
     :few_pairs => has_few_pairs(alignment, span)
     :unsure_edges => has_unsure_edges(alignment, anchored, stretch)
-    :ambiguous => is_ambiguous(anchored, stretch)
+    :ambiguous => is_ambiguous(anchored, stretch) or has_nearer_hour(alignment, span, stretch)
     :stray => alignment.pairs_in(span).any(pair => pair.is_stray)
     :mixed => is_mixed(alignment, span, stretch) or has_outside_number(alignment, span, stretch)
     :too_long => stretch.size() > 2 * alignment.translated_size(span.size() + 1)
