@@ -4,7 +4,6 @@
 - **Which marks?** The spec doesn't name a format. Marks are the HTML tags `<b>`, `<strong>` and `<a …>`, because Markdown's `**` can't be told from a translator's own asterisks.
 - **Should a weak match be marked before it's reviewed?** It is, and its notice is flagged, so that the reviewer corrects a proposal instead of starting from nothing.
 - **What if a translation has something like a tag in it,** such as `<b>` or `<SUBURB>`? The run is refused. Escaping it would change the translation, and leaving it would make the added marks impossible to tell apart.
-- **Should an "am" or "pm" with no pair always go to review,** as a "not" does? It follows the usual rules for a word that counts, so a whole clause that went to a whole clause can be sure without it. `<b>Leave before 6 am</b>.` is then sure even if the translator left out the time of day, or wrote "6 pm".
 
 ## Rules that must always hold
 1. Removing the added marks gives back the translation exactly.
@@ -13,7 +12,7 @@
 4. A span with no supporting word pair is never placed.
 5. A weak match always reaches the reviewer. In particular, a "not" or a number never drops out of a span unnoticed.
 6. A run never overwrites the files that it was given to read.
-7. A time's "am" or "pm" never drops out of a span unnoticed.
+7. A time's "am" or "pm" never drops out of a span unnoticed. One with no pair always goes to review, as a "not" does.
 8. A sure span never takes in a number that the original has outside that span, beyond a space.
 
 ## Other rules

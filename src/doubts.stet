@@ -9,6 +9,7 @@ import ./ranges { Range }
 pub table Doubt | message: Str {
   lost_negation | "a negation has no pair"
   lost_number   | "a number or an address has no pair"
+  lost_meridiem | "a time's am or pm has no pair"
   few_pairs     | "fewer than half of its words have a pair"
   unsure_edges  | "words with no pair leave its edges unsure"
   ambiguous     | "a repeated word could be paired another way"
@@ -111,6 +112,7 @@ fn applies(doubt: Doubt, alignment: Alignment, anchored: Anchored, stretch: Rang
   match doubt {
     :lost_negation => alignment.unpaired_in(span).any(word => english.is_negation(word.key))
     :lost_number => alignment.unpaired_in(span).any(word => word.kind is :number | :address)
+    :lost_meridiem => alignment.unpaired_in(span).any(word => word.kind == :meridiem)
     :few_pairs => has_few_pairs(alignment, span)
     :unsure_edges => has_unsure_edges(alignment, anchored, stretch)
     :ambiguous => is_ambiguous(anchored, stretch) or has_nearer_hour(alignment, span, stretch)

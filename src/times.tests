@@ -40,9 +40,18 @@ test "a translated pm isn't sure with the number of another time" {
   expect carried.verdicts[0].doubts == [:ambiguous]
 }
 
-test "a whole clause accounts for an unpaired am or pm, as for any word that counts" {
-  expect_sure("<b>Leave before 6 am</b>.", "<b>Salga antes de las 6 de la mañana</b>.", leave)
-  expect_sure("<b>Leave before 6 pm</b>.", "<b>Salga antes de las 6 de la tarde</b>.", leave)
+test "an unpaired am or pm goes to review, even in a whole clause" {
+  (half, other) = each(("am", "pm"), ("pm", "am"))
+  original = marks.parse("<b>Leave before 6 {half}</b>.")
+  expected = "<b>Salga antes de las 6{each(" {other}", "", " de la mañana")}</b>."
+  carried = carry.carry(original, marks.parse(expected).text, glossary_of(leave))
+  expect carried.marked == expected and carried.verdicts[0].doubts == [:lost_meridiem]
+}
+
+test "a whole clause is sure once its am or pm has a pair" {
+  original = "<b>Leave before 6 pm</b>."
+  expect_sure(original, "<b>Salga antes de las 6 pm</b>.", leave)
+  expect_sure(original, "<b>Salga antes de las 6 de la tarde</b>.", "{leave}; pm=de la tarde")
 }
 
 type Half = am | pm
@@ -97,6 +106,7 @@ test "a sure span has its time of day, and am and pm get the same doubts" (
     "Salga antes de las {hour.text} del día.",
     "Del día, salga antes de las {hour.text}.",
     "Salga antes de las {hour.text}, del día.",
+    "Salga antes de las {hour.text}.",
   )
   has_row = each(false, true)
   doubts = Half.all.map(half => {
