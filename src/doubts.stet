@@ -19,6 +19,18 @@ pub table Doubt | message: Str {
   narrowed      | "it was narrowed to keep clear of another span"
 }
 
+// This looks at fillers too, since the "a" of "a.m." is one.
+fn has_lost_meridiem(alignment: Alignment, span: Range) -> Bool {
+  Alignment { original, pairing, .. } = alignment
+  for at in span.start..span.end {
+    if pairing.owners.original[at] is none and english.is_time_of_day(original.words, at) {
+      return true
+    }
+  }
+
+  false
+}
+
 fn has_few_pairs(alignment: Alignment, span: Range) -> Bool {
   meaningful =
     alignment.original.words[span.start..span.end].count(word => not english.is_filler(word))
@@ -112,7 +124,7 @@ fn applies(doubt: Doubt, alignment: Alignment, anchored: Anchored, stretch: Rang
   match doubt {
     :lost_negation => alignment.unpaired_in(span).any(word => english.is_negation(word.key))
     :lost_number => alignment.unpaired_in(span).any(word => word.kind is :number | :address)
-    :lost_meridiem => alignment.unpaired_in(span).any(word => word.kind == :meridiem)
+    :lost_meridiem => has_lost_meridiem(alignment, span)
     :few_pairs => has_few_pairs(alignment, span)
     :unsure_edges => has_unsure_edges(alignment, anchored, stretch)
     :ambiguous => is_ambiguous(anchored, stretch) or has_nearer_hour(alignment, span, stretch)

@@ -18,3 +18,18 @@ fn word_set(list: Str) -> Set<Text> { Set.of(list.words().map(word => "{word}"))
 pub fn is_filler(word: Word) -> Bool { word.kind == :letters and fillers.has(word.key) }
 
 pub fn is_negation(key: Str) -> Bool { negations.has(key) }
+
+// "6 a.m." is split into three words, and this recognizes the second.
+fn starts_dotted_meridiem(words: [Word], at: Int) -> Bool {
+  0 < at < words.size - 1
+    and words[at - 1].kind == :number
+    and words[at].key is "a" | "p"
+    and words[at + 1].key == "m"
+}
+
+// Returns true for the "am" or "pm" of a time, and for each letter of its "a.m." or "p.m.".
+pub fn is_time_of_day(words: [Word], at: Size) -> Bool {
+  words[at].kind == :meridiem
+    or starts_dotted_meridiem(words, at)
+    or starts_dotted_meridiem(words, at - 1)
+}

@@ -54,6 +54,18 @@ test "a whole clause is sure once its am or pm has a pair" {
   expect_sure(original, "<b>Salga antes de las 6 de la tarde</b>.", "{leave}; pm=de la tarde")
 }
 
+test "a.m. or p.m. with dots goes to review until the glossary pairs it" {
+  (half, other) = each(("a.m.", "p.m."), ("p.m.", "a.m."))
+  original = "<b>Leave before 6 {half}</b>"
+  entries = "{leave}; {each("", "m=m")}"
+  expect_weak(original, "<b>Salga antes de las 6{each(".", " {other}")}</b>", entries)
+  expect_sure(original, "<b>Salga antes de las 6 del día.</b>", "{entries}; {half}=del día")
+}
+
+test "the article a after a number isn't a time of day" {
+  expect_sure("<b>Pay $6 a month</b>.", "<b>Pague $6 al mes</b>.", "pay=pague; month=mes")
+}
+
 type Half = am | pm
 
 table Hour      | text: Str {
