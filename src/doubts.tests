@@ -33,6 +33,25 @@ test "a negation or a number with no pair is never sure" {
   expect doubts("<b>Call ses.gov.au today</b>", "Llame a ses.gov hoy", entries) == [:lost_number]
 }
 
+test "every negation is known, with any apostrophe" {
+  negation = each(
+    "No",
+    "Not",
+    "NEVER",
+    "Nor",
+    "None",
+    "Nothing",
+    "Nobody",
+    "Cannot",
+    "Without",
+    "Don't",
+    "Can\u{2019}t",
+    "Won\u{2bc}t",
+  )
+  expect doubts("<b>{negation} drive today</b>", "Usted conduzca hoy", "drive=conduzca; today=hoy")
+    == [:lost_negation]
+}
+
 test "an unpaired word in part of a clause leaves the edges unsure" {
   expect doubts("Wear <b>sturdy shoes</b>", "Use zapatos resistentes", "wear=use; shoes=zapatos")
     == [:unsure_edges]

@@ -17,7 +17,8 @@ fn word_set(list: Str) -> Set<Text> { Set.of(list.words().map(word => "{word}"))
 // The verb in "I am" is a filler, and the same letters in "6 am" aren't.
 pub fn is_filler(word: Word) -> Bool { word.kind == :letters and fillers.has(word.key) }
 
-pub fn is_negation(key: Str) -> Bool { negations.has(key) }
+// One apostrophe, U+02BC, counts as a letter, so a contraction that's typed with it stays whole.
+pub fn is_negation(key: Str) -> Bool { negations.has(key) or key.ends_with("n\u{2bc}t") }
 
 // "6 a.m." is split into three words, and this recognizes the second.
 fn starts_dotted_meridiem(words: [Word], at: Int) -> Bool {
