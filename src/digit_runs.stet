@@ -31,6 +31,8 @@ pub fn read_passages(
   spans: [Range],
   translation_text: Str,
 ) -> (Passage, Passage) {
+  claim result.0.text == original_text and result.1.text == translation_text
+
   original = Passage(original_text)
   span_edges = Set.of(spans.flat_map(span => [span.start, span.end]))
   var in_original = Set<Size>(), places_by_run = Map<Text, Set<Size>>()

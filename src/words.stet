@@ -13,9 +13,28 @@ pub data Word {
   sentence: Size,
 }
 
-pub data Passage { text: Text, words: List<Word> }
+pub type Passage { pub readonly text: Text, pub readonly words: List<Word> }
+  claim are_in_order(@words), are_times_whole(@words)
+
+// No word is empty, and each ends before any later one starts.
+spec fn are_in_order(words: [Word]) -> Bool {
+  every later in 0..words.size {
+    words[later].range.start < words[later].range.end
+      and every earlier in 0..later { words[earlier].range.end <= words[later].range.start }
+  }
+}
+
+spec fn are_times_whole(words: [Word]) -> Bool {
+  every at in 0..words.size {
+    if words[at].kind == :meridiem {
+      at > 0 and words[at - 1].kind == :number and words[at].key is "am" | "pm"
+    }
+  }
+}
 
 pub fn Passage.new(text: Str, partings: Set<Size> = Set()) -> Passage {
+  claim result.text == text
+
   Passage { text, words: split(text, partings) }
 }
 
@@ -32,6 +51,11 @@ pub fn Passage.keys(self, part: Range) -> List<Text> {
 
 // Returns the words that lie at least partly in these bytes.
 pub fn Passage.words_in(self, bytes: Range) -> Range {
+  claim result.end <= @words.size
+  claim every at, word in @words {
+    (result.start <= at < result.end) == word.range.overlaps(bytes)
+  }
+
   start = @words.partition_point(word => word.range.end <= bytes.start)
   Range { start, end: start + @words[start..].partition_point(word => word.range.overlaps(bytes)) }
 }
@@ -69,9 +93,20 @@ const sentence_ends: List<Char> = "!?。！？؟۔।॥።។။\n\r\u{2028}\u{
 const clause_ends: List<Char> = ",;:()[]–—…•|、，；：（）،؛፣፤၊·".char_list()
 const address_symbols: List<Char> = ".-_/:@?=&#%+~".char_list()
 
+spec fn are_glyphs_in_order(glyphs: [Glyph]) -> Bool {
+  every later in 0..glyphs.size {
+    glyphs[later].range.start < glyphs[later].range.end
+      and every earlier in 0..later { glyphs[earlier].range.end <= glyphs[later].range.start }
+  }
+}
+
 fn glyphs_of(text: Str) -> List<Glyph> {
+  claim are_glyphs_in_order(result)
+
   var glyphs = List<Glyph>(), start: Size = 0
   for grapheme in unicode.graphemes(text) {
+    invariant are_glyphs_in_order(glyphs), every glyph in glyphs { glyph.range.end <= start }
+
     var rest = grapheme
     base = rest.next_char() else panic("a grapheme isn't empty")
     glyphs.push(Glyph { range: Range { start, end: start + grapheme.size }, base })
@@ -184,6 +219,10 @@ fn pause_for(between: Str, next: Char) -> Pause {
 }
 
 fn add_word(edit words: List<Word>, text: Str, glyphs: [Glyph], kind: Kind, take key: Text) {
+  claim words.size == old words.size + 1 and words[..words.size - 1] == old words
+  claim words[words.size - 1].range == range_of(glyphs)
+  claim words[words.size - 1].kind == kind and words[words.size - 1].key == old key
+
   range = range_of(glyphs)
   (clause, sentence) = match words.last() {
     none => (0, 0)
@@ -203,9 +242,15 @@ fn range_of(glyphs: [Glyph]) -> Range {
 
 // `partings` are the byte offsets of spaces that are known to part two numbers.
 pub fn split(text: Str, partings: Set<Size> = Set()) -> List<Word> {
+  claim are_in_order(result), are_times_whole(result)
+
   glyphs = glyphs_of(text)
   var words = List<Word>(), at = 0
   while at < glyphs.size {
+    invariant are_in_order(words), are_times_whole(words)
+    invariant 0 <= at <= glyphs.size
+    invariant every word in words { at > 0 and word.range.end <= glyphs[at - 1].range.end }
+
     rest = glyphs[at..]
 
     // Only the first word of a run like a-b-c is tried as an address, so that it's scanned once.
