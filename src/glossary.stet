@@ -22,7 +22,43 @@ pub data Hit { entry: Size, words: Range }
 
 pub type NoWords {}
 
+// The pattern is somewhere in the key, with letters before or after it only where it has a *.
+spec fn fits(pattern: Pattern, key: [u8]) -> Bool {
+  any start in 0..key.size + 1 {
+    appears_at(key, pattern.key, start)
+      and (pattern.allows_prefix or start == 0)
+      and (pattern.allows_ending or start + pattern.key.size == key.size)
+  }
+}
+
+// This part of the text is the phrase, word for word.
+spec fn spells(phrase: [Pattern], text: [Word], part: Range) -> Bool {
+  part.start < part.end <= text.size
+    and part.end - part.start == phrase.size
+    and every at, pattern in phrase { fits(pattern, text[part.start + at].key) }
+}
+
+pub spec fn Glossary.has_original(self, entry: Int, text: [Word], part: Range) -> Bool {
+  0 <= entry < @entries.size and spells(@entries[entry].original, text, part)
+}
+
+pub spec fn Glossary.has_translation(self, entry: Int, text: [Word], part: Range) -> Bool {
+  0 <= entry < @entries.size and spells(@entries[entry].translation, text, part)
+}
+
+// The phrase has the words that were written in the list, and no * that wasn't.
+spec fn is_written_as(phrase: [Pattern], text: [u8], parts: [Word]) -> Bool {
+  phrase.size == parts.size and every at, pattern in phrase {
+    Range { start, end } = parts[at].range
+    pattern.key == parts[at].key
+      and pattern.allows_prefix == (text.get(start - 1) == '*')
+      and pattern.allows_ending == (text.get(end) == '*')
+  }
+}
+
 fn parse_phrase(text: Str) -> Phrase {
+  claim if succeeds { is_written_as(result, text, words.split(text)) }
+
   parts = words.split(text)
   var patterns = List<Pattern>()
   for index, word in parts {
@@ -38,6 +74,10 @@ fn parse_phrase(text: Str) -> Phrase {
 }
 
 fn Pattern.matches(self, key: Str) -> Bool {
+  claim result == fits(self, key)
+
+  prove if key.starts_with(@key) { appears_at(key, @key, 0) }
+  prove if key.ends_with(@key) { appears_at(key, @key, key.size - @key.size) }
   match (@allows_prefix, @allows_ending) {
     (false, false) => key == @key
     (false, true) => key.starts_with(@key)
@@ -48,7 +88,11 @@ fn Pattern.matches(self, key: Str) -> Bool {
 
 // A phrase runs across punctuation only where the list has some too.
 fn match_at(phrase: Phrase, text: [Word], start: Size) -> Range? {
+  claim if result is some(part) { spells(phrase, text, part) }
+
   for index, pattern in phrase {
+    invariant index == 0 or start + index <= text.size
+
     word = try text.get(start + index)
     follows_pause = index > 0 and text[start + index - 1].clause != word.clause
     if not pattern.matches(word.key) or (follows_pause and not pattern.follows_pause) {
@@ -62,6 +106,14 @@ fn match_at(phrase: Phrase, text: [Word], start: Size) -> Range? {
 pub fn Glossary.new() -> Glossary { Glossary {} }
 
 pub fn Glossary.add(edit self, original: Str, translation: Str) {
+  claim if fails { @entries == old @entries }
+  claim if succeeds {
+    added = @entries[@entries.size - 1]
+    @entries == old @entries + [added]
+      and is_written_as(added.original, original, words.split(original))
+      and is_written_as(added.translation, translation, words.split(translation))
+  }
+
   entry = Entry { original: parse_phrase(original), translation: parse_phrase(translation) }
   first = entry.original[0]
   start = if first.allows_prefix { "" } else { first.key[..] }
@@ -72,6 +124,8 @@ pub fn Glossary.add(edit self, original: Str, translation: Str) {
 
 // Finds every entry's original, from left to right. The hits may overlap.
 pub fn Glossary.find_originals(self, text: [Word]) -> List<Hit> {
+  claim every hit in result { @has_original(hit.entry, text, hit.words) }
+
   var hits = List<Hit>()
   for at, word in text {
     for size in 0..=min(word.key.size, @longest_start) {
@@ -86,6 +140,8 @@ pub fn Glossary.find_originals(self, text: [Word]) -> List<Hit> {
 
 // Finds the translations of the entries that `originals` name, from left to right.
 pub fn Glossary.find_translations(self, text: [Word], originals: [Hit]) -> List<Hit> {
+  claim every hit in result { @has_translation(hit.entry, text, hit.words) }
+
   wanted = Set.of(originals.map(hit => hit.entry))
   var hits = List<Hit>()
   for at in 0..text.size {

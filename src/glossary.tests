@@ -46,3 +46,42 @@ test "each side of an entry needs a word" {
   expect glossary.add("*", "agua") fails NoWords {}
   expect glossary.add("water", "") fails NoWords {}
 }
+
+// Each of these is the start, the end or the middle of another.
+type Stem = a | b | ab | ba | aba
+
+data Starred { before: Bool, stem: Stem, after: Bool }
+
+type Row = List<Starred> where 1 <= it.size <= 2
+
+fn Starred.written(self) -> Text {
+  "{if @before { "*" } else { "" }}{@stem.name}{if @after { "*" } else { "" }}"
+}
+
+// Tries every prefix and ending that a stem can have.
+fn Starred.stands_for(self, word: Stem) -> Bool {
+  extras: List<Text> = ["", "a", "b", "ab", "ba"]
+  prefixes = if @before { extras[..] } else { extras[..1] }
+  endings = if @after { extras[..] } else { extras[..1] }
+  prefixes.any(prefix => endings.any(ending => "{prefix}{@stem.name}{ending}" == word.name))
+}
+
+// The claims would allow a search that misses an entry.
+test "the search finds all that a plain one does" (rows: List<Row>, stems: List<Stem>) {
+  var glossary = Glossary(), expected = List<Hit>()
+  for entry, row in rows {
+    phrase = row.map(word => word.written()).join(" ")
+    glossary.add(phrase, phrase)
+    for start in 0..=stems.size - row.size {
+      if List.filled_by(row.size, at => row[at].stands_for(stems[start + at])).all(fits => fits) {
+        expected.push(Hit { entry, words: Range { start, end: start + row.size } })
+      }
+    }
+  }
+
+  text = words.split(stems.map(stem => stem.name).join(" "))
+  originals = glossary.find_originals(text)
+  for hits in [originals, glossary.find_translations(text, originals)] {
+    expect hits.sorted_by(hit => (hit.entry, hit.words.start)) == expected
+  }
+}
