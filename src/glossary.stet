@@ -46,6 +46,19 @@ pub spec fn Glossary.has_translation(self, entry: Int, text: [Word], part: Range
   0 <= entry < @entries.size and spells(@entries[entry].translation, text, part)
 }
 
+// One entry has this part of the original on one side, and that of the translation on the other.
+pub spec fn Glossary.has_entry(
+  self,
+  original: [Word],
+  from: Range,
+  translation: [Word],
+  to: Range,
+) -> Bool {
+  any entry in 0..@entries.size {
+    @has_original(entry, original, from) and @has_translation(entry, translation, to)
+  }
+}
+
 // The phrase has the words that were written in the list, and no * that wasn't.
 spec fn is_written_as(phrase: [Pattern], text: [u8], parts: [Word]) -> Bool {
   phrase.size == parts.size and every at, pattern in phrase {
