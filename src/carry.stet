@@ -19,6 +19,11 @@ pub fn Verdict.needs_review(self) -> Bool { @outcome is not :placed(_) or not @d
 pub data Carried { marked: Text, verdicts: List<Verdict> }
 
 fn align(original: Marked, translation_text: Str, glossary: Glossary) -> Alignment {
+  claim result.original.text == original.text and result.translation.text == translation_text
+  claim every pair in result.pairing.pairs {
+    pair.words.is_genuine(result.original, result.translation, glossary)
+  }
+
   (passage, translation) = digit_runs.read_passages(
     original.text,
     original.spans.map(span => span.range),
@@ -72,6 +77,20 @@ fn Verdict.placed_span(self) -> Span? {
   Span { ..@span, range: stretch }
 }
 
+// Some words of the span have a real counterpart in the stretch.
+spec fn has_evidence(alignment: Alignment, glossary: Glossary, span: Span, stretch: Range) -> Bool {
+  Alignment { original, translation, pairing } = alignment
+  any pair in pairing.pairs {
+    Match { original: from, translation: to } = pair.words
+    pair.words.is_genuine(original, translation, glossary)
+      and original.words[from.start].range.start < span.range.end
+      and span.range.start < original.words[from.end - 1].range.end
+      and span.range.start < span.range.end
+      and stretch.start <= translation.words[to.start].range.start
+      and translation.words[to.end - 1].range.end <= stretch.end
+  }
+}
+
 pub fn carry(original: Marked, translation: PlainText, glossary: Glossary) -> Carried {
   claim removal.without_tags(result.marked) == translation.bytes
 
@@ -81,8 +100,7 @@ pub fn carry(original: Marked, translation: PlainText, glossary: Glossary) -> Ca
 
   claim every verdict in result.verdicts {
     if verdict.outcome is :placed(stretch) {
-      pairs_in_bytes(align(original, translation, glossary))
-        .any(pair => placement.is_evidence(pair, verdict.span, stretch))
+      has_evidence(align(original, translation, glossary), glossary, verdict.span, stretch)
     }
   }
 

@@ -1,5 +1,6 @@
 // Pairs words of an original with words of its translation. Where a term occurs more than once, its
 // neighbors decide which occurrence goes with which.
+import ./evidence
 import ./glossary { Glossary }
 import ./neighbors
 import ./ranges { Range }
@@ -15,6 +16,15 @@ const clear_lead = 2
 
 // Both ranges count words.
 pub data Match { original: Range, translation: Range }
+
+pub spec fn Match.is_genuine(
+  self,
+  original: Passage,
+  translation: Passage,
+  glossary: Glossary,
+) -> Bool {
+  evidence.is_genuine(original, @original, translation, @translation, glossary)
+}
 
 pub data Pair {
   words: Match,
@@ -48,14 +58,24 @@ fn candidates_for(
   glossary: Glossary,
   span_edges: Set<Size>,
 ) -> List<Candidate> {
+  claim every candidate in result { candidate.words.is_genuine(original, translation, glossary) }
+
   shared = terms.find_shared(original, translation, glossary)
   around_original = neighbors.survey(shared.original, original.words)
   around_translation = neighbors.survey(shared.translation, translation.words)
   var by_term = Map<Size, List<Size>>()
-  for index, mention in shared.translation { by_term.get_or_insert(mention.term, []).push(index) }
+  for index, mention in shared.translation {
+    invariant every term, indexes in by_term {
+      every each in indexes { each < index and shared.translation[each].term == term }
+    }
+
+    by_term.get_or_insert(mention.term, []).push(index)
+  }
 
   var candidates = List<Candidate>()
   for index, mention in shared.original {
+    invariant every each in candidates { each.words.is_genuine(original, translation, glossary) }
+
     occurrences = by_term.get(mention.term) else panic("a shared term is in both texts")
     expected = mention.words.start * translation.words.size / original.words.size
     middle = occurrences.partition_point(each => shared.translation[each].words.start < expected)
@@ -65,6 +85,8 @@ fn candidates_for(
     }
 
     for other in occurrences[max(middle - search_width, 0)..].first_items(2 * search_width) {
+      invariant every each in candidates { each.words.is_genuine(original, translation, glossary) }
+
       found = shared.translation[other].words
       candidates.push(Candidate {
         words: Match { original: mention.words, translation: found },
@@ -114,6 +136,8 @@ pub fn pair_words(
   glossary: Glossary,
   spans: [Range],
 ) -> Pairing {
+  claim every pair in result.pairs { pair.words.is_genuine(original, translation, glossary) }
+
   span_edges = Set.of(spans.flat_map(span => [span.start, span.end]))
   var candidates = candidates_for(original, translation, glossary, span_edges)
   candidates.sort_by(candidate => candidate.rank())
@@ -125,6 +149,8 @@ pub fn pair_words(
   }
 
   for candidate in candidates {
+    invariant every pair in pairs { pair.words.is_genuine(original, translation, glossary) }
+
     if not owners.of(candidate.words).is_empty() { continue }
     owners.assign(candidate.words, pairs.size)
     chosen.push(candidate)
@@ -132,9 +158,13 @@ pub fn pair_words(
   }
 
   for candidate in candidates {
+    invariant every pair in pairs { pair.words.is_genuine(original, translation, glossary) }
+
     winners = owners.of(candidate.words)
     if winners.any(winner => chosen[winner].clearly_beats(candidate)) { continue }
     for winner in winners {
+      invariant every pair in pairs { pair.words.is_genuine(original, translation, glossary) }
+
       if not candidate.words.overlaps_on_both_sides(pairs[winner].words) {
         pairs[winner].rivals.push(candidate.words)
       }

@@ -70,3 +70,21 @@ test "no word is in two pairs" (left: List<Token>, right: List<Token>) {
     }
   }
 }
+
+// Up to this size, every occurrence of a term is compared with every other.
+type ShortText = List<Token> where it.size <= search_width
+
+// The claims would allow a pairing with no pairs.
+test "two words that could be paired aren't both left over" (left: ShortText, right: ShortText) {
+  original = Passage(left.map(token => token.text).join(""))
+  translation = Passage(right.map(token => token.text).join(""))
+  owners = pair_words(original, translation, glossary_of("a=b; a b=a; b=b a"), []).owners
+  for from, word in original.words {
+    for to, other in translation.words {
+      can_pair = "{word.key}={other.key}" is "a=b" | "7=7"
+      if can_pair {
+        expect owners.original[from] is not none or owners.translation[to] is not none
+      }
+    }
+  }
+}
