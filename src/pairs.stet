@@ -103,7 +103,32 @@ fn candidates_for(
 // Says which pair, if any, each word is in.
 pub data Owners { original: List<Size?>, translation: List<Size?> }
 
+spec fn is_among(at: Int, part: Range) -> Bool { part.start <= at < part.end }
+
+// On one side, each pair has some words, and a word's owner is the pair that it's in.
+pub spec fn are_owners_of(owners: [Size?], parts: [Range]) -> Bool {
+  (every pair, part in parts {
+    part.start < part.end <= owners.size and every at in part.start..part.end { owners[at] == pair }
+  })
+    and every at, owner in owners {
+      if owner is some(pair) { pair < parts.size and is_among(at, parts[pair]) }
+    }
+}
+
+spec fn Owners.agree_with(self, pairs: [Pair]) -> Bool {
+  are_owners_of(@original, pairs.map(pair => pair.words.original))
+    and are_owners_of(@translation, pairs.map(pair => pair.words.translation))
+}
+
+spec fn is_free(owners: [Size?], part: Range) -> Bool {
+  every at in part.start..part.end { owners.get(at) == some(none) }
+}
+
 fn Owners.of(self, words: Match) -> List<Size> {
+  claim if result.is_empty() {
+    is_free(@original, words.original) and is_free(@translation, words.translation)
+  }
+
   var found = List<Size>()
   for owner in @original[words.original.start..words.original.end] {
     found.push_unique(owner else continue)
@@ -116,13 +141,23 @@ fn Owners.of(self, words: Match) -> List<Size> {
   found
 }
 
+spec fn is_assigned(after: [Size?], before: [Size?], part: Range, pair: Size) -> Bool {
+  after.size == before.size and every at in 0..after.size {
+    after[at] == if is_among(at, part) { pair } else { before[at] }
+  }
+}
+
 fn Owners.assign(edit self, words: Match, pair: Size) {
+  claim is_assigned(@original, old @original, words.original, pair)
+  claim is_assigned(@translation, old @translation, words.translation, pair)
+
   for at in words.original.start..words.original.end { @original[at] = pair }
   for at in words.translation.start..words.translation.end { @translation[at] = pair }
 }
 
 // No word is in two pairs.
-pub data Pairing { pairs: List<Pair>, owners: Owners }
+pub type Pairing { pub readonly pairs: List<Pair>, pub readonly owners: Owners }
+  claim @owners.agree_with(@pairs)
 
 fn Match.overlaps_on_both_sides(self, other: Match) -> Bool {
   @original.overlaps(other.original) and @translation.overlaps(other.translation)
@@ -150,6 +185,9 @@ pub fn pair_words(
 
   for candidate in candidates {
     invariant every pair in pairs { pair.words.is_genuine(original, translation, glossary) }
+    invariant owners.agree_with(pairs)
+    invariant owners.original.size == original.words.size
+    invariant owners.translation.size == translation.words.size
 
     if not owners.of(candidate.words).is_empty() { continue }
     owners.assign(candidate.words, pairs.size)
@@ -159,11 +197,13 @@ pub fn pair_words(
 
   for candidate in candidates {
     invariant every pair in pairs { pair.words.is_genuine(original, translation, glossary) }
+    invariant owners.agree_with(pairs)
 
     winners = owners.of(candidate.words)
     if winners.any(winner => chosen[winner].clearly_beats(candidate)) { continue }
     for winner in winners {
       invariant every pair in pairs { pair.words.is_genuine(original, translation, glossary) }
+      invariant owners.agree_with(pairs)
 
       if not candidate.words.overlaps_on_both_sides(pairs[winner].words) {
         pairs[winner].rivals.push(candidate.words)
