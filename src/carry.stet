@@ -10,6 +10,7 @@ import ./placement { Outcome, Request }
 import ./punctuation
 import ./ranges { Range }
 import ./removal
+import ./sureness
 
 // What became of one span of the original. Only a placed span can have doubts.
 pub data Verdict { span: Span, outcome: Outcome, doubts: List<Doubt> }
@@ -64,6 +65,10 @@ fn propose(alignment: Alignment, span: Span) -> List<Range> {
 }
 
 fn judge(alignment: Alignment, span: Span, outcome: Outcome) -> List<Doubt> {
+  claim if outcome is :placed(_) and has_vital_word_unpaired(alignment, span) {
+    not result.is_empty()
+  }
+
   :placed(stretch) = outcome else return []
   doubts.doubts_about(
     alignment,
@@ -91,6 +96,12 @@ spec fn has_evidence(alignment: Alignment, glossary: Glossary, span: Span, stret
   }
 }
 
+spec fn has_vital_word_unpaired(alignment: Alignment, span: Span) -> Bool {
+  any at, word in alignment.original.words {
+    word.range.overlaps(span.range) and sureness.is_lost(alignment, at)
+  }
+}
+
 pub fn carry(original: Marked, translation: PlainText, glossary: Glossary) -> Carried {
   claim removal.without_tags(result.marked) == translation.bytes
 
@@ -101,6 +112,12 @@ pub fn carry(original: Marked, translation: PlainText, glossary: Glossary) -> Ca
   claim every verdict in result.verdicts {
     if verdict.outcome is :placed(stretch) {
       has_evidence(align(original, translation, glossary), glossary, verdict.span, stretch)
+    }
+  }
+
+  claim every verdict in result.verdicts {
+    if has_vital_word_unpaired(align(original, translation, glossary), verdict.span) {
+      verdict.outcome is not :placed(_) or not verdict.doubts.is_empty()
     }
   }
 
@@ -121,6 +138,12 @@ pub fn carry(original: Marked, translation: PlainText, glossary: Glossary) -> Ca
     invariant verdicts.size == index
     invariant every at in 0..index {
       verdicts[at].span == original.spans[at] and verdicts[at].outcome == outcomes[at]
+    }
+
+    invariant every verdict in verdicts {
+      if verdict.outcome is :placed(_) and has_vital_word_unpaired(alignment, verdict.span) {
+        not verdict.doubts.is_empty()
+      }
     }
 
     span = original.spans[index]

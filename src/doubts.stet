@@ -5,6 +5,8 @@ import ./digit_runs { Run }
 import ./edges
 import ./english
 import ./ranges { Range }
+import ./sureness
+import ./words { Word }
 
 pub table Doubt | message: Str {
   lost_negation | "a negation has no pair"
@@ -20,12 +22,9 @@ pub table Doubt | message: Str {
 }
 
 // This looks at fillers too, since the "a" of "a.m." is one.
-fn has_lost_meridiem(alignment: Alignment, span: Range) -> Bool {
-  Alignment { original, pairing, .. } = alignment
+fn has_unpaired(alignment: Alignment, span: Range, is_wanted: fn(Size) -> Bool) -> Bool {
   for at in span.start..span.end {
-    if pairing.owners.original[at] is none and english.is_time_of_day(original.words, at) {
-      return true
-    }
+    if alignment.pairing.owners.original[at] is none and is_wanted(at) { return true }
   }
 
   false
@@ -119,12 +118,23 @@ fn has_outside_number(alignment: Alignment, span: Range, stretch: Range) -> Bool
   false
 }
 
+// The doubt that a vital word raises if it has no pair.
+spec fn loss_of(word: Word) -> Doubt {
+  if word.kind is :number | :address { return :lost_number }
+  if sureness.is_negation(word.key) { :lost_negation } else { :lost_meridiem }
+}
+
 fn applies(doubt: Doubt, alignment: Alignment, anchored: Anchored, stretch: Range) -> Bool {
+  claim every at in anchored.span.start..anchored.span.end {
+    if sureness.is_lost(alignment, at) and doubt == loss_of(alignment.original.words[at]) { result }
+  }
+
   span = anchored.span
+  text = alignment.original.words
   match doubt {
-    :lost_negation => alignment.unpaired_in(span).any(word => english.is_negation(word.key))
-    :lost_number => alignment.unpaired_in(span).any(word => word.kind is :number | :address)
-    :lost_meridiem => has_lost_meridiem(alignment, span)
+    :lost_negation => has_unpaired(alignment, span, at => english.is_negation(text[at].key))
+    :lost_number => has_unpaired(alignment, span, at => text[at].kind is :number | :address)
+    :lost_meridiem => has_unpaired(alignment, span, at => english.is_time_of_day(text, at))
     :few_pairs => has_few_pairs(alignment, span)
     :unsure_edges => has_unsure_edges(alignment, anchored, stretch)
     :ambiguous => is_ambiguous(anchored, stretch) or has_nearer_hour(alignment, span, stretch)
@@ -137,6 +147,10 @@ fn applies(doubt: Doubt, alignment: Alignment, anchored: Anchored, stretch: Rang
 
 // Judges the stretch of the translation that the span was placed on.
 pub fn doubts_about(alignment: Alignment, span: Range, stretch: Range) -> List<Doubt> {
+  claim every at in span.start..span.end {
+    if sureness.is_lost(alignment, at) { result.has(loss_of(alignment.original.words[at])) }
+  }
+
   anchored = alignment.anchor(span) else panic("a placed span has a pair")
   Doubt.all.filter(doubt => applies(doubt, alignment, anchored, stretch))
 }
