@@ -2,6 +2,7 @@
 import ./english
 import ./pairs { Pair, Pairing }
 import ./ranges { Range }
+import ./sureness
 import ./words { Passage, Word }
 
 pub data Alignment { original: Passage, translation: Passage, pairing: Pairing }
@@ -14,8 +15,24 @@ pub data Anchored {
 
 // Returns the pairs that these words of the original are in.
 pub fn Alignment.pairs_in(self, span: Range) -> List<Pair> {
+  claim every pair in result { @pairing.pairs.has(pair) }
+  claim every pair in @pairing.pairs {
+    if pair.words.original.overlaps(span) { result.has(pair) }
+  }
+
   var owners = @pairing.owners.original[span.start..span.end].filter_map(owner => owner)
+  prove every index, pair in @pairing.pairs {
+    if pair.words.original.overlaps(span) {
+      at = max(pair.words.original.start, span.start)
+      @pairing.owners.original[span.start..span.end][at - span.start] == index and owners.has(index)
+    }
+  }
+
   owners.dedup()
+  prove every index, pair in @pairing.pairs {
+    if pair.words.original.overlaps(span) { owners.has(index) }
+  }
+
   owners.map(owner => @pairing.pairs[owner])
 }
 
@@ -45,10 +62,24 @@ fn hull(pairs: [Pair]) -> Range {
 // Returns none if the span has no pair. Stray pairs count only if there are no others, since one
 // would stretch the span over whole sentences.
 pub fn Alignment.anchor(self, span: Range) -> Anchored? {
+  claim if result is some(anchored) {
+    anchored.span == span
+      and (@pairs_in(span).any(pair => pair.is_stray)
+        or sureness.has_all_pairs(self, span, anchored.core))
+  }
+
   var pairs = @pairs_in(span)
   if pairs.is_empty() { return none }
   if pairs.any(pair => not pair.is_stray) { pairs.retain(pair => not pair.is_stray) }
   pairs.sort_by(pair => pair.words.translation.start)
+  prove every pair in pairs { @pairing.pairs.has(pair) }
+  prove every pair in pairs {
+    pairs[0].words.translation.start <= pair.words.translation.start
+      and pair.words.translation.end <= pairs[pairs.size - 1].words.translation.end
+  } by {
+    @pairing.ends_in_order(pair, pairs[pairs.size - 1])
+  }
+
   Anchored { span, pairs, core: hull(pairs) }
 }
 

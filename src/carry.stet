@@ -64,17 +64,26 @@ fn propose(alignment: Alignment, span: Span) -> List<Range> {
   ])
 }
 
-fn judge(alignment: Alignment, span: Span, outcome: Outcome) -> List<Doubt> {
-  claim if outcome is :placed(_) and has_vital_word_unpaired(alignment, span) {
-    not result.is_empty()
+spec fn is_safe_if_sure(verdict: Verdict, alignment: Alignment) -> Bool {
+  if verdict.outcome is :placed(stretch) and verdict.doubts.is_empty() {
+    sureness.keeps_vital_words(alignment, verdict.span.range, stretch)
+  }
+}
+
+fn judge(alignment: Alignment, span: Span, outcome: Outcome) -> Verdict {
+  claim result.span == span and result.outcome == outcome
+  claim is_safe_if_sure(result, alignment)
+
+  :placed(stretch) = outcome else return Verdict { span, outcome, doubts: [] }
+  marked_words = alignment.translation.words_in(stretch)
+
+  // The doubts are about whole words, so they would miss half a number.
+  if not stretch.contains(alignment.translation.bytes_of(marked_words)) {
+    panic("a stretch cuts no word")
   }
 
-  :placed(stretch) = outcome else return []
-  doubts.doubts_about(
-    alignment,
-    alignment.original.words_in(span.range),
-    alignment.translation.words_in(stretch),
-  )
+  found = doubts.doubts_about(alignment, alignment.original.words_in(span.range), marked_words)
+  Verdict { span, outcome, doubts: found }
 }
 
 fn Verdict.placed_span(self) -> Span? {
@@ -96,12 +105,6 @@ spec fn has_evidence(alignment: Alignment, glossary: Glossary, span: Span, stret
   }
 }
 
-spec fn has_vital_word_unpaired(alignment: Alignment, span: Span) -> Bool {
-  any at, word in alignment.original.words {
-    word.range.overlaps(span.range) and sureness.is_lost(alignment, at)
-  }
-}
-
 pub fn carry(original: Marked, translation: PlainText, glossary: Glossary) -> Carried {
   claim removal.without_tags(result.marked) == translation.bytes
 
@@ -116,9 +119,7 @@ pub fn carry(original: Marked, translation: PlainText, glossary: Glossary) -> Ca
   }
 
   claim every verdict in result.verdicts {
-    if has_vital_word_unpaired(align(original, translation, glossary), verdict.span) {
-      verdict.outcome is not :placed(_) or not verdict.doubts.is_empty()
-    }
+    is_safe_if_sure(verdict, align(original, translation, glossary))
   }
 
   claim every later in 0..original.spans.size {
@@ -140,14 +141,9 @@ pub fn carry(original: Marked, translation: PlainText, glossary: Glossary) -> Ca
       verdicts[at].span == original.spans[at] and verdicts[at].outcome == outcomes[at]
     }
 
-    invariant every verdict in verdicts {
-      if verdict.outcome is :placed(_) and has_vital_word_unpaired(alignment, verdict.span) {
-        not verdict.doubts.is_empty()
-      }
-    }
+    invariant every verdict in verdicts { is_safe_if_sure(verdict, alignment) }
 
-    span = original.spans[index]
-    verdicts.push(Verdict { span, outcome, doubts: judge(alignment, span, outcome) })
+    verdicts.push(judge(alignment, original.spans[index], outcome))
   }
 
   placed = verdicts.filter_map(verdict => verdict.placed_span())

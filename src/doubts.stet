@@ -129,6 +129,12 @@ fn applies(doubt: Doubt, alignment: Alignment, anchored: Anchored, stretch: Rang
     if sureness.is_lost(alignment, at) and doubt == loss_of(alignment.original.words[at]) { result }
   }
 
+  claim if doubt == :stray {
+    result == alignment.pairs_in(anchored.span).any(pair => pair.is_stray)
+  }
+
+  claim if doubt == :narrowed and not result { stretch.contains(anchored.core) }
+
   span = anchored.span
   text = alignment.original.words
   match doubt {
@@ -150,6 +156,8 @@ pub fn doubts_about(alignment: Alignment, span: Range, stretch: Range) -> List<D
   claim every at in span.start..span.end {
     if sureness.is_lost(alignment, at) { result.has(loss_of(alignment.original.words[at])) }
   }
+
+  claim if result.is_empty() { sureness.has_all_pairs(alignment, span, stretch) }
 
   anchored = alignment.anchor(span) else panic("a placed span has a pair")
   Doubt.all.filter(doubt => applies(doubt, alignment, anchored, stretch))

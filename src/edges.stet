@@ -83,6 +83,8 @@ fn is_copied(alignment: Alignment, anchored: Anchored) -> Bool {
 }
 
 pub fn widen(alignment: Alignment, anchored: Anchored) -> Range {
+  claim result.contains(anchored.core)
+
   if is_copied(alignment, anchored) { return anchored.core }
   Anchored { span, core, .. } = anchored
   (before, after) = gaps_around(alignment, anchored)

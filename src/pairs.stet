@@ -159,6 +159,15 @@ fn Owners.assign(edit self, words: Match, pair: Size) {
 pub type Pairing { pub readonly pairs: List<Pair>, pub readonly owners: Owners }
   claim @owners.agree_with(@pairs)
 
+// Since translations don't overlap, the one that starts last also ends last.
+pub proof fn Pairing.ends_in_order(self, first: Pair, second: Pair) {
+  require @pairs.has(first), @pairs.has(second)
+  require first.words.translation.start <= second.words.translation.start
+  claim first.words.translation.end <= second.words.translation.end
+
+  prove @owners.translation[second.words.translation.start] is not none
+}
+
 fn Match.overlaps_on_both_sides(self, other: Match) -> Bool {
   @original.overlaps(other.original) and @translation.overlaps(other.translation)
 }

@@ -1,6 +1,7 @@
 // Defines what a sure span promises, for the claims. None of this runs. It's worded in pairs and
 // words, and not in the owners and doubts that the code works with.
 import ./anchors { Alignment }
+import ./pairs { Match }
 import ./ranges { Range }
 import ./words { Word }
 
@@ -32,4 +33,29 @@ pub spec fn is_among(at: Int, part: Range) -> Bool { part.start <= at < part.end
 pub spec fn is_lost(alignment: Alignment, at: Int) -> Bool {
   is_vital(alignment.original.words, at)
     and every pair in alignment.pairing.pairs { not is_among(at, pair.words.original) }
+}
+
+// The stretch has the whole translation of every pair that the span has a word of.
+pub spec fn has_all_pairs(alignment: Alignment, span: Range, stretch: Range) -> Bool {
+  every pair in alignment.pairing.pairs {
+    Match { original: from, translation: to } = pair.words
+    if from.overlaps(span) { stretch.start <= to.start and to.end <= stretch.end }
+  }
+}
+
+// Each vital word of the span has a pair, whose whole translation is in the stretch. Here the span
+// and the stretch count bytes.
+pub spec fn keeps_vital_words(alignment: Alignment, span: Range, stretch: Range) -> Bool {
+  Alignment { original, translation, pairing } = alignment
+  every at, word in original.words {
+    if word.range.overlaps(span) and is_vital(original.words, at) {
+      any pair in pairing.pairs {
+        Match { original: from, translation: to } = pair.words
+        is_among(at, from)
+          and to.start < to.end <= translation.words.size
+          and stretch.start <= translation.words[to.start].range.start
+          and translation.words[to.end - 1].range.end <= stretch.end
+      }
+    }
+  }
 }
