@@ -85,15 +85,20 @@ fn has_nearer_hour(alignment: Alignment, span: Range, stretch: Range) -> Bool {
 
 // This also finds a glossary phrase that's only partly in the span.
 fn is_mixed(alignment: Alignment, span: Range, stretch: Range) -> Bool {
-  alignment.pairing.owners.translation[stretch.start..stretch.end].any(owner => {
-    source = alignment.pairing.pairs[owner else return false].words.original
+  claim result or sureness.has_only_own_numbers(alignment, span, stretch)
+
+  for marked in stretch.start..stretch.end {
+    invariant sureness.has_only_own_numbers(alignment, span, Range { ..stretch, end: marked })
+
+    owner = alignment.pairing.owners.translation[marked] else continue
+    source = alignment.pairing.pairs[owner].words.original
     for at in source.start..source.end {
       is_outside = at < span.start or at >= span.end
       if is_outside and not english.is_filler(alignment.original.words[at]) { return true }
     }
+  }
 
-    false
-  })
+  false
 }
 
 // A number from outside the span has no pair if the translation repeats it, or if one text runs it
@@ -133,6 +138,10 @@ fn applies(doubt: Doubt, alignment: Alignment, anchored: Anchored, stretch: Rang
     result == alignment.pairs_in(anchored.span).any(pair => pair.is_stray)
   }
 
+  claim if doubt == :mixed and not result {
+    sureness.has_only_own_numbers(alignment, anchored.span, stretch)
+  }
+
   claim if doubt == :narrowed and not result { stretch.contains(anchored.core) }
 
   span = anchored.span
@@ -158,6 +167,7 @@ pub fn doubts_about(alignment: Alignment, span: Range, stretch: Range) -> List<D
   }
 
   claim if result.is_empty() { sureness.has_all_pairs(alignment, span, stretch) }
+  claim if result.is_empty() { sureness.has_only_own_numbers(alignment, span, stretch) }
 
   anchored = alignment.anchor(span) else panic("a placed span has a pair")
   Doubt.all.filter(doubt => applies(doubt, alignment, anchored, stretch))

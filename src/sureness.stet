@@ -59,3 +59,13 @@ pub spec fn keeps_vital_words(alignment: Alignment, span: Range, stretch: Range)
     }
   }
 }
+
+// No word in the stretch is paired with a number that's outside the span.
+pub spec fn has_only_own_numbers(alignment: Alignment, span: Range, stretch: Range) -> Bool {
+  every pair in alignment.pairing.pairs {
+    Match { original: from, translation: to } = pair.words
+    every at, word in alignment.original.words {
+      if to.overlaps(stretch) and is_among(at, from) and word.kind == :number { is_among(at, span) }
+    }
+  }
+}
