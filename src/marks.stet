@@ -1,5 +1,6 @@
 // Reads and writes text that's marked with <b>, <strong> and <a …>.
 import ./ranges { Range }
+import ./reading { FoundTag }
 import ./removal
 
 pub table Element | is_link: Bool {
@@ -104,6 +105,10 @@ pub fn parse(marked: Str) -> Marked {
 
 data Insertion { at: Size, tag: Tag }
 
+spec fn as_found(insertions: [Insertion]) -> [FoundTag] {
+  insertions.map(each => FoundTag { at: each.at, text: each.tag.bytes })
+}
+
 fn Span.closing(self) -> Insertion { Insertion { at: @range.end, tag: "</{@element.name}>" } }
 
 // Lists the tags from left to right. Of two spans with the same range, the first goes outside.
@@ -126,19 +131,25 @@ fn insertions_for(spans: [Span]) -> List<Insertion> {
 pub fn render(text: PlainText, spans: [Span]) -> Text {
   claim removal.without_tags(result) == text.bytes
 
+  claim reading.tags_in(result) == as_found(insertions_for(spans))
+
+  insertions = insertions_for(spans)
   var marked = "", done: Size = 0
-  for insertion in insertions_for(spans) {
+  for count, insertion in insertions {
     // What has been written is the text so far, with whole tags in it.
     invariant done <= text.size and removal.stands_for(marked, text.bytes[..done])
+    invariant reading.tags_in(marked) == as_found(insertions[..count])
 
     between = text[done..insertion.at]
     proof removal.add_text_and_tag(marked, text, done, insertion.at, insertion.tag)
+    proof reading.add_text_and_tag(marked, text, done, insertion.at, insertion.tag)
     marked.add(between)
     marked.add(insertion.tag)
     done = insertion.at
   }
 
   proof removal.add_last_text(marked, text, done)
+  proof reading.add_last_text(marked, text, done)
   marked.add(text[done..])
   marked
 }

@@ -1,6 +1,6 @@
 // Defines what it means to remove the marks from a text, for the claims. None of this runs.
 
-spec fn starts_tag(bytes: [u8], at: Int) -> Bool {
+pub spec fn starts_tag(bytes: [u8], at: Int) -> Bool {
   0 <= at < bytes.size - 1
     and bytes[at] == '<'
     and bytes[at + 1] is 'a'..='z' | 'A'..='Z' | '/' | '!' | '?'
@@ -9,7 +9,7 @@ spec fn starts_tag(bytes: [u8], at: Int) -> Bool {
 // Deletes everything from the start of each tag to the next >.
 pub spec fn without_tags(marked: [u8]) -> [u8] { scan(marked, false) }
 
-spec fn scan(marked: [u8], is_in_tag: Bool) -> [u8] {
+pub spec fn scan(marked: [u8], is_in_tag: Bool) -> [u8] {
   if marked.size == 0 { return [] }
   if is_in_tag or starts_tag(marked, 0) { return scan(marked[1..], marked[0] != '>') }
   [marked[0]] + scan(marked[1..], false)
@@ -19,7 +19,7 @@ pub spec fn has_no_tag(bytes: [u8]) -> Bool {
   every at in 0..bytes.size { not starts_tag(bytes, at) }
 }
 
-spec fn ends_at_first_angle(bytes: [u8]) -> Bool {
+pub spec fn ends_at_first_angle(bytes: [u8]) -> Bool {
   bytes.size > 0 and every at in 0..bytes.size { (bytes[at] == '>') == (at == bytes.size - 1) }
 }
 

@@ -1,0 +1,61 @@
+// Defines which spans a reader finds in a marked text, for the claims. None of this runs.
+import ./removal { ends_at_first_angle, has_no_tag, is_one_tag, starts_tag }
+
+// `at` counts the bytes before the tag, leaving out other tags.
+pub spec data FoundTag { at: Int, text: List<u8> }
+
+pub spec fn tags_in(marked: [u8]) -> [FoundTag] { scan(marked, 0, []) }
+
+// `partial` is what has been read of a tag, if one has started.
+spec fn scan(marked: [u8], at: Int, partial: [u8]) -> [FoundTag] {
+  if marked.size == 0 { return [] }
+  if partial.size == 0 and not starts_tag(marked, 0) { return scan(marked[1..], at + 1, []) }
+  if marked[0] != '>' { return scan(marked[1..], at, partial + [marked[0]]) }
+  [FoundTag { at, text: partial + ['>'] }] + scan(marked[1..], at, [])
+}
+
+proof fn splits_after_tag(marked: [u8], rest: [u8], at: Int, partial: [u8]) {
+  require marked.size > 0, marked[marked.size - 1] == '>'
+  claim scan(marked + rest, at, partial)
+    == scan(marked, at, partial) + scan(rest, at + removal.scan(marked, partial.size > 0).size, [])
+
+  if marked.size > 1 {
+    prove (marked + rest)[1..] == marked[1..] + rest
+    splits_after_tag(marked[1..], rest, at + 1, [])
+    splits_after_tag(marked[1..], rest, at, partial + [marked[0]])
+    splits_after_tag(marked[1..], rest, at, [])
+  }
+}
+
+proof fn text_is_passed(text: [u8], rest: [u8], at: Int) {
+  require has_no_tag(text), rest.size == 0 or rest[0] == '<'
+  claim scan(text + rest, at, []) == scan(rest, at + text.size, [])
+
+  if text.size > 0 { text_is_passed(text[1..], rest, at + 1) }
+}
+
+proof fn tag_is_found(tail: [u8], at: Int, partial: [u8]) {
+  require ends_at_first_angle(tail), partial.size > 0 or starts_tag(tail, 0)
+  claim scan(tail, at, partial) == [FoundTag { at, text: partial + tail }]
+
+  if tail.size > 1 { tag_is_found(tail[1..], at, partial + [tail[0]]) }
+}
+
+pub proof fn add_text_and_tag(marked: [u8], text: [u8], start: Int, end: Int, tag: [u8]) {
+  require has_no_tag(text), is_one_tag(tag), 0 <= start <= end <= text.size
+  require removal.stands_for(marked, text[..start])
+  claim tags_in(marked + text[start..end] + tag)
+    == tags_in(marked) + [FoundTag { at: end, text: tag }]
+
+  text_is_passed(text[start..end], tag, start)
+  tag_is_found(tag, end, [])
+  if marked.size > 0 { splits_after_tag(marked, text[start..end] + tag, 0, []) }
+}
+
+pub proof fn add_last_text(marked: [u8], text: [u8], start: Int) {
+  require has_no_tag(text), 0 <= start <= text.size, removal.stands_for(marked, text[..start])
+  claim tags_in(marked + text[start..]) == tags_in(marked)
+
+  text_is_passed(text[start..], [], start)
+  if marked.size > 0 { splits_after_tag(marked, text[start..], 0, []) }
+}
