@@ -9,6 +9,7 @@ import ./pairs { Match }
 import ./placement { Outcome, Request }
 import ./punctuation
 import ./ranges { Range }
+import ./reading
 import ./removal
 import ./sureness
 
@@ -96,6 +97,14 @@ fn Verdict.placed_span(self) -> Span? {
   Span { ..@span, range: stretch }
 }
 
+// Each placed span's own tags, on its stretch.
+spec fn marks_for(verdicts: [Verdict]) -> [Span] {
+  verdicts.filter_map(verdict => match verdict.outcome {
+    :placed(stretch) => some(Span { ..verdict.span, range: stretch })
+    :no_pair | :no_room => none
+  })
+}
+
 // Some words of the span have a real counterpart in the stretch.
 spec fn has_evidence(alignment: Alignment, glossary: Glossary, span: Span, stretch: Range) -> Bool {
   Alignment { original, translation, pairing } = alignment
@@ -112,6 +121,12 @@ spec fn has_evidence(alignment: Alignment, glossary: Glossary, span: Span, stret
 
 pub fn carry(original: Marked, translation: PlainText, glossary: Glossary) -> Carried {
   claim removal.without_tags(result.marked) == translation.bytes
+
+  // A reader of the marked text finds the placed spans, and nothing else.
+  claim marks.are_tags_of(
+    reading.tags_in(result.marked),
+    marks.in_opening_order(marks_for(result.verdicts)),
+  )
 
   // Every span has its own verdict.
   claim result.verdicts.size == original.spans.size
@@ -152,5 +167,6 @@ pub fn carry(original: Marked, translation: PlainText, glossary: Glossary) -> Ca
   }
 
   placed = verdicts.filter_map(verdict => verdict.placed_span())
+  prove placed == marks_for(verdicts)
   Carried { marked: marks.render(translation, placed), verdicts }
 }

@@ -1,6 +1,8 @@
 // Reads and writes text that's marked with <b>, <strong> and <a …>.
+part proofs/marks
+
 import ./ranges { Range }
-import ./reading { FoundTag }
+import ./reading { FoundSpan, FoundTag, Reading }
 import ./removal
 
 pub table Element | is_link: Bool {
@@ -12,11 +14,13 @@ pub table Element | is_link: Bool {
 // A whole tag, from its < to its >.
 pub type Tag = Text where is_tag(it)
 
+pub type OpeningTag = Tag where not it.starts_with("</")
+
 // Text in which nothing could be taken for a tag.
 pub type PlainText = Text where is_plain(it)
 
 // `opening` is the tag as it was written, so that a link keeps its address and other attributes.
-pub data Span { element: Element, opening: Tag, range: Range }
+pub data Span { element: Element, opening: OpeningTag, range: Range }
 
 // The spans are in the order in which they open, and their ranges count bytes of `text`.
 pub data Marked { text: Text, spans: List<Span> }
@@ -105,33 +109,74 @@ pub fn parse(marked: Str) -> Marked {
 
 data Insertion { at: Size, tag: Tag }
 
-spec fn as_found(insertions: [Insertion]) -> [FoundTag] {
-  insertions.map(each => FoundTag { at: each.at, text: each.tag.bytes })
-}
-
 fn Span.closing(self) -> Insertion { Insertion { at: @range.end, tag: "</{@element.name}>" } }
 
-// Lists the tags from left to right. Of two spans with the same range, the first goes outside.
+spec fn Span.opening_found(self) -> FoundTag { FoundTag { at: @range.start, text: @opening.bytes } }
+
+spec fn Span.closing_found(self) -> FoundTag {
+  FoundTag { at: @range.end, text: "</{@element.name}>".bytes }
+}
+
+spec fn opens_before(first: Range, second: Range) -> Bool {
+  first.start < second.start or (first.start == second.start and first.end > second.end)
+}
+
+// Of two spans with the same range, the first goes outside.
+pub fn in_opening_order(spans: [Span]) -> List<Span> {
+  claim is_permutation(result, spans)
+  claim result.sorted((a, b) => opens_before(a.range, b.range))
+  claim keeps_ties(result, spans, (a, b) => opens_before(a.range, b.range))
+
+  spans.sorted_by(each => (each.range.start, -each.range.end))
+}
+
+// Reading these tags finds these spans and no others, in this order and all closed.
+pub spec fn are_tags_of(tags: [FoundTag], spans: [Span]) -> Bool {
+  reading.read(tags) is some(found) and found.spans.size == spans.size and every at, span in spans {
+    found.spans[at] == FoundSpan { opening: span.opening_found(), closing: span.closing_found() }
+  }
+}
+
+// Lists the tags from left to right.
 fn insertions_for(spans: [Span]) -> List<Insertion> {
+  claim are_tags_of(as_found(result), in_opening_order(spans))
+
+  ordered = in_opening_order(spans)
   var insertions = List<Insertion>(), closings = List<Insertion>()
-  for span in spans.sorted_by(each => (each.range.start, -each.range.end)) {
+  for count, span in ordered {
+    invariant is_partly_written(insertions, closings, ordered[..count])
+
     while closings.last() is some(closing) and closing.at <= span.range.start {
+      invariant is_partly_written(insertions, closings, ordered[..count])
+
+      proof closes_last(insertions, closings, ordered[..count])
       insertions.push(closing)
       _ = closings.pop()
     }
 
-    insertions.push(Insertion { at: span.range.start, tag: span.opening })
-    closings.push(span.closing())
+    opening = Insertion { at: span.range.start, tag: span.opening }
+    closing = span.closing()
+    proof opens_next(insertions, closings, ordered[..count], span, opening, closing)
+    insertions.push(opening)
+    closings.push(closing)
   }
 
-  insertions + closings.reversed()
+  while closings.last() is some(closing) {
+    invariant is_partly_written(insertions, closings, ordered)
+
+    proof closes_last(insertions, closings, ordered)
+    insertions.push(closing)
+    _ = closings.pop()
+  }
+
+  insertions
 }
 
 // Adds the spans' tags to the text. The spans may be in any order, but must not cross.
 pub fn render(text: PlainText, spans: [Span]) -> Text {
   claim removal.without_tags(result) == text.bytes
 
-  claim reading.tags_in(result) == as_found(insertions_for(spans))
+  claim are_tags_of(reading.tags_in(result), in_opening_order(spans))
 
   insertions = insertions_for(spans)
   var marked = "", done: Size = 0

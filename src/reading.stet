@@ -14,6 +14,35 @@ spec fn scan(marked: [u8], at: Int, partial: [u8]) -> [FoundTag] {
   [FoundTag { at, text: partial + ['>'] }] + scan(marked[1..], at, [])
 }
 
+pub spec data FoundSpan { opening: FoundTag, closing: FoundTag? }
+
+// The spans are in the order in which they open, and `open` has the positions of the unclosed ones.
+pub spec data Reading { spans: List<FoundSpan>, open: List<Int> }
+
+// A closing tag ends the last span that's still open, as in HTML. Returns none if there's no such
+// span.
+pub spec fn after_tag(before: Reading, tag: FoundTag) -> Reading? {
+  Reading { spans, open } = before
+  if not tag.text.starts_with("</") {
+    return Reading {
+      spans: spans + [FoundSpan { opening: tag, closing: none }],
+      open: open + [spans.size],
+    }
+  }
+
+  last = try open.last()
+  span = try spans.get(last)
+  Reading {
+    spans: spans.with_item_at(last, FoundSpan { ..span, closing: tag }),
+    open: open[..open.size - 1],
+  }
+}
+
+pub spec fn read(tags: [FoundTag]) -> Reading? {
+  last = tags.last() else return Reading { spans: [], open: [] }
+  after_tag(try read(tags[..tags.size - 1]), last)
+}
+
 proof fn splits_after_tag(marked: [u8], rest: [u8], at: Int, partial: [u8]) {
   require marked.size > 0, marked[marked.size - 1] == '>'
   claim scan(marked + rest, at, partial)
