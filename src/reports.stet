@@ -1,10 +1,10 @@
 // Builds the two CSV files that a run writes.
-import csv
 import unicode
 import ./carry { Verdict }
 import ./glossary { Glossary }
 import ./inputs { Notice }
 import ./ranges { Range }
+import ./sheets { Sheet }
 
 // How much of the text the reviewer sees on each side of a span.
 const context_bytes = 60
@@ -19,7 +19,9 @@ data ReviewRow {
   reason: Text,
 }
 
-ReviewRow is csv.Csv
+fn ReviewRow.cells(self) -> List<Text> {
+  [@id, "{@span}", @mark, @status, @original, @translation, @reason]
+}
 
 pub data Reports { marked: Text, review: Text, tally: Tally }
 
@@ -91,22 +93,19 @@ fn review_rows(notice: Notice, verdicts: [Verdict]) -> List<ReviewRow> {
 
 pub fn build(notices: [Notice], glossary: Glossary) -> Reports {
   // The translations have to come out unchanged, so only the review is escaped for spreadsheets.
-  var marked = csv.Writer.for_programs(',', line_ending: :lf)
-  var review = csv.Writer.for_people(',', line_ending: :lf)
+  var marked = Sheet.for_programs()
+  var review = Sheet.for_people([:words, :general, :words, :words, :words, :words, :words])
   var tally = Tally {}
-  marked.write_row(["id", "needs_review", "translation"])
-  review.write_header<ReviewRow>()
+  marked.add(["id", "needs_review", "translation"])
+  review.add(["id", "span", "mark", "status", "original", "translation", "reason"])
   for notice in notices {
     carried = carry.carry(notice.original, notice.translation, glossary)
     rows = review_rows(notice, carried.verdicts)
-    marked.write_row([notice.id, if rows.is_empty() { "no" } else { "yes" }, carried.marked])
-    for row in rows {
-      review.write_record(row) catch _ { panic("a row has only text and a number") }
-    }
-
+    marked.add([notice.id, if rows.is_empty() { "no" } else { "yes" }, carried.marked])
+    for row in rows { review.add(row.cells()) }
     for verdict in carried.verdicts { tally.add(verdict) }
   }
 
   // Without a byte-order mark, Excel garbles every language but English.
-  Reports { marked: marked.take_text(), review: "\u{feff}{review.take_text()}", tally }
+  Reports { marked: marked.into_text(), review: "\u{feff}{review.into_text()}", tally }
 }

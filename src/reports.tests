@@ -1,3 +1,4 @@
+import csv
 import ./inputs
 import ./samples { glossary_of }
 
@@ -34,6 +35,11 @@ test "a formula is escaped in the review, and left alone in the translation" {
   reports = reports_for("n1,=A1 <b>go</b>,=A1")
   expect reports.marked.ends_with("n1,yes,=A1\n")
   expect reports.review.contains("'=A1 ⟦go⟧")
+}
+
+test "an id that a spreadsheet would change is escaped in the review" {
+  reports = reports_for("007,<b>go</b>,ya")
+  expect csv.rows(reports.review, ',')[1][..2] == ["'007", "1"]
 }
 
 test "an excerpt is cut between characters" {
