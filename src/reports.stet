@@ -1,6 +1,10 @@
 // Builds the two CSV files that a run writes.
+part proofs/reports
+
+import csv
+import system
 import unicode
-import ./carry { Verdict }
+import ./carry { Carried, Verdict }
 import ./glossary { Glossary }
 import ./inputs { Notice }
 import ./ranges { Range }
@@ -68,20 +72,21 @@ fn review_row(notice: Notice, number: Size, verdict: Verdict) -> ReviewRow {
   }
 }
 
-spec fn is_listed_if_needed(
-  rows: [ReviewRow],
-  notice: Notice,
-  number: Int,
-  verdict: Verdict,
-) -> Bool {
-  is_placed = verdict.outcome is :placed(_)
-  status = if is_placed { "weak" } else { "unplaced" }
-  (is_placed and verdict.doubts.is_empty())
-    or rows.any(row => row.id == notice.id and row.span == number and row.status == status)
+spec fn is_sure(verdict: Verdict) -> Bool {
+  verdict.outcome is :placed(_) and verdict.doubts.is_empty()
+}
+
+spec fn status_of(verdict: Verdict) -> Str {
+  if verdict.outcome is :placed(_) { "weak" } else { "unplaced" }
 }
 
 fn review_rows(notice: Notice, verdicts: [Verdict]) -> List<ReviewRow> {
-  claim every at in 0..verdicts.size { is_listed_if_needed(result, notice, at + 1, verdicts[at]) }
+  claim result.size == verdicts.count(verdict => not is_sure(verdict))
+  claim every at, verdict in verdicts {
+    is_sure(verdict) or any row in result {
+      row.id == notice.id and row.span == at + 1 and row.status == status_of(verdict)
+    }
+  }
 
   var rows = List<ReviewRow>()
   for index, verdict in verdicts {
@@ -91,19 +96,96 @@ fn review_rows(notice: Notice, verdicts: [Verdict]) -> List<ReviewRow> {
   rows
 }
 
+fn add_notice(
+  edit marked: Sheet,
+  edit review: Sheet,
+  edit tally: Tally,
+  notice: Notice,
+  carried: Carried,
+) {
+  claim marked.rows.size == old marked.rows.size + 1 and (old marked.rows).is_prefix_of(marked.rows)
+  claim is_row_for(marked.rows[marked.rows.size - 1], notice, carried)
+  claim (old review.rows).is_prefix_of(review.rows)
+  claim lists_all_doubtful(review.rows, notice, carried.verdicts)
+  claim review.rows.size - tally.weak - tally.unplaced
+    == old (review.rows.size - tally.weak - tally.unplaced)
+  claim marked.is_for_people() == (old marked).is_for_people()
+  claim review.is_for_people() == (old review).is_for_people()
+
+  rows = review_rows(notice, carried.verdicts)
+  marked.add([notice.id, if rows.is_empty() { "no" } else { "yes" }, carried.marked])
+  spec first = review.rows.size
+  for count, row in rows {
+    invariant review.rows.size == first + count and (old review.rows).is_prefix_of(review.rows)
+    invariant every at in 0..count { are_cells_of(review.rows[first + at], rows[at]) }
+
+    review.add(row.cells())
+  }
+
+  prove every at, row in rows { are_cells_of(review.rows[first + at], row) }
+  for count, verdict in carried.verdicts {
+    invariant tally.weak + tally.unplaced
+      == old (tally.weak + tally.unplaced)
+        + carried.verdicts[..count].count(each => not is_sure(each))
+
+    tally.add(verdict)
+  }
+}
+
+// The row of the file has the notice's id, whether it needs review, and its marked translation.
+spec fn shows(row: [List<u8>], notice: Notice, carried: Carried) -> Bool {
+  flag = if carried.verdicts.all(verdict => is_sure(verdict)) { "no" } else { "yes" }
+  row.size == 3
+    and row[0] == notice.id.bytes
+    and row[1] == flag.bytes
+    and row[2] == carried.marked.bytes
+}
+
+// Each span that isn't sure has a row in the file, with its notice's id, its number and its status.
+spec fn shows_all_doubtful(rows: [List<List<u8>>], notice: Notice, verdicts: [Verdict]) -> Bool {
+  every at, verdict in verdicts {
+    is_sure(verdict) or any row in rows {
+      row.size == 7
+        and csv.reads_back_as(row[0], notice.id, true)
+        and csv.reads_back_as(row[1], "{at + 1}", true)
+        and csv.reads_back_as(row[3], status_of(verdict), true)
+    }
+  }
+}
+
 pub fn build(notices: [Notice], glossary: Glossary) -> Reports {
+  // These are the rows that a CSV reader finds, each file's header included.
+  spec marked_rows = csv.table_of(result.marked, ',')
+  spec listed_rows = csv.table_of(result.review.bytes[3..], ',')
+  claim result.review.starts_with("\u{feff}")
+  claim csv.is_table(result.marked, ',', system.no_limit)
+  claim csv.is_table(result.review.bytes[3..], ',', system.no_limit)
+
+  claim marked_rows.size == 1 + notices.size
+  claim listed_rows.size == 1 + result.tally.weak + result.tally.unplaced
+  claim every at, notice in notices {
+    carried = carry.carry(notice.original, notice.translation, glossary)
+    shows(marked_rows[at + 1], notice, carried)
+      and shows_all_doubtful(listed_rows, notice, carried.verdicts)
+  }
+
   // The translations have to come out unchanged, so only the review is escaped for spreadsheets.
   var marked = Sheet.for_programs()
   var review = Sheet.for_people([:words, :general, :words, :words, :words, :words, :words])
   var tally = Tally {}
   marked.add(["id", "needs_review", "translation"])
   review.add(["id", "span", "mark", "status", "original", "translation", "reason"])
-  for notice in notices {
+  for count, notice in notices {
+    invariant marked.rows.size == count + 1 and review.rows.size == tally.weak + tally.unplaced + 1
+    invariant not marked.is_for_people() and review.is_for_people()
+    invariant every at in 0..count {
+      done = carry.carry(notices[at].original, notices[at].translation, glossary)
+      is_row_for(marked.rows[at + 1], notices[at], done)
+        and lists_all_doubtful(review.rows, notices[at], done.verdicts)
+    }
+
     carried = carry.carry(notice.original, notice.translation, glossary)
-    rows = review_rows(notice, carried.verdicts)
-    marked.add([notice.id, if rows.is_empty() { "no" } else { "yes" }, carried.marked])
-    for row in rows { review.add(row.cells()) }
-    for verdict in carried.verdicts { tally.add(verdict) }
+    add_notice(edit marked, edit review, edit tally, notice, carried)
   }
 
   // Without a byte-order mark, Excel garbles every language but English.

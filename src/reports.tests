@@ -1,4 +1,3 @@
-import csv
 import ./inputs
 import ./samples { glossary_of }
 

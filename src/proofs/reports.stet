@@ -1,0 +1,25 @@
+// Describes the rows while they're being added, before they're read back from the text.
+part of reports
+
+spec fn are_cells_of(cells: [Text], row: ReviewRow) -> Bool {
+  cells.size == 7
+    and cells[0] == row.id
+    and cells[1] == signed_decimal(row.span)
+    and cells[3] == row.status
+}
+
+spec fn is_row_for(row: [Text], notice: Notice, carried: Carried) -> Bool {
+  flag = if carried.verdicts.all(verdict => is_sure(verdict)) { "no" } else { "yes" }
+  row.size == 3 and row[0] == notice.id and row[1] == flag and row[2] == carried.marked
+}
+
+spec fn lists_all_doubtful(rows: [List<Text>], notice: Notice, verdicts: [Verdict]) -> Bool {
+  every at, verdict in verdicts {
+    is_sure(verdict) or any row in rows {
+      row.size == 7
+        and row[0] == notice.id
+        and row[1] == signed_decimal(at + 1)
+        and row[3] == status_of(verdict)
+    }
+  }
+}
