@@ -22,6 +22,10 @@ Options is cli.Cli {
 // Each case holds the message for the user.
 type Failure = bad_input(Text) | write_failed(Text)
 
+// Files are changed only by `write`, which only `run` calls.
+claim never uses files except [files.read, write]
+claim never uses write except [run]
+
 fn read<T: Owned>(file: cli.File, parse: fn(Str) -> T fails InputError) -> T {
   text = io.read_text(file.path()) catch e { fail Failure.bad_input(e.unquoted()) }
   parse(text) catch e {
@@ -29,8 +33,16 @@ fn read<T: Owned>(file: cli.File, parse: fn(Str) -> T fails InputError) -> T {
   }
 }
 
+spec fn is_known_apart(output: cli.File, other: cli.File) -> Bool {
+  io.is_same_file(output.path(), other.path()) returned false
+}
+
 // `is_within` also recognizes two names for a file that doesn't exist yet.
 fn refuse_overwrite(output: cli.File, others: [cli.File]) {
+  claim if succeeds {
+    every other in others { is_known_apart(output, other) }
+  }
+
   for other in others {
     is_same = (io.is_same_file(output.path(), other.path())
         or io.is_within(output.path(), other.path())) catch e {
@@ -44,12 +56,41 @@ fn refuse_overwrite(output: cli.File, others: [cli.File]) {
 }
 
 fn write(file: cli.File?, text: Str) {
+  claim never uses files except [io.save_or_print]
+  claim before io.save_or_print(path, _) { path == file?.path() }
+
   io.save_or_print(file?.path(), add => add(text)) catch e {
     fail Failure.write_failed(e.unquoted())
   }
 }
 
 fn run(options: Options) -> reports.Tally {
+  // An output is written only once it's known to be neither input.
+  claim before write(file, _) {
+    if file is some(output) {
+      is_known_apart(output, options.notices) and is_known_apart(output, options.glossary)
+    }
+  }
+
+  // The review is saved before anything else is written.
+  claim before write(file, text) {
+    any reports.build(_, _) returned built {
+      (file == options.review and text == built.review)
+        or (file == options.out
+          and text == built.marked
+          and write(options.review, built.review) returned _)
+    }
+  }
+
+  claim if succeeds {
+    any reports.build(notices, _) returned built {
+      (any inputs.read_notices(_) returned all_read { all_read == notices })
+        and write(options.review, built.review) returned _
+        and write(options.out, built.marked) returned _
+        and result == built.tally
+    }
+  }
+
   glossary = read(options.glossary, text => inputs.read_glossary(text))
   notices = read(options.notices, text => inputs.read_notices(text))
   refuse_overwrite(options.review, [options.notices, options.glossary])
@@ -72,6 +113,12 @@ fn report(exit_code: u8, message: Str) -> u8 {
 }
 
 fn main() -> u8 {
+  claim every run(_) returned tally {
+    result == if tally.weak == 0 and tally.unplaced == 0 { 0 } else { 1 }
+  }
+
+  claim if run failed _ { result >= 2 }
+
   options = cli.read<Options>("carry") catch e { return cli.report(e) }
   tally = run(options) catch failure {
     return match failure {
