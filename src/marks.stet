@@ -66,6 +66,8 @@ fn is_tag(bytes: [u8]) -> Bool {
 }
 
 fn read_tag(rest: Str) -> Tag {
+  claim if succeeds { result.bytes.is_prefix_of(rest.bytes) }
+
   end = rest.find('>') else fail MarkError.unfinished_tag
   tag = rest[..end + 1]
 
@@ -79,15 +81,38 @@ fn element_of(tag: Str) -> Element {
   Element.from_name(name.lower_ascii()) else fail MarkError.unknown_tag(tag)
 }
 
+// Reading these tags finds these spans and no others, however the closing tags are spelled.
+spec fn are_read_from(spans: [Span], tags: [FoundTag]) -> Bool {
+  reading.read(tags) is some(found) and found.spans.size == spans.size and every at, span in spans {
+    found.spans[at].opening == span.opening_found()
+      and found.spans[at].closing is some(closing)
+      and closing.at == span.range.end
+  }
+}
+
 pub fn parse(marked: Str) -> Marked {
+  claim if succeeds { result.text.bytes == removal.without_tags(marked) }
+  claim if succeeds { are_read_from(result.spans, reading.tags_in(marked)) }
+
+  spec var tags: [FoundTag] = []
   var text = "", spans = List<Span>(), open = List<Size>(), is_in_link = false, rest = marked
   while not rest.is_empty() {
+    invariant removal.without_tags(marked) == text.bytes + removal.without_tags(rest)
+    invariant reading.tags_in(marked) == tags + reading.tags_from(rest, text.size)
+    invariant is_partly_read(tags, spans, open)
+
     if not has_tag_at(rest, 0) {
-      text.push_char(rest.next_char() else panic("the rest isn't empty"))
+      size = 1 + rest.bytes[1..].find_or_end('<')
+      proof reading.skip_text(rest, size, text.size)
+      text.add(rest[..size])
+      rest = rest[size..]
       continue
     }
 
     tag = read_tag(rest)
+    proof reading.skip_tag(rest, tag, text.size)
+    proof reading.read_one_more(tags, FoundTag { at: text.size, text: tag.bytes })
+    spec tags += [FoundTag { at: text.size, text: tag.bytes }]
     rest = rest[tag.size..]
     element = element_of(tag)
     if tag.starts_with("</") {

@@ -6,6 +6,9 @@ pub spec data FoundTag { at: Int, text: List<u8> }
 
 pub spec fn tags_in(marked: [u8]) -> [FoundTag] { scan(marked, 0, []) }
 
+// The tags in the rest of a text, which has `at` bytes outside tags before it.
+pub spec fn tags_from(rest: [u8], at: Int) -> [FoundTag] { scan(rest, at, []) }
+
 // `partial` is what has been read of a tag, if one has started.
 spec fn scan(marked: [u8], at: Int, partial: [u8]) -> [FoundTag] {
   if marked.size == 0 { return [] }
@@ -87,4 +90,32 @@ pub proof fn add_last_text(marked: [u8], text: [u8], start: Int) {
 
   text_is_passed(text[start..], [], start)
   if marked.size > 0 { splits_after_tag(marked, text[start..], 0, []) }
+}
+
+pub proof fn skip_text(rest: [u8], size: Int, at: Int) {
+  require 0 <= size <= rest.size, has_no_tag(rest[..size]), size == rest.size or rest[size] == '<'
+  claim removal.without_tags(rest) == rest[..size] + removal.without_tags(rest[size..])
+  claim tags_from(rest, at) == tags_from(rest[size..], at + size)
+
+  prove rest == rest[..size] + rest[size..]
+
+  removal.text_is_kept(rest[..size], rest[size..])
+  text_is_passed(rest[..size], rest[size..], at)
+}
+
+pub proof fn skip_tag(rest: [u8], tag: [u8], at: Int) {
+  require is_one_tag(tag), tag.is_prefix_of(rest)
+  claim removal.without_tags(rest) == removal.without_tags(rest[tag.size..])
+  claim tags_from(rest, at) == [FoundTag { at, text: tag }] + tags_from(rest[tag.size..], at)
+
+  prove rest == tag + rest[tag.size..]
+
+  removal.tag_is_removed(tag)
+  removal.splits_after_tag(tag, rest[tag.size..], false)
+  tag_is_found(tag, at, [])
+  splits_after_tag(tag, rest[tag.size..], at, [])
+}
+
+pub proof fn read_one_more(tags: [FoundTag], next: FoundTag) {
+  claim if read(tags) is some(found) { read(tags + [next]) == after_tag(found, next) }
 }

@@ -30,7 +30,7 @@ pub spec fn stands_for(marked: [u8], plain: [u8]) -> Bool {
   without_tags(marked) == plain and (marked.size == 0 or marked[marked.size - 1] == '>')
 }
 
-proof fn splits_after_tag(marked: [u8], rest: [u8], is_in_tag: Bool) {
+pub proof fn splits_after_tag(marked: [u8], rest: [u8], is_in_tag: Bool) {
   require marked.size > 0, marked[marked.size - 1] == '>'
   claim scan(marked + rest, is_in_tag) == scan(marked, is_in_tag) + without_tags(rest)
 
@@ -41,14 +41,14 @@ proof fn splits_after_tag(marked: [u8], rest: [u8], is_in_tag: Bool) {
 }
 
 // A < at the end of the text can't start a tag, since a mark or nothing follows it.
-proof fn text_is_kept(text: [u8], rest: [u8]) {
+pub proof fn text_is_kept(text: [u8], rest: [u8]) {
   require has_no_tag(text), rest.size == 0 or rest[0] == '<'
   claim without_tags(text + rest) == text + without_tags(rest)
 
   if text.size > 0 { text_is_kept(text[1..], rest) }
 }
 
-proof fn tag_is_removed(tail: [u8]) {
+pub proof fn tag_is_removed(tail: [u8]) {
   require ends_at_first_angle(tail)
   claim scan(tail, true) == []
 

@@ -53,3 +53,16 @@ proof fn opens_next(
 
   reads_one_more(insertions, opening)
 }
+
+// The tags so far open these spans, and close all but the `open` ones.
+spec fn is_partly_read(tags: [FoundTag], spans: [Span], open: [Size]) -> Bool {
+  reading.read(tags) is some(found)
+    and found.spans.size == spans.size
+    and found.open.size == open.size
+    and (every depth, at in found.open { at == open[depth] })
+    and every at, span in spans {
+      found.spans[at].opening == span.opening_found()
+        and (found.open.has(at)
+          or (found.spans[at].closing is some(closing) and closing.at == span.range.end))
+    }
+}
