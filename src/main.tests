@@ -1,4 +1,5 @@
 // These tests run the real main on a simulated machine.
+import csv
 import server/scenarios { CommandResult, read_file, run_command, write_file }
 
 const notices = "id,original,translation\nn1,Boil <b>water</b>.,Hierva el agua.\n"
@@ -66,5 +67,37 @@ test "if the review can't be saved, no translation is written" with scenarios {
   with_tool(() => {
     expect run_command("in -g words -r missing/review")
       == CommandResult { exit_code: 3, stderr: "carry: missing/review: no such file or folder\n" }
+  })
+}
+
+// A bold span is sure, weak or unplaced by what the translation has of it.
+table Row  | original: Str       | translation: Str     | marked: Str          | status: Str? {
+  sure     | "Boil <b>water</b>" | "agua"               | "<b>agua</b>"        | none
+  weak     | "<b>No water</b>"   | "Sin agua"           | "<b>Sin agua</b>"    | "weak"
+  unplaced | "<b>Go</b>"         | "Vaya"               | "Vaya"               | "unplaced"
+  unmarked | "Go"                | " \"Vaya\",\r\n=ya " | " \"Vaya\",\r\n=ya " | none
+  blank    | ""                  | ""                   | ""                   | none
+}
+
+// Reading the rows isn't proved, so this follows them from one file to the others.
+test "every row comes out in order, whatever its id" (rows: List<(Text, Row)>) with scenarios {
+  var input = csv.Writer.for_programs(',')
+  var expected: List<List<Text>> = [["id", "needs_review", "translation"]]
+  var doubtful = List<(Text, Text)>()
+  input.write_row(["id", "original", "translation"])
+  for (id, row) in rows {
+    input.write_row([id, row.original, row.translation])
+    expected.push([id, if row.status is none { "no" } else { "yes" }, row.marked])
+    if row.status is some(status) { doubtful.push((id, status)) }
+  }
+
+  text = input.take_text()
+  with_tool(() => {
+    write_file("in", text)
+    result = run_command("in -g words -r review")
+    expect result.exit_code == if doubtful.is_empty() { 0 } else { 1 }
+    expect csv.rows(result.stdout, ',') == expected
+    review = csv.rows(read_file("review") else panic("the review is always written"), ',')
+    expect review[1..].map(cells => (csv.unescape_formula(cells[0]), cells[3])) == doubtful
   })
 }
