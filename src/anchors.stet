@@ -72,7 +72,6 @@ pub fn Alignment.anchor(self, span: Range) -> Anchored? {
   if pairs.is_empty() { return none }
   if pairs.any(pair => not pair.is_stray) { pairs.retain(pair => not pair.is_stray) }
   pairs.sort_by(pair => pair.words.translation.start)
-  prove every pair in pairs { @pairing.pairs.has(pair) }
   prove every pair in pairs {
     pairs[0].words.translation.start <= pair.words.translation.start
       and pair.words.translation.end <= pairs[pairs.size - 1].words.translation.end

@@ -89,7 +89,6 @@ fn parse_phrase(text: Str) -> Phrase {
 fn Pattern.matches(self, key: Str) -> Bool {
   claim result == fits(self, key)
 
-  prove if key.starts_with(@key) { appears_at(key, @key, 0) }
   prove if key.ends_with(@key) { appears_at(key, @key, key.size - @key.size) }
   match (@allows_prefix, @allows_ending) {
     (false, false) => key == @key

@@ -189,7 +189,6 @@ fn insertions_for(spans: [Span]) -> List<Insertion> {
   while closings.last() is some(closing) {
     invariant is_partly_written(insertions, closings, ordered)
 
-    proof closes_last(insertions, closings, ordered)
     insertions.push(closing)
     _ = closings.pop()
   }

@@ -164,8 +164,6 @@ pub proof fn Pairing.ends_in_order(self, first: Pair, second: Pair) {
   require @pairs.has(first), @pairs.has(second)
   require first.words.translation.start <= second.words.translation.start
   claim first.words.translation.end <= second.words.translation.end
-
-  prove @owners.translation[second.words.translation.start] is not none
 }
 
 fn Match.overlaps_on_both_sides(self, other: Match) -> Bool {

@@ -52,7 +52,6 @@ proof fn splits_after_tag(marked: [u8], rest: [u8], at: Int, partial: [u8]) {
     == scan(marked, at, partial) + scan(rest, at + removal.scan(marked, partial.size > 0).size, [])
 
   if marked.size > 1 {
-    prove (marked + rest)[1..] == marked[1..] + rest
     splits_after_tag(marked[1..], rest, at + 1, [])
     splits_after_tag(marked[1..], rest, at, partial + [marked[0]])
     splits_after_tag(marked[1..], rest, at, [])
@@ -96,19 +95,12 @@ pub proof fn skip_text(rest: [u8], size: Int, at: Int) {
   require 0 <= size <= rest.size, has_no_tag(rest[..size]), size == rest.size or rest[size] == '<'
   claim removal.without_tags(rest) == rest[..size] + removal.without_tags(rest[size..])
   claim tags_from(rest, at) == tags_from(rest[size..], at + size)
-
-  prove rest == rest[..size] + rest[size..]
-
-  removal.text_is_kept(rest[..size], rest[size..])
-  text_is_passed(rest[..size], rest[size..], at)
 }
 
 pub proof fn skip_tag(rest: [u8], tag: [u8], at: Int) {
   require is_one_tag(tag), tag.is_prefix_of(rest)
   claim removal.without_tags(rest) == removal.without_tags(rest[tag.size..])
   claim tags_from(rest, at) == [FoundTag { at, text: tag }] + tags_from(rest[tag.size..], at)
-
-  prove rest == tag + rest[tag.size..]
 
   removal.tag_is_removed(tag)
   removal.splits_after_tag(tag, rest[tag.size..], false)

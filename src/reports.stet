@@ -122,7 +122,6 @@ fn add_notice(
     review.add(row.cells())
   }
 
-  prove every at, row in rows { are_cells_of(review.rows[first + at], row) }
   for count, verdict in carried.verdicts {
     invariant tally.weak + tally.unplaced
       == old (tally.weak + tally.unplaced)

@@ -75,8 +75,6 @@ fn sightings_in(passage: Passage, hits: [Hit]) -> List<Sighting> {
 
   var sightings = hits.map(hit => Sighting { term: :entry(hit.entry), words: hit.words })
   for at in 0..passage.words.size {
-    invariant every sighting in sightings { is_seen(sighting, passage, hits) }
-
     term = term_at(passage, at) else continue
     sightings.push(Sighting { term, words: Range { start: at, end: at + 1 } })
 

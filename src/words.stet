@@ -105,8 +105,6 @@ fn glyphs_of(text: Str) -> List<Glyph> {
 
   var glyphs = List<Glyph>(), start: Size = 0
   for grapheme in unicode.graphemes(text) {
-    invariant are_glyphs_in_order(glyphs), every glyph in glyphs { glyph.range.end <= start }
-
     var rest = grapheme
     base = rest.next_char() else panic("a grapheme isn't empty")
     glyphs.push(Glyph { range: Range { start, end: start + grapheme.size }, base })
@@ -248,7 +246,6 @@ pub fn split(text: Str, partings: Set<Size> = Set()) -> List<Word> {
   var words = List<Word>(), at = 0
   while at < glyphs.size {
     invariant are_in_order(words), are_times_whole(words)
-    invariant 0 <= at <= glyphs.size
     invariant every word in words { at > 0 and word.range.end <= glyphs[at - 1].range.end }
 
     rest = glyphs[at..]

@@ -24,8 +24,6 @@ proof fn reads_one_more(insertions: [Insertion], next: Insertion) {
     reading.read(as_found(insertions + [next]))
       == reading.after_tag(found, FoundTag { at: next.at, text: next.tag.bytes })
   }
-
-  prove as_found(insertions + [next])[..insertions.size] == as_found(insertions)
 }
 
 proof fn closes_last(insertions: [Insertion], closings: [Insertion], spans: [Span]) {
@@ -50,8 +48,6 @@ proof fn opens_next(
   require is_partly_written(insertions, closings, spans)
   require as_found([opening, closing]) == [span.opening_found(), span.closing_found()]
   claim is_partly_written(insertions + [opening], closings + [closing], spans + [span])
-
-  reads_one_more(insertions, opening)
 }
 
 // The tags so far open these spans, and close all but the `open` ones.
