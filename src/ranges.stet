@@ -7,6 +7,8 @@ pub fn Range.contains(self, other: Range) -> Bool { @start <= other.start and ot
 
 // An empty range overlaps nothing.
 pub fn Range.overlaps(self, other: Range) -> Bool {
+  claim result == any at in @start..@end { other.start <= at < other.end }
+
   max(@start, other.start) < min(@end, other.end)
 }
 
