@@ -4,7 +4,6 @@
 - **Which marks?** The spec doesn't name a format. Marks are the HTML tags `<b>`, `<strong>` and `<a …>`, because Markdown's `**` can't be told from a translator's own asterisks.
 - **Should a weak match be marked before it's reviewed?** It is, and its notice is flagged, so that the reviewer corrects a proposal instead of starting from nothing.
 - **What if a translation has something like a tag in it,** such as `<b>` or `<SUBURB>`? The run is refused. Escaping it would change the translation, and leaving it would make the added marks impossible to tell apart.
-- **Does rule 7 cover an "am" or "pm" that doesn't follow digits,** as in "six am" or "6 o'clock am"? It isn't read as a time's, so that "am" is taken for the verb, and can drop out of a sure span.
 
 ## Rules that must always hold
 1. Removing the added marks gives back the translation exactly.
@@ -28,7 +27,7 @@
 - Where a span of the original begins or ends on either side of the space between two groups of digits, that space parts two numbers. Wherever the translation has that same whole run of digits, with a space at the same place, it's parted there too.
 - An unpaired number in a stretch counts as a word from outside the span if some whole groups of its digits, between spaces, equal some whole groups of a number that the original has outside it.
 - "am" or "pm" after a number, with nothing or only white space between, is a word that counts, and never a name. It pairs by the glossary, or with the same "am" or "pm" after the same number, in either case. The verb "am" doesn't count.
-- "a.m." or "p.m." after a number pairs only by the glossary, as in `a.m.,a.m.`, and goes to review until it does.
+- "a.m." or "p.m." after a number pairs only by the glossary, as in `a.m.,a.m.`, and goes to review until it does. So does any "am" or "pm" after a time in words, such as "six", "six thirty" or "6 o'clock".
 - A time is weak, as a repeated word that could be paired another way, if its translated "am" or "pm" is nearer to an equal number in its clause, outside the stretch, than to the one that the time was paired with.
 - Addresses match with or without `https://` and `www.`.
 - A longer glossary phrase beats a shorter one, unless a span covers only part of it.

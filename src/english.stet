@@ -20,10 +20,20 @@ pub fn is_filler(word: Word) -> Bool { word.kind == :letters and fillers.has(wor
 // One apostrophe, U+02BC, counts as a letter, so a contraction that's typed with it stays whole.
 pub fn is_negation(key: Str) -> Bool { negations.has(key) or key.ends_with("n\u{2bc}t") }
 
+// A time that's written in words ends with one of these, as in "six thirty" and "6 o'clock".
+fn ends_spelled_time(key: Str) -> Bool {
+  key is "one" | "two" | "three" | "four" | "five" | "six" | "seven" | "eight" | "nine" | "ten"
+    | "eleven" | "twelve" | "fifteen" | "twenty" | "thirty" | "forty" | "fifty" | "clock"
+}
+
+fn follows_hour(words: [Word], at: Int) -> Bool {
+  at > 0 and (words[at - 1].kind == :number or ends_spelled_time(words[at - 1].key))
+}
+
 // "6 a.m." is split into three words, and this recognizes the second.
 fn starts_dotted_meridiem(words: [Word], at: Int) -> Bool {
-  0 < at < words.size - 1
-    and words[at - 1].kind == :number
+  at < words.size - 1
+    and follows_hour(words, at)
     and words[at].key is "a" | "p"
     and words[at + 1].key == "m"
 }
@@ -31,6 +41,7 @@ fn starts_dotted_meridiem(words: [Word], at: Int) -> Bool {
 // Returns true for the "am" or "pm" of a time, and for each letter of its "a.m." or "p.m.".
 pub fn is_time_of_day(words: [Word], at: Size) -> Bool {
   words[at].kind == :meridiem
+    or (words[at].key is "am" | "pm" and at > 0 and ends_spelled_time(words[at - 1].key))
     or starts_dotted_meridiem(words, at)
     or starts_dotted_meridiem(words, at - 1)
 }

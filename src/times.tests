@@ -62,6 +62,16 @@ test "a.m. or p.m. with dots goes to review until the glossary pairs it" {
   expect_sure(original, "<b>Salga antes de las 6 del día.</b>", "{entries}; {half}=del día")
 }
 
+test "the am or pm of a time in words goes to review until the glossary pairs it" {
+  hour = each("six", "six thirty", "six o'clock")
+  half = each("am", "pm", "a.m.")
+  original = "You must <b>leave before {hour} {half}</b>"
+  entries = "{leave}; {hour}=seis"
+  carried = carry.carry(marks.parse(original), "Salga antes de las seis", glossary_of(entries))
+  expect carried.verdicts[0].doubts.has(:lost_meridiem)
+  expect_sure(original, "<b>Salga antes de las seis del día</b>", "{entries}; {half}=del día")
+}
+
 test "the article a after a number isn't a time of day" {
   expect_sure("<b>Pay $6 a month</b>.", "<b>Pague $6 al mes</b>.", "pay=pague; month=mes")
 }
