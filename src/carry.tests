@@ -29,6 +29,14 @@ test "names, numbers and addresses need no glossary" {
   )
 }
 
+test "a link stays on its address, even if that starts like a word in the glossary" {
+  expect_marks(
+    "Visit <a>floodsafe.com.au</a> to prepare.",
+    "Para inundaciones visite, y prepárese, <a>floodsafe.com.au</a>.",
+    "flood*=inundaci*; visit=visite",
+  )
+}
+
 test "the right one of two equal words is marked" {
   expect_marks(
     "Store water, and boil <b>water</b>.",

@@ -52,6 +52,11 @@ test "every negation is known, with any apostrophe" {
     == [:lost_negation]
 }
 
+test "a negation isn't paired as the word that it starts with" {
+  expect doubts("You <b>cannot drive</b>", "No puede conducir", "can*=pued*; drive=conduc*")
+    .has(:lost_negation)
+}
+
 test "an unpaired word in part of a clause leaves the edges unsure" {
   expect doubts("Wear <b>sturdy shoes</b>", "Use zapatos resistentes", "wear=use; shoes=zapatos")
     == [:unsure_edges]

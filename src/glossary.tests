@@ -23,6 +23,11 @@ test "a star allows a prefix or an ending" {
   expect found("kit* de emergencia", "kits de emergencia") == ["kits de emergencia"]
 }
 
+test "a star doesn't stand for the rest of an address or a negation" {
+  expect found("flood*", "floodsafe.com.au has flood advice") == ["flood"]
+  expect found("can*", "cannot cancel") == ["cancel"]
+}
+
 test "a phrase is found in text that has no spaces" {
   expect found("应急包", "准备好应急包。") == ["应急包"]
 }
