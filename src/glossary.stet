@@ -1,5 +1,6 @@
 // The bilingual word list, and the search for its phrases in a text.
 import ./ranges { Range }
+import ./sureness
 import ./words { Word }
 
 // One word of a phrase. A * beside it in the list allows any prefix or any ending.
@@ -31,11 +32,19 @@ spec fn fits(pattern: Pattern, key: [u8]) -> Bool {
   }
 }
 
+// A * changes only the form of a word. It never supplies a negation, or part of a number, an
+// address or a time.
+spec fn stands_for(pattern: Pattern, word: Word) -> Bool {
+  fits(pattern, word.key)
+    and (word.kind == :letters or word.key == pattern.key)
+    and (sureness.is_negation(pattern.key) or not sureness.is_negation(word.key))
+}
+
 // This part of the text is the phrase, word for word.
 spec fn spells(phrase: [Pattern], text: [Word], part: Range) -> Bool {
   part.start < part.end <= text.size
     and part.end - part.start == phrase.size
-    and every at, pattern in phrase { fits(pattern, text[part.start + at].key) }
+    and every at, pattern in phrase { stands_for(pattern, text[part.start + at]) }
 }
 
 pub spec fn Glossary.has_original(self, entry: Int, text: [Word], part: Range) -> Bool {
