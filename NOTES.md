@@ -21,6 +21,7 @@
 - An opening tag is copied as it was written, and a closing tag is written in small letters. Entities such as `&amp;` aren't decoded.
 - The review is always written, even if it's empty, and before the translations.
 - Case never matters in the glossary. Accents do, except in Greek, Arabic and Hebrew.
+- A `*` in the glossary never stands for part of a number, an address or a time's "am" or "pm", and never makes a negation of another word. So `flood*` doesn't match floodsafe.com.au, and `can*` doesn't match "cannot", but `no*` matches "not".
 - The negations are no, not, never, nor, none, nothing, nobody, cannot, without and n't, with any apostrophe.
 - A name is a word of two or more letters that starts with a capital in both texts, and isn't a common English word like "Do" or "No".
 - Numbers match in any script's digits and with any grouping: 132 500 equals ١٣٢٥٠٠, and 2.5 equals 2,5. A comma or a dot before exactly three digits is read as grouping. A phone number matches only as a whole.

@@ -1,4 +1,5 @@
 // The bilingual word list, and the search for its phrases in a text.
+import ./english
 import ./ranges { Range }
 import ./sureness
 import ./words { Word }
@@ -95,11 +96,13 @@ fn parse_phrase(text: Str) -> Phrase {
   Phrase.of(patterns) else fail NoWords {}
 }
 
-fn Pattern.matches(self, key: Str) -> Bool {
-  claim result == fits(self, key)
+fn Pattern.matches(self, word: Word) -> Bool {
+  claim result == stands_for(self, word)
 
+  key = word.key
   prove if key.ends_with(@key) { appears_at(key, @key, key.size - @key.size) }
-  match (@allows_prefix, @allows_ending) {
+  takes_star = word.kind == :letters and (english.is_negation(@key) or not english.is_negation(key))
+  match (@allows_prefix and takes_star, @allows_ending and takes_star) {
     (false, false) => key == @key
     (false, true) => key.starts_with(@key)
     (true, false) => key.ends_with(@key)
@@ -116,9 +119,7 @@ fn match_at(phrase: Phrase, text: [Word], start: Size) -> Range? {
 
     word = try text.get(start + index)
     follows_pause = index > 0 and text[start + index - 1].clause != word.clause
-    if not pattern.matches(word.key) or (follows_pause and not pattern.follows_pause) {
-      return none
-    }
+    if not pattern.matches(word) or (follows_pause and not pattern.follows_pause) { return none }
   }
 
   Range { start, end: start + phrase.size }

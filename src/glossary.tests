@@ -26,6 +26,7 @@ test "a star allows a prefix or an ending" {
 test "a star doesn't stand for the rest of an address or a negation" {
   expect found("flood*", "floodsafe.com.au has flood advice") == ["flood"]
   expect found("can*", "cannot cancel") == ["cancel"]
+  expect found("no*", "no, not nothing") == ["no", "not", "nothing"]
 }
 
 test "a phrase is found in text that has no spaces" {
