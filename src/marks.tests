@@ -20,6 +20,16 @@ test "marks that could hide or lose a span are refused" {
   expect parse(`<a href="x>y">go</a>`) fails :unfinished_tag
 }
 
+test "a tag isn't cut off inside a value, whichever quotation marks it has" {
+  expect parse(
+    each(
+      `<a title='Plan > Kit'>go</a>`,
+      `<a href='tel:000>go</a>`,
+      `<a title='5"' href="x>y">go</a>`,
+    )
+  ) fails :unfinished_tag
+}
+
 test "plain text may have <, > and &, but nothing like a tag" {
   expect PlainText.of(each("", "<", "a < b > c & d", "<5", "<안내>", "**")) is not none
   expect PlainText.of(each("<b>", "x</", "<script", "<!--")) is none
