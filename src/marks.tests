@@ -61,6 +61,47 @@ test "writing undoes reading" (steps: List<Step>) {
   expect render(parsed.text, parsed.spans) == marked
 }
 
+table Quote | text: Str {
+  bare      | ""
+  single    | "'"
+  double    | "\""
+}
+
+table ValuePart | text: Str {
+  letter        | "x"
+  space         | " "
+  equals        | "="
+  slash         | "/"
+  angle         | ">"
+  single        | "'"
+  double        | "\""
+}
+
+data Attribute { quote: Quote, value: List<ValuePart>, is_spaced: Bool }
+
+// Leaves out whatever would end the value early.
+fn Attribute.written(self) -> Text {
+  parts = @value.filter(part => match @quote {
+    :bare => part is :letter | :equals | :slash | :single
+    else => part.text != @quote.text
+  })
+
+  equals = if @is_spaced { " = " } else { "=" }
+  " name{equals}{@quote.text}x{parts.map(part => part.text).join("")}{@quote.text}"
+}
+
+// The claims take a tag to end at its first >, so this checks that a browser would agree.
+test "a tag is copied whole or refused, whatever its attributes" (attributes: List<Attribute>) {
+  start = "<a{attributes.map(attribute => attribute.written()).join("")}"
+  if start.has('>') {
+    expect parse("{start}>go</a>") fails :unfinished_tag
+  } else {
+    expect spans_of("{start}>go</a>") == ["{start}>go"]
+  }
+
+  expect parse("{start} href={each("'", "\"")}x>go</a>") fails :unfinished_tag
+}
+
 test "any text is either read or refused" (before: Text, after: Text) {
   _ = parse("{before}<{each("", "b>", "/a", "a href=\"")}{after}") catch _ { return }
 }
