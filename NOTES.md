@@ -16,7 +16,7 @@
 8. A sure span never takes in a number that the original has outside that span, beyond a space.
 
 ## Other rules
-- A tag is a `<` followed by an ASCII letter, `/`, `!` or `?`, as in a browser. An original with an unknown, unclosed or crossed tag, or a link in a link, is refused.
+- A tag is a `<` followed by an ASCII letter, `/`, `!` or `?`, as in a browser. An original with an unknown, unclosed or crossed tag, or a link in a link, is refused. So is a tag with a stray quotation mark, or with a `>` in a quoted value, which has to be written `&gt;`.
 - One bad row refuses the whole run, with its line number. Extra columns are ignored, and ids needn't be unique.
 - An opening tag is copied as it was written, and a closing tag is written in small letters. Entities such as `&amp;` aren't decoded.
 - The review is always written, even if it's empty, and before the translations.

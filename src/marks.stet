@@ -65,14 +65,40 @@ fn is_tag(bytes: [u8]) -> Bool {
   has_tag_at(bytes, 0) and bytes.find('>') == bytes.size - 1
 }
 
+// Where a browser is, as it reads a tag's attributes.
+type Place = between | name | before_value | bare_value | quoted(u8)
+
+// Returns none for a quotation mark or an = that's out of place.
+fn Place.after(self, byte: u8) -> Place? {
+  match (self, byte) {
+    (:quoted(quote), _) => if byte == quote { :between } else { self }
+    (:before_value, '"' | '\'') => :quoted(byte)
+    (_, '"') | (:between | :name, '\'') | (:between, '=') => none
+    (:bare_value, _) if byte.is_space() => :between
+    (_, _) if byte.is_space() => self
+    (:before_value | :bare_value, _) => :bare_value
+    (:name, '=') => :before_value
+    (_, '/') => :between
+    else => :name
+  }
+}
+
+// Returns false if the > is inside a value, or a quotation mark lacks its partner.
+fn has_whole_values(tag: [u8]) -> Bool {
+  var place = Place.between
+  for byte in tag[tag.find_where(each => each.is_space()) else tag.size..] {
+    place = place.after(byte) else return false
+  }
+
+  place is not :quoted(_)
+}
+
 fn read_tag(rest: Str) -> Tag {
   claim if succeeds { result.bytes.is_prefix_of(rest.bytes) }
 
   end = rest.find('>') else fail MarkError.unfinished_tag
   tag = rest[..end + 1]
-
-  // An odd count means that the > was inside an attribute, or that an attribute never ends.
-  if tag.count("\"") % 2 == 1 { fail MarkError.unfinished_tag }
+  if not has_whole_values(tag) { fail MarkError.unfinished_tag }
   tag
 }
 
