@@ -72,6 +72,14 @@ test "the am or pm of a time in words goes to review until the glossary pairs it
   expect_sure(original, "<b>Salga antes de las seis del día</b>", "{entries}; {half}=del día")
 }
 
+test "an unpaired am or pm goes to review, whatever is between it and its hour" {
+  time = each("6-HALF", "6\u{2060}HALF", "6 (HALF)", "6 in the HALF", "6ish HALF")
+  half = each("am", "pm", "a.m.")
+  original = marks.parse("You must <b>leave before {time.replace("HALF", half)}</b>")
+  carried = carry.carry(original, "Salga antes de las 6 del día", glossary_of(leave))
+  expect carried.verdicts[0].doubts.has(:lost_meridiem)
+}
+
 test "the article a after a number isn't a time of day" {
   expect_sure("<b>Pay $6 a month</b>.", "<b>Pague $6 al mes</b>.", "pay=pague; month=mes")
 }
