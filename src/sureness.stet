@@ -10,12 +10,23 @@ pub spec fn is_negation(key: Str) -> Bool {
     or key.ends_with("n\u{2bc}t")
 }
 
-// The three words from `at` on are like "6 a.m.".
-spec fn is_dotted_time(words: [Word], at: Int) -> Bool {
-  0 <= at < words.size - 2
-    and words[at].kind == :number
-    and words[at + 1].key is "a" | "p"
-    and words[at + 2].key == "m"
+spec fn has_key(words: [Word], at: Int, key: Str) -> Bool {
+  0 <= at < words.size and words[at].key == key
+}
+
+// The two words from `at` on are "a.m." or "p.m.".
+spec fn is_dotted(words: [Word], at: Int) -> Bool {
+  (has_key(words, at, "a") or has_key(words, at, "p")) and has_key(words, at + 1, "m")
+}
+
+// This doesn't ask how the hour is written. Only an "am" beside "I" is let off, as the verb.
+spec fn may_be_time_of_day(words: [Word], at: Int) -> Bool {
+  has_key(words, at, "pm")
+    or (has_key(words, at, "am")
+      and not has_key(words, at - 1, "i")
+      and not has_key(words, at + 1, "i"))
+    or is_dotted(words, at)
+    or is_dotted(words, at - 1)
 }
 
 // A reader who misses this word may do the wrong thing, or do it at the wrong time.
@@ -23,8 +34,7 @@ spec fn is_vital(words: [Word], at: Int) -> Bool {
   0 <= at < words.size
     and (words[at].kind is :number | :address | :meridiem
       or is_negation(words[at].key)
-      or is_dotted_time(words, at - 1)
-      or is_dotted_time(words, at - 2))
+      or may_be_time_of_day(words, at))
 }
 
 pub spec fn is_among(at: Int, part: Range) -> Bool { part.start <= at < part.end }
