@@ -30,18 +30,29 @@ fn follows_hour(words: [Word], at: Int) -> Bool {
   at > 0 and (words[at - 1].kind == :number or ends_spelled_time(words[at - 1].key))
 }
 
-// "6 a.m." is split into three words, and this recognizes the second.
+// Returns the key of the word at `other`, if it's in the same clause as the one at `at`.
+fn key_beside(words: [Word], at: Size, other: Int) -> Str? {
+  word = try words.get(other)
+  if word.clause == words[at].clause { word.key[..] } else { none }
+}
+
+// There are too many ways to write a time to list, so it's the verb that has to be recognized.
+fn is_verb_am(words: [Word], at: Size) -> Bool {
+  is_after_hour = follows_hour(words, at) and key_beside(words, at, at - 1) is not none
+  words[at].kind != :meridiem
+    and not is_after_hour
+    and (key_beside(words, at, at - 1) == "i" or key_beside(words, at, at + 1) == "i")
+}
+
+// "a.m." is split into two words, and this recognizes the first.
 fn starts_dotted_meridiem(words: [Word], at: Int) -> Bool {
-  at < words.size - 1
-    and follows_hour(words, at)
-    and words[at].key is "a" | "p"
-    and words[at + 1].key == "m"
+  0 <= at < words.size - 1 and words[at].key is "a" | "p" and words[at + 1].key == "m"
 }
 
 // Returns true for the "am" or "pm" of a time, and for each letter of its "a.m." or "p.m.".
 pub fn is_time_of_day(words: [Word], at: Size) -> Bool {
-  words[at].kind == :meridiem
-    or (words[at].key is "am" | "pm" and at > 0 and ends_spelled_time(words[at - 1].key))
+  words[at].key == "pm"
+    or (words[at].key == "am" and not is_verb_am(words, at))
     or starts_dotted_meridiem(words, at)
     or starts_dotted_meridiem(words, at - 1)
 }

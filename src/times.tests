@@ -80,6 +80,12 @@ test "an unpaired am or pm goes to review, whatever is between it and its hour" 
   expect carried.verdicts[0].doubts.has(:lost_meridiem)
 }
 
+test "the am of a time isn't taken for the verb when I follows it" {
+  original = marks.parse("<b>Leave before 6{each("-am", " (am)", " am")}</b> I said")
+  carried = carry.carry(original, "Salga antes de las 6", glossary_of(leave))
+  expect carried.verdicts[0].doubts.has(:lost_meridiem)
+}
+
 test "the article a after a number isn't a time of day" {
   expect_sure("<b>Pay $6 a month</b>.", "<b>Pague $6 al mes</b>.", "pay=pague; month=mes")
 }
