@@ -40,6 +40,16 @@ test "a translated pm isn't sure with the number of another time" {
   expect carried.verdicts[0].doubts == [:ambiguous]
 }
 
+test "a dotted time, or one in words, isn't sure with the hour of another" {
+  glossary = glossary_of("am=上午; pm=下午; a.m.=上午; p.m.=下午; six=六")
+  (original, translation) = each(
+    ("Open 6 a.m. to <b>6 p.m.</b>", "上午6点至下午6点开放"),
+    ("Open six am to <b>six pm</b>", "上午六点至下午六点开放"),
+  )
+  expect carry.carry(marks.parse(original), translation, glossary).verdicts[0].doubts
+    == [:ambiguous]
+}
+
 test "an unpaired am or pm goes to review, even in a whole clause" {
   (half, other) = each(("am", "pm"), ("pm", "am"))
   original = marks.parse("<b>Leave before 6 {half}</b>.")
