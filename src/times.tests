@@ -192,18 +192,31 @@ table Language | am: Str          | pm: Str         | joint: Str {
 const halves =
   "am=de la mañana; pm=de la tarde; am=上午; pm=下午; am=오전; pm=오후; am=sáng; pm=chiều"
 
+// # stands for the hour.
+table Style | am: Str  | pm: Str  | six: Str | seven: Str {
+  plain     | "# am"   | "# pm"   | "6"      | "7"
+  hyphen    | "#-am"   | "#-pm"   | "6"      | "7"
+  dotted    | "# a.m." | "# p.m." | "6"      | "7"
+  in_words  | "# am"   | "# pm"   | "six"    | "seven"
+}
+
 test "of two translated times, a sure span has nothing of the other" {
   language = each(Language.all)
+  style = each(Style.all)
   marks_morning = each(false, true)
-  evening_hour = each("6", "7")
-  morning = language.am.replace("#", "6")
-  evening = language.pm.replace("#", evening_hour)
-  original =
-    "At {bold_if(marks_morning, "6 am")} and {bold_if(not marks_morning, "{evening_hour} pm")}"
+  is_same_hour = each(true, false)
+  (six, seven) = if style == :in_words { ("六", "七") } else { ("6", "7") }
+  morning = language.am.replace("#", six)
+  evening = language.pm.replace("#", if is_same_hour { six } else { seven })
+  first = style.am.replace("#", style.six)
+  second = style.pm.replace("#", if is_same_hour { style.six } else { style.seven })
+  original = "At {bold_if(marks_morning, first)} and {bold_if(not marks_morning, second)}"
   translation = each([morning, evening], [evening, morning]).join(language.joint)
 
-  verdict = carry.carry(marks.parse(original), translation, glossary_of(halves)).verdicts[0]
-  if evening_hour != "6" { expect not verdict.needs_review() }
+  dotted = halves.replace("am=", "a.m.=").replace("pm=", "p.m.=")
+  glossary = glossary_of("{halves}; {dotted}; six=六; seven=七")
+  verdict = carry.carry(marks.parse(original), translation, glossary).verdicts[0]
+  if not is_same_hour { expect not verdict.needs_review() }
   if verdict.outcome is :placed(stretch) and not verdict.needs_review() {
     own = if marks_morning { morning } else { evening }
     expect own.contains(stretch.of_text(translation))
