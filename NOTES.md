@@ -29,7 +29,7 @@
 - An unpaired number in a stretch counts as a word from outside the span if some whole groups of its digits, between spaces, equal some whole groups of a number that the original has outside it.
 - "am" or "pm" after a number, with nothing or only white space between, is a word that counts, and never a name. It pairs by the glossary, or with the same "am" or "pm" after the same number, in either case. The verb "am" doesn't count.
 - "a.m." or "p.m." pairs only by the glossary, as in `a.m.,a.m.`, and goes to review until it does. Any other "am" or "pm" with no pair goes to review too, as in "six am" or "6-am". "am" is the verb only if it's beside "I" in its clause, and doesn't follow an hour there.
-- A time is weak, as a repeated word that could be paired another way, if its translated "am" or "pm" is nearer to an equal number in its clause, outside the stretch, than to the one that the time was paired with.
+- A time, however it's written, is weak, as a repeated word that could be paired another way, if its translated "am" or "pm" is nearer to an equal hour in its clause, outside the stretch, than to the one that the time was paired with.
 - Addresses match with or without `https://` and `www.`.
 - A longer glossary phrase beats a shorter one, unless a span covers only part of it.
 - A span is placed as one stretch of whole words. In scripts without spaces, a stretch can end at any character.

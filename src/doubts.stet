@@ -62,7 +62,7 @@ fn is_ambiguous(anchored: Anchored, stretch: Range) -> Bool {
 fn has_nearer_hour(alignment: Alignment, span: Range, stretch: Range) -> Bool {
   Alignment { original, translation, .. } = alignment
   for at in span.start + 1..span.end {
-    if original.words[at].kind != :meridiem { continue }
+    if not english.is_time_of_day(original.words, at) { continue }
     pairs = alignment.pairs_in(Range { start: at - 1, end: at + 1 })
     [hour, half] = pairs.map(pair => pair.words.translation) else continue
 
@@ -74,9 +74,10 @@ fn has_nearer_hour(alignment: Alignment, span: Range, stretch: Range) -> Bool {
     }
 
     clause = translation.whole_clauses(half)
+    hour_keys = translation.keys(hour) + [original.words[at - 1].key]
     for other in max(nearer.start, clause.start)..min(nearer.end, clause.end) {
       is_outside = other < stretch.start or other >= stretch.end
-      if is_outside and translation.words[other].key == original.words[at - 1].key { return true }
+      if is_outside and hour_keys.has(translation.words[other].key) { return true }
     }
   }
 
