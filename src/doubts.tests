@@ -47,6 +47,11 @@ test "every negation is known, with any apostrophe" {
     "Don't",
     "Can\u{2019}t",
     "Won\u{2bc}t",
+    "Don\u{2bb}t",
+    "Dont",
+    "Neither",
+    "Nowhere",
+    "With\u{ad}out",
   )
   expect doubts("<b>{negation} drive today</b>", "Usted conduzca hoy", "drive=conduzca; today=hoy")
     == [:lost_negation]
