@@ -1,3 +1,4 @@
+import unicode
 import ./carry
 import ./marks
 import ./samples { glossary_of }
@@ -55,6 +56,46 @@ test "every negation is known, with any apostrophe" {
   )
   expect doubts("<b>{negation} drive today</b>", "Usted conduzca hoy", "drive=conduzca; today=hoy")
     == [:lost_negation]
+}
+
+fn loses_negation(word: Str) -> Bool {
+  doubts("<b>{word} drive today</b>", "Usted conduzca hoy", "drive=conduzca; today=hoy")
+    .has(:lost_negation)
+}
+
+// English can add n't to these, and to nothing else.
+const contracted = "do does did is are was were has have had ca could wo would sha should must might need ought dare ai"
+
+test "every contraction is a negation, with anything like an apostrophe or none" {
+  for stem in contracted.words() {
+    for mark in [
+      "'",
+      "’",
+      "‘",
+      "`",
+      "´",
+      "′",
+      "＇",
+      "ʹ",
+      "ʻ",
+      "ʼ",
+      "ʽ",
+      "ˈ",
+      "ˊ",
+      "\u{02cb}",
+      "ꞌ",
+      " ",
+      "",
+    ] {
+      expect loses_negation("{stem}n{mark}t") and loses_negation(unicode.upper("{stem}n{mark}t"))
+    }
+  }
+}
+
+test "a character that can't be seen doesn't hide a negation" {
+  word = each("not", "never", "neither", "nothing", "nowhere", "cannot", "without")
+  unseen = each("\u{ad}", "\u{200c}", "\u{200d}", "\u{200e}", "\u{2060}", "\u{feff}")
+  for at in 0..=word.size { expect loses_negation("{word[..at]}{unseen}{word[at..]}") }
 }
 
 test "a negation isn't paired as the word that it starts with" {
