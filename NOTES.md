@@ -22,7 +22,8 @@
 - The review is always written, even if it's empty, and before the translations.
 - Case never matters in the glossary. Accents do, except in Greek, Arabic and Hebrew.
 - A `*` in the glossary never stands for part of a number, an address or a time's "am" or "pm", and never makes a negation of another word. So `flood*` doesn't match floodsafe.com.au, and `can*` doesn't match "cannot", but `no*` matches "not".
-- The negations are no, not, never, nor, none, nothing, nobody, cannot, without and n't, with any apostrophe.
+- The negations are no, not, never, neither, nor, none, noone, nothing, nobody, nowhere, cannot, without and n't, with any apostrophe or with none, as in "dont".
+- A soft hyphen, a joiner or a direction mark between two letters is ignored. A zero-width space ends a word.
 - A name is a word of two or more letters that starts with a capital in both texts, and isn't a common English word like "Do" or "No".
 - Numbers match in any script's digits and with any grouping: 132 500 equals ١٣٢٥٠٠, and 2.5 equals 2,5. A comma or a dot before exactly three digits is read as grouping. A phone number matches only as a whole.
 - Where a span of the original begins or ends on either side of the space between two groups of digits, that space parts two numbers. Wherever the translation has that same whole run of digits, with a space at the same place, it's parted there too.

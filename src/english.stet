@@ -1,4 +1,5 @@
 // The little that the program knows about English, the language of the originals.
+import ./sureness
 import ./words { Word }
 
 // Words that often have no word of their own in a translation. The fragments come from
@@ -9,16 +10,24 @@ const fillers: Set<Text> = word_set(
     + "s re ll ve don doesn isn aren"
 )
 
-// "t" is what's left of n't.
-const negations: Set<Text> = word_set("no not never nor none nothing nobody cannot without t")
+// "t" is what's left of n't, unless it was typed with no apostrophe.
+const negations: Set<Text> = word_set(
+  "no not never neither nor none noone nothing nobody nowhere cannot without t "
+    + "dont doesnt didnt isnt arent wasnt werent hasnt havent hadnt cant couldnt wont wouldnt "
+    + "shant shouldnt mustnt mightnt neednt oughtnt darent aint"
+)
 
 fn word_set(list: Str) -> Set<Text> { Set.of(list.words().map(word => "{word}")) }
 
 // The verb in "I am" is a filler, and the same letters in "6 am" aren't.
 pub fn is_filler(word: Word) -> Bool { word.kind == :letters and fillers.has(word.key) }
 
-// One apostrophe, U+02BC, counts as a letter, so a contraction that's typed with it stays whole.
-pub fn is_negation(key: Str) -> Bool { negations.has(key) or key.ends_with("n\u{2bc}t") }
+// Some apostrophes count as letters, so a contraction that's typed with one stays whole.
+pub fn is_negation(key: Str) -> Bool {
+  claim result == sureness.is_negation(key)
+
+  negations.has(key) or key.ends_with("n\u{2bc}t")
+}
 
 // A time that's written in words ends with one of these, as in "six thirty" and "6 o'clock".
 fn ends_spelled_time(key: Str) -> Bool {

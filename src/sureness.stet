@@ -7,6 +7,10 @@ import ./words { Word }
 
 pub spec fn is_negation(key: Str) -> Bool {
   key is "no" | "not" | "never" | "nor" | "none" | "nothing" | "nobody" | "cannot" | "without" | "t"
+    or key is "neither" | "noone" | "nowhere"
+    or key is "dont" | "doesnt" | "didnt" | "isnt" | "arent" | "wasnt" | "werent" | "hasnt"
+      | "havent" | "hadnt" | "cant" | "couldnt" | "wont" | "wouldnt" | "shant" | "shouldnt"
+      | "mustnt" | "mightnt" | "neednt" | "oughtnt" | "darent" | "aint"
     or key.ends_with("n\u{2bc}t")
 }
 

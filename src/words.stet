@@ -93,6 +93,10 @@ const sentence_ends: List<Char> = "!?。！？؟۔।॥።។။\n\r\u{2028}\u{
 const clause_ends: List<Char> = ",;:()[]–—…•|、，；：（）،؛፣፤၊·".char_list()
 const address_symbols: List<Char> = ".-_/:@?=&#%+~".char_list()
 
+// These look like apostrophes, but Unicode calls them letters. A key has U+02BC for any of them.
+const letter_apostrophes: List<Char> =
+  "\u{2b9}\u{2bb}\u{2bc}\u{2bd}\u{2c8}\u{2ca}\u{2cb}\u{a78c}".char_list()
+
 spec fn are_glyphs_in_order(glyphs: [Glyph]) -> Bool {
   every later in 0..glyphs.size {
     glyphs[later].range.start < glyphs[later].range.end
@@ -120,14 +124,23 @@ fn is_unspaced(script: unicode.Script) -> Bool {
   script is :han | :hiragana | :katakana | :thai | :lao | :khmer | :myanmar | :tibetan
 }
 
+// A soft hyphen, a joiner or a direction mark may be inside a word, but a zero-width space ends
+// one.
+fn Glyph.is_unseen(self) -> Bool { unicode.is_default_ignorable(@base) and @base != '\u{200b}' }
+
 // A change of script ends a word, which parts a name from its particle in "Lismore에서".
 fn letters_size(glyphs: [Glyph]) -> Size {
   script = unicode.script(glyphs[0].base)
   if is_unspaced(script) or script == :common { return 1 }
-  glyphs.find_where(glyph => {
+  var size: Size = 1
+  for at, glyph in glyphs {
+    if glyph.is_unseen() { continue }
     other = unicode.script(glyph.base)
-    not unicode.is_letter(glyph.base) or (other != script and other != :common)
-  }) else glyphs.size
+    if not unicode.is_letter(glyph.base) or (other != script and other != :common) { break }
+    size = at + 1
+  }
+
+  size
 }
 
 // Ignores case, and the accents that writers of Greek, Arabic and Hebrew may leave out. Other
@@ -141,7 +154,7 @@ fn letters_key(word: Str) -> Text {
     }
 
     if (is_accent and drops_accents) or unicode.is_default_ignorable(char) { continue }
-    key.push_char(char)
+    key.push_char(if letter_apostrophes.has(char) { '\u{2bc}' } else { char })
   }
 
   key

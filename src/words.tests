@@ -15,6 +15,8 @@ test "spellings of one word have one key" {
   expect keys("İTFAİYE") == keys("itfaiye")
   expect keys("lu\u{303}") == keys("LŨ")
   expect keys("ＳＥＳ") == keys("SES")
+  expect keys("Hoch\u{ad}wasser") == keys("Hochwasser")
+  expect keys("Hawai\u{2bb}i") == keys("Hawai\u{2bc}i")
   expect keys("bão") != keys("báo")
 }
 
