@@ -118,6 +118,12 @@ test "a gap that's too long for the missing words is left out" {
   )
 }
 
+test "a fraction or a power stays in its span" {
+  expect_marks("Add <b>½ litre</b> now", "Añada <b>½ litro</b> ahora", "litre=litro")
+  expect_marks("Add <b>1½</b> now", "Añada <b>1½</b> ahora")
+  expect_marks("Clear <b>10 m²</b> now", "Despeje <b>10 m²</b> ahora", "m=m")
+}
+
 test "punctuation is marked only if the original's is" {
   expect_marks("<b>Leave!</b> Now.", "<b>¡Salga!</b> Ahora.", "leave=salga")
   expect_marks("<b>Leave</b>! Now.", "¡<b>Salga</b>! Ahora.", "leave=salga")
