@@ -45,6 +45,16 @@ test "punctuation starts clauses and sentences" {
   expect words.map(word => word.sentence) == [0, 0, 0, 0, 0, 0, 1, 1, 1, 2]
 }
 
+// The claims are about words, so they can't see what the splitting leaves out.
+test "every character that stands for a number is in a number" {
+  for code in 0..0x20000 {
+    char = Char.of(u32(code)) else continue
+    if unicode.category(char) is :decimal_number | :letter_number | :other_number {
+      expect split("a {char} b").map(word => word.kind) == [:letters, :number, :letters]
+    }
+  }
+}
+
 test "words are in order, and never cut a character from its accents" (text: Text) {
   var done = 0
   for word in split(text) {
