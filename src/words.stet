@@ -273,6 +273,9 @@ pub fn split(text: Str, partings: Set<Size> = Set()) -> List<Word> {
       (size, key) = read_number(rest, partings)
       add_word(edit words, text, rest[..size], :number, key)
       at += size
+    } else if unicode.category(rest[0].base) is :letter_number | :other_number {
+      add_word(edit words, text, rest[..1], :number, "{rest[0].base}")
+      at += 1
     } else if unicode.is_letter(rest[0].base) {
       size = letters_size(rest)
       key = letters_key(range_of(rest[..size]).of_text(text))
