@@ -124,6 +124,14 @@ test "a fraction or a power stays in its span" {
   expect_marks("Clear <b>10 m²</b> now", "Despeje <b>10 m²</b> ahora", "m=m")
 }
 
+test "a number keeps its sign" {
+  expect_marks("Down to <b>-5</b> tonight", "Hasta <b>{each("-", "−")}5</b> esta noche")
+  expect_marks("Call <a>+61 2 4251 6111</a>", "Llame al <a>+61 2 4251 6111</a>")
+  expect_marks("Over <b>.5 m</b>", "Más de <b>.5 m</b>", "m=m")
+  expect_marks("People <b>65+</b>", "Personas <b>65+</b>")
+  expect_marks("From 3-<b>5</b>", "De 3-<b>5</b>")
+}
+
 test "punctuation is marked only if the original's is" {
   expect_marks("<b>Leave!</b> Now.", "<b>¡Salga!</b> Ahora.", "leave=salga")
   expect_marks("<b>Leave</b>! Now.", "¡<b>Salga</b>! Ahora.", "leave=salga")
