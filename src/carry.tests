@@ -132,6 +132,21 @@ test "a number keeps its sign" {
   expect_marks("From 3-<b>5</b>", "De 3-<b>5</b>")
 }
 
+test "a symbol that the translation keeps on a number is marked just if the original's is" {
+  for symbol in "+-−–±~≈<>≤≥×=.#@$€".chars {
+    expect_marks("At <b>{symbol}5</b> now", "A <b>{symbol}5</b> ya")
+    expect_marks("At {symbol}<b>5</b> now", "A {symbol}<b>5</b> ya")
+  }
+
+  for symbol in "+-±×%‰°′€*".chars {
+    expect_marks("At <b>5{symbol}</b> now", "A <b>5{symbol}</b> ya")
+    expect_marks("At <b>5</b>{symbol} now", "A <b>5</b>{symbol} ya")
+  }
+
+  number = each("(-5)", "-$5", "$-5", "(+61)", "≥.5%")
+  expect_marks("At <b>{number}</b> now", "A <b>{number}</b> ya")
+}
+
 test "punctuation is marked only if the original's is" {
   expect_marks("<b>Leave!</b> Now.", "<b>¡Salga!</b> Ahora.", "leave=salga")
   expect_marks("<b>Leave</b>! Now.", "¡<b>Salga</b>! Ahora.", "leave=salga")
