@@ -34,5 +34,5 @@
 - Addresses match with or without `https://` and `www.`.
 - A longer glossary phrase beats a shorter one, unless a span covers only part of it.
 - A span is placed as one stretch of whole words. In scripts without spaces, a stretch can end at any character.
-- A span takes in punctuation only if the original's does, or to complete a pair of brackets or quotation marks.
+- A span takes in punctuation only if the original's does, or to complete a pair of brackets or quotation marks. It takes in a sign that both texts have on the same side, as in -5, .5, +61 or 65+.
 - Where two spans would cross, the one that opens later in the original is narrowed, or else left unplaced. A span may end up inside another that it wasn't in before.

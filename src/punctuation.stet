@@ -29,6 +29,14 @@ fn can_trail(glyph: Str) -> Bool {
     | :currency_symbol | :other_symbol
 }
 
+const minuses: List<Text> = ["-", "−", "–"]
+
+// Returns true for a sign, as in -5, .5 or 65+, that this edge of the original has too.
+fn is_kept_sign(glyph: Str, edge: Str) -> Bool {
+  if minuses.any(minus => minus == glyph) { return minuses.any(minus => edge.contains(minus)) }
+  (category_of(glyph) == :math_symbol or glyph is "." | "#" | "@") and edge.contains(glyph)
+}
+
 fn glyph_before(text: Str, at: Size) -> Str? {
   if at == 0 { none } else { text[unicode.grapheme_start(text, at - 1)..at] }
 }
@@ -63,18 +71,29 @@ fn balance(text: Str, stretch: Range) -> Range {
 }
 
 // `leading` and `trailing` are what the original span has before its first word and after its last.
-// The stretch takes in as much punctuation as they have, if it's there.
+// The stretch takes in their signs, and as much punctuation as they have, if it's there.
 pub fn include(text: Str, stretch: Range, leading: Str, trailing: Str) -> Range {
-  var range = stretch
-  for _ in 0..unicode.graphemes(leading).list().count(can_lead) {
+  var range = stretch, spare = unicode.graphemes(leading).list().count(can_lead)
+  for _ in unicode.graphemes(leading) {
     glyph = glyph_before(text, range.start) else break
-    if not can_lead(glyph) { break }
+    if spare > 0 and can_lead(glyph) {
+      spare -= 1
+    } else if not is_kept_sign(glyph, leading) {
+      break
+    }
+
     range.start -= glyph.size
   }
 
-  for _ in 0..unicode.graphemes(trailing).list().count(can_trail) {
+  spare = unicode.graphemes(trailing).list().count(can_trail)
+  for _ in unicode.graphemes(trailing) {
     glyph = glyph_after(text, range.end) else break
-    if not can_trail(glyph) { break }
+    if spare > 0 and can_trail(glyph) {
+      spare -= 1
+    } else if not is_kept_sign(glyph, trailing) {
+      break
+    }
+
     range.end += glyph.size
   }
 
