@@ -67,12 +67,11 @@ fn propose(alignment: Alignment, span: Span) -> List<Range> {
 
 spec fn is_safe_if_sure(verdict: Verdict, alignment: Alignment) -> Bool {
   if verdict.outcome is :placed(stretch) and verdict.doubts.is_empty() {
+    own_words = alignment.original.words_in(verdict.span.range)
+    marked_words = alignment.translation.words_in(stretch)
     sureness.keeps_vital_words(alignment, verdict.span.range, stretch)
-      and sureness.has_only_own_numbers(
-        alignment,
-        alignment.original.words_in(verdict.span.range),
-        alignment.translation.words_in(stretch),
-      )
+      and sureness.has_only_own_numbers(alignment, own_words, marked_words)
+      and sureness.has_no_rewritten_number(alignment, own_words, marked_words)
   }
 }
 

@@ -105,6 +105,8 @@ fn is_mixed(alignment: Alignment, span: Range, stretch: Range) -> Bool {
 // A number from outside the span has no pair if the translation repeats it, or if one text runs it
 // together with another. Its digits still give it away.
 fn has_outside_number(alignment: Alignment, span: Range, stretch: Range) -> Bool {
+  claim result or sureness.has_no_rewritten_number(alignment, span, stretch)
+
   Alignment { original, translation, pairing } = alignment
   var unpaired = List<Run>()
   for at in stretch.start..stretch.end {
@@ -141,6 +143,7 @@ fn applies(doubt: Doubt, alignment: Alignment, anchored: Anchored, stretch: Rang
 
   claim if doubt == :mixed and not result {
     sureness.has_only_own_numbers(alignment, anchored.span, stretch)
+      and sureness.has_no_rewritten_number(alignment, anchored.span, stretch)
   }
 
   claim if doubt == :narrowed and not result { stretch.contains(anchored.core) }
@@ -169,6 +172,7 @@ pub fn doubts_about(alignment: Alignment, span: Range, stretch: Range) -> List<D
 
   claim if result.is_empty() { sureness.has_all_pairs(alignment, span, stretch) }
   claim if result.is_empty() { sureness.has_only_own_numbers(alignment, span, stretch) }
+  claim if result.is_empty() { sureness.has_no_rewritten_number(alignment, span, stretch) }
 
   anchored = alignment.anchor(span) else panic("a placed span has a pair")
   Doubt.all.filter(doubt => applies(doubt, alignment, anchored, stretch))

@@ -83,3 +83,27 @@ pub spec fn has_only_own_numbers(alignment: Alignment, span: Range, stretch: Ran
     }
   }
 }
+
+// The stretch has a number that's in no pair.
+pub spec fn has_loose_number(alignment: Alignment, stretch: Range) -> Bool {
+  any at, word in alignment.translation.words {
+    word.kind == :number
+      and is_among(at, stretch)
+      and every pair in alignment.pairing.pairs { not is_among(at, pair.words.translation) }
+  }
+}
+
+// Each number that's outside the span, but in its sentences, has a pair.
+pub spec fn are_numbers_around_paired(alignment: Alignment, span: Range) -> Bool {
+  words = alignment.original.words
+  every at, word in words {
+    is_near = span.start < span.end <= words.size
+      and words[span.start].sentence <= word.sentence <= words[span.end - 1].sentence
+    if word.kind == :number and is_near and not is_among(at, span) { not is_lost(alignment, at) }
+  }
+}
+
+// No number in the stretch could be one from beside the span, written in another way.
+pub spec fn has_no_rewritten_number(alignment: Alignment, span: Range, stretch: Range) -> Bool {
+  not has_loose_number(alignment, stretch) or are_numbers_around_paired(alignment, span)
+}
