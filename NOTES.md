@@ -27,7 +27,7 @@
 - A name is a word of two or more letters that starts with a capital in both texts, and isn't a common English word like "Do" or "No".
 - Numbers match in any script's digits and with any grouping: 132 500 equals ١٣٢٥٠٠, and 2.5 equals 2,5. A comma or a dot before exactly three digits is read as grouping. A phone number matches only as a whole. A character such as ½, ² or Ⅲ is a number of its own, and matches only itself.
 - Where a span of the original begins or ends on either side of the space between two groups of digits, that space parts two numbers. Wherever the translation has that same whole run of digits, with a space at the same place, it's parted there too.
-- An unpaired number in a stretch counts as a word from outside the span if some whole groups of its digits, between spaces, equal some whole groups of a number that the original has outside it.
+- An unpaired number in a stretch counts as a word from outside the span if some whole groups of its digits, between spaces, equal some whole groups of a number that the original has outside it. So it does, whatever its digits, if a number outside the span has no pair, unless that's in another sentence and the span has an unpaired word of its own.
 - "am" or "pm" after a number, with nothing or only white space between, is a word that counts, and never a name. It pairs by the glossary, or with the same "am" or "pm" after the same number, in either case. The verb "am" doesn't count.
 - "a.m." or "p.m." pairs only by the glossary, as in `a.m.,a.m.`, and goes to review until it does. Any other "am" or "pm" with no pair goes to review too, as in "six am" or "6-am". "am" is the verb only if it's beside "I" in its clause, and doesn't follow an hour there.
 - A time, however it's written, is weak, as a repeated word that could be paired another way, if its translated "am" or "pm" is nearer to an equal hour in its clause, outside the stretch, than to the one that the time was paired with.

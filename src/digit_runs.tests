@@ -48,7 +48,7 @@ test "a span isn't sure if it takes in an outside number that was split, joined 
 
 test "a span isn't sure if it takes in an outside number that was written in other digits" {
   (time, translated) = each(("10:30", "10点30分"), ("6 pm", "18点"))
-  original = marks.parse("<b>Roads close</b>{each(" at", ". That is at")} {time}.")
+  original = marks.parse("<b>Roads close</b>{each(" at", ". At")} {time}.")
   carried = carry.carry(original, "道路于{translated}关闭。", glossary_of("roads=道路; close=关闭"))
   expect carried.verdicts[0].doubts == [:mixed]
 }

@@ -103,13 +103,17 @@ fn is_mixed(alignment: Alignment, span: Range, stretch: Range) -> Bool {
 }
 
 // A number from outside the span has no pair if the translation repeats it, or if one text runs it
-// together with another. Its digits still give it away.
+// together with another, and then its digits give it away. Nor has it one if it was rewritten, as
+// 6 pm is to 18:00.
 fn has_outside_number(alignment: Alignment, span: Range, stretch: Range) -> Bool {
   claim result or sureness.has_no_rewritten_number(alignment, span, stretch)
 
   Alignment { original, translation, pairing } = alignment
   var unpaired = List<Run>()
   for at in stretch.start..stretch.end {
+    invariant not (unpaired.is_empty()
+      and sureness.has_loose_number(alignment, Range { ..stretch, end: at }))
+
     word = translation.words[at]
     if word.kind == :number and pairing.owners.translation[at] is none {
       unpaired.push(Run(word, translation.text))
@@ -117,8 +121,14 @@ fn has_outside_number(alignment: Alignment, span: Range, stretch: Range) -> Bool
   }
 
   if unpaired.is_empty() { return false }
+
+  // A word of the span may have become the number, as "two" does.
+  may_be_own = not alignment.unpaired_in(span).is_empty()
+  (first, last) = (original.words[span.start].sentence, original.words[span.end - 1].sentence)
   for at, word in original.words {
     if word.kind != :number or span.start <= at < span.end { continue }
+    is_near = first <= word.sentence <= last
+    if pairing.owners.original[at] is none and (is_near or not may_be_own) { return true }
     outside = Run(word, original.text)
     if unpaired.any(run => run.may_share_number(outside)) { return true }
   }
