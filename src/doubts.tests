@@ -121,6 +121,14 @@ test "a repeated word is ambiguous only if the choice matters" {
   expect doubts("Near <b>Wagga Wagga</b>", "Cerca de Wagga Wagga") == []
 }
 
+test "a synonym that's merely longer doesn't settle a repeated word" {
+  expect doubts(
+    "<b>Leave</b> now, and abandon your car.",
+    "Salga ahora, y deje atrás su coche.",
+    "leave=salga; leave=deje atrás; now=ahora; car=coche",
+  ) == [:ambiguous]
+}
+
 test "a pair in an unrelated sentence is stray" {
   expect doubts("Boil <b>water</b>. Wait.", "Hiérvala. Espere el agua.", "water=agua") == [:stray]
 }
