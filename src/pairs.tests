@@ -51,6 +51,20 @@ test "a phrase beats its words, unless a span cuts it" {
     == "flood@2 warning@0"
 }
 
+// The words that compete are a word's two synonyms, or two words with the same translation.
+test "a pair that its neighbors speak against has a rival, however long its words are" {
+  near = each("p", "p p", "p p p")
+  far = each("q", "q q", "q q q")
+  two = each("{near} 1, {far} 2", "2 {far}, 1 {near}")
+  (original, translation, entries) =
+    each(("w 1, 2", two, "w={near}; w={far}"), (two, "w 1, 2", "{near}=w; {far}=w"))
+  (from, to) = (Passage(original), Passage(translation))
+  for pair in pair_words(from, to, glossary_of(entries), []).pairs {
+    texts = [from.text_of(pair.words.original), to.text_of(pair.words.translation)]
+    if texts.has(far) { expect not pair.rivals.is_empty() }
+  }
+}
+
 table Token | text: Str {
   a         | "a "
   b         | "b "
