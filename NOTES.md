@@ -32,7 +32,7 @@
 - "a.m." or "p.m." pairs only by the glossary, as in `a.m.,a.m.`, and goes to review until it does. Any other "am" or "pm" with no pair goes to review too, as in "six am" or "6-am". "am" is the verb only if it's beside "I" in its clause, and doesn't follow an hour there.
 - A time, however it's written, is weak, as a repeated word that could be paired another way, if its translated "am" or "pm" is nearer to an equal hour in its clause, outside the stretch, than to the one that the time was paired with.
 - Addresses match with or without `https://` and `www.`.
-- A longer glossary phrase beats a shorter one, unless a span covers only part of it.
+- A longer glossary phrase beats a shorter one, unless a span covers only part of it. If the shorter is a synonym somewhere else, the match is weak unless the neighbors favor the longer.
 - A span is placed as one stretch of whole words. In scripts without spaces, a stretch can end at any character.
 - A span takes in punctuation only if the original's does, or to complete a pair of brackets or quotation marks. It takes in a sign that both texts have on the same side, as in -5, .5, +61 or 65+.
 - Where two spans would cross, the one that opens later in the original is narrowed, or else left unplaced. A span may end up inside another that it wasn't in before.

@@ -48,8 +48,15 @@ fn Candidate.rank(self) -> (Bool, Bool, Int, Int, Int) {
   (@is_stray(), @cuts_span, -@size(), -@likeness, @drift)
 }
 
+fn reads_more_than(part: Range, other: Range) -> Bool {
+  part.overlaps(other) and part.size() > other.size()
+}
+
+// Length settles a choice between a phrase and a part of it, but not between two synonyms.
 fn Candidate.clearly_beats(self, other: Candidate) -> Bool {
-  @size() > other.size() or @likeness >= other.likeness + clear_lead
+  reads_more = reads_more_than(@words.original, other.words.original)
+    or reads_more_than(@words.translation, other.words.translation)
+  (reads_more and @size() > other.size()) or @likeness >= other.likeness + clear_lead
 }
 
 fn candidates_for(
