@@ -38,6 +38,11 @@ test "a phrase doesn't run across punctuation that it lacks" {
   expect found("St. Kilda", "St. Kilda or St Kilda") == ["St. Kilda", "St Kilda"]
 }
 
+test "a phrase with a dot in it matches in any case" {
+  expect found("p.m.", "6 p.m. or 6 P.M.") == ["p.m", "P.M"]
+  expect found("st. kilda", "St. Kilda") == ["St. Kilda"]
+}
+
 test "only entries that are in the original are looked for in the translation" {
   var glossary = Glossary()
   glossary.add("water", "agua")
