@@ -43,6 +43,13 @@ test "a phrase with a dot in it matches in any case" {
   expect found("st. kilda", "St. Kilda") == ["St. Kilda"]
 }
 
+test "a phrase is found whatever its case and the text's, and whatever is between its words" {
+  between = each(" ", ".", ". ", ", ", "-", " - ", "'", "/", " (", ": ", "! ")
+  phrase = "{each("a", "A")}{between}{each("b", "B")}"
+  text = "{each("a", "A")}{between}{each("b", "B")}"
+  expect found(phrase, text) == [text]
+}
+
 test "only entries that are in the original are looked for in the translation" {
   var glossary = Glossary()
   glossary.add("water", "agua")
