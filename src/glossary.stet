@@ -79,6 +79,11 @@ spec fn is_written_as(phrase: [Pattern], text: [u8], parts: [Word]) -> Bool {
   }
 }
 
+// A dot is a pause only before a capital, which the list needn't have.
+fn may_pause(text: Str, last: Word, next: Word) -> Bool {
+  last.clause != next.clause or text[last.range.end..next.range.start].has('.')
+}
+
 fn parse_phrase(text: Str) -> Phrase {
   claim if succeeds { is_written_as(result, text, words.split(text)) }
 
@@ -89,7 +94,7 @@ fn parse_phrase(text: Str) -> Phrase {
       key: word.key,
       allows_prefix: text[..word.range.start].ends_with("*"),
       allows_ending: text[word.range.end..].starts_with("*"),
-      follows_pause: index > 0 and parts[index - 1].clause != word.clause,
+      follows_pause: index > 0 and may_pause(text, parts[index - 1], word),
     })
   }
 
