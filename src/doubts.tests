@@ -103,6 +103,11 @@ test "a negation isn't paired as the word that it starts with" {
     .has(:lost_negation)
 }
 
+test "the A of Zone A isn't the article" {
+  expect doubts("Leave <b>Zone A</b> now", "Deje la Zona {each("A", "B")} ya", "zone=zona")
+    == [:unsure_edges]
+}
+
 test "an unpaired word in part of a clause leaves the edges unsure" {
   expect doubts("Wear <b>sturdy shoes</b>", "Use zapatos resistentes", "wear=use; shoes=zapatos")
     == [:unsure_edges]
