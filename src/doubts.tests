@@ -108,6 +108,23 @@ test "the A of Zone A isn't the article" {
     == [:unsure_edges]
 }
 
+test "a letter that names something counts, whichever letter it is" {
+  name = each("Zone #", "Zone-#", "Zone 1#", "Zone # North")
+  for letter in "ABCDEFGHIJKLMNOPQRSTUVWXYZ".chars {
+    marked = name.replace("#", "{letter}")
+    translation = "Deje la {marked.replace("Zone", "Zona")} ya"
+    carried =
+      carry.carry(marks.parse("Leave <b>{marked}</b> now"), translation, glossary_of("zone=zona"))
+    expect carried.verdicts[0].needs_review()
+  }
+}
+
+test "a capital doesn't make an article or a contraction count" {
+  entries = "kit=kit; helps=ayuda; late=tarde"
+  expect doubts("Go. <b>A kit</b> helps", "Vaya. Un kit ayuda", entries) == []
+  expect doubts("<b>IT'S LATE</b> NOW", "YA ES TARDE", entries) == []
+}
+
 test "an unpaired word in part of a clause leaves the edges unsure" {
   expect doubts("Wear <b>sturdy shoes</b>", "Use zapatos resistentes", "wear=use; shoes=zapatos")
     == [:unsure_edges]
