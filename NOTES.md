@@ -25,6 +25,7 @@
 - The negations are no, not, never, neither, nor, none, noone, nothing, nobody, nowhere, cannot, without and n't, with any apostrophe or with none, as in "dont".
 - A soft hyphen, a joiner or a direction mark between two letters is ignored. A zero-width space ends a word.
 - A name is a word of two or more letters that starts with a capital in both texts, and isn't a common English word like "Do" or "No".
+- A lone capital that follows a word or a number in its clause is a word that counts, as in "Zone A" and also in "Make A Plan". It pairs only by the glossary.
 - Numbers match in any script's digits and with any grouping: 132 500 equals ١٣٢٥٠٠, and 2.5 equals 2,5. A comma or a dot before exactly three digits is read as grouping. A phone number matches only as a whole. A character such as ½, ² or Ⅲ is a number of its own, and matches only itself.
 - Where a span of the original begins or ends on either side of the space between two groups of digits, that space parts two numbers. Wherever the translation has that same whole run of digits, with a space at the same place, it's parted there too.
 - An unpaired number in a stretch counts as a word from outside the span if some whole groups of its digits, between spaces, equal some whole groups of a number that the original has outside it. So it does, whatever its digits, if a number outside the span has no pair, unless that's in another sentence and the span has an unpaired word of its own.

@@ -19,8 +19,10 @@ const negations: Set<Text> = word_set(
 
 fn word_set(list: Str) -> Set<Text> { Set.of(list.words().map(word => "{word}")) }
 
-// The verb in "I am" is a filler, and the same letters in "6 am" aren't.
-pub fn is_filler(word: Word) -> Bool { word.kind == :letters and fillers.has(word.key) }
+// The verb in "I am" is a filler, and the same letters in "6 am" aren't. Nor is the A of "Zone A".
+pub fn is_filler(word: Word) -> Bool {
+  word.kind == :letters and not word.is_label and fillers.has(word.key)
+}
 
 // Some apostrophes count as letters, so a contraction that's typed with one stays whole.
 pub fn is_negation(key: Str) -> Bool {

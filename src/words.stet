@@ -11,6 +11,7 @@ pub data Word {
   key: Text,     // the same for two spellings of one word or number
   clause: Size,  // counted from the start of the text, and not of the sentence
   sentence: Size,
+  is_label: Bool,  // It's a lone capital that follows a word or a number, as in "Zone A".
 }
 
 pub type Passage { pub readonly text: Text, pub readonly words: List<Word> }
@@ -244,7 +245,12 @@ fn add_word(edit words: List<Word>, text: Str, glyphs: [Glyph], kind: Kind, take
     }
   }
 
-  words.push(Word { range, kind, key, clause, sentence })
+  is_label = glyphs.size == 1
+    and unicode.is_upper(glyphs[0].base)
+    and words.last() is some(last)
+    and last.clause == clause
+    and unicode.trim(text[last.range.end..range.start]) is "" | "-"
+  words.push(Word { range, kind, key, clause, sentence, is_label })
 }
 
 fn range_of(glyphs: [Glyph]) -> Range {
