@@ -51,6 +51,11 @@ test "a span with no pair stays unplaced, even if its neighbors leave only one p
   expect carried("<b>Go</b>", each("Vaya", ""), "").verdicts[0].outcome == :no_pair
 }
 
+test "a span with no word has no pair, even in the middle of a glossary phrase" {
+  result = carried("Leave<b> </b>now", "Váyase", "leave now=váyase")
+  expect result.verdicts[0].outcome == :no_pair
+}
+
 test "a span keeps all of its words when the translation puts others between them" {
   expect_marks(
     "<b>Never drive</b> through <a>floodwater</a>.",
