@@ -110,9 +110,7 @@ spec fn has_evidence(alignment: Alignment, glossary: Glossary, span: Span, stret
   any pair in pairing.pairs {
     Match { original: from, translation: to } = pair.words
     pair.words.is_genuine(original, translation, glossary)
-      and original.words[from.start].range.start < span.range.end
-      and span.range.start < original.words[from.end - 1].range.end
-      and span.range.start < span.range.end
+      and (any at in from.start..from.end { original.words[at].range.overlaps(span.range) })
       and stretch.start <= translation.words[to.start].range.start
       and translation.words[to.end - 1].range.end <= stretch.end
   }
