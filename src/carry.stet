@@ -36,11 +36,37 @@ fn align(original: Marked, translation_text: Str, glossary: Glossary) -> Alignme
   Alignment { original: passage, translation, pairing }
 }
 
+// The bytes are those of a word of the original, and of its pair's whole translation.
+spec fn is_paired_word(bytes: Match, alignment: Alignment) -> Bool {
+  Alignment { original, translation, pairing } = alignment
+  any pair in pairing.pairs {
+    Match { original: from, translation: to } = pair.words
+    to.start < to.end <= translation.words.size
+      and bytes.translation.start == translation.words[to.start].range.start
+      and bytes.translation.end == translation.words[to.end - 1].range.end
+      and any at, word in original.words {
+        from.start <= at < from.end and word.range == bytes.original
+      }
+  }
+}
+
+// Lists each word of a phrase by itself, so that the space between two isn't evidence.
 fn pairs_in_bytes(alignment: Alignment) -> List<Match> {
-  alignment.pairing.pairs.map(pair => Match {
-    original: alignment.original.bytes_of(pair.words.original),
-    translation: alignment.translation.bytes_of(pair.words.translation),
-  })
+  claim every each in result { is_paired_word(each, alignment) }
+
+  Alignment { original, translation, pairing } = alignment
+  var matches = List<Match>()
+  for at, word in original.words {
+    invariant every each in matches { is_paired_word(each, alignment) }
+
+    pair = pairing.pairs[pairing.owners.original[at] else continue]
+    matches.push(Match {
+      original: word.range,
+      translation: translation.bytes_of(pair.words.translation),
+    })
+  }
+
+  matches
 }
 
 fn with_punctuation(alignment: Alignment, span: Span, stretch: Range) -> Range {
