@@ -53,6 +53,13 @@ spec fn is_paired_word(bytes: Match, alignment: Alignment) -> Bool {
 // Lists each word of a phrase by itself, so that the space between two isn't evidence.
 fn pairs_in_bytes(alignment: Alignment) -> List<Match> {
   claim every each in result { is_paired_word(each, alignment) }
+  claim every pair in alignment.pairing.pairs {
+    every at, word in alignment.original.words {
+      if sureness.is_among(at, pair.words.original) {
+        result.any(each => each.original == word.range)
+      }
+    }
+  }
 
   Alignment { original, translation, pairing } = alignment
   var matches = List<Match>()
@@ -142,6 +149,14 @@ spec fn has_evidence(alignment: Alignment, glossary: Glossary, span: Span, stret
   }
 }
 
+spec fn has_paired_word(alignment: Alignment, span: Span) -> Bool {
+  any pair in alignment.pairing.pairs {
+    any at, word in alignment.original.words {
+      sureness.is_among(at, pair.words.original) and word.range.overlaps(span.range)
+    }
+  }
+}
+
 pub fn carry(original: Marked, translation: PlainText, glossary: Glossary) -> Carried {
   claim removal.without_tags(result.marked) == translation.bytes
 
@@ -158,6 +173,13 @@ pub fn carry(original: Marked, translation: PlainText, glossary: Glossary) -> Ca
   claim every verdict in result.verdicts {
     if verdict.outcome is :placed(stretch) {
       has_evidence(align(original, translation, glossary), glossary, verdict.span, stretch)
+    }
+  }
+
+  // The reviewer is told that a span has no pair only if that's so.
+  claim every verdict in result.verdicts {
+    if verdict.outcome == :no_pair {
+      not has_paired_word(align(original, translation, glossary), verdict.span)
     }
   }
 
