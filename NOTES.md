@@ -4,6 +4,12 @@
 - **Which marks?** The spec doesn't name a format. Marks are the HTML tags `<b>`, `<strong>` and `<a …>`, because Markdown's `**` can't be told from a translator's own asterisks.
 - **Should a weak match be marked before it's reviewed?** It is, and its notice is flagged, so that the reviewer corrects a proposal instead of starting from nothing.
 - **What if a translation has something like a tag in it,** such as `<b>` or `<SUBURB>`? The run is refused. Escaping it would change the translation, and leaving it would make the added marks impossible to tell apart.
+- **Should a "not" or a "pm" that only the translation has go to review?** It doesn't, so `<b>Drive today</b>.` is sure on "No conduzca hoy." The marks are right and the translation is wrong, which the spec doesn't ask about. Flagging the glossary's words for "not" would catch it, and also every "Avoid driving" that became "No conduzca".
+- **Does rule 8 cover a number that the translation spells out?** Today it doesn't, unless the glossary has the word: `<b>Roads close</b> at 6 pm` is sure on `<b>道路于六点关闭</b>`. Any other outside word that has no pair, even a "not", can end up between a span's own words in the same way. The alternative is to review every stretch that has an unpaired word while its sentence has one outside the span, which would flag "kit de emergencia" for its "de".
+- **Should a sign or a symbol count as a word?** It doesn't. It's marked if both texts have it on the same side, and otherwise left out with no review, so `<b>-5</b>` is sure on "<b>5</b> bajo cero", and `<b>50%</b>` on "<b>50</b> por ciento". Counting it would send those to review, and the glossary has no way to pair a symbol.
+- **Should a mark part two numbers at a hyphen or a comma,** as it does at a space? It doesn't, so `<b>100</b>-200 mm` is sure as `<b>100-200</b> mm`. Parting there would also split `<b>132</b>-500`.
+- **Should a "p.m." that the translation keeps pair without a glossary row,** as "pm" does? It doesn't, which costs a review until the row `p.m.,p.m.` is added.
+- **Should a run check where its standard output goes?** It doesn't. With `--review r.csv > r.csv` the translations are lost with no error, and `>> notices.csv` adds them to the input. `--out` is checked. Checking this too would mean letting the program read /dev/stdout in package.stet.
 
 ## Rules that must always hold
 1. Removing the added marks gives back the translation exactly.
