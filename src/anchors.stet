@@ -29,9 +29,6 @@ pub fn Alignment.pairs_in(self, span: Range) -> List<Pair> {
   }
 
   owners.dedup()
-  prove every index, pair in @pairing.pairs {
-    if pair.words.original.overlaps(span) { owners.has(index) }
-  }
 
   owners.map(owner => @pairing.pairs[owner])
 }

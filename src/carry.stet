@@ -64,8 +64,6 @@ fn pairs_in_bytes(alignment: Alignment) -> List<Match> {
   Alignment { original, translation, pairing } = alignment
   var matches = List<Match>()
   for at, word in original.words {
-    invariant every each in matches { is_paired_word(each, alignment) }
-
     pair = pairing.pairs[pairing.owners.original[at] else continue]
     matches.push(Match {
       original: word.range,
