@@ -1,5 +1,8 @@
 // Checks that a number keeps its sign.
-import ./samples { expect_sure, expect_weak }
+import unicode
+import ./carry
+import ./marks
+import ./samples { expect_sure, expect_weak, glossary_of }
 
 const weather = "expect=esperan; tonight=esta noche; dams=presas; today=hoy; claim=solicite; "
   + "people=personas; must=deben; leave=salir"
@@ -32,4 +35,56 @@ test "a sign that was dropped or changed goes to review, even in a whole clause"
     ("<b>Claim $180 today</b>.", "<b>Solicite €180 hoy</b>."),
   )
   expect_weak(original, expected, weather)
+}
+
+// Each list has the ways to write one thing. # stands for the number.
+const amounts: List<List<Text>> = [
+  ["-#", "−#", "–#", "-\u{200e}#"],
+  ["+#"],
+  ["#+"],
+  ["#%", "# %", "%#", "% #", "#％", "#\u{a0}٪", "#\u{200e}%"],
+  ["$#", "$ #", "#$", "#\u{202f}$"],
+  ["€#", "# €"],
+]
+
+fn is_sure(original: Str, translation: Str) -> Bool {
+  carried = carry.carry(marks.parse(original), translation, glossary_of(weather))
+  not carried.verdicts[0].needs_review()
+}
+
+test "a signed number is sure just if the translation has the same sign, and then it's marked" {
+  (original, frame) = each(
+    ("Expect <b>N</b> today.", "Se esperan <b>N</b> hoy."),
+    ("<b>Expect N today</b>.", "<b>Se esperan N hoy</b>."),
+    ("<b>N</b>", "<b>N</b>"),
+  )
+  number = each("5", "1,000", "½")
+  spellings = each(amounts)
+  for spelling in spellings {
+    marked = original.replace("N", spelling.replace("#", number))
+    for other in amounts.join([]) + ["#", "- #", "#-", "# +", "#  %", "$\n#"] {
+      expected = frame.replace("N", other.replace("#", number))
+      if spellings.has(other) {
+        expect_sure(marked, expected, weather)
+      } else {
+        expect not is_sure(marked, marks.parse(expected).text)
+      }
+    }
+  }
+}
+
+test "no currency's sign drops out unnoticed" {
+  for code in 0..0x20000 {
+    char = Char.of(u32(code)) else continue
+    if unicode.category(char) == :currency_symbol {
+      expect not is_sure("Claim <b>{char}5</b> today", "Solicite 5 hoy")
+      expect_sure("Claim <b>{char}5</b> today", "Solicite <b>5 {char}</b> hoy", weather)
+    }
+  }
+}
+
+test "a sign doesn't pair with that of another number" {
+  spelling = each(amounts.join([]))
+  original = "<b>Expect {spelling.replace("#", "5")} or 7 today</b>."
+  expect not is_sure(original, "Se esperan 5 o {spelling.replace("#", "7")} hoy.")
 }
