@@ -6,7 +6,8 @@
 - **What if a translation has something like a tag in it,** such as `<b>` or `<SUBURB>`? The run is refused. Escaping it would change the translation, and leaving it would make the added marks impossible to tell apart.
 - **Should a "not" or a "pm" that only the translation has go to review?** It doesn't, so `<b>Drive today</b>.` is sure on "No conduzca hoy." The marks are right and the translation is wrong, which the spec doesn't ask about. Flagging the glossary's words for "not" would catch it, and also every "Avoid driving" that became "No conduzca".
 - **Does rule 8 cover a number that the translation spells out?** Today it doesn't, unless the glossary has the word: `<b>Roads close</b> at 6 pm` is sure on `<b>道路于六点关闭</b>`. Any other outside word that has no pair, even a "not", can end up between a span's own words in the same way. The alternative is to review every stretch that has an unpaired word while its sentence has one outside the span, which would flag "kit de emergencia" for its "de".
-- **Should a sign or a symbol count as a word?** It doesn't. It's marked if both texts have it on the same side, and otherwise left out with no review, so `<b>-5</b>` is sure on "<b>5</b> bajo cero", and `<b>50%</b>` on "<b>50</b> por ciento". Counting it would send those to review, and the glossary has no way to pair a symbol.
+- **Is the minus of `-$5` or `-.5` a sign,** though it touches no digit? It is, since it could otherwise drop out unnoticed. So are the `$` of `$-5` and `$.50`, and the plus of `50%+`.
+- **Is the minus of `降至-5` a sign?** It isn't, because it's straight after a letter. So a `<b>-5</b>` goes to review if a translation without spaces keeps it that way.
 - **Should a mark part two numbers at a hyphen or a comma,** as it does at a space? It doesn't, so `<b>100</b>-200 mm` is sure as `<b>100-200</b> mm`. Parting there would also split `<b>132</b>-500`.
 - **Should a "p.m." that the translation keeps pair without a glossary row,** as "pm" does? It doesn't, which costs a review until the row `p.m.,p.m.` is added.
 - **Should a run check where its standard output goes?** It doesn't. With `--review r.csv > r.csv` the translations are lost with no error, and `>> notices.csv` adds them to the input. `--out` is checked. Checking this too would mean letting the program read /dev/stdout in package.stet.
@@ -20,6 +21,7 @@
 6. A run never overwrites the files that it was given to read.
 7. A time's "am" or "pm" never drops out of a span unnoticed. One with no pair always goes to review, as a "not" does.
 8. A sure span never takes in a number that the original has outside that span, beyond a space.
+9. A number's sign never drops out of a span unnoticed. One with no pair always goes to review, even in a whole clause.
 
 ## Other rules
 - A tag is a `<` followed by an ASCII letter, `/`, `!` or `?`, as in a browser. An original with an unknown, unclosed or crossed tag, or a link in a link, is refused. So is a tag with a stray quotation mark, or with a `>` in a quoted value, which has to be written `&gt;`.
@@ -33,6 +35,9 @@
 - A name is a word of two or more letters that starts with a capital in both texts, and isn't a common English word like "Do" or "No".
 - A lone capital that follows a word or a number in its clause is a word that counts, as in "Zone A" and also in "Make A Plan". It pairs only by the glossary.
 - Numbers match in any script's digits and with any grouping: 132 500 equals ١٣٢٥٠٠, and 2.5 equals 2,5. A comma or a dot before exactly three digits is read as grouping. A phone number matches only as a whole. A character such as ½, ² or Ⅲ is a number of its own, and matches only itself.
+- A sign is a minus or a plus that touches a number, or a percent or currency sign on either side of one, with at most one space between. A minus comes before its number, and never straight after a letter or a digit, so `COVID-19`, `100-200` and `6-am` have none.
+- A sign that touches one number belongs to no other. One that's equally near two, as in `5 $ 10`, may pair as either's.
+- A sign is a word that counts. It pairs with the same sign on the same number: a minus or a plus on the same side, and the others on either side. `-`, `−`, `–`, `－` and Unicode's two hyphens are one sign, and so are `+` and `＋`, and `%`, `％` and `٪`. Each currency sign is its own.
 - Where a span of the original begins or ends on either side of the space between two groups of digits, that space parts two numbers. Wherever the translation has that same whole run of digits, with a space at the same place, it's parted there too.
 - An unpaired number in a stretch counts as a word from outside the span if some whole groups of its digits, between spaces, equal some whole groups of a number that the original has outside it. So it does, whatever its digits, if a number outside the span has no pair, unless that's in another sentence and the span has an unpaired word of its own.
 - "am" or "pm" after a number, with nothing or only white space between, is a word that counts, and never a name. It pairs by the glossary, or with the same "am" or "pm" after the same number, in either case. The verb "am" doesn't count.
@@ -41,5 +46,5 @@
 - Addresses match with or without `https://` and `www.`.
 - A longer glossary phrase beats a shorter one, unless a span covers only part of it. If the shorter is a synonym somewhere else, the match is weak unless the neighbors favor the longer.
 - A span is placed as one stretch of whole words. In scripts without spaces, a stretch can end at any character.
-- A span takes in punctuation only if the original's does, or to complete a pair of brackets or quotation marks. It takes in a sign that both texts have on the same side, as in -5, .5, +61 or 65+.
+- A span takes in punctuation only if the original's does, or to complete a pair of brackets or quotation marks. It takes in a symbol that isn't a sign if both texts have it on the same side, as in .5, ±5 or 5°.
 - Where two spans would cross, the one that opens later in the original is narrowed, or else left unplaced. A span may end up inside another that it wasn't in before.

@@ -74,12 +74,29 @@ fn pairs_in_bytes(alignment: Alignment) -> List<Match> {
   matches
 }
 
+// Returns the bytes that punctuation may widen a stretch to, which leave out a paired word beside
+// it. A sign is a word, but looks like punctuation.
+fn room_around(alignment: Alignment, stretch: Range) -> Range {
+  Alignment { translation, pairing, .. } = alignment
+  var room = Range { start: 0, end: translation.text.size }
+  if pairing.owners.translation.get(stretch.start - 1) is some(some(_)) {
+    room.start = translation.words[stretch.start - 1].range.end
+  }
+
+  if pairing.owners.translation.get(stretch.end) is some(some(_)) {
+    room.end = translation.words[stretch.end].range.start
+  }
+
+  room
+}
+
 fn with_punctuation(alignment: Alignment, span: Span, stretch: Range) -> Range {
   Alignment { original, translation, .. } = alignment
   worded = original.bytes_of(original.words_in(span.range))
   punctuation.include(
     translation.text,
     translation.bytes_of(stretch),
+    room_around(alignment, stretch),
     leading: original.text[min(span.range.start, worded.start)..worded.start],
     trailing: original.text[worded.end..max(span.range.end, worded.end)],
   )

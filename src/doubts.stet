@@ -11,6 +11,7 @@ import ./words { Word }
 pub table Doubt | message: Str {
   lost_negation | "a negation has no pair"
   lost_number   | "a number or an address has no pair"
+  lost_sign     | "a number's sign has no pair"
   lost_meridiem | "a time's am or pm has no pair"
   few_pairs     | "fewer than half of its words have a pair"
   unsure_edges  | "words with no pair leave its edges unsure"
@@ -139,6 +140,7 @@ fn has_outside_number(alignment: Alignment, span: Range, stretch: Range) -> Bool
 // The doubt that a vital word raises if it has no pair.
 spec fn loss_of(word: Word) -> Doubt {
   if word.kind is :number | :address { return :lost_number }
+  if word.kind is :sign(_) { return :lost_sign }
   if sureness.is_negation(word.key) { :lost_negation } else { :lost_meridiem }
 }
 
@@ -163,6 +165,7 @@ fn applies(doubt: Doubt, alignment: Alignment, anchored: Anchored, stretch: Rang
   match doubt {
     :lost_negation => has_unpaired(alignment, span, at => english.is_negation(text[at].key))
     :lost_number => has_unpaired(alignment, span, at => text[at].kind is :number | :address)
+    :lost_sign => has_unpaired(alignment, span, at => text[at].is_sign())
     :lost_meridiem => has_unpaired(alignment, span, at => english.is_time_of_day(text, at))
     :few_pairs => has_few_pairs(alignment, span)
     :unsure_edges => has_unsure_edges(alignment, anchored, stretch)
@@ -170,7 +173,7 @@ fn applies(doubt: Doubt, alignment: Alignment, anchored: Anchored, stretch: Rang
     :stray => alignment.pairs_in(span).any(pair => pair.is_stray)
     :mixed => is_mixed(alignment, span, stretch) or has_outside_number(alignment, span, stretch)
     :too_long => stretch.size() > 2 * alignment.translated_size(span.size() + 1)
-    :narrowed => stretch != edges.widen(alignment, anchored)
+    :narrowed => not stretch.contains(edges.widen(alignment, anchored))
   }
 }
 

@@ -2,6 +2,7 @@
 // belong to it. All ranges count words.
 import ./anchors { Alignment, Anchored }
 import ./ranges { Range }
+import ./words { Passage }
 
 // An unpaired word of the span may account for this many times its expected share of words.
 const slack = 2
@@ -77,9 +78,15 @@ fn gaps_around(alignment: Alignment, anchored: Anchored) -> (Gap, Gap) {
   )
 }
 
+// A sign may have moved to the other side of its number.
+fn keys_with_signs_last(passage: Passage, part: Range) -> List<Text> {
+  passage.words[part.start..part.end].sorted_by(word => word.is_sign()).map(word => word.key)
+}
+
 // A name, a number or an address that was copied as it is needs no other words.
 fn is_copied(alignment: Alignment, anchored: Anchored) -> Bool {
-  alignment.original.keys(anchored.span) == alignment.translation.keys(anchored.core)
+  keys_with_signs_last(alignment.original, anchored.span)
+    == keys_with_signs_last(alignment.translation, anchored.core)
 }
 
 pub fn widen(alignment: Alignment, anchored: Anchored) -> Range {

@@ -3,6 +3,8 @@ import unicode
 import ./english
 import ./glossary { Glossary }
 import ./ranges { Range }
+import ./signs
+import ./terms { Sign }
 import ./words { Passage, Word }
 
 pub spec fn is_name(word: Word, text: Str) -> Bool {
@@ -24,10 +26,26 @@ spec fn is_copy(original: Passage, from: Int, translation: Passage, to: Int) -> 
     :number | :address => true
     :letters => is_name(word, original.text) and is_name(other, translation.text)
     :meridiem => are_alike(original.words[from - 1], translation.words[to - 1])
+    :sign(_) => false
   }
 }
 
-// The words are the two sides of a glossary entry, one copied word, or a whole copied time.
+// The words are this sign, alone or with its number. Only a minus or a plus has to keep its side.
+pub spec fn shows_sign(words: [Word], part: Range, sign: Sign) -> Bool {
+  any at in part.start..part.end {
+    any number in 0..words.size {
+      signs.is_sign_of(words, at, number)
+        and words[at].key == sign.key
+        and words[number].key == sign.number
+        and (sign.key is not "-" | "+" or sign.leads == (at < number))
+        and (part.end - part.start == 1
+          or (part.end - part.start == 2 and part.start <= number < part.end))
+    }
+  }
+}
+
+// The words are the two sides of a glossary entry, one copied word, a whole copied time, or the
+// same sign of the same number.
 pub spec fn is_genuine(
   original: Passage,
   from: Range,
@@ -41,5 +59,8 @@ pub spec fn is_genuine(
     and (glossary.has_entry(original.words, from, translation.words, to)
       or (to.end - to.start == size
         and (size == 1 or (size == 2 and original.words[from.end - 1].kind == :meridiem))
-        and is_copy(original, from.end - 1, translation, to.end - 1)))
+        and is_copy(original, from.end - 1, translation, to.end - 1))
+      or (to.end - to.start == size and any sign: Sign {
+        shows_sign(original.words, from, sign) and shows_sign(translation.words, to, sign)
+      }))
 }

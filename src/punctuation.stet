@@ -71,11 +71,11 @@ fn balance(text: Str, stretch: Range) -> Range {
 }
 
 // `leading` and `trailing` are what the original span has before its first word and after its last.
-// The stretch takes in their signs, and as much punctuation as they have, if it's there.
-pub fn include(text: Str, stretch: Range, leading: Str, trailing: Str) -> Range {
+// The stretch takes in their signs, and as much punctuation as they have, if it's there in `room`.
+pub fn include(text: Str, stretch: Range, room: Range, leading: Str, trailing: Str) -> Range {
   var range = stretch, spare = unicode.graphemes(leading).list().count(can_lead)
   for _ in unicode.graphemes(leading) {
-    glyph = glyph_before(text, range.start) else break
+    glyph = glyph_before(text[room.start..], range.start - room.start) else break
     if spare > 0 and can_lead(glyph) {
       spare -= 1
     } else if not is_kept_sign(glyph, leading) {
@@ -87,7 +87,7 @@ pub fn include(text: Str, stretch: Range, leading: Str, trailing: Str) -> Range 
 
   spare = unicode.graphemes(trailing).list().count(can_trail)
   for _ in unicode.graphemes(trailing) {
-    glyph = glyph_after(text, range.end) else break
+    glyph = glyph_after(text[..room.end], range.end) else break
     if spare > 0 and can_trail(glyph) {
       spare -= 1
     } else if not is_kept_sign(glyph, trailing) {

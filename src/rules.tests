@@ -13,6 +13,8 @@ table Piece | original: Str | translation: Str | evidence: Str? {
   not_      | "not "        | "别"             | "别"
   water     | "water "      | "agua "          | "agua"
   number    | "7 "          | "7"              | "7"
+  cold      | "-8 "         | " −8 "           | "8"
+  price     | "$9 "         | " 9$ "           | "9"
   morning   | "6 am "       | " 6AM "          | "6"
   evening   | "6pm "        | " 6 pm "         | "6"
   name      | "Yass "       | "Yass "          | "Yass"
@@ -86,10 +88,15 @@ fn read_result(marked: Str, spans: [Expected]) -> (Text, Map<Int, Found>) {
 fn has_evidence(piece: Piece, stretch: Str) -> Bool {
   is_in_phrase = piece is :go | :water and stretch.contains("vaya ya")
 
-  // A time's "am" or "pm" is a pair by itself, even if its number went to another time.
+  // A sign, or a time's "am" or "pm", is a pair by itself, even if its number went elsewhere.
   has_half =
     (piece == :morning and stretch.contains("AM")) or (piece == :evening and stretch.contains("pm"))
-  is_in_phrase or has_half or (piece.evidence is some(evidence) and stretch.contains(evidence))
+  has_sign =
+    (piece == :cold and stretch.contains("−")) or (piece == :price and stretch.contains("$"))
+  is_in_phrase
+    or has_half
+    or has_sign
+    or (piece.evidence is some(evidence) and stretch.contains(evidence))
 }
 
 fn check_rules(steps: [Step], pieces: [Piece]) {
@@ -110,6 +117,8 @@ fn check_rules(steps: [Step], pieces: [Piece]) {
     if not verdicts[number].needs_review() {
       expect placed.text.count("别") >= span.pieces.count(piece => piece == :not_)
       expect placed.text.count("7") >= span.pieces.count(piece => piece == :number)
+      expect placed.text.count("−8") >= span.pieces.count(piece => piece == :cold)
+      expect placed.text.count("9$") >= span.pieces.count(piece => piece == :price)
       expect placed.text.count("6AM") >= span.pieces.count(piece => piece == :morning)
       expect placed.text.count("6 pm") >= span.pieces.count(piece => piece == :evening)
     }

@@ -1,5 +1,4 @@
 // Checks that a number keeps its sign.
-import unicode
 import ./carry
 import ./marks
 import ./samples { expect_sure, expect_weak, glossary_of }
@@ -87,4 +86,88 @@ test "a sign doesn't pair with that of another number" {
   spelling = each(amounts.join([]))
   original = "<b>Expect {spelling.replace("#", "5")} or 7 today</b>."
   expect not is_sure(original, "Se esperan 5 o {spelling.replace("#", "7")} hoy.")
+}
+
+test "the review says that a sign has no pair" {
+  original = marks.parse("<b>Expect -5 today</b>.")
+  doubts = carry.carry(original, "Se esperan 5 hoy.", glossary_of(weather)).verdicts[0].doubts
+  expect doubts.map(doubt => doubt.message) == ["a number's sign has no pair"]
+}
+
+// Lists each sign with its number.
+fn signs_in(text: Str) -> Text {
+  found = words.split(text)
+  var listed = List<Text>()
+  for at, word in found {
+    for number in numbers_of(found, at) { listed.push("{word.key}{found[number].key}") }
+  }
+
+  listed.join(" ")
+}
+
+test "a hyphen or a loose symbol isn't a sign" {
+  for text in [
+    "COVID-19",
+    "100-200",
+    "3–5",
+    "6-am",
+    "5- 6",
+    "a - 5",
+    "5 + 6",
+    "3\u{200e}-5",
+    "至-5",
+  ] {
+    expect signs_in(text) == ""
+  }
+
+  for text in [
+    "$", "$  5", "5\n%", "5° $", "5. $", "5-$", "a.au/5 %", "-13ses.gov.au", "°5", ".5",
+  ] {
+    expect signs_in(text) == ""
+  }
+}
+
+test "a sign that touches one number belongs to no other" {
+  expect signs_in("5 $10") == "$10"
+  expect signs_in("5% 10") == "%5"
+  expect signs_in("5 -10") == "-10"
+  expect signs_in("$5-$10") == "$5 $10"
+  expect signs_in("5+$10") == "+5 $10"
+  expect not is_sure("Claim <b>$5</b> today", "Solicite 5 $10 hoy")
+}
+
+test "a sign with a space on each side may be either number's" {
+  expect_sure("Claim <b>$180</b>, 2", each("Solicite <b>180 $</b> 2", "Solicite 2 <b>$ 180</b>"))
+}
+
+test "a number keeps both of its signs" {
+  (number, kept) = each(("-$5", "-5 $"), ("$-5", "-$5"), ("-5%", "-%5"), ("5%+", "5+%"))
+  original = "Expect <b>{number}</b> today"
+  expect_sure(original, "Se esperan <b>{kept}</b> hoy", weather)
+  for sign in ["-", "+", "$", "%"] {
+    if kept.contains(sign) {
+      expect not is_sure(original, "Se esperan {kept.replace(sign, "")} hoy")
+    }
+  }
+
+  expect not is_sure("Expect <b>-.5</b> today", "Se esperan .5 hoy")
+}
+
+test "a signed number doesn't go to an equal one with another sign or none" {
+  other = each("5", "+5", "5%")
+  expect_sure("<b>-5</b> or {other}", each("<b>-5</b> o {other}", "{other} o <b>-5</b>"))
+  expect_sure("-5 or <b>{other}</b>", each("-5 o <b>{other}</b>", "<b>{other}</b> o -5"))
+}
+
+test "a number that was copied with its sign needs no other words" {
+  expect_sure("<b>$180</b>", "Son <b>{each("$180", "180 $")}</b>")
+}
+
+test "a span's punctuation doesn't stand for a sign that's outside it" {
+  expect_sure("<b>Claim:</b> $180", "<b>申领</b>$180", "claim=申领")
+  expect_sure("<b>(Claim)</b> $180", "180$<b>申领</b>", "claim=申领")
+}
+
+test "a loose symbol is still marked if the translation makes a sign of it" {
+  expect_sure("People <b>65 +</b> leave", "Personas <b>65+</b> salir", weather)
 }

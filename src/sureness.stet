@@ -36,7 +36,7 @@ spec fn may_be_time_of_day(words: [Word], at: Int) -> Bool {
 // A reader who misses this word may do the wrong thing, or do it at the wrong time.
 spec fn is_vital(words: [Word], at: Int) -> Bool {
   0 <= at < words.size
-    and (words[at].kind is :number | :address | :meridiem
+    and (words[at].kind is :number | :address | :meridiem | :sign(_)
       or is_negation(words[at].key)
       or may_be_time_of_day(words, at))
 }

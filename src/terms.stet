@@ -4,7 +4,12 @@ import ./english
 import ./evidence
 import ./glossary { Glossary, Hit }
 import ./ranges { Range }
+import ./signs
 import ./words { Passage, Word }
+
+// A sign on a number. `leads` is true for a minus or a plus that comes first, since the side of any
+// other sign doesn't matter.
+pub data Sign { key: Text, number: Text, leads: Bool }
 
 // Something that can be recognized in both languages.
 type Term =
@@ -14,6 +19,8 @@ type Term =
   | name(Text)
   | time(Text, Text)      // a number with its "am" or "pm"
   | meridiem(Text, Text)  // just the "am" or "pm" of that time
+  | signed(Sign)          // a number with its sign
+  | sign(Sign)            // just the sign of that number
 
 data Sighting { term: Term, words: Range }
 
@@ -56,6 +63,8 @@ spec fn is_seen(sighting: Sighting, passage: Passage, hits: [Hit]) -> Bool {
       and last.kind == :meridiem
       and last.key == half
       and passage.words[end - 2].key == hour
+    :signed(sign) => end - start == 2 and evidence.shows_sign(passage.words, sighting.words, sign)
+    :sign(sign) => end - start == 1 and evidence.shows_sign(passage.words, sighting.words, sign)
   }
 }
 
@@ -66,7 +75,29 @@ fn term_at(passage: Passage, at: Size) -> Term? {
     :address => :address(word.key)
     :meridiem => :meridiem(passage.words[at - 1].key, word.key)
     :letters => if is_name(word, passage.text) { :name(word.key) } else { none }
+    :sign(_) => none
   }
+}
+
+// A sign is also a phrase with its number, so that the 5 of "-5" doesn't go to a plain 5.
+fn sign_sightings(passage: Passage, at: Size) -> List<Sighting> {
+  claim every sighting in result {
+    sighting.term is not :entry(_) and is_seen(sighting, passage, [])
+  }
+
+  key = passage.words[at].key
+  var sightings = List<Sighting>()
+  for number in signs.numbers_of(passage.words, at) {
+    leads = at < number and signs.is_minus_or_plus(key)
+    sign = Sign { key, number: passage.words[number].key, leads }
+    sightings.push(Sighting { term: :sign(sign), words: Range { start: at, end: at + 1 } })
+    both = Range { start: min(at, number), end: max(at, number) + 1 }
+    if both.size() == 2 {
+      sightings.push(Sighting { term: :signed(sign), words: both })
+    }
+  }
+
+  sightings
 }
 
 fn sightings_in(passage: Passage, hits: [Hit]) -> List<Sighting> {
@@ -75,6 +106,7 @@ fn sightings_in(passage: Passage, hits: [Hit]) -> List<Sighting> {
 
   var sightings = hits.map(hit => Sighting { term: :entry(hit.entry), words: hit.words })
   for at in 0..passage.words.size {
+    sightings.append(sign_sightings(passage, at))
     term = term_at(passage, at) else continue
     sightings.push(Sighting { term, words: Range { start: at, end: at + 1 } })
 

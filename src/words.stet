@@ -1,9 +1,10 @@
 // Splits text in any language into words, and notes where its clauses and sentences begin.
 import unicode
 import ./ranges { Range }
+import ./signs { Side }
 
 // A meridiem is the "am" or "pm" of a time, so the word before it is always a number.
-pub type Kind = letters | number | address | meridiem
+pub type Kind = letters | number | address | meridiem | sign(Side)
 
 pub data Word {
   range: Range,  // in bytes
@@ -13,6 +14,8 @@ pub data Word {
   sentence: Size,
   is_label: Bool,  // It's a lone capital that follows a word or a number, as in "Zone A".
 }
+
+pub fn Word.is_sign(self) -> Bool { @kind is :sign(_) }
 
 pub type Passage { pub readonly text: Text, pub readonly words: List<Word> }
   claim are_in_order(@words), are_times_whole(@words)
@@ -86,7 +89,7 @@ pub fn Passage.clause_count(self) -> Int {
 
 // A character as a reader sees it. Words are made of whole glyphs, so that a mark never comes
 // between a letter and its accent.
-data Glyph { range: Range, base: Char }
+pub data Glyph { range: Range, base: Char }
 
 type Pause = no_pause | clause | sentence
 
@@ -127,7 +130,7 @@ fn is_unspaced(script: unicode.Script) -> Bool {
 
 // A soft hyphen, a joiner or a direction mark may be inside a word, but a zero-width space ends
 // one.
-fn Glyph.is_unseen(self) -> Bool { unicode.is_default_ignorable(@base) and @base != '\u{200b}' }
+pub fn Glyph.is_unseen(self) -> Bool { unicode.is_default_ignorable(@base) and @base != '\u{200b}' }
 
 // A change of script ends a word, which parts a name from its particle in "Lismore에서".
 fn letters_size(glyphs: [Glyph]) -> Size {
@@ -200,10 +203,13 @@ fn Glyph.is_ascii_word(self) -> Bool { @base is 'a'..='z' | 'A'..='Z' | '0'..='9
 
 fn Glyph.fits_address(self) -> Bool { @is_ascii_word() or address_symbols.has(@base) }
 
-// Returns the size of the web or mail address that the glyphs start with. An address is known by a
-// dot and two small letters, as in .au, which "p.m." and "5.30pm" don't have.
-fn address_size(glyphs: [Glyph]) -> Size? {
-  run = glyphs[..glyphs.find_where(glyph => not glyph.fits_address()) else glyphs.size]
+// Returns the size of the web or mail address that starts at `at`. An address is known by a dot and
+// two small letters, as in .au, which "p.m." and "5.30pm" don't have.
+fn address_size(glyphs: [Glyph], at: Size) -> Size? {
+  // Only the first word of a run like a-b-c is tried as an address, so that it's scanned once.
+  if not glyphs[at].is_ascii_word() or follows_address_part(glyphs[..at]) { return none }
+  rest = glyphs[at..]
+  run = rest[..rest.find_where(glyph => not glyph.fits_address()) else rest.size]
   for dot in 1..run.size - 2 {
     if run[dot - 1].is_ascii_word()
         and run[dot].base == '.'
@@ -213,6 +219,11 @@ fn address_size(glyphs: [Glyph]) -> Size? {
   }
 
   none
+}
+
+pub fn starts_number(glyphs: [Glyph], at: Size) -> Bool {
+  unicode.category(glyphs[at].base) is :decimal_number | :letter_number | :other_number
+    and address_size(glyphs, at) is none
 }
 
 fn address_key(address: Str) -> Text {
@@ -268,10 +279,7 @@ pub fn split(text: Str, partings: Set<Size> = Set()) -> List<Word> {
     invariant every word in words { at > 0 and word.range.end <= glyphs[at - 1].range.end }
 
     rest = glyphs[at..]
-
-    // Only the first word of a run like a-b-c is tried as an address, so that it's scanned once.
-    may_be_address = rest[0].is_ascii_word() and not follows_address_part(glyphs[..at])
-    if may_be_address and address_size(rest) is some(size) {
+    if address_size(glyphs, at) is some(size) {
       key = address_key(range_of(rest[..size]).of_text(text))
       add_word(edit words, text, rest[..size], :address, key)
       at += size
@@ -288,6 +296,9 @@ pub fn split(text: Str, partings: Set<Size> = Set()) -> List<Word> {
       ends_time = words.last() is some(last) and is_meridiem(key, text[..rest[0].range.start], last)
       add_word(edit words, text, rest[..size], if ends_time { :meridiem } else { :letters }, key)
       at += size
+    } else if signs.read(glyphs, at, words) is some((key, side)) {
+      add_word(edit words, text, rest[..1], :sign(side), key)
+      at += 1
     } else {
       at += 1
     }
