@@ -13,6 +13,30 @@ test "a time that the translation keeps is marked whole, and is sure" {
   expect_sure("Roads close at <b>{time}</b>.", "Las carreteras cierran a las <b>{kept}</b>.", roads)
 }
 
+test "a dotted time is marked with its last dot, and is sure with no glossary row" {
+  (time, kept) = each(
+    ("6 p.m.", "a las <b>6 p.m.</b> hoy."),
+    ("6 pm", "a las <b>6 p. m.</b> hoy."),
+    ("6 P.M.", "a las <b>6pm</b> hoy."),
+    ("10:30 am", "hoy a las <b>10:30 a. m.</b>"),
+  )
+  original = "Roads close at <b>{time}</b> today."
+  expect_sure(original, "Las carreteras cierran {kept}", "{roads}; today=hoy")
+}
+
+test "the row for pm pairs a p.m. too, and no morning" {
+  entries = "{roads}; today=hoy; pm=de la tarde"
+  original = "Roads close at <b>TIME</b> today."
+  expected = "Las carreteras cierran a las <b>TIME</b> hoy."
+  expect_sure(
+    original.replace("TIME", "6 p.m."),
+    expected.replace("TIME", "6 de la tarde"),
+    entries,
+  )
+  (morning, afternoon) = each(("6 am", "6 p. m."), ("6 a.m.", "6 pm"))
+  expect_weak(original.replace("TIME", morning), expected.replace("TIME", afternoon), entries)
+}
+
 test "a translated am stays in its span, which is sure once the glossary has it" {
   original = "You must <b>leave before 6 am</b>."
   expected = "<b>Salga antes de las 6 de la mañana</b>."
