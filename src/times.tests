@@ -140,12 +140,23 @@ table Gap    | text: Str {
   narrow     | "\u{202f}"
 }
 
-data Spelling { gap: Gap, is_capital: Bool }
+// # stands for the a or the p.
+table Dots | text: Str {
+  undotted | "#m"
+  both     | "#.m."
+  first    | "#.m"
+  spaced   | "#. m."
+  no_break | "#.\u{a0}m."
+}
+
+data Spelling { gap: Gap, dots: Dots, is_capital: Bool }
+
+fn Half.spelled(self, dots: Dots) -> Text { dots.text.replace("#", @name[..1]) }
 
 data Time { hour: Hour, half: Half }
 
 fn Time.spelled(self, spelling: Spelling) -> Text {
-  text = "{@hour.text}{spelling.gap.text}{@half.name}"
+  text = "{@hour.text}{spelling.gap.text}{@half.spelled(spelling.dots)}"
   if spelling.is_capital { text.upper_ascii() } else { text }
 }
 
@@ -159,7 +170,11 @@ test "different times are each marked whole, in any spelling and order" (
   var expected = times.map((time, kept) => bold_if(kept.is_bold, time.spelled(kept.translation)))
   var rng = random.new(seed)
   rng.shuffle(edit expected)
-  expect_sure("At {originals.join(" or ")}.", "A las {expected.join(" o ")}.")
+
+  // At the end of a sentence, "p.m" becomes "p.m.".
+  sentence =
+    "A las {expected.join(" o ")}.".replace(".m</b>.", ".m.</b>").replace(".M</b>.", ".M.</b>")
+  expect_sure("At {originals.join(" or ")}.", sentence)
 }
 
 test "a sure span has its time of day, and am and pm get the same doubts" (
@@ -203,6 +218,16 @@ test "an am or a pm pairs only with that of the same time" (
   original = time.spelled(spelling).replace(time.hour.text, "{time.hour.text}<b>") + "</b>"
   carried = carry.carry(marks.parse(original), other.spelled(other_spelling), glossary_of(""))
   expect (carried.verdicts[0].outcome is :placed(_)) == (time == other)
+}
+
+test "a glossary row for one spelling serves them all, on both of its sides" (
+  time: Time,
+  spelling: Spelling,
+) {
+  row = time.half.spelled(each(Dots.all))
+  (spelled, worded) = (time.spelled(spelling), "{time.hour.text} del día")
+  expect_sure("At <b>{spelled}</b> or so", "A las <b>{worded}</b> o así", "{row}=del día")
+  expect_sure("At <b>{worded}</b> or so", "A las <b>{spelled}</b> o así", "del día={row}")
 }
 
 // # stands for the number.
