@@ -9,7 +9,6 @@
 - **Is the minus of `-$5` or `-.5` a sign,** though it touches no digit? It is, since it could otherwise drop out unnoticed. So are the `$` of `$-5` and `$.50`, and the plus of `50%+`.
 - **Is the minus of `降至-5` a sign?** It isn't, because it's straight after a letter. So a `<b>-5</b>` goes to review if a translation without spaces keeps it that way.
 - **Should a mark part two numbers at a hyphen or a comma,** as it does at a space? It doesn't, so `<b>100</b>-200 mm` is sure as `<b>100-200</b> mm`. Parting there would also split `<b>132</b>-500`.
-- **Should a "p.m." that the translation keeps pair without a glossary row,** as "pm" does? It doesn't, which costs a review until the row `p.m.,p.m.` is added.
 - **Should a run check where its standard output goes?** It doesn't. With `--review r.csv > r.csv` the translations are lost with no error, and `>> notices.csv` adds them to the input. `--out` is checked. Checking this too would mean letting the program read /dev/stdout in package.stet.
 
 ## Rules that must always hold
@@ -19,7 +18,7 @@
 4. A span with no supporting word pair is never placed.
 5. A weak match always reaches the reviewer. In particular, a "not" or a number never drops out of a span unnoticed.
 6. A run never overwrites the files that it was given to read.
-7. A time's "am" or "pm" never drops out of a span unnoticed. One with no pair always goes to review, as a "not" does.
+7. A time's "am" or "pm", however it's spelled, never drops out of a span unnoticed. One with no pair always goes to review, as a "not" does.
 8. A sure span never takes in a number that the original has outside that span, beyond a space.
 9. A number's sign never drops out of a span unnoticed. One with no pair always goes to review, even in a whole clause.
 
@@ -40,8 +39,9 @@
 - A sign is a word that counts. It pairs with the same sign on the same number: a minus or a plus on the same side, and the others on either side. `-`, `−`, `–`, `－` and Unicode's two hyphens are one sign, and so are `+` and `＋`, and `%`, `％` and `٪`. Each currency sign is its own.
 - Where a span of the original begins or ends on either side of the space between two groups of digits, that space parts two numbers. Wherever the translation has that same whole run of digits, with a space at the same place, it's parted there too.
 - An unpaired number in a stretch counts as a word from outside the span if some whole groups of its digits, between spaces, equal some whole groups of a number that the original has outside it. So it does, whatever its digits, if a number outside the span has no pair, unless that's in another sentence and the span has an unpaired word of its own.
-- "am" or "pm" after a number, with nothing or only white space between, is a word that counts, and never a name. It pairs by the glossary, or with the same "am" or "pm" after the same number, in either case. The verb "am" doesn't count.
-- "a.m." or "p.m." pairs only by the glossary, as in `a.m.,a.m.`, and goes to review until it does. Any other "am" or "pm" with no pair goes to review too, as in "six am" or "6-am". "am" is the verb only if it's beside "I" in its clause, and doesn't follow an hour there.
+- "am" or "pm" after a number, with nothing or only white space between, is a word that counts, and never a name. `pm`, `p.m.`, `p.m`, `p. m.` and `p. m` are one word, in either case, and so are the same spellings of `am`. It pairs with any of them after the same number, or by a glossary row for any of them. The verb "am" doesn't count, and the row `a.m.` doesn't match it.
+- Any other "am" or "pm" with no pair goes to review too, as in "six a.m.", "6-am" or "6 p m". "am" is the verb only if it has no dots, is beside "I" in its clause, and doesn't follow an hour there.
+- The last dot of "p.m." is part of the word, so a stretch that ends with one takes it in. Where that dot ends a span and its sentence, it's also the span's punctuation: `<b>at 6 p.m.</b>` gives `<b>a las 6 pm.</b>`.
 - A time, however it's written, is weak, as a repeated word that could be paired another way, if its translated "am" or "pm" is nearer to an equal hour in its clause, outside the stretch, than to the one that the time was paired with.
 - Addresses match with or without `https://` and `www.`.
 - A longer glossary phrase beats a shorter one, unless a span covers only part of it. If the shorter is a synonym somewhere else, the match is weak unless the neighbors favor the longer.

@@ -90,9 +90,24 @@ fn room_around(alignment: Alignment, stretch: Range) -> Range {
   room
 }
 
+// Returns true if the span ends its sentence with the dot of a "p.m.", and the stretch ends its own
+// with no such dot.
+fn lacks_full_stop(alignment: Alignment, span: Span, stretch: Range) -> Bool {
+  Alignment { original, translation, .. } = alignment
+  last = original.words_in(span.range).end - 1
+  var after = original.text[span.range.end..]
+  original.words[last].has_last_dot(original.text)
+    and original.words[last].range.end <= span.range.end
+    and (after.next_char() else ' ').is_space()
+    and original.ends_sentence(last)
+    and translation.ends_sentence(stretch.end - 1)
+    and not translation.words[stretch.end - 1].has_last_dot(translation.text)
+}
+
 fn with_punctuation(alignment: Alignment, span: Span, stretch: Range) -> Range {
   Alignment { original, translation, .. } = alignment
-  worded = original.bytes_of(original.words_in(span.range))
+  var worded = original.bytes_of(original.words_in(span.range))
+  if lacks_full_stop(alignment, span, stretch) { worded.end -= 1 }
   punctuation.include(
     translation.text,
     translation.bytes_of(stretch),

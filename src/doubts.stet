@@ -22,7 +22,7 @@ pub table Doubt | message: Str {
   narrowed      | "it was narrowed to keep clear of another span"
 }
 
-// This looks at fillers too, since the "a" of "a.m." is one.
+// This looks at fillers too, since the "a" of "a m" is one.
 fn has_unpaired(alignment: Alignment, span: Range, is_wanted: fn(Size) -> Bool) -> Bool {
   for at in span.start..span.end {
     if alignment.pairing.owners.original[at] is none and is_wanted(at) { return true }

@@ -19,9 +19,10 @@ const negations: Set<Text> = word_set(
 
 fn word_set(list: Str) -> Set<Text> { Set.of(list.words().map(word => "{word}")) }
 
-// The verb in "I am" is a filler, and the same letters in "6 am" aren't. Nor is the A of "Zone A".
+// The verb in "I am" is a filler, and the same letters in "6 am" or "a.m." aren't. Nor is the A of
+// "Zone A".
 pub fn is_filler(word: Word) -> Bool {
-  word.kind == :letters and not word.is_label and fillers.has(word.key)
+  word.kind == :letters and not word.is_label and not word.is_dotted and fillers.has(word.key)
 }
 
 // Some apostrophes count as letters, so a contraction that's typed with one stays whole.
@@ -55,15 +56,16 @@ fn is_verb_am(words: [Word], at: Size) -> Bool {
     and (key_beside(words, at, at - 1) == "i" or key_beside(words, at, at + 1) == "i")
 }
 
-// "a.m." is split into two words, and this recognizes the first.
-fn starts_dotted_meridiem(words: [Word], at: Int) -> Bool {
+// An odd spelling, such as "a m" or "p-m", is split into two words, and this recognizes the first.
+fn starts_split_meridiem(words: [Word], at: Int) -> Bool {
   0 <= at < words.size - 1 and words[at].key is "a" | "p" and words[at + 1].key == "m"
 }
 
-// Returns true for the "am" or "pm" of a time, and for each letter of its "a.m." or "p.m.".
+// Returns true for the "am" or "pm" of a time, and for each letter of one that was split.
 pub fn is_time_of_day(words: [Word], at: Size) -> Bool {
-  words[at].key == "pm"
+  words[at].is_dotted
+    or words[at].key == "pm"
     or (words[at].key == "am" and not is_verb_am(words, at))
-    or starts_dotted_meridiem(words, at)
-    or starts_dotted_meridiem(words, at - 1)
+    or starts_split_meridiem(words, at)
+    or starts_split_meridiem(words, at - 1)
 }

@@ -11,6 +11,7 @@ pub spec fn is_name(word: Word, text: Str) -> Bool {
   chars = word.range.of_text(text).chars.remaining()
   chars.size >= 2
     and unicode.is_upper(chars[0])
+    and not word.is_dotted
     and not english.is_filler(word)
     and not english.is_negation(word.key)
 }

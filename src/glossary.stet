@@ -5,7 +5,13 @@ import ./sureness
 import ./words { Word }
 
 // One word of a phrase. A * beside it in the list allows any prefix or any ending.
-data Pattern { key: Text, allows_prefix: Bool, allows_ending: Bool, follows_pause: Bool }
+data Pattern {
+  key: Text,
+  allows_prefix: Bool,
+  allows_ending: Bool,
+  follows_pause: Bool,
+  is_dotted: Bool,
+}
 
 type Phrase = List<Pattern> where it.size > 0
 
@@ -95,6 +101,7 @@ fn parse_phrase(text: Str) -> Phrase {
       allows_prefix: text[..word.range.start].ends_with("*"),
       allows_ending: text[word.range.end..].starts_with("*"),
       follows_pause: index > 0 and may_pause(text, parts[index - 1], word),
+      is_dotted: word.is_dotted,
     })
   }
 
@@ -115,7 +122,8 @@ fn Pattern.matches(self, word: Word) -> Bool {
   }
 }
 
-// A phrase runs across punctuation only where the list has some too.
+// A phrase runs across punctuation only where the list has some too, or where that may be just the
+// last dot of "p.m.". The list's "a.m." has the key of the verb "am", but doesn't match it.
 fn match_at(phrase: Phrase, text: [Word], start: Size) -> Range? {
   claim if result is some(part) { spells(phrase, text, part) }
 
@@ -123,7 +131,10 @@ fn match_at(phrase: Phrase, text: [Word], start: Size) -> Range? {
     invariant index == 0 or start + index <= text.size
 
     word = try text.get(start + index)
-    follows_pause = index > 0 and text[start + index - 1].clause != word.clause
+    if pattern.is_dotted and not english.is_time_of_day(text, start + index) { return none }
+    follows_pause = index > 0
+      and text[start + index - 1].clause != word.clause
+      and not text[start + index - 1].is_dotted
     if not pattern.matches(word) or (follows_pause and not pattern.follows_pause) { return none }
   }
 

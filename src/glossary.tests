@@ -39,8 +39,16 @@ test "a phrase doesn't run across punctuation that it lacks" {
 }
 
 test "a phrase with a dot in it matches in any case" {
-  expect found("p.m.", "6 p.m. or 6 P.M.") == ["p.m", "P.M"]
+  expect found("p.m.", "6 p.m. or 6 P.M.") == ["p.m.", "P.M."]
   expect found("st. kilda", "St. Kilda") == ["St. Kilda"]
+}
+
+test "a phrase runs across the last dot of a time" {
+  expect found(each("6 pm Monday", "6 p.m. monday"), "6 p.m. Monday") == ["6 p.m. Monday"]
+}
+
+test "the row for a.m. doesn't match the verb" {
+  expect found("a.m.", "I am out at 6 am or six am") == ["am", "am"]
 }
 
 test "a phrase is found whatever its case and the text's, and whatever is between its words" {

@@ -111,6 +111,7 @@ test "a hyphen or a loose symbol isn't a sign" {
     "100-200",
     "3–5",
     "6-am",
+    "6 a.m.-7 p.m.",
     "5- 6",
     "a - 5",
     "5 + 6",

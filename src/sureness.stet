@@ -18,25 +18,27 @@ spec fn has_key(words: [Word], at: Int, key: Str) -> Bool {
   0 <= at < words.size and words[at].key == key
 }
 
-// The two words from `at` on are "a.m." or "p.m.".
-spec fn is_dotted(words: [Word], at: Int) -> Bool {
+// The two words from `at` on are the letters of an "am" or a "pm", as in "a m" or "p-m".
+spec fn is_split(words: [Word], at: Int) -> Bool {
   (has_key(words, at, "a") or has_key(words, at, "p")) and has_key(words, at + 1, "m")
 }
 
-// This doesn't ask how the hour is written. Only an "am" beside "I" is let off, as the verb.
+// This doesn't ask how the hour is written. Only an undotted "am" beside "I" is let off, as the
+// verb.
 spec fn may_be_time_of_day(words: [Word], at: Int) -> Bool {
   has_key(words, at, "pm")
     or (has_key(words, at, "am")
       and not has_key(words, at - 1, "i")
       and not has_key(words, at + 1, "i"))
-    or is_dotted(words, at)
-    or is_dotted(words, at - 1)
+    or is_split(words, at)
+    or is_split(words, at - 1)
 }
 
 // A reader who misses this word may do the wrong thing, or do it at the wrong time.
 spec fn is_vital(words: [Word], at: Int) -> Bool {
   0 <= at < words.size
     and (words[at].kind is :number | :address | :meridiem | :sign(_)
+      or words[at].is_dotted
       or is_negation(words[at].key)
       or may_be_time_of_day(words, at))
 }

@@ -38,6 +38,7 @@ fn is_name(word: Word, text: Str) -> Bool {
   chars = word.range.of_text(text).char_list()
   chars.size >= 2
     and unicode.is_upper(chars[0])
+    and not word.is_dotted
     and not english.is_filler(word)
     and not english.is_negation(word.key)
 }

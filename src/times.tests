@@ -120,6 +120,24 @@ test "the am of a time isn't taken for the verb when I follows it" {
   expect carried.verdicts[0].doubts.has(:lost_meridiem)
 }
 
+test "an am or pm that's spelled oddly, or dotted beside I, isn't lost" {
+  time = each("6 a m", "6 p-m", "6 p.  m.", "6 ａ.ｍ.", "6 in the a.m. i", "6 or so P.M.")
+  original = marks.parse("<b>Leave before {time}</b>")
+  carried = carry.carry(original, "Salga antes de las 6 del día P.M.", glossary_of(leave))
+  expect carried.verdicts[0].doubts.has(:lost_meridiem)
+}
+
+test "the last dot of a time stands for a full stop only where it is one" {
+  expect_sure(
+    "Open until <b>6 p.m.</b>",
+    each("Hasta las <b>6 pm.</b>", "Hasta las <b>6 p. m.</b>"),
+  )
+  expect_sure("Until <b>6 p.m.</b> today.", "Hoy hasta las <b>6 pm</b>.")
+  expect_sure("Until <b>6 p.m.</b> Monday.", "Hasta las <b>6 {each("pm", "p. m.")}</b>, el lunes.")
+  expect_sure("Open (until <b>6 p.m.</b>)", "Abre (hasta las <b>6 pm</b>)")
+  expect_sure("Open until <b>6 p.m</b>.", "Hasta las {each("<b>6 pm</b>.", "<b>6 p.m.</b>")}")
+}
+
 test "the article a after a number isn't a time of day" {
   expect_sure("<b>Pay $6 a month</b>.", "<b>Pague $6 al mes</b>.", "pay=pague; month=mes")
 }

@@ -12,10 +12,16 @@ pub data Word {
   key: Text,     // the same for two spellings of one word or number
   clause: Size,  // counted from the start of the text, and not of the sentence
   sentence: Size,
-  is_label: Bool,  // It's a lone capital that follows a word or a number, as in "Zone A".
+  is_label: Bool,   // It's a lone capital that follows a word or a number, as in "Zone A".
+  is_dotted: Bool,  // It's an "a.m." or a "p.m.", whose key has no dots.
 }
 
 pub fn Word.is_sign(self) -> Bool { @kind is :sign(_) }
+
+// Such a dot is part of the word, and may also end its sentence.
+pub fn Word.has_last_dot(self, text: Str) -> Bool {
+  @is_dotted and @range.of_text(text).ends_with(".")
+}
 
 pub type Passage { pub readonly text: Text, pub readonly words: List<Word> }
   claim are_in_order(@words), are_times_whole(@words)
@@ -81,6 +87,10 @@ pub fn Passage.clauses_of(self, part: Range) -> Range {
 pub fn Passage.whole_clauses(self, part: Range) -> Range {
   clauses = @clauses_of(part)
   Range { start: @clause(clauses.start).start, end: @clause(clauses.end - 1).end }
+}
+
+pub fn Passage.ends_sentence(self, at: Size) -> Bool {
+  @words.get(at + 1)?.sentence != @words[at].sentence
 }
 
 pub fn Passage.clause_count(self) -> Int {
@@ -164,6 +174,29 @@ fn letters_key(word: Str) -> Text {
   key
 }
 
+// Returns the size of the "a.m." or "p.m." that the glyphs start with. It may have a space in the
+// middle, and may lack its last dot.
+fn dotted_size(glyphs: [Glyph]) -> Size? {
+  if glyphs[0].base is not 'a' | 'A' | 'p' | 'P' or glyphs.get(1)?.base != '.' { return none }
+  m_at = if unicode.category((try glyphs.get(2)).base) == :space_separator { 3 } else { 2 }
+  if (try glyphs.get(m_at)).base is not 'm' | 'M' or letters_size(glyphs[m_at..]) > 1 {
+    return none
+  }
+
+  match glyphs.get(m_at + 1)?.base {
+    some('.') => m_at + 2
+    some('0'..='9') => none  // "Zone A. M1 is closed."
+    else => m_at + 1
+  }
+}
+
+// Returns the size and the key of the word that the glyphs start with, whose first is a letter.
+fn read_letters(text: Str, glyphs: [Glyph]) -> (Size, Text) {
+  if dotted_size(glyphs) is some(size) { return (size, "{glyphs[0].base.lower_ascii()}m") }
+  size = letters_size(glyphs)
+  (size, letters_key(range_of(glyphs[..size]).of_text(text)))
+}
+
 // `before` is the text up to the word, and `last` is the last word in it.
 fn is_meridiem(key: Str, before: Str, last: Word) -> Bool {
   key is "am" | "pm" and last.kind == :number and unicode.trim(before[last.range.end..]).is_empty()
@@ -241,6 +274,15 @@ fn pause_for(between: Str, next: Char) -> Pause {
   :no_pause
 }
 
+// Returns what parts a word from the next, which starts at `end`. That includes its own last dot,
+// unless a comma or a dash shows that the sentence goes on.
+fn text_after(word: Word, text: Str, end: Size) -> Str {
+  between = text[word.range.end..end]
+  may_end_sentence = word.has_last_dot(text)
+    and unicode.trim(between).char_list().first() is not some(',' | '-' | '–')
+  if may_end_sentence { text[word.range.end - 1..end] } else { between }
+}
+
 fn add_word(edit words: List<Word>, text: Str, glyphs: [Glyph], kind: Kind, take key: Text) {
   claim words.size == old words.size + 1 and words[..words.size - 1] == old words
   claim words[words.size - 1].range == range_of(glyphs)
@@ -249,7 +291,7 @@ fn add_word(edit words: List<Word>, text: Str, glyphs: [Glyph], kind: Kind, take
   range = range_of(glyphs)
   (clause, sentence) = match words.last() {
     none => (0, 0)
-    some(last) => match pause_for(text[last.range.end..range.start], glyphs[0].base) {
+    some(last) => match pause_for(text_after(last, text, range.start), glyphs[0].base) {
       :no_pause => (last.clause, last.sentence)
       :clause => (last.clause + 1, last.sentence)
       :sentence => (last.clause + 1, last.sentence + 1)
@@ -261,7 +303,8 @@ fn add_word(edit words: List<Word>, text: Str, glyphs: [Glyph], kind: Kind, take
     and words.last() is some(last)
     and last.clause == clause
     and unicode.trim(text[last.range.end..range.start]) is "" | "-"
-  words.push(Word { range, kind, key, clause, sentence, is_label })
+  is_dotted = dotted_size(glyphs) == glyphs.size
+  words.push(Word { range, kind, key, clause, sentence, is_label, is_dotted })
 }
 
 fn range_of(glyphs: [Glyph]) -> Range {
@@ -291,8 +334,7 @@ pub fn split(text: Str, partings: Set<Size> = Set()) -> List<Word> {
       add_word(edit words, text, rest[..1], :number, "{rest[0].base}")
       at += 1
     } else if unicode.is_letter(rest[0].base) {
-      size = letters_size(rest)
-      key = letters_key(range_of(rest[..size]).of_text(text))
+      (size, key) = read_letters(text, rest)
       ends_time = words.last() is some(last) and is_meridiem(key, text[..rest[0].range.start], last)
       add_word(edit words, text, rest[..size], if ends_time { :meridiem } else { :letters }, key)
       at += size

@@ -36,7 +36,19 @@ test "different numbers stay apart" {
 test "an address is one word" {
   expect keys("See https://www.SES.nsw.gov.au/flood-plan.") == "see|ses.nsw.gov.au/flood-plan"
   expect keys("访问bom.gov.au。") == "访|问|bom.gov.au"
-  expect keys("5.30pm or 6 p.m.") == "5.30|pm|or|6|p|m"
+  expect keys("5.30pm or 6 p.m.") == "5.30|pm|or|6|pm"
+}
+
+test "a dotted am or pm is one word, unless its m starts another" {
+  expect keys("6 a.m. 7P.M 8 p. m. six p.m.") == "6|am|7|pm|8|pm|six|pm"
+  expect keys("6 a. Many") == "6|a|many"
+  expect keys("Zone A. M1 is closed") == "zone|a|m|1|is|closed"
+}
+
+test "the last dot of a time may also end its sentence" {
+  words = split("6 a.m.–7 P.M. today, 8 p. m., Monday or 9 p.m. Go")
+  expect words.map(word => word.clause) == [0, 0, 1, 1, 1, 2, 2, 3, 3, 3, 3, 4]
+  expect words.map(word => word.sentence) == [0, 0, 0, 0, 0, 0, 0, 0, 0, 0, 0, 1]
 }
 
 test "punctuation starts clauses and sentences" {
