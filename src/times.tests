@@ -64,6 +64,10 @@ test "a translated pm isn't sure with the number of another time" {
   expect carried.verdicts[0].doubts == [:ambiguous]
 }
 
+test "of two afternoons, each time keeps its own translated pm" {
+  expect_sure("Open <b>6 pm</b> to 7 pm.", "<b>下午6</b>点至下午7点开放", "pm=下午")
+}
+
 test "a dotted time, or one in words, isn't sure with the hour of another" {
   glossary = glossary_of("am=上午; pm=下午; a.m.=上午; p.m.=下午; six=六")
   (original, translation) = each(
