@@ -293,3 +293,30 @@ test "of two translated times, a sure span has nothing of the other" {
     expect own.contains(stretch.of_text(translation))
   }
 }
+
+test "in a row of afternoons, a span has its own hour and its own translated pm" {
+  language = each(Language.all)
+  style = each(Style.all)
+  (hours, translated): (List<Text>, List<Text>) = if style == :in_words {
+    (["six", "seven", "eight"], ["六", "七", "八"])
+  } else {
+    (["6", "7", "8"], ["6", "7", "8"])
+  }
+
+  count = each(2, 3)
+  marked = each(0..count)
+  times = List.filled_by(count, at => bold_if(at == marked, style.pm.replace("#", hours[at])))
+  var expected = List.filled_by(count, at => {
+    time = language.pm.replace("#", translated[at])
+    core = time.trim_suffix("点").trim_suffix("시")
+    bold_if(at == marked, core) + time[core.size..]
+  })
+
+  if each(false, true) { expected.reverse() }
+  joint = each(language.joint, "/", ", ")
+  expect_sure(
+    "At {times.join(" and ")}",
+    expected.join(joint),
+    "{halves}; six=六; seven=七; eight=八",
+  )
+}
