@@ -42,6 +42,7 @@
 - "am" or "pm" after a number, with nothing or only white space between, is a word that counts, and never a name. `pm`, `p.m.`, `p.m`, `p. m.` and `p. m` are one word, in either case, and so are the same spellings of `am`. It pairs with any of them after the same number, or by a glossary row for any of them. The verb "am" doesn't count, and the row `a.m.` doesn't match it.
 - Any other "am" or "pm" with no pair goes to review too, as in "six a.m.", "6-am" or "6 p m". "am" is the verb only if it has no dots, is beside "I" in its clause, and doesn't follow an hour there.
 - The last dot of "p.m." is part of the word, so a stretch that ends with one takes it in. Where that dot ends a span and its sentence, it's also the span's punctuation: `<b>at 6 p.m.</b>` gives `<b>a las 6 pm.</b>`.
+- If a sign, an "am" or a "pm" could be paired in several places, it goes with its own number: in that number's clause, with no other number between, and in the same order as the other numbers' do. One that's next to its number beats one that isn't.
 - A time, however it's written, is weak, as a repeated word that could be paired another way, if its translated "am" or "pm" is nearer to an equal hour in its clause, outside the stretch, than to the one that the time was paired with.
 - Addresses match with or without `https://` and `www.`.
 - A longer glossary phrase beats a shorter one, unless a span covers only part of it. If the shorter is a synonym somewhere else, the match is weak unless the neighbors favor the longer.

@@ -1,5 +1,6 @@
 // Pairs words of an original with words of its translation. Where a term occurs more than once, its
 // neighbors decide which occurrence goes with which.
+import ./companions
 import ./evidence
 import ./glossary { Glossary }
 import ./neighbors
@@ -131,7 +132,14 @@ spec fn is_free(owners: [Size?], part: Range) -> Bool {
   every at in part.start..part.end { owners.get(at) == some(none) }
 }
 
-fn Owners.of(self, words: Match) -> List<Size> {
+pub fn Owners.new(original: Passage, translation: Passage) -> Owners {
+  Owners {
+    original: List.filled(original.words.size, none),
+    translation: List.filled(translation.words.size, none),
+  }
+}
+
+pub fn Owners.of(self, words: Match) -> List<Size> {
   claim if result.is_empty() {
     is_free(@original, words.original) and is_free(@translation, words.translation)
   }
@@ -154,7 +162,7 @@ spec fn is_assigned(after: [Size?], before: [Size?], part: Range, pair: Size) ->
   }
 }
 
-fn Owners.assign(edit self, words: Match, pair: Size) {
+pub fn Owners.assign(edit self, words: Match, pair: Size) {
   claim is_assigned(@original, old @original, words.original, pair)
   claim is_assigned(@translation, old @translation, words.translation, pair)
 
@@ -177,6 +185,47 @@ fn Match.overlaps_on_both_sides(self, other: Match) -> Bool {
   @original.overlaps(other.original) and @translation.overlaps(other.translation)
 }
 
+spec fn is_offered(words: Match, candidates: [Candidate]) -> Bool {
+  any candidate in candidates { candidate.words == words }
+}
+
+// Takes each candidate whose words are still free, so the best have to come first.
+fn choose(original: Passage, translation: Passage, candidates: [Candidate]) -> Pairing {
+  claim every pair in result.pairs { is_offered(pair.words, candidates) }
+
+  var chosen = List<Candidate>(), pairs = List<Pair>()
+  var owners = Owners(original, translation)
+  for candidate in candidates {
+    invariant every pair in pairs { is_offered(pair.words, candidates) }
+    invariant owners.agree_with(pairs)
+    invariant owners.original.size == original.words.size
+    invariant owners.translation.size == translation.words.size
+
+    if not owners.of(candidate.words).is_empty() { continue }
+    owners.assign(candidate.words, pairs.size)
+    chosen.push(candidate)
+    pairs.push(Pair { words: candidate.words, is_stray: candidate.is_stray(), rivals: [] })
+  }
+
+  for candidate in candidates {
+    invariant every pair in pairs { is_offered(pair.words, candidates) }
+    invariant owners.agree_with(pairs)
+
+    winners = owners.of(candidate.words)
+    if winners.any(winner => chosen[winner].clearly_beats(candidate)) { continue }
+    for winner in winners {
+      invariant every pair in pairs { is_offered(pair.words, candidates) }
+      invariant owners.agree_with(pairs)
+
+      if not candidate.words.overlaps_on_both_sides(pairs[winner].words) {
+        pairs[winner].rivals.push(candidate.words)
+      }
+    }
+  }
+
+  Pairing { pairs, owners }
+}
+
 // `spans` are the marked words of the original. A phrase that's only partly marked is paired word
 // by word, if the glossary allows.
 pub fn pair_words(
@@ -190,40 +239,13 @@ pub fn pair_words(
   span_edges = Set.of(spans.flat_map(span => [span.start, span.end]))
   var candidates = candidates_for(original, translation, glossary, span_edges)
   candidates.sort_by(candidate => candidate.rank())
+  draft = choose(original, translation, candidates)
 
-  var chosen = List<Candidate>(), pairs = List<Pair>()
-  var owners = Owners {
-    original: List.filled(original.words.size, none),
-    translation: List.filled(translation.words.size, none),
-  }
-
-  for candidate in candidates {
-    invariant every pair in pairs { pair.words.is_genuine(original, translation, glossary) }
-    invariant owners.agree_with(pairs)
-    invariant owners.original.size == original.words.size
-    invariant owners.translation.size == translation.words.size
-
-    if not owners.of(candidate.words).is_empty() { continue }
-    owners.assign(candidate.words, pairs.size)
-    chosen.push(candidate)
-    pairs.push(Pair { words: candidate.words, is_stray: candidate.is_stray(), rivals: [] })
-  }
-
-  for candidate in candidates {
-    invariant every pair in pairs { pair.words.is_genuine(original, translation, glossary) }
-    invariant owners.agree_with(pairs)
-
-    winners = owners.of(candidate.words)
-    if winners.any(winner => chosen[winner].clearly_beats(candidate)) { continue }
-    for winner in winners {
-      invariant every pair in pairs { pair.words.is_genuine(original, translation, glossary) }
-      invariant owners.agree_with(pairs)
-
-      if not candidate.words.overlaps_on_both_sides(pairs[winner].words) {
-        pairs[winner].rivals.push(candidate.words)
-      }
-    }
-  }
-
-  Pairing { pairs, owners }
+  of_companions = candidates
+    .map(candidate => candidate.words)
+    .filter(words => companions.is_companion(original.words, words.original))
+  misfits = companions.find_misfits(original, translation, draft, of_companions)
+  if misfits.is_empty() { return draft }
+  candidates.retain(candidate => not misfits.has(candidate.words))
+  choose(original, translation, candidates)
 }

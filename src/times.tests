@@ -68,6 +68,10 @@ test "of two afternoons, each time keeps its own translated pm" {
   expect_sure("Open <b>6 pm</b> to 7 pm.", "<b>下午6</b>点至下午7点开放", "pm=下午")
 }
 
+test "a copied pm doesn't take the translated one of the next time" {
+  expect_sure("6 pm, <b>7 pm</b>, 8 pm", "6 pm 和<b>下午约7</b>点和下午约8点", "pm=下午")
+}
+
 test "a dotted time, or one in words, isn't sure with the hour of another" {
   glossary = glossary_of("am=上午; pm=下午; a.m.=上午; p.m.=下午; six=六")
   (original, translation) = each(
