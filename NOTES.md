@@ -37,13 +37,14 @@
 - A sign is a minus or a plus that touches a number, or a percent or currency sign on either side of one, with at most one space between. A minus comes before its number, and never straight after a letter or a digit, so `COVID-19`, `100-200` and `6-am` have none.
 - A sign that touches one number belongs to no other. One that's equally near two, as in `5 $ 10`, may pair as either's.
 - A sign is a word that counts. It pairs with the same sign on the same number: a minus or a plus on the same side, and the others on either side. `-`, `−`, `–`, `－` and Unicode's two hyphens are one sign, and so are `+` and `＋`, and `%`, `％` and `٪`. Each currency sign is its own.
+- A glossary row's original may be one sign alone, as in `$,dólares`, and then pairs only that sign. Its translation still needs a word.
 - Where a span of the original begins or ends on either side of the space between two groups of digits, that space parts two numbers. Wherever the translation has that same whole run of digits, with a space at the same place, it's parted there too.
 - An unpaired number in a stretch counts as a word from outside the span if some whole groups of its digits, between spaces, equal some whole groups of a number that the original has outside it. So it does, whatever its digits, if a number outside the span has no pair, unless that's in another sentence and the span has an unpaired word of its own.
 - "am" or "pm" after a number, with nothing or only white space between, is a word that counts, and never a name. `pm`, `p.m.`, `p.m`, `p. m.` and `p. m` are one word, in either case, and so are the same spellings of `am`. It pairs with any of them after the same number, or by a glossary row for any of them. The verb "am" doesn't count, and the row `a.m.` doesn't match it.
 - Any other "am" or "pm" with no pair goes to review too, as in "six a.m.", "6-am" or "6 p m". "am" is the verb only if it has no dots, is beside "I" in its clause, and doesn't follow an hour there.
 - The last dot of "p.m." is part of the word, so a stretch that ends with one takes it in. Where that dot ends a span and its sentence, it's also the span's punctuation: `<b>at 6 p.m.</b>` gives `<b>a las 6 pm.</b>`.
 - If a sign, an "am" or a "pm" could be paired in several places, it goes with its own number: in that number's clause, with no other number between, and in the same order as the other numbers' do. One that's next to its number beats one that isn't.
-- A time, however it's written, is weak, as a repeated word that could be paired another way, if its translated "am" or "pm" is nearer to an equal hour in its clause, outside the stretch, than to the one that the time was paired with.
+- A time, however it's written, or a signed number is weak, as a repeated word that could be paired another way, if its translated "am", "pm" or sign is nearer to another number in its clause, outside the stretch, that could own it. That's an equal number, one whose same "am", "pm" or sign has no pair, or one that has no such sign in the original and is next to the sign's translation.
 - Addresses match with or without `https://` and `www.`.
 - A longer glossary phrase beats a shorter one, unless a span covers only part of it. If the shorter is a synonym somewhere else, the match is weak unless the neighbors favor the longer.
 - A span is placed as one stretch of whole words. In scripts without spaces, a stretch can end at any character.

@@ -1,6 +1,7 @@
 // Says why a placed span needs a reviewer. A match is weak if it has any doubt. All ranges count
 // words.
 import ./anchors { Alignment, Anchored }
+import ./companions
 import ./digit_runs { Run }
 import ./edges
 import ./english
@@ -58,27 +59,64 @@ fn is_ambiguous(anchored: Anchored, stretch: Range) -> Bool {
   }))
 }
 
-// Returns true if the translation of a time's "am" or "pm" is nearer to an equal number outside the
-// stretch than to its own. Neighbors alone can swap the sixes of "6 am to 6 pm".
-fn has_nearer_hour(alignment: Alignment, span: Range, stretch: Range) -> Bool {
-  Alignment { original, translation, .. } = alignment
-  for at in span.start + 1..span.end {
-    if not english.is_time_of_day(original.words, at) { continue }
-    pairs = alignment.pairs_in(Range { start: at - 1, end: at + 1 })
-    [hour, half] = pairs.map(pair => pair.words.translation) else continue
+// Returns the companion with this key, of the number that's translated at `translated`.
+fn companion_for(alignment: Alignment, translated: Size, key: Str) -> Size? {
+  Alignment { original, pairing, .. } = alignment
+  source = pairing.pairs[try pairing.owners.translation[translated]].words.original
+  for at in max(source.start - 2, 0)..min(source.end + 2, original.words.size) {
+    numbers = companions.numbers_of(original.words, at)
+    if original.words[at].key == key
+        and numbers.any(number => source.start <= number < source.end) {
+      return at
+    }
+  }
 
-    // Of two numbers that are equally near, the one before counts as nearer, as in English.
-    nearer = if hour.end <= half.start {
-      Range { start: half.end, end: half.end + (half.start - hour.end) }
-    } else {
-      Range { start: max(half.start - (hour.start - half.end) - 1, 0), end: half.start }
+  none
+}
+
+// Returns true if the translation of the companion at `at` may be that of a nearer number, outside
+// the stretch. Neighbors alone can swap the sixes of "6 am to 6 pm".
+fn has_nearer_number(alignment: Alignment, at: Size, number: Size, stretch: Range) -> Bool {
+  Alignment { original, translation, pairing } = alignment
+  number_pair = pairing.owners.original[number] else return false
+  pair = pairing.owners.original[at] else return false
+  if pair == number_pair { return false }
+  (own, found) =
+    (pairing.pairs[number_pair].words.translation, pairing.pairs[pair].words.translation)
+
+  // Of two numbers that are equally near, the one before counts as nearer, as in English.
+  nearer = if own.end <= found.start {
+    Range { start: found.end, end: found.end + (found.start - own.end) }
+  } else {
+    Range { start: max(found.start - (own.start - found.end) - 1, 0), end: found.start }
+  }
+
+  companion = original.words[at]
+  clause = translation.whole_clauses(found)
+  own_keys = translation.keys(own) + [original.words[number].key]
+  for other in max(nearer.start, clause.start)..min(nearer.end, clause.end) {
+    if stretch.start <= other < stretch.end { continue }
+    word = translation.words[other]
+    could_own_it = match companion_for(alignment, other, companion.key) {
+      some(twin) => pairing.owners.original[twin] is none
+
+      // The original may have put this number's sign in words.
+      none => companion.is_sign()
+        and word.kind == :number
+        and (other == found.start - 1 or other == found.end)
     }
 
-    clause = translation.whole_clauses(half)
-    hour_keys = translation.keys(hour) + [original.words[at - 1].key]
-    for other in max(nearer.start, clause.start)..min(nearer.end, clause.end) {
-      is_outside = other < stretch.start or other >= stretch.end
-      if is_outside and hour_keys.has(translation.words[other].key) { return true }
+    if could_own_it or own_keys.has(word.key) { return true }
+  }
+
+  false
+}
+
+fn has_doubtful_companion(alignment: Alignment, span: Range, stretch: Range) -> Bool {
+  for at in span.start..span.end {
+    for number in companions.numbers_of(alignment.original.words, at) {
+      is_in_span = span.start <= number < span.end
+      if is_in_span and has_nearer_number(alignment, at, number, stretch) { return true }
     }
   }
 
@@ -169,7 +207,8 @@ fn applies(doubt: Doubt, alignment: Alignment, anchored: Anchored, stretch: Rang
     :lost_meridiem => has_unpaired(alignment, span, at => english.is_time_of_day(text, at))
     :few_pairs => has_few_pairs(alignment, span)
     :unsure_edges => has_unsure_edges(alignment, anchored, stretch)
-    :ambiguous => is_ambiguous(anchored, stretch) or has_nearer_hour(alignment, span, stretch)
+    :ambiguous =>
+      is_ambiguous(anchored, stretch) or has_doubtful_companion(alignment, span, stretch)
     :stray => alignment.pairs_in(span).any(pair => pair.is_stray)
     :mixed => is_mixed(alignment, span, stretch) or has_outside_number(alignment, span, stretch)
     :too_long => stretch.size() > 2 * alignment.translated_size(span.size() + 1)

@@ -1,16 +1,18 @@
 // The bilingual word list, and the search for its phrases in a text.
+import unicode
 import ./english
 import ./ranges { Range }
+import ./signs
 import ./sureness
 import ./words { Word }
 
 // One word of a phrase. A * beside it in the list allows any prefix or any ending.
 data Pattern {
   key: Text,
-  allows_prefix: Bool,
-  allows_ending: Bool,
-  follows_pause: Bool,
-  is_dotted: Bool,
+  allows_prefix: Bool = false,
+  allows_ending: Bool = false,
+  follows_pause: Bool = false,
+  is_dotted: Bool = false,
 }
 
 type Phrase = List<Pattern> where it.size > 0
@@ -108,6 +110,27 @@ fn parse_phrase(text: Str) -> Phrase {
   Phrase.of(patterns) else fail NoWords {}
 }
 
+// Returns the key of the sign, if the text is one sign alone. No other word has such a key.
+fn lone_sign(text: Str) -> Text? {
+  [char] = unicode.trim(text).char_list() else return none
+  signs.key_of(char)
+}
+
+spec fn is_original_written_as(phrase: [Pattern], text: Str) -> Bool {
+  key = lone_sign(text) else return is_written_as(phrase, text, words.split(text))
+  phrase.size == 1
+    and phrase[0].key == key
+    and not phrase[0].allows_prefix
+    and not phrase[0].allows_ending
+}
+
+fn parse_original(text: Str) -> Phrase {
+  claim if succeeds { is_original_written_as(result, text) }
+
+  key = lone_sign(text) else return parse_phrase(text)
+  [Pattern { key }]
+}
+
 fn Pattern.matches(self, word: Word) -> Bool {
   claim result == stands_for(self, word)
 
@@ -148,11 +171,11 @@ pub fn Glossary.add(edit self, original: Str, translation: Str) {
   claim if succeeds {
     added = @entries[@entries.size - 1]
     @entries == old @entries + [added]
-      and is_written_as(added.original, original, words.split(original))
+      and is_original_written_as(added.original, original)
       and is_written_as(added.translation, translation, words.split(translation))
   }
 
-  entry = Entry { original: parse_phrase(original), translation: parse_phrase(translation) }
+  entry = Entry { original: parse_original(original), translation: parse_phrase(translation) }
   first = entry.original[0]
   start = if first.allows_prefix { "" } else { first.key[..] }
   @by_start.get_or_insert(start.bytes, []).push(@entries.size)

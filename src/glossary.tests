@@ -73,6 +73,13 @@ test "each side of an entry needs a word" {
   expect glossary.add("water", "") fails NoWords {}
 }
 
+test "only an original may be one sign alone" {
+  var glossary = Glossary()
+  glossary.add("$", "dólares")
+  expect glossary.add(each("°", "$$", "$*"), "dólares") fails NoWords {}
+  expect glossary.add("dollars", "$") fails NoWords {}
+}
+
 // Each of these is the start, the end or the middle of another.
 type Stem = a | b | ab | ba | aba
 

@@ -1,12 +1,14 @@
 // Checks that a number keeps its sign.
 import ./carry
 import ./marks
-import ./samples { expect_sure, expect_weak, glossary_of }
+import ./samples { bold_if, expect_sure, expect_weak, glossary_of }
 
 const weather = "expect=esperan; tonight=esta noche; dams=presas; today=hoy; claim=solicite; "
   + "people=personas; must=deben; leave=salir"
 
-test "a sign that was put into words stays in its span, which goes to review" {
+const worded = "{weather}; -=bajo cero; %=por ciento; $=dólares; +=o más"
+
+test "a sign that was put into words stays in its span, which is sure once the glossary has it" {
   (original, expected) = each(
     ("Expect <b>-5</b> tonight.", "Se esperan <b>5 bajo cero</b> esta noche."),
     ("Dams are at <b>50%</b> today.", "Las presas están al <b>50 por ciento</b> hoy."),
@@ -14,6 +16,7 @@ test "a sign that was put into words stays in its span, which goes to review" {
     ("People <b>65+</b> must leave.", "Las personas de <b>65 o más</b> deben salir."),
   )
   expect_weak(original, expected, weather)
+  expect_sure(original, expected, worded)
 }
 
 test "a sign that the translation keeps is marked, and is sure" {
@@ -36,6 +39,16 @@ test "a sign that was dropped or changed goes to review, even in a whole clause"
   expect_weak(original, expected, weather)
 }
 
+test "a sign's row leaves alone a hyphen, and a span that has only the number" {
+  (original, expected) = each(
+    ("Expect <b>COVID-19</b> today.", "Se esperan <b>COVID 19</b> hoy."),
+    ("Expect <b>100-200</b> today.", "Se esperan <b>100-200</b> hoy."),
+    ("Expect <b>3-5</b> today.", "Se esperan <b>3-5</b> bajo cero hoy."),
+    ("Claim $<b>180</b> today.", "Solicite <b>180</b> dólares hoy."),
+  )
+  expect_sure(original, expected, worded)
+}
+
 // Each list has the ways to write one thing. # stands for the number.
 const amounts: List<List<Text>> = [
   ["-#", "−#", "–#", "-\u{200e}#"],
@@ -46,8 +59,8 @@ const amounts: List<List<Text>> = [
   ["€#", "# €"],
 ]
 
-fn is_sure(original: Str, translation: Str) -> Bool {
-  carried = carry.carry(marks.parse(original), translation, glossary_of(weather))
+fn is_sure(original: Str, translation: Str, entries: Str = weather) -> Bool {
+  carried = carry.carry(marks.parse(original), translation, glossary_of(entries))
   not carried.verdicts[0].needs_review()
 }
 
@@ -171,4 +184,50 @@ test "a span's punctuation doesn't stand for a sign that's outside it" {
 
 test "a loose symbol is still marked if the translation makes a sign of it" {
   expect_sure("People <b>65 +</b> leave", "Personas <b>65+</b> salir", weather)
+}
+
+test "a sign's row serves each of its spellings, and no other sign" {
+  (row, spellings) =
+    each(("−", amounts[0]), ("+", amounts[1] + amounts[2]), (" ٪", amounts[3]), ("$", amounts[4]))
+  glossary = glossary_of("{row}=x")
+  for spelling in amounts.join([]) {
+    original = marks.parse("At <b>{spelling.replace("#", "5")}</b>")
+    verdict = carry.carry(original, "A 5 x", glossary).verdicts[0]
+    expect verdict.doubts.has(:lost_sign) == not spellings.has(spelling)
+  }
+}
+
+test "a translated sign may go with a range, or with a number in words" {
+  expect_sure("Claim <b>$5-10</b>", "Solicite <b>5-10 dólares</b>", worded)
+  expect_sure("Claim <b>$5</b>", "Solicite <b>cinco dólares</b>", "{worded}; 5=cinco")
+  expect_weak("Claim <b>$5</b>", "Solicite <b>cinco dólares</b>", worded)
+}
+
+test "a copied sign beats a translated one" {
+  expect_sure("Claim <b>$180</b> today", "Solicite <b>$180</b> dólares hoy", worded)
+}
+
+test "in a row of amounts, a span has its own number and its own translated sign" {
+  form = each("# dólares", "# mil de dólares", "dólares #", "dólares de unos #")
+  count = each(2, 3)
+  marked = each(0..count)
+  originals = List.filled_by(count, at => bold_if(at == marked, "${at + 1}"))
+  var expected = List.filled_by(count, at => bold_if(at == marked, form.replace("#", "{at + 1}")))
+  if each(false, true) { expected.reverse() }
+  expect_sure("At {originals.join(" or ")}", expected.join(each(" o ", "/", ", ")), worded)
+}
+
+test "a span isn't sure with the translated sign of a number outside it" {
+  expect not is_sure("Claim 10 dollars or <b>$5</b>", "Solicite 10 dólares o 5", worded)
+  expect not is_sure("Expect -10 to <b>-5</b>", "Se esperan 10 grados bajo cero a 5", worded)
+}
+
+test "of two equal numbers, a sure span has nothing of the other" {
+  signed = each("5 bajo cero", "5 grados bajo cero", "bajo cero 5")
+  original = marks.parse(each("<b>-5</b> to 5", "5 to <b>-5</b>"))
+  translation = each("{signed} a 5", "5 a {signed}")
+  verdict = carry.carry(original, translation, glossary_of(worded)).verdicts[0]
+  if verdict.outcome is :placed(stretch) and not verdict.needs_review() {
+    expect stretch.of_text(translation) == signed
+  }
 }

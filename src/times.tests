@@ -72,6 +72,12 @@ test "a copied pm doesn't take the translated one of the next time" {
   expect_sure("6 pm, <b>7 pm</b>, 8 pm", "6 pm 和<b>下午约7</b>点和下午约8点", "pm=下午")
 }
 
+test "a time isn't sure with the only translated pm, if that's nearer to another time" {
+  original = marks.parse("Open 6 pm to <b>7 pm</b>")
+  carried = carry.carry(original, "Mở 6 giờ chiều đến 7", glossary_of("pm=chiều"))
+  expect carried.verdicts[0].needs_review()
+}
+
 test "a dotted time, or one in words, isn't sure with the hour of another" {
   glossary = glossary_of("am=上午; pm=下午; a.m.=上午; p.m.=下午; six=六")
   (original, translation) = each(
