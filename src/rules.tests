@@ -136,6 +136,21 @@ test "the rules hold when the translation reorders the words" (steps: List<Step>
   check_rules(steps, pieces)
 }
 
+// Signs and dotted times are words that look like punctuation.
+const symbols = "- + $ % . , ( \u{a0} \u{301} 6 p.m. a.m x.au 走"
+
+test "no punctuation at a span's edges makes its stretch cut a word" {
+  glossary = glossary_of("-=走; $=走; pm=走")
+  edge = each(symbols.words().list())
+  original = marks.parse("<b>{edge}{edge}5{edge}{edge}</b>")
+  for near in symbols.words() {
+    for far in symbols.words() {
+      translation = "{far}{near}5{near}{far}"
+      expect marks.parse(carry.carry(original, translation, glossary).marked).text == translation
+    }
+  }
+}
+
 // Generated lists are mostly short, and spans only get in each other's way in longer ones.
 test "the rules hold for crowded notices" {
   var rng = random.new(1)

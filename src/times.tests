@@ -152,6 +152,10 @@ test "the last dot of a time stands for a full stop only where it is one" {
   expect_sure("Open until <b>6 p.m</b>.", "Hasta las {each("<b>6 pm</b>.", "<b>6 p.m.</b>")}")
 }
 
+test "a span's leading dot isn't taken from the time before it" {
+  expect_sure("Over <b>.5</b>", "A las 6 p.m.<b>5</b>")
+}
+
 test "the article a after a number isn't a time of day" {
   expect_sure("<b>Pay $6 a month</b>.", "<b>Pague $6 al mes</b>.", "pay=pague; month=mes")
 }
