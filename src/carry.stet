@@ -74,20 +74,18 @@ fn pairs_in_bytes(alignment: Alignment) -> List<Match> {
   matches
 }
 
-// Returns the bytes that punctuation may widen a stretch to, which leave out a paired word beside
-// it. A sign is a word, but looks like punctuation.
+// Returns the bytes that punctuation may widen a stretch to. It keeps out of the words on each
+// side, apart from a sign with no pair, which may be a mere symbol in the original.
 fn room_around(alignment: Alignment, stretch: Range) -> Range {
-  Alignment { translation, pairing, .. } = alignment
-  var room = Range { start: 0, end: translation.text.size }
-  if pairing.owners.translation.get(stretch.start - 1) is some(some(_)) {
-    room.start = translation.words[stretch.start - 1].range.end
+  words = alignment.translation.words
+  owners = alignment.pairing.owners.translation
+  var start = stretch.start, end = stretch.end
+  while start > 0 and words[start - 1].is_sign() and owners[start - 1] is none { start -= 1 }
+  while end < words.size and words[end].is_sign() and owners[end] is none { end += 1 }
+  Range {
+    start: if start > 0 { words[start - 1].range.end } else { 0 },
+    end: if end < words.size { words[end].range.start } else { alignment.translation.text.size },
   }
-
-  if pairing.owners.translation.get(stretch.end) is some(some(_)) {
-    room.end = translation.words[stretch.end].range.start
-  }
-
-  room
 }
 
 // Returns true if the span ends its sentence with the dot of a "p.m.", and the stretch ends its own
