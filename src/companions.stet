@@ -61,6 +61,7 @@ pub fn find_misfits(
     })
   })
 
+  if near.is_empty() { return Set() }
   no_owners = Owners(original, translation)
   var best = in_step(near, no_owners)
   adjacent = owners_of(best.filter(each => each.is_adjacent), no_owners)

@@ -79,8 +79,15 @@ fn gaps_around(alignment: Alignment, anchored: Anchored) -> (Gap, Gap) {
 }
 
 // A sign may have moved to the other side of its number.
-fn keys_with_signs_last(passage: Passage, part: Range) -> List<Text> {
-  passage.words[part.start..part.end].sorted_by(word => word.is_sign()).map(word => word.key)
+fn keys_with_signs_last(passage: Passage, part: Range) -> List<Str> {
+  var keys = List<Str>()
+  for wants_signs in [false, true] {
+    for word in passage.words[part.start..part.end] {
+      if word.is_sign() == wants_signs { keys.push(word.key) }
+    }
+  }
+
+  keys
 }
 
 // A name, a number or an address that was copied as it is needs no other words.

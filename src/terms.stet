@@ -107,7 +107,7 @@ fn sightings_in(passage: Passage, hits: [Hit]) -> List<Sighting> {
 
   var sightings = hits.map(hit => Sighting { term: :entry(hit.entry), words: hit.words })
   for at in 0..passage.words.size {
-    sightings.append(sign_sightings(passage, at))
+    if passage.words[at].is_sign() { sightings.append(sign_sightings(passage, at)) }
     term = term_at(passage, at) else continue
     sightings.push(Sighting { term, words: Range { start: at, end: at + 1 } })
 
