@@ -191,6 +191,11 @@ spec fn is_offered(words: Match, candidates: [Candidate]) -> Bool {
 
 // Takes each candidate whose words are still free, so the best have to come first.
 fn choose(original: Passage, translation: Passage, candidates: [Candidate]) -> Pairing {
+  proved require every candidate in candidates {
+    Match { original: from, translation: to } = candidate.words
+    from.start < from.end <= original.words.size and to.start < to.end <= translation.words.size
+  }
+
   claim every pair in result.pairs { is_offered(pair.words, candidates) }
 
   var chosen = List<Candidate>(), pairs = List<Pair>()
@@ -239,6 +244,7 @@ pub fn pair_words(
   span_edges = Set.of(spans.flat_map(span => [span.start, span.end]))
   var candidates = candidates_for(original, translation, glossary, span_edges)
   candidates.sort_by(candidate => candidate.rank())
+  prove every each in candidates { each.words.is_genuine(original, translation, glossary) }
   draft = choose(original, translation, candidates)
 
   of_companions = candidates
@@ -247,5 +253,6 @@ pub fn pair_words(
   misfits = companions.find_misfits(original, translation, draft, of_companions)
   if misfits.is_empty() { return draft }
   candidates.retain(candidate => not misfits.has(candidate.words))
+  prove every each in candidates { each.words.is_genuine(original, translation, glossary) }
   choose(original, translation, candidates)
 }
