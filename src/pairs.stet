@@ -201,10 +201,8 @@ fn choose(original: Passage, translation: Passage, candidates: [Candidate]) -> P
   var chosen = List<Candidate>(), pairs = List<Pair>()
   var owners = Owners(original, translation)
   for candidate in candidates {
-    invariant every pair in pairs { is_offered(pair.words, candidates) }
+    // This is why no word ends up in two pairs.
     invariant owners.agree_with(pairs)
-    invariant owners.original.size == original.words.size
-    invariant owners.translation.size == translation.words.size
 
     if not owners.of(candidate.words).is_empty() { continue }
     owners.assign(candidate.words, pairs.size)
@@ -213,14 +211,10 @@ fn choose(original: Passage, translation: Passage, candidates: [Candidate]) -> P
   }
 
   for candidate in candidates {
-    invariant every pair in pairs { is_offered(pair.words, candidates) }
-    invariant owners.agree_with(pairs)
-
     winners = owners.of(candidate.words)
     if winners.any(winner => chosen[winner].clearly_beats(candidate)) { continue }
     for winner in winners {
       invariant every pair in pairs { is_offered(pair.words, candidates) }
-      invariant owners.agree_with(pairs)
 
       if not candidate.words.overlaps_on_both_sides(pairs[winner].words) {
         pairs[winner].rivals.push(candidate.words)

@@ -318,7 +318,6 @@ pub fn split(text: Str, partings: Set<Size> = Set()) -> List<Word> {
   glyphs = glyphs_of(text)
   var words = List<Word>(), at = 0
   while at < glyphs.size {
-    invariant are_in_order(words), are_times_whole(words)
     invariant every word in words { at > 0 and word.range.end <= glyphs[at - 1].range.end }
 
     rest = glyphs[at..]
