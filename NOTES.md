@@ -4,12 +4,9 @@
 - **Which marks?** The spec doesn't name a format. Marks are the HTML tags `<b>`, `<strong>` and `<a …>`, because Markdown's `**` can't be told from a translator's own asterisks.
 - **Should a weak match be marked before it's reviewed?** It is, and its notice is flagged, so that the reviewer corrects a proposal instead of starting from nothing.
 - **What if a translation has something like a tag in it,** such as `<b>` or `<SUBURB>`? The run is refused. Escaping it would change the translation, and leaving it would make the added marks impossible to tell apart.
-- **Should a "not" or a "pm" that only the translation has go to review?** It doesn't, so `<b>Drive today</b>.` is sure on "No conduzca hoy." The marks are right and the translation is wrong, which the spec doesn't ask about. Flagging the glossary's words for "not" would catch it, and also every "Avoid driving" that became "No conduzca".
-- **Does rule 8 cover a number that the translation spells out?** Today it doesn't, unless the glossary has the word: `<b>Roads close</b> at 6 pm` is sure on `<b>道路于六点关闭</b>`. Any other outside word that has no pair, even a "not", can end up between a span's own words in the same way. The alternative is to review every stretch that has an unpaired word while its sentence has one outside the span, which would flag "kit de emergencia" for its "de".
 - **Is the minus of `-$5` or `-.5` a sign,** though it touches no digit? It is, since it could otherwise drop out unnoticed. So are the `$` of `$-5` and `$.50`, and the plus of `50%+`.
 - **Is the minus of `降至-5` a sign?** It isn't, because it's straight after a letter. So a `<b>-5</b>` goes to review if a translation without spaces keeps it that way.
-- **Should a mark part two numbers at a hyphen or a comma,** as it does at a space? It doesn't, so `<b>100</b>-200 mm` is sure as `<b>100-200</b> mm`. Parting there would also split `<b>132</b>-500`.
-- **Should a run check where its standard output goes?** It doesn't. With `--review r.csv > r.csv` the translations are lost with no error, and `>> notices.csv` adds them to the input. `--out` is checked. Checking this too would mean letting the program read /dev/stdout in package.stet.
+- **Should any repeated word follow its number,** as a sign and a "pm" do? It doesn't, so with the row `zone,区`, `Zone 5 or <b>Zone 10</b>` is wrongly sure on `5<b>区或10</b>区`. Mending that would change how ordinary words are paired.
 
 ## Rules that must always hold
 1. Removing the added marks gives back the translation exactly.
@@ -19,7 +16,7 @@
 5. A weak match always reaches the reviewer. In particular, a "not" or a number never drops out of a span unnoticed.
 6. A run never overwrites the files that it was given to read.
 7. A time's "am" or "pm", however it's spelled, never drops out of a span unnoticed. One with no pair always goes to review, as a "not" does.
-8. A sure span never takes in a number that the original has outside that span, beyond a space.
+8. A sure span never takes in a number that the original has outside that span, beyond a space, if it's in digits or the glossary pairs it.
 9. A number's sign never drops out of a span unnoticed. One with no pair always goes to review, even in a whole clause.
 
 ## Other rules
@@ -34,7 +31,7 @@
 - A name is a word of two or more letters that starts with a capital in both texts, and isn't a common English word like "Do" or "No".
 - A lone capital that follows a word or a number in its clause is a word that counts, as in "Zone A" and also in "Make A Plan". It pairs only by the glossary.
 - Numbers match in any script's digits and with any grouping: 132 500 equals ١٣٢٥٠٠, and 2.5 equals 2,5. A comma or a dot before exactly three digits is read as grouping. A phone number matches only as a whole. A character such as ½, ² or Ⅲ is a number of its own, and matches only itself.
-- A sign is a minus or a plus that touches a number, or a percent or currency sign on either side of one, with at most one space between. A minus comes before its number, and never straight after a letter or a digit, so `COVID-19`, `100-200` and `6-am` have none.
+- A sign is a minus or a plus that touches a number, or a percent or currency sign on either side of one, with at most one space between. A minus comes before its number, and never straight after a letter or a digit, so `COVID-19`, `100-200` and `6-am` have none. Nor has `6 a.m.-7 p.m.`.
 - A sign that touches one number belongs to no other. One that's equally near two, as in `5 $ 10`, may pair as either's.
 - A sign is a word that counts. It pairs with the same sign on the same number: a minus or a plus on the same side, and the others on either side. `-`, `−`, `–`, `－` and Unicode's two hyphens are one sign, and so are `+` and `＋`, and `%`, `％` and `٪`. Each currency sign is its own.
 - A glossary row's original may be one sign alone, as in `$,dólares`, and then pairs only that sign. Its translation still needs a word.

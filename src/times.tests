@@ -102,7 +102,7 @@ test "a whole clause is sure once its am or pm has a pair" {
   expect_sure(original, "<b>Salga antes de las 6 de la tarde</b>.", "{leave}; pm=de la tarde")
 }
 
-test "a.m. or p.m. with dots goes to review until the glossary pairs it" {
+test "an a.m. or p.m. that isn't copied goes to review until the glossary pairs it" {
   (half, other) = each(("a.m.", "p.m."), ("p.m.", "a.m."))
   original = "<b>Leave before 6 {half}</b>"
   entries = "{leave}; {each("", "m=m")}"
