@@ -1,25 +1,27 @@
 # Notes
 
 ## Open questions
-- **Which marks?** The spec doesn't name a format. Marks are the HTML tags `<b>`, `<strong>` and `<a …>`, because Markdown's `**` can't be told from a translator's own asterisks.
-- **Should a weak match be marked before it's reviewed?** It is, and its notice is flagged, so that the reviewer corrects a proposal instead of starting from nothing.
-- **What if a translation has something like a tag in it,** such as `<b>` or `<SUBURB>`? The run is refused. Escaping it would change the translation, and leaving it would make the added marks impossible to tell apart.
-- **Is the minus of `-$5` or `-.5` a sign,** though it touches no digit? It is, since it could otherwise drop out unnoticed. So are the `$` of `$-5` and `$.50`, and the plus of `50%+`.
-- **Is the minus of `降至-5` a sign?** It isn't, because it's straight after a letter. So a `<b>-5</b>` goes to review if a translation without spaces keeps it that way.
-- **Should any repeated word follow its number,** as a sign and a "pm" do? It doesn't, so with the row `zone,区`, `Zone 5 or <b>Zone 10</b>` is wrongly sure on `5<b>区或10</b>区`. Mending that would change how ordinary words are paired.
+There are none, but one known bug is left for a later ticket. An ordinary repeated word doesn't follow its number, as a sign and a "pm" do. So with the row `zone,区`, `Zone 5 or <b>Zone 10</b>` is wrongly sure on `5<b>区或10</b>区`.
 
 ## Rules that must always hold
 1. Removing the added marks gives back the translation exactly.
 2. Every span of an original is either placed or listed as unplaced.
 3. Placed spans nest properly: none cross, no link is inside a link, and a span that was inside another stays inside it.
-4. A span with no supporting word pair is never placed.
+4. A span with no supporting word pair is never placed, unless the reviewer placed it.
 5. A weak match always reaches the reviewer. In particular, a "not" or a number never drops out of a span unnoticed.
 6. A run never overwrites the files that it was given to read.
 7. A time's "am" or "pm", however it's spelled, never drops out of a span unnoticed. One with no pair always goes to review, as a "not" does.
 8. A sure span never takes in a number that the original has outside that span, beyond a space, if it's in digits or the glossary pairs it.
 9. A number's sign never drops out of a span unnoticed. One with no pair always goes to review, even in a whole clause.
+10. A decision is used only on the very texts that the reviewer saw.
+11. The decision that wins is followed exactly, or the review says why not.
+12. No decision changes a translation's text or breaks the nesting.
+
+Rules 5, 7, 8 and 9, and the rules below on pairs, stretches and weak matches, cover only undecided spans.
 
 ## Other rules
+- Marks are the HTML tags `<b>`, `<strong>` and `<a …>`. A translation with something like a tag in it, such as `<b>` or `<SUBURB>`, refuses the run.
+- A weak match is marked before it's reviewed, and its notice is flagged.
 - A tag is a `<` followed by an ASCII letter, `/`, `!` or `?`, as in a browser. An original with an unknown, unclosed or crossed tag, or a link in a link, is refused. So is a tag with a stray quotation mark, or with a `>` in a quoted value, which has to be written `&gt;`.
 - One bad row refuses the whole run, with its line number. Extra columns are ignored, and ids needn't be unique.
 - An opening tag is copied as it was written, and a closing tag is written in small letters. Entities such as `&amp;` aren't decoded.
@@ -31,7 +33,8 @@
 - A name is a word of two or more letters that starts with a capital in both texts, and isn't a common English word like "Do" or "No".
 - A lone capital that follows a word or a number in its clause is a word that counts, as in "Zone A" and also in "Make A Plan". It pairs only by the glossary.
 - Numbers match in any script's digits and with any grouping: 132 500 equals ١٣٢٥٠٠, and 2.5 equals 2,5. A comma or a dot before exactly three digits is read as grouping. A phone number matches only as a whole. A character such as ½, ² or Ⅲ is a number of its own, and matches only itself.
-- A sign is a minus or a plus that touches a number, or a percent or currency sign on either side of one, with at most one space between. A minus comes before its number, and never straight after a letter or a digit, so `COVID-19`, `100-200` and `6-am` have none. Nor has `6 a.m.-7 p.m.`.
+- A sign is a minus or a plus that touches a number, or a percent or currency sign on either side of one, with at most one space between. A minus comes before its number, and never straight after a letter or a digit, so `COVID-19`, `100-200` and `6-am` have none. Nor has `6 a.m.-7 p.m.`, or `降至-5`, so a `<b>-5</b>` that's translated that way goes to review.
+- The minus of `-$5` or `-.5` is a sign, though it touches no digit. So are the `$` of `$-5` and `$.50`, and the plus of `50%+`.
 - A sign that touches one number belongs to no other. One that's equally near two, as in `5 $ 10`, may pair as either's.
 - A sign is a word that counts. It pairs with the same sign on the same number: a minus or a plus on the same side, and the others on either side. `-`, `−`, `–`, `－` and Unicode's two hyphens are one sign, and so are `+` and `＋`, and `%`, `％` and `٪`. Each currency sign is its own.
 - A glossary row's original may be one sign alone, as in `$,dólares`, and then pairs only that sign. Its translation still needs a word.
@@ -47,3 +50,16 @@
 - A span is placed as one stretch of whole words. In scripts without spaces, a stretch can end at any character.
 - A span takes in punctuation only if the original's does, or to complete a pair of brackets or quotation marks. It takes in a symbol that isn't a sign if both texts have it on the same side, as in .5, ±5 or 5°.
 - Where two spans would cross, the one that opens later in the original is narrowed, or else left unplaced. A span may end up inside another that it wasn't in before.
+
+### Decisions
+- The review shows the whole texts, and its last column, `decision`, is empty unless the span was dropped. An unplaced span's translation has no brackets.
+- A decision is `ok` or `drop`, in any case and with any white space around it. A row with none is skipped, whatever else is in it.
+- A row fits a span if the opening tag, the original without its tags, the span's place in it and the translation's text are exactly the same. Ids don't matter. Of several rows that fit, the last one given wins.
+- A `'` where the review would put one to guard a cell is no part of the text, on either side of a bracket. The review doubles a text's own `'` in such a place, so a row never stands for two texts.
+- `ok` marks exactly what's bracketed, even part of a word. It needs no pair, beats a sure match and leaves no review row.
+- A dropped span stays in the review as `unplaced`, with `drop` filled in, and doesn't make its notice need review.
+- Of two `ok` spans that can't nest, the one that opens later in the original is unplaced and needs review. An undecided span gives way to every placed `ok` span: it's narrowed or unplaced, and never widened. An empty span at the very end of another counts as inside it.
+- If no row fits a span, but one fits in all but the translation, the span is matched as usual and always needs review.
+- A run exits with 0 if no notice needs review. With `--decisions`, the summary counts the spans that were settled, which are counted nowhere else, and the rows that fit no span. A row that lost to a later one isn't unused, and one whose translation has changed is.
+- A run is refused for any other decision, for an original or an `ok` translation without exactly one ⟦ and one later ⟧, and for a `drop` translation that has brackets but not one such pair.
+- It's also refused if an `ok` translation's brackets hold nothing but white space, or part a letter from its accent. An accent is anything that's shown as one character with its letter, and not an unseen joiner.
