@@ -5,7 +5,7 @@ import server/scenarios { CommandResult, read_file, run_command, write_file }
 const notices = "id,original,translation\nn1,Boil <b>water</b>.,Hierva el agua.\n"
 const glossary = "original,translation\nwater,agua\n"
 const marked = "id,needs_review,translation\nn1,no,Hierva el <b>agua</b>.\n"
-const empty_review = "\u{feff}id,span,mark,status,original,translation,reason\n"
+const empty_review = "\u{feff}id,span,mark,status,original,translation,reason,decision\n"
 
 fn with_tool(scene: fn()) {
   scenarios.run(main, autostart: false, files: [("in", notices), ("words", glossary)], scene)
@@ -35,7 +35,7 @@ test "a span that needs review exits with 1" with scenarios {
       stderr: "carry: 0 sure, 0 weak, 1 unplaced\n",
     }
 
-    row = `"n1","1","<b>","unplaced","Boil ⟦water⟧.","","none of its words has a pair"`
+    row = `"n1","1","<b>","unplaced","Boil ⟦water⟧.","Hierva el agua.","none of its words has a pair",""`
     expect read_file("review") == "{empty_review}{row}\n"
   })
 }

@@ -3,15 +3,11 @@ part proofs/reports
 
 import csv
 import system
-import unicode
 import ./carry { Carried, Verdict }
 import ./glossary { Glossary }
 import ./inputs { Notice }
-import ./ranges { Range }
+import ./review_cells
 import ./sheets { Sheet }
-
-// How much of the text the reviewer sees on each side of a span.
-const context_bytes = 60
 
 data ReviewRow {
   id: Text,
@@ -21,10 +17,11 @@ data ReviewRow {
   original: Text,
   translation: Text,
   reason: Text,
+  decision: Text = "",
 }
 
 fn ReviewRow.cells(self) -> List<Text> {
-  [@id, "{@span}", @mark, @status, @original, @translation, @reason]
+  [@id, "{@span}", @mark, @status, @original, @translation, @reason, @decision]
 }
 
 pub data Reports { marked: Text, review: Text, tally: Tally }
@@ -41,22 +38,14 @@ fn Tally.add(edit self, verdict: Verdict) {
   }
 }
 
-fn excerpt(text: Str, range: Range) -> Text {
-  start = unicode.grapheme_start(text, max(range.start - context_bytes, 0))
-  end = unicode.grapheme_start(text, range.end + context_bytes)
-  before = if start > 0 { "…" } else { "" }
-  after = if end < text.size { "…" } else { "" }
-  "{before}{text[start..range.start]}⟦{range.of_text(text)}⟧{text[range.end..max(end, range.end)]}{after}"
-}
-
 fn review_row(notice: Notice, number: Size, verdict: Verdict) -> ReviewRow {
   unplaced = ReviewRow {
     id: notice.id,
     span: number,
     mark: verdict.span.opening,
     status: "unplaced",
-    original: excerpt(notice.original.text, verdict.span.range),
-    translation: "",
+    original: review_cells.bracketed(notice.original.text, verdict.span.range),
+    translation: notice.translation,
     reason: "none of its words has a pair",
   }
 
@@ -66,7 +55,7 @@ fn review_row(notice: Notice, number: Size, verdict: Verdict) -> ReviewRow {
     :placed(stretch) => ReviewRow {
       ..unplaced,
       status: "weak",
-      translation: excerpt(notice.translation, stretch),
+      translation: review_cells.bracketed(notice.translation, stretch),
       reason: verdict.doubts.map(doubt => doubt.message).join("; "),
     }
   }
@@ -144,7 +133,7 @@ spec fn shows(row: [List<u8>], notice: Notice, carried: Carried) -> Bool {
 spec fn shows_all_doubtful(rows: [List<List<u8>>], notice: Notice, verdicts: [Verdict]) -> Bool {
   every at, verdict in verdicts {
     is_sure(verdict) or any row in rows {
-      row.size == 7
+      row.size == 8
         and csv.reads_back_as(row[0], notice.id, true)
         and csv.reads_back_as(row[1], "{at + 1}", true)
         and csv.reads_back_as(row[3], status_of(verdict), true)
@@ -170,10 +159,10 @@ pub fn build(notices: [Notice], glossary: Glossary) -> Reports {
 
   // The translations have to come out unchanged, so only the review is escaped for spreadsheets.
   var marked = Sheet.for_programs()
-  var review = Sheet.for_people([:words, :general, :words, :words, :words, :words, :words])
+  var review = Sheet.for_people([:words, :general, :words, :words, :words, :words, :words, :words])
   var tally = Tally {}
   marked.add(["id", "needs_review", "translation"])
-  review.add(["id", "span", "mark", "status", "original", "translation", "reason"])
+  review.add(["id", "span", "mark", "status", "original", "translation", "reason", "decision"])
   for count, notice in notices {
     invariant marked.rows.size == count + 1 and review.rows.size == tally.weak + tally.unplaced + 1
     invariant not marked.is_for_people() and review.is_for_people()

@@ -21,11 +21,11 @@ test "weak and unplaced spans are listed, and their notices are flagged" {
   ]
   expect reports.review.starts_with("\u{feff}")
   expect csv.rows(reports.review, ',').map(row => row.join(",")) == [
-    "id,span,mark,status,original,translation,reason",
-    "n2,1,<b>,unplaced,⟦Go⟧ in sturdy shoes,,none of its words has a pair",
-    "n2,2,<b>,weak,Go in ⟦sturdy shoes⟧,⟦Zapatos fuertes⟧,words with no pair leave its edges unsure",
-    "n3,1,<a>,weak,⟦1 2⟧ 3,⟦1 3 2⟧,it takes in words from outside the span",
-    "n3,2,<a>,unplaced,1 2 ⟦3⟧,,it wouldn't nest with the other spans",
+    "id,span,mark,status,original,translation,reason,decision",
+    "n2,1,<b>,unplaced,⟦Go⟧ in sturdy shoes,Zapatos fuertes,none of its words has a pair,",
+    "n2,2,<b>,weak,Go in ⟦sturdy shoes⟧,⟦Zapatos fuertes⟧,words with no pair leave its edges unsure,",
+    "n3,1,<a>,weak,⟦1 2⟧ 3,⟦1 3 2⟧,it takes in words from outside the span,",
+    "n3,2,<a>,unplaced,1 2 ⟦3⟧,'1 3 2,it wouldn't nest with the other spans,",
   ]
   expect reports.tally == Tally { sure: 1, weak: 2, unplaced: 2 }
 }
@@ -41,9 +41,13 @@ test "an id that a spreadsheet would change is escaped in the review" {
   expect csv.rows(reports.review, ',')[1][..2] == ["'007", "1"]
 }
 
-test "an excerpt is cut between characters" {
-  text = "{"水".repeat(30)}x{"水".repeat(30)}"
-  expect excerpt(text, Range { start: 90, end: 91 }) == "…{"水".repeat(20)}⟦x⟧{"水".repeat(20)}…"
+test "the review shows the whole texts, however long" {
+  long = "水".repeat(1_000)
+  reports = reports_for("n1,{long}<b>no 5</b>{long}<b>go</b>,{long}. 5. {long}")
+  expect csv.rows(reports.review, ',')[1..].map(row => (row[4], row[5])) == [
+    ("{long}⟦no 5⟧{long}go", "{long}. ⟦5⟧. {long}"),
+    ("{long}no 5{long}⟦go⟧", "{long}. 5. {long}"),
+  ]
 }
 
 const sample_files: [(Str, Str)] = embed "../samples/"

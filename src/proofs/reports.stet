@@ -2,7 +2,7 @@
 part of reports
 
 spec fn are_cells_of(cells: [Text], row: ReviewRow) -> Bool {
-  cells.size == 7
+  cells.size == 8
     and cells[0] == row.id
     and cells[1] == signed_decimal(row.span)
     and cells[3] == row.status
@@ -16,7 +16,7 @@ spec fn is_row_for(row: [Text], notice: Notice, carried: Carried) -> Bool {
 spec fn lists_all_doubtful(rows: [List<Text>], notice: Notice, verdicts: [Verdict]) -> Bool {
   every at, verdict in verdicts {
     is_sure(verdict) or any row in rows {
-      row.size == 7
+      row.size == 8
         and row[0] == notice.id
         and row[1] == signed_decimal(at + 1)
         and row[3] == status_of(verdict)
