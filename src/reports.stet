@@ -44,8 +44,8 @@ fn review_row(notice: Notice, number: Size, verdict: Verdict) -> ReviewRow {
     span: number,
     mark: verdict.span.opening,
     status: "unplaced",
-    original: review_cells.bracketed(notice.original.text, verdict.span.range),
-    translation: notice.translation,
+    original: review_cells.show(notice.original.text, verdict.span.range),
+    translation: review_cells.show(notice.translation, none),
     reason: "none of its words has a pair",
   }
 
@@ -55,7 +55,7 @@ fn review_row(notice: Notice, number: Size, verdict: Verdict) -> ReviewRow {
     :placed(stretch) => ReviewRow {
       ..unplaced,
       status: "weak",
-      translation: review_cells.bracketed(notice.translation, stretch),
+      translation: review_cells.show(notice.translation, stretch),
       reason: verdict.doubts.map(doubt => doubt.message).join("; "),
     }
   }
