@@ -1,0 +1,111 @@
+// Keeps the reviewer's decisions, and finds the one for each span. All ranges count bytes.
+import ./marks { Marked, Span }
+import ./ranges { Range }
+
+pub type Choice = ok(stretch: Range) | drop
+
+// A row that the reviewer filled in. The texts have no tags or brackets.
+pub data Decision { mark: Text, original: Text, place: Range, translation: Text, choice: Choice }
+
+// What the reviewer has said about a span.
+pub type Ruling =
+  | undecided
+  | outdated  // It was decided, but only for another translation.
+  | decided(Choice)
+
+// A span of an original that's known from the context.
+data Spot { mark: Text, place: Range }
+
+fn Decision.spot(self) -> Spot { Spot { mark: @mark, place: @place } }
+
+fn spot_of(span: Span) -> Spot { Spot { mark: span.opening, place: span.range } }
+
+// The position of the last row for each translation of each span of one original.
+type LastRows = Map<Spot, Map<Text, Size>>
+
+pub type Decisions {
+  pub readonly rows: List<Decision> = [],  // in the order in which they were given
+  by_original: Map<Text, LastRows> = Map(),
+}
+  claim every at, row in @rows {
+    last_row(@by_original, row.original, row.spot(), row.translation) is some(last) and at <= last
+  }
+
+  claim every original, spots in @by_original {
+    every spot, translations in spots {
+      not translations.is_empty() and every translation, at in translations {
+        at < @rows.size
+          and @rows[at].original == original
+          and @rows[at].spot() == spot
+          and @rows[at].translation == translation
+      }
+    }
+  }
+
+fn last_row(
+  by_original: Map<Text, LastRows>,
+  original: Str,
+  spot: Spot,
+  translation: Str,
+) -> Size? {
+  (try (try by_original.get(original)).get(spot)).get(translation)
+}
+
+pub fn Decisions.new(take rows: List<Decision> = []) -> Decisions {
+  claim result.rows == old rows
+
+  var decisions = Decisions {}
+  for row in take rows { decisions.add(row) }
+  decisions
+}
+
+fn Decisions.add(edit self, take row: Decision) {
+  claim @rows == old @rows + [old row]
+
+  edit spots = @by_original.get_or_insert(row.original, Map())
+  spots.get_or_insert(row.spot(), Map()).put(row.translation, @rows.size)
+  @rows.push(row)
+}
+
+spec fn is_about(row: Decision, original: Str, span: Span) -> Bool {
+  row.mark == span.opening and row.original == original and row.place == span.range
+}
+
+spec fn fits(row: Decision, original: Str, span: Span, translation: Str) -> Bool {
+  is_about(row, original, span) and row.translation == translation
+}
+
+// The ruling is what these rows say about the span. The last one that fits wins.
+pub spec fn is_ruling_on(
+  ruling: Ruling,
+  rows: [Decision],
+  original: Str,
+  span: Span,
+  translation: Str,
+) -> Bool {
+  match ruling {
+    :undecided => every row in rows { not is_about(row, original, span) }
+    :outdated => (any row in rows { is_about(row, original, span) })
+      and every row in rows { not fits(row, original, span, translation) }
+    :decided(choice) => any at, row in rows {
+      fits(row, original, span, translation)
+        and row.choice == choice
+        and every later in at + 1..rows.size { not fits(rows[later], original, span, translation) }
+    }
+  }
+}
+
+// Returns the ruling on each span.
+pub fn Decisions.rulings(self, original: Marked, translation: Str) -> List<Ruling> {
+  claim result.size == original.spans.size
+  claim every at, span in original.spans {
+    is_ruling_on(result[at], @rows, original.text, span, translation)
+  }
+
+  spots =
+    @by_original.get(original.text) else return List.filled(original.spans.size, Ruling.undecided)
+  original.spans.map(span => {
+    translations = spots.get(spot_of(span)) else return Ruling.undecided
+    if translations.get(translation) is some(at) { :decided(@rows[at].choice) } else { :outdated }
+  })
+}

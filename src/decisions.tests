@@ -1,0 +1,32 @@
+fn range(start: Size, end: Size) -> Range { Range { start, end } }
+
+const dropped = Decision {
+  mark: "<b>",
+  original: "Go go",
+  place: range(0, 2),
+  translation: "Vaya",
+  choice: :drop,
+}
+
+fn rulings(rows: List<Decision>, original: Str, translation: Str) -> List<Ruling> {
+  Decisions(rows).rulings(marks.parse(original), translation)
+}
+
+test "a row fits only its own span, whatever other tags the original has" {
+  expect rulings([dropped], "<b>Go</b> <b>go</b>", "Vaya") == [:decided(:drop), :undecided]
+  other = each("<B>Go</B> go", "<a>Go</a> go", "<b>Go </b>go", "<b>Go</b> go ", "<b>go</b> go")
+  expect rulings([dropped], other, "Vaya") == [:undecided]
+}
+
+test "a row for another translation is outdated, unless one fits" {
+  changed = each("vaya", "Vaya ", "")
+  expect rulings([dropped], "<b>Go</b> go", changed) == [:outdated]
+  expect rulings([dropped, Decision { ..dropped, translation: changed }], "<b>Go</b> go", "Vaya")
+    == [:decided(:drop)]
+}
+
+test "the last row that fits wins" {
+  approved = Decision { ..dropped, choice: :ok(range(0, 4)) }
+  expect rulings([dropped, approved], "<b>Go</b> go", "Vaya") == [:decided(approved.choice)]
+  expect rulings([approved, dropped], "<b>Go</b> go", "Vaya") == [:decided(:drop)]
+}
