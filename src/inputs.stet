@@ -1,7 +1,12 @@
-// Reads the two CSV files that a run starts from.
+// Reads the CSV files that a run starts from.
 import csv
+import unicode
+import ./decisions { Choice, Decision }
 import ./glossary { Glossary }
 import ./marks { Marked, PlainText }
+import ./ranges { Range }
+import ./review_cells { Contents }
+import ./words
 
 pub data Notice { id: Text, original: Marked, translation: PlainText }
 
@@ -49,4 +54,49 @@ pub fn read_notices(text: Str) -> List<Notice> {
   })
 
   notices
+}
+
+fn read_bracketed(cell: Str, column: Str, line: Size) -> (Text, Range) {
+  some(Contents { text, part: some(part) }) = review_cells.read(cell)
+    else fail InputError { line, message: "the {column} needs exactly one ⟦ and one later ⟧" }
+  (text, part)
+}
+
+// Returns the translation without its brackets, and what the reviewer chose.
+fn read_choice(word: Str, cell: Str, line: Size) -> (Text, Choice) {
+  match word.lower_ascii() {
+    "ok" => {
+      (text, stretch) = read_bracketed(cell, "translation", line)
+      if unicode.trim(stretch.of_text(text)).is_empty() {
+        fail InputError { line, message: "the brackets hold nothing but white space" }
+      }
+
+      if words.parts_accent(text, stretch.start) or words.parts_accent(text, stretch.end) {
+        fail InputError { line, message: "a bracket parts a letter from its accent" }
+      }
+
+      (text, :ok(stretch))
+    }
+    "drop" => {
+      shown = review_cells.read(cell)
+        else fail InputError { line, message: "the translation has brackets, but not one pair" }
+      (shown.text, :drop)
+    }
+    else => fail InputError { line, message: "a decision has to be ok, drop or empty" }
+  }
+}
+
+// Reads a review, and skips the rows that have no decision.
+pub fn read_decisions(text: Str) -> List<Decision> {
+  var rows = List<Decision>()
+  each_row(text, ["mark", "original", "translation", "decision"], (cells, line) => {
+    word = unicode.trim(cells[3])
+    if word.is_empty() { return }
+    (translation, choice) = read_choice(word, cells[2], line)
+    (original, place) = read_bracketed(cells[1], "original", line)
+    mark = review_cells.unguarded(cells[0])
+    rows.push(Decision { mark, original, place, translation, choice })
+  })
+
+  rows
 }

@@ -36,3 +36,63 @@ test "a glossary entry needs both sides" {
     message: "an entry needs a word in each language",
   }
 }
+
+fn decisions_in(rows: Str) -> List<Decision> {
+  read_decisions("mark,original,translation,decision\n{rows}")
+}
+
+fn expect_refused(row: Str, message: Text) {
+  var refusal: InputError? = none
+  _ = decisions_in("<b>,⟦Go⟧,⟦Vaya⟧,ok\n{row}\n") catch error { refusal = error }
+  expect refusal == InputError { line: 3, message }
+}
+
+test "a decision is read in any case, and with any spaces around it" {
+  dropped = Decision {
+    mark: "<b>",
+    original: "Go now",
+    place: Range { start: 3, end: 6 },
+    translation: "Vaya ya",
+    choice: :drop,
+  }
+
+  expect decisions_in("<b>,Go ⟦now⟧,Vaya ⟦ya⟧,{each("ok", " OK ", "\u{3000}Ok\u{a0}")}")
+    == [Decision { ..dropped, choice: :ok(Range { start: 5, end: 7 }) }]
+  expect decisions_in("<b>,Go ⟦now⟧,{each("Vaya ya", "⟦Vaya⟧ ya", "Vaya⟦⟧ ya")},Drop") == [dropped]
+}
+
+test "a row with no decision is skipped, whatever else is in it" {
+  expect decisions_in("<b>,⟧Go,⟦⟦Vaya,\n,,,\n<b>,⟦Go⟧,⟦Vaya⟧, \n").is_empty()
+}
+
+test "a mark loses its guard too" {
+  expect decisions_in(`"<a href=x,'=y>",⟦Go⟧,Vaya,drop`)[0].mark == "<a href=x,=y>"
+}
+
+test "any other decision is refused" {
+  word = each("maybe", "okay", "o k", "ok.", "'ok")
+  expect_refused("<b>,⟦Go⟧,⟦Vaya⟧,{word}", "a decision has to be ok, drop or empty")
+}
+
+test "brackets have to be one pair, and only a dropped span's translation may have none" {
+  bad = each("a", "⟦a", "a⟧", "⟧a⟦", "⟦a⟧⟦b⟧")
+  needs_pair = "needs exactly one ⟦ and one later ⟧"
+  expect_refused("<b>,{bad},⟦Vaya⟧,{each("ok", "drop")}", "the original {needs_pair}")
+  expect_refused("<b>,⟦Go⟧,{bad},ok", "the translation {needs_pair}")
+  if bad != "a" {
+    expect_refused("<b>,⟦Go⟧,{bad},drop", "the translation has brackets, but not one pair")
+  }
+}
+
+test "the brackets of an ok have to hold something" {
+  blank = each("a⟦⟧b", "a⟦ ⟧b", "a⟦\u{a0}\u{3000}⟧b", "⟦'⟧- a")
+  expect_refused("<b>,⟦Go⟧,{blank},ok", "the brackets hold nothing but white space")
+}
+
+test "they may part a word, but not a letter from its accent" {
+  parted = each("⟦aqui⟧\u{301}", "e⟦\u{301}l⟧", "⟦e\u{323}⟧\u{302}", "⟦क⟧ि", "⟦ก⟧ำ", "⟦ل⟧\u{64e}")
+  expect_refused("<b>,⟦Go⟧,{parted},ok", "a bracket parts a letter from its accent")
+  for whole in ["⟦Lléve⟧lo", "⟦e\u{301}⟧l", "⟦کتاب⟧\u{200c}ها", "⟦\u{301}a⟧"] {
+    expect decisions_in("<b>,⟦Go⟧,{whole},ok").size == 1
+  }
+}

@@ -7,7 +7,7 @@ const opening = "⟦"
 const closing = "⟧"
 
 // `part` is what was in brackets, and is none if there were none.
-pub data Shown { text: Text, part: Range? }
+pub data Contents { text: Text, part: Range? }
 
 // Returns where csv.unescape_formula would remove a ', from last to first.
 fn escapes_in(cell: Str) -> List<Size> {
@@ -81,9 +81,9 @@ pub fn show(text: Str, part: Range?) -> Text {
 }
 
 // Returns none if the cell has brackets, but not exactly one ⟦ and one later ⟧.
-pub fn read(cell: Str) -> Shown? {
+pub fn read(cell: Str) -> Contents? {
   if not cell.contains(opening) and not cell.contains(closing) {
-    return Shown { text: unguarded(cell), part: none }
+    return Contents { text: unguarded(cell), part: none }
   }
 
   if cell.count(opening) != 1 or cell.count(closing) != 1 { return none }
@@ -94,5 +94,5 @@ pub fn read(cell: Str) -> Shown? {
   guarded = "{before}{inside}{try after}"
   guards = guards_in(guarded)
   part = Range { start: before.size, end: before.size + inside.size }
-  Shown { text: without(guarded, guards), part: shifted(part, guards, -1) }
+  Contents { text: without(guarded, guards), part: shifted(part, guards, -1) }
 }

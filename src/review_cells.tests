@@ -1,13 +1,13 @@
 import ./sheets { Sheet }
 
 fn parts_of(cell: Str) -> (Text, Text) {
-  Shown { text, part } = read(cell) else panic("the cell has one pair of brackets")
+  Contents { text, part } = read(cell) else panic("the cell has one pair of brackets")
   (text, (part else panic("the cell has brackets")).of_text(text))
 }
 
 test "a cell has one pair of brackets, or none" {
-  expect read("Salga ⟦ya⟧.") == Shown { text: "Salga ya.", part: Range { start: 6, end: 8 } }
-  expect read("Salga ya.") == Shown { text: "Salga ya.", part: none }
+  expect read("Salga ⟦ya⟧.") == Contents { text: "Salga ya.", part: Range { start: 6, end: 8 } }
+  expect read("Salga ya.") == Contents { text: "Salga ya.", part: none }
   expect read(each("⟦a", "a⟧", "⟧a⟦", "⟦a⟧⟧", "⟦⟦a⟧", "⟦a⟧ ⟦b⟧", "⟦⟦a⟧⟧")) is none
 }
 
@@ -34,12 +34,12 @@ fn saved(cell: Text) -> Text {
 }
 
 fn expect_read_back(text: Str) {
-  expect read(saved(show(text, none))) == Shown { text, part: none }
+  expect read(saved(show(text, none))) == Contents { text, part: none }
   for start in 0..=text.size {
     for end in start..=text.size {
       part = Range { start, end }
       cell = saved(show(text, part))
-      expect read(cell) == Shown { text, part }
+      expect read(cell) == Contents { text, part }
 
       // The reviewer moves the brackets.
       bare = cell.replace("⟦", "").replace("⟧", "")

@@ -142,6 +142,16 @@ fn is_unspaced(script: unicode.Script) -> Bool {
 // one.
 pub fn Glyph.is_unseen(self) -> Bool { unicode.is_default_ignorable(@base) and @base != '\u{200b}' }
 
+// Returns true if a mark at this byte would be inside a letter's glyph. A joiner may be left
+// behind.
+pub fn parts_accent(text: Str, at: Size) -> Bool {
+  start = unicode.grapheme_start(text, at)
+  if start == at { return false }
+  glyph = unicode.first_graphemes(text[start..], 1)
+  glyph[..at - start].chars.any(char => unicode.is_letter(char))
+    and not glyph[at - start..].chars.all(char => unicode.is_default_ignorable(char))
+}
+
 // A change of script ends a word, which parts a name from its particle in "Lismore에서".
 fn letters_size(glyphs: [Glyph]) -> Size {
   script = unicode.script(glyphs[0].base)
