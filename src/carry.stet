@@ -161,7 +161,7 @@ fn Verdict.placed_span(self) -> Span? {
 spec fn marks_for(verdicts: [Verdict]) -> [Span] {
   verdicts.filter_map(verdict => match verdict.outcome {
     :placed(stretch) => some(Span { ..verdict.span, range: stretch })
-    :no_pair | :no_room => none
+    :no_pair | :no_room | :dropped => none
   })
 }
 

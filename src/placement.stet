@@ -1,16 +1,18 @@
 // Decides where each span goes. Other modules only propose stretches, so the rules here hold
 // whatever they come up with. All ranges count bytes.
+import ./decisions { Ruling }
 import ./marks { Span }
 import ./pairs { Match }
 import ./ranges { Range }
 
 // A span of the original, and the stretches of the translation that it could go on, best first.
-pub data Request { span: Span, stretches: List<Range> }
+pub data Request { span: Span, stretches: List<Range>, ruling: Ruling = :undecided }
 
 pub type Outcome =
   | placed(stretch: Range)
   | no_pair  // None of the span's words has a pair.
-  | no_room  // Every stretch was refused.
+  | no_room  // Every stretch was refused, or the one that the reviewer chose.
+  | dropped  // The reviewer left it unmarked.
 
 // The rules are spelled out in bytes here, so that they share no helper with the code.
 spec fn is_inside(inner: Range, outer: Range) -> Bool {
@@ -33,29 +35,49 @@ pub spec fn nest_properly(earlier: Span, first: Range, later: Span, second: Rang
   are_apart or (not are_links and (is_inside(second, first) or is_inside(first, second)))
 }
 
-spec fn fits_among(requests: [Request], decided: [Outcome], span: Span, stretch: Range) -> Bool {
-  every at in 0..decided.size {
-    if decided[at] is :placed(taken) { nest_properly(requests[at].span, taken, span, stretch) }
+// The reviewer's spans take their turns first, and the others follow.
+spec fn turn_of(requests: [Request], at: Int) -> Int {
+  if requests[at].ruling is :decided(_) { at } else { requests.size + at }
+}
+
+// On this stretch, the span at `at` nests with each one that was placed before its turn.
+spec fn fits_among(requests: [Request], outcomes: [Outcome], at: Int, stretch: Range) -> Bool {
+  every other, outcome in outcomes {
+    if outcome is :placed(taken) and turn_of(requests, other) < turn_of(requests, at) {
+      if other < at {
+        nest_properly(requests[other].span, taken, requests[at].span, stretch)
+      } else {
+        nest_properly(requests[at].span, stretch, requests[other].span, taken)
+      }
+    }
   }
 }
 
-// An outcome is right for the request that follows the `decided` ones. Nothing is placed without
-// evidence or so that it breaks the nesting, and nothing is given up without cause.
+// An outcome is right for the request at `at`. A decision is followed, nothing else is placed
+// without evidence, nothing breaks the nesting, and nothing is given up without cause.
 spec fn is_right(
   outcome: Outcome,
   requests: [Request],
-  decided: [Outcome],
+  outcomes: [Outcome],
+  at: Int,
   pairs: [Match],
 ) -> Bool {
-  Request { span, stretches } = requests[decided.size]
-  match outcome {
-    :placed(stretch) => pairs.any(pair => is_evidence(pair, span, stretch))
-      and fits_among(requests, decided, span, stretch)
-    :no_pair => every pair in pairs { not share_a_byte(pair.original, span.range) }
-    :no_room => every stretch in stretches {
-      not (pairs.any(pair => is_evidence(pair, span, stretch))
-        and fits_among(requests, decided, span, stretch))
+  Request { span, stretches, ruling } = requests[at]
+  match (ruling, outcome) {
+    (:decided(:drop), _) => outcome == :dropped
+    (:decided(:ok(chosen)), _) => if fits_among(requests, outcomes, at, chosen) {
+      outcome == :placed(chosen)
+    } else {
+      outcome == :no_room
     }
+    (_, :placed(stretch)) => pairs.any(pair => is_evidence(pair, span, stretch))
+      and fits_among(requests, outcomes, at, stretch)
+    (_, :no_pair) => every pair in pairs { not share_a_byte(pair.original, span.range) }
+    (_, :no_room) => every stretch in stretches {
+      not (pairs.any(pair => is_evidence(pair, span, stretch))
+        and fits_among(requests, outcomes, at, stretch))
+    }
+    (_, :dropped) => false
   }
 }
 
@@ -71,43 +93,73 @@ fn can_coexist(earlier: Span, taken: Range, later: Span, wanted: Range) -> Bool 
   may_nest and (taken.contains(wanted) or wanted.contains(taken))
 }
 
-// `decided` has the outcomes of the requests that come before this span's.
-fn has_room(requests: [Request], decided: [Outcome], span: Span, stretch: Range) -> Bool {
-  require decided.size <= requests.size
-  claim result == fits_among(requests, decided, span, stretch)
+// No span has been placed whose turn is this one or a later one.
+spec fn is_turn(requests: [Request], outcomes: [Outcome], turn: Int) -> Bool {
+  outcomes.size == requests.size and every at, outcome in outcomes {
+    if outcome is :placed(_) { turn_of(requests, at) < turn }
+  }
+}
 
-  for index, outcome in decided {
-    if outcome is :placed(taken) and not can_coexist(requests[index].span, taken, span, stretch) {
-      return false
+fn has_room(requests: [Request], outcomes: [Outcome], at: Size, stretch: Range) -> Bool {
+  proved require at < requests.size and is_turn(requests, outcomes, turn_of(requests, at))
+  claim result == fits_among(requests, outcomes, at, stretch)
+
+  span = requests[at].span
+  for other, outcome in outcomes {
+    :placed(taken) = outcome else continue
+    does_nest = if other < at {
+      can_coexist(requests[other].span, taken, span, stretch)
+    } else {
+      can_coexist(span, stretch, requests[other].span, taken)
     }
+
+    if not does_nest { return false }
   }
 
   true
 }
 
-fn decide_next(requests: [Request], decided: [Outcome], pairs: [Match]) -> Outcome {
-  require decided.size < requests.size
-  claim is_right(result, requests, decided, pairs)
+fn decide_next(requests: [Request], outcomes: [Outcome], at: Size, pairs: [Match]) -> Outcome {
+  proved require at < requests.size and is_turn(requests, outcomes, turn_of(requests, at))
+  claim is_right(result, requests, outcomes, at, pairs)
 
-  Request { span, stretches } = requests[decided.size]
+  Request { span, stretches, ruling } = requests[at]
+  if ruling is :decided(choice) {
+    :ok(chosen) = choice else return :dropped
+    return if has_room(requests, outcomes, at, chosen) { :placed(chosen) } else { :no_room }
+  }
+
   if not pairs.any(pair => pair.original.overlaps(span.range)) { return :no_pair }
   for stretch in stretches {
     is_supported = pairs.any(pair => supports(pair, span, stretch))
-    if is_supported and has_room(requests, decided, span, stretch) { return :placed(stretch) }
+    if is_supported and has_room(requests, outcomes, at, stretch) { return :placed(stretch) }
   }
 
   :no_room
 }
 
-// Gives each span the first of its stretches that a pair supports and the earlier spans allow.
+spec fn is_right_so_far(
+  requests: [Request],
+  outcomes: [Outcome],
+  turn: Int,
+  pairs: [Match],
+) -> Bool {
+  is_turn(requests, outcomes, turn) and every at, outcome in outcomes {
+    if turn_of(requests, at) < turn { is_right(outcome, requests, outcomes, at, pairs) }
+  }
+}
+
+// Follows the reviewer's decisions. Then it gives each other span the first of its stretches that a
+// pair supports and the placed spans allow.
 pub fn decide(requests: [Request], pairs: [Match]) -> List<Outcome> {
   claim result.size == requests.size
-  claim every at in 0..result.size { is_right(result[at], requests, result[..at], pairs) }
+  claim every at in 0..result.size { is_right(result[at], requests, result, at, pairs) }
 
-  // A span with no pair is never placed.
+  // A span with no pair is never placed, except by the reviewer.
   claim every at in 0..result.size {
     if result[at] is :placed(stretch) {
-      pairs.any(pair => is_evidence(pair, requests[at].span, stretch))
+      requests[at].ruling == :decided(:ok(stretch))
+        or pairs.any(pair => is_evidence(pair, requests[at].span, stretch))
     }
   }
 
@@ -119,11 +171,20 @@ pub fn decide(requests: [Request], pairs: [Match]) -> List<Outcome> {
     }
   }
 
-  var outcomes = List<Outcome>()
-  for done in 0..requests.size {
-    invariant outcomes.size == done
+  // A span has no room until its turn comes.
+  var outcomes = List.filled(requests.size, Outcome.no_room)
+  for at, request in requests {
+    invariant is_right_so_far(requests, outcomes, at, pairs)
 
-    outcomes.push(decide_next(requests, outcomes, pairs))
+    if request.ruling is :decided(_) { outcomes[at] = decide_next(requests, outcomes, at, pairs) }
+  }
+
+  for at, request in requests {
+    invariant is_right_so_far(requests, outcomes, requests.size + at, pairs)
+
+    if request.ruling is not :decided(_) {
+      outcomes[at] = decide_next(requests, outcomes, at, pairs)
+    }
   }
 
   outcomes

@@ -52,6 +52,7 @@ fn review_row(notice: Notice, number: Size, verdict: Verdict) -> ReviewRow {
   match verdict.outcome {
     :no_pair => unplaced
     :no_room => ReviewRow { ..unplaced, reason: "it wouldn't nest with the other spans" }
+    :dropped => ReviewRow { ..unplaced, reason: "the reviewer dropped it", decision: "drop" }
     :placed(stretch) => ReviewRow {
       ..unplaced,
       status: "weak",
