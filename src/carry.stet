@@ -1,5 +1,6 @@
 // Carries the spans of one original onto its translation.
 import ./anchors { Alignment }
+import ./decisions { Decisions, Ruling }
 import ./digit_runs
 import ./doubts { Doubt }
 import ./edges
@@ -13,10 +14,16 @@ import ./reading
 import ./removal
 import ./sureness
 
-// What became of one span of the original. Only a placed span can have doubts.
-pub data Verdict { span: Span, outcome: Outcome, doubts: List<Doubt> }
+// What became of one span of the original. Only a span that the program placed can have doubts.
+pub data Verdict { span: Span, ruling: Ruling, outcome: Outcome, doubts: List<Doubt> }
 
-pub fn Verdict.needs_review(self) -> Bool { @outcome is not :placed(_) or not @doubts.is_empty() }
+pub fn Verdict.needs_review(self) -> Bool {
+  match @ruling {
+    :undecided => @outcome is not :placed(_) or not @doubts.is_empty()
+    :outdated => true
+    :decided(_) => @outcome == :no_room
+  }
+}
 
 pub data Carried { marked: Text, verdicts: List<Verdict> }
 
@@ -127,7 +134,9 @@ fn propose(alignment: Alignment, span: Span) -> List<Range> {
 }
 
 spec fn is_safe_if_sure(verdict: Verdict, alignment: Alignment) -> Bool {
-  if verdict.outcome is :placed(stretch) and verdict.doubts.is_empty() {
+  if verdict.ruling is not :decided(_)
+      and verdict.outcome is :placed(stretch)
+      and verdict.doubts.is_empty() {
     own_words = alignment.original.words_in(verdict.span.range)
     marked_words = alignment.translation.words_in(stretch)
     sureness.keeps_vital_words(alignment, verdict.span.range, stretch)
@@ -136,11 +145,13 @@ spec fn is_safe_if_sure(verdict: Verdict, alignment: Alignment) -> Bool {
   }
 }
 
-fn judge(alignment: Alignment, span: Span, outcome: Outcome) -> Verdict {
-  claim result.span == span and result.outcome == outcome
+fn judge(alignment: Alignment, span: Span, ruling: Ruling, outcome: Outcome) -> Verdict {
+  claim result.span == span and result.ruling == ruling and result.outcome == outcome
   claim is_safe_if_sure(result, alignment)
 
-  :placed(stretch) = outcome else return Verdict { span, outcome, doubts: [] }
+  verdict = Verdict { span, ruling, outcome, doubts: [] }
+  if ruling is :decided(_) { return verdict }
+  :placed(stretch) = outcome else return verdict
   marked_words = alignment.translation.words_in(stretch)
 
   // The doubts are about whole words, so they would miss half a number.
@@ -149,7 +160,7 @@ fn judge(alignment: Alignment, span: Span, outcome: Outcome) -> Verdict {
   }
 
   found = doubts.doubts_about(alignment, alignment.original.words_in(span.range), marked_words)
-  Verdict { span, outcome, doubts: found }
+  Verdict { ..verdict, doubts: found }
 }
 
 fn Verdict.placed_span(self) -> Span? {
@@ -185,7 +196,21 @@ spec fn has_paired_word(alignment: Alignment, span: Span) -> Bool {
   }
 }
 
-pub fn carry(original: Marked, translation: PlainText, glossary: Glossary) -> Carried {
+// The reviewer placed an earlier span where the one at `at` can't have this stretch.
+spec fn clashes(verdicts: [Verdict], at: Int, stretch: Range) -> Bool {
+  any earlier in 0..at {
+    verdicts[earlier].outcome is :placed(taken)
+      and verdicts[earlier].ruling == :decided(:ok(taken))
+      and not placement.nest_properly(verdicts[earlier].span, taken, verdicts[at].span, stretch)
+  }
+}
+
+pub fn carry(
+  original: Marked,
+  translation: PlainText,
+  glossary: Glossary,
+  reviewed: Decisions = Decisions(),
+) -> Carried {
   claim removal.without_tags(result.marked) == translation.bytes
 
   // A reader of the marked text finds the placed spans, and nothing else.
@@ -198,8 +223,23 @@ pub fn carry(original: Marked, translation: PlainText, glossary: Glossary) -> Ca
   claim result.verdicts.size == original.spans.size
   claim every at in 0..original.spans.size { result.verdicts[at].span == original.spans[at] }
 
+  // A span gets the last decision that was made on these very texts, and no other.
   claim every verdict in result.verdicts {
-    if verdict.outcome is :placed(stretch) {
+    decisions.is_ruling_on(verdict.ruling, reviewed.rows, original.text, verdict.span, translation)
+  }
+
+  // That decision is followed exactly, unless it can't nest with an earlier one.
+  claim every at, verdict in result.verdicts {
+    match verdict.ruling {
+      :decided(:ok(chosen)) => verdict.outcome
+        == if clashes(result.verdicts, at, chosen) { :no_room } else { :placed(chosen) }
+      :decided(:drop) => verdict.outcome == :dropped
+      :undecided | :outdated => verdict.outcome != :dropped
+    }
+  }
+
+  claim every verdict in result.verdicts {
+    if verdict.ruling is not :decided(_) and verdict.outcome is :placed(stretch) {
       has_evidence(align(original, translation, glossary), glossary, verdict.span, stretch)
     }
   }
@@ -225,18 +265,25 @@ pub fn carry(original: Marked, translation: PlainText, glossary: Glossary) -> Ca
   }
 
   alignment = align(original, translation, glossary)
-  requests = original.spans.map(span => Request { span, stretches: propose(alignment, span) })
+  rulings = reviewed.rulings(original, translation)
+  requests = List.filled_by(original.spans.size, at => {
+    span = original.spans[at]
+    Request { span, stretches: propose(alignment, span), ruling: rulings[at] }
+  })
+
   outcomes = placement.decide(requests, pairs_in_bytes(alignment))
   var verdicts = List<Verdict>()
   for index, outcome in outcomes {
     invariant verdicts.size == index
     invariant every at in 0..index {
-      verdicts[at].span == original.spans[at] and verdicts[at].outcome == outcomes[at]
+      verdicts[at].span == original.spans[at]
+        and verdicts[at].ruling == rulings[at]
+        and verdicts[at].outcome == outcomes[at]
     }
 
     invariant every verdict in verdicts { is_safe_if_sure(verdict, alignment) }
 
-    verdicts.push(judge(alignment, original.spans[index], outcome))
+    verdicts.push(judge(alignment, original.spans[index], rulings[index], outcome))
   }
 
   placed = verdicts.filter_map(verdict => verdict.placed_span())

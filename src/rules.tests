@@ -1,8 +1,11 @@
 // Checks the rules in NOTES.md on generated notices. It reads the marked translation by its own
 // means, and has its own idea of which words can be paired.
 import random
+import unicode
 import ./carry { Carried }
+import ./decisions { Decision, Decisions }
 import ./marks
+import ./ranges { Range }
 import ./samples { glossary_of }
 
 const entries = "go=走; not=别; water=agua; go water=vaya ya"
@@ -57,7 +60,7 @@ fn write_original(steps: [Step]) -> (Text, List<Expected>) {
 }
 
 // `inside` lists the spans that were open when this one opened.
-data Found { text: Text, inside: List<Int> }
+data Found { start: Size, text: Text, inside: List<Int> }
 
 // Returns the text without its tags, and each span by its number. Fails the test if tags cross.
 fn read_result(marked: Str, spans: [Expected]) -> (Text, Map<Int, Found>) {
@@ -67,7 +70,7 @@ fn read_result(marked: Str, spans: [Expected]) -> (Text, Map<Int, Found>) {
       (tag, after) = rest.cut('>')
       number = tag[3..].to_int() else panic("a tag has its number")
       expect not found.has(number)
-      found[number] = Found { text: "", inside: open }
+      found[number] = Found { start: plain.size, text: "", inside: open }
       open.push(number)
       rest = after else panic("a tag ends")
     } else if rest.starts_with("</") {
@@ -99,20 +102,33 @@ fn has_evidence(piece: Piece, stretch: Str) -> Bool {
     or (piece.evidence is some(evidence) and stretch.contains(evidence))
 }
 
-fn check_rules(steps: [Step], pieces: [Piece]) {
+fn translated(pieces: [Piece]) -> Text { pieces.map(piece => piece.translation).join("") }
+
+// `rows` has at most one decision for each span.
+fn check_rules(steps: [Step], pieces: [Piece], rows: List<Decision> = []) {
   (original, spans) = write_original(steps)
-  translation = pieces.map(piece => piece.translation).join("")
+  translation = translated(pieces)
   Carried { marked, verdicts } =
-    carry.carry(marks.parse(original), translation, glossary_of(entries))
+    carry.carry(marks.parse(original), translation, glossary_of(entries), Decisions(rows))
   (plain, found) = read_result(marked, spans)
 
   expect plain == translation
   expect verdicts.size == spans.size
   for number, span in spans {
     expect found.has(number) == (verdicts[number].outcome is :placed(_))
+    row = rows.first_where(each => each.mark.ends_with(" {number}>"))
+    is_outdated = row is some(given) and given.translation != translation
+    choice = if is_outdated { none } else { row?.choice }
+    is_settled = choice == :drop or (choice is not none and found.has(number))
+    if row is not none { expect verdicts[number].needs_review() == not is_settled }
     placed = found.get(number) else continue
     expect not (span.is_link and placed.inside.any(outer => spans[outer].is_link))
     if span.parent is some(parent) and found.has(parent) { expect placed.inside.has(parent) }
+    if choice is not none {
+      expect choice == :ok(Range { start: placed.start, end: placed.start + placed.text.size })
+      continue
+    }
+
     expect span.pieces.any(piece => has_evidence(piece, placed.text))
     if not verdicts[number].needs_review() {
       expect placed.text.count("别") >= span.pieces.count(piece => piece == :not_)
@@ -152,26 +168,61 @@ test "no punctuation at a span's edges makes its stretch cut a word" {
 }
 
 // Generated lists are mostly short, and spans only get in each other's way in longer ones.
+fn crowded_notice(edit rng: random.Rng) -> (List<Step>, List<Piece>) {
+  var steps = List<Step>(), pieces = List<Piece>()
+  for _ in 0..rng.below(40) {
+    piece = Piece.all[rng.below(Piece.all.size)]
+    steps.push(match rng.below(8) {
+      0 => :bold
+      1 => :link
+      2 | 3 => :close
+      else => :add(piece)
+    })
+
+    if rng.below(2) == 0 { pieces.push(piece) }
+  }
+
+  for _ in 0..rng.below(3) {
+    if not pieces.is_empty() { pieces.swap(rng.below(pieces.size), rng.below(pieces.size)) }
+  }
+
+  (steps, pieces)
+}
+
 test "the rules hold for crowded notices" {
   var rng = random.new(1)
   for _ in 0..5_000 {
-    var steps = List<Step>(), pieces = List<Piece>()
-    for _ in 0..rng.below(40) {
-      piece = Piece.all[rng.below(Piece.all.size)]
-      steps.push(match rng.below(8) {
-        0 => :bold
-        1 => :link
-        2 | 3 => :close
-        else => :add(piece)
-      })
-
-      if rng.below(2) == 0 { pieces.push(piece) }
-    }
-
-    for _ in 0..rng.below(3) {
-      if not pieces.is_empty() { pieces.swap(rng.below(pieces.size), rng.below(pieces.size)) }
-    }
-
+    (steps, pieces) = crowded_notice(edit rng)
     check_rules(steps, pieces)
+  }
+}
+
+// Decides about half of the spans, with brackets between any two characters.
+fn random_decisions(edit rng: random.Rng, original: Str, translation: Str) -> List<Decision> {
+  parsed = marks.parse(original)
+  edges = unicode.char_indices(translation).map(((at, _)) => at) + [translation.size]
+  var rows = List<Decision>()
+  for span in parsed.spans {
+    (first, second) = (edges[rng.below(edges.size)], edges[rng.below(edges.size)])
+    stretch = Range { start: min(first, second), end: max(first, second) }
+    if rng.below(2) == 0 { continue }
+    rows.push(Decision {
+      mark: span.opening,
+      original: parsed.text,
+      place: span.range,
+      translation: if rng.below(8) == 0 { "{translation}!" } else { translation },
+      choice: if first == second or rng.below(8) == 0 { :drop } else { :ok(stretch) },
+    })
+  }
+
+  rows
+}
+
+test "the rules hold whatever the reviewer decides" {
+  var rng = random.new(2)
+  for _ in 0..5_000 {
+    (steps, pieces) = crowded_notice(edit rng)
+    rows = random_decisions(edit rng, write_original(steps).0, translated(pieces))
+    check_rules(steps, pieces, rows)
   }
 }
