@@ -1,4 +1,5 @@
 // Keeps the reviewer's decisions, and finds the one for each span. All ranges count bytes.
+import ./inputs { Notice }
 import ./marks { Marked, Span }
 import ./ranges { Range }
 
@@ -107,5 +108,23 @@ pub fn Decisions.rulings(self, original: Marked, translation: Str) -> List<Rulin
   original.spans.map(span => {
     translations = spots.get(spot_of(span)) else return Ruling.undecided
     if translations.get(translation) is some(at) { :decided(@rows[at].choice) } else { :outdated }
+  })
+}
+
+// Counts the rows that fit no span. One that lost to a later row does fit.
+pub fn Decisions.count_unused(self, notices: [Notice]) -> Size {
+  var used = Set<Size>()
+  for notice in notices {
+    spots = @by_original.get(notice.original.text) else continue
+    for span in notice.original.spans {
+      translations = spots.get(spot_of(span)) else continue
+      if translations.get(notice.translation) is some(at) { used.add(at) }
+    }
+  }
+
+  @rows.count(row => {
+    last = last_row(@by_original, row.original, row.spot(), row.translation)
+      else panic("every row can be found")
+    not used.has(last)
   })
 }

@@ -30,3 +30,11 @@ test "the last row that fits wins" {
   expect rulings([dropped, approved], "<b>Go</b> go", "Vaya") == [:decided(approved.choice)]
   expect rulings([approved, dropped], "<b>Go</b> go", "Vaya") == [:decided(:drop)]
 }
+
+test "a row is unused if it fits no span, and not if it only lost" {
+  notices = [Notice { id: "n1", original: marks.parse("<b>Go</b> go"), translation: "Vaya" }]
+  outdated = Decision { ..dropped, translation: "Váyase" }
+  elsewhere = Decision { ..dropped, place: range(3, 5) }
+  reviewed = Decisions([dropped, outdated, elsewhere, outdated, dropped])
+  expect reviewed.count_unused(notices) == 3 and reviewed.count_unused([]) == 5
+}

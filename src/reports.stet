@@ -4,6 +4,7 @@ part proofs/reports
 import csv
 import system
 import ./carry { Carried, Verdict }
+import ./decisions { Decisions }
 import ./glossary { Glossary }
 import ./inputs { Notice }
 import ./review_cells
@@ -17,7 +18,7 @@ data ReviewRow {
   original: Text,
   translation: Text,
   reason: Text,
-  decision: Text = "",
+  decision: Text,
 }
 
 fn ReviewRow.cells(self) -> List<Text> {
@@ -26,44 +27,67 @@ fn ReviewRow.cells(self) -> List<Text> {
 
 pub data Reports { marked: Text, review: Text, tally: Tally }
 
-pub data Tally { sure: Int = 0, weak: Int = 0, unplaced: Int = 0 }
+// Each span is counted once. The last two are those that a decision settled.
+pub data Tally {
+  sure: Size = 0,
+  weak: Size = 0,
+  unplaced: Size = 0,
+  approved: Size = 0,
+  dropped: Size = 0,
+}
 
 fn Tally.add(edit self, verdict: Verdict) {
-  if verdict.outcome is not :placed(_) {
-    @unplaced += 1
-  } else if verdict.needs_review() {
-    @weak += 1
+  if verdict.needs_review() {
+    if verdict.outcome is :placed(_) { @weak += 1 } else { @unplaced += 1 }
+  } else if verdict.outcome == :dropped {
+    @dropped += 1
+  } else if verdict.ruling is :decided(_) {
+    @approved += 1
   } else {
     @sure += 1
   }
 }
 
+const clash_reason = "its decision doesn't nest with an earlier span's"
+
+fn reason_for(verdict: Verdict) -> Text {
+  if verdict.ruling is :decided(:ok(_)) { return clash_reason }
+  var reasons: List<Str> = match verdict.outcome {
+    :placed(_) => verdict.doubts.map(doubt => doubt.message)
+    :no_pair => ["none of its words has a pair"]
+    :no_room => ["it wouldn't nest with the other spans"]
+    :dropped => ["the reviewer dropped it"]
+  }
+
+  if verdict.ruling == :outdated {
+    reasons.insert(0, "the translation has changed since its decision")
+  }
+
+  reasons.join("; ")
+}
+
 fn review_row(notice: Notice, number: Size, verdict: Verdict) -> ReviewRow {
-  unplaced = ReviewRow {
+  stretch = if verdict.outcome is :placed(placed) { some(placed) } else { none }
+  ReviewRow {
     id: notice.id,
     span: number,
     mark: verdict.span.opening,
-    status: "unplaced",
+    status: if stretch is none { "unplaced" } else { "weak" },
     original: review_cells.show(notice.original.text, verdict.span.range),
-    translation: review_cells.show(notice.translation, none),
-    reason: "none of its words has a pair",
-  }
-
-  match verdict.outcome {
-    :no_pair => unplaced
-    :no_room => ReviewRow { ..unplaced, reason: "it wouldn't nest with the other spans" }
-    :dropped => ReviewRow { ..unplaced, reason: "the reviewer dropped it", decision: "drop" }
-    :placed(stretch) => ReviewRow {
-      ..unplaced,
-      status: "weak",
-      translation: review_cells.show(notice.translation, stretch),
-      reason: verdict.doubts.map(doubt => doubt.message).join("; "),
-    }
+    translation: review_cells.show(notice.translation, stretch),
+    reason: reason_for(verdict),
+    decision: if verdict.outcome == :dropped { "drop" } else { "" },
   }
 }
 
-spec fn is_sure(verdict: Verdict) -> Bool {
-  verdict.outcome is :placed(_) and verdict.doubts.is_empty()
+// The span is sure, or its decision was followed.
+spec fn is_settled(verdict: Verdict) -> Bool {
+  if verdict.ruling is :decided(_) { return verdict.outcome != :no_room }
+  verdict.ruling != :outdated and verdict.outcome is :placed(_) and verdict.doubts.is_empty()
+}
+
+spec fn is_listed(verdict: Verdict) -> Bool {
+  not is_settled(verdict) or verdict.outcome == :dropped
 }
 
 spec fn status_of(verdict: Verdict) -> Str {
@@ -71,20 +95,27 @@ spec fn status_of(verdict: Verdict) -> Str {
 }
 
 fn review_rows(notice: Notice, verdicts: [Verdict]) -> List<ReviewRow> {
-  claim result.size == verdicts.count(verdict => not is_sure(verdict))
+  claim result.size == verdicts.count(verdict => is_listed(verdict))
   claim every at, verdict in verdicts {
-    is_sure(verdict) or any row in result {
-      row.id == notice.id and row.span == at + 1 and row.status == status_of(verdict)
+    not is_listed(verdict) or any row in result {
+      row.id == notice.id
+        and row.span == at + 1
+        and row.status == status_of(verdict)
+        and (verdict.ruling is not :decided(:ok(_)) or row.reason == clash_reason)
     }
   }
 
   var rows = List<ReviewRow>()
   for index, verdict in verdicts {
-    if verdict.needs_review() { rows.push(review_row(notice, index + 1, verdict)) }
+    if verdict.needs_review() or verdict.outcome == :dropped {
+      rows.push(review_row(notice, index + 1, verdict))
+    }
   }
 
   rows
 }
+
+spec fn listed_count(tally: Tally) -> Int { tally.weak + tally.unplaced + tally.dropped }
 
 fn add_notice(
   edit marked: Sheet,
@@ -97,13 +128,15 @@ fn add_notice(
   claim is_row_for(marked.rows[marked.rows.size - 1], notice, carried)
   claim (old review.rows).is_prefix_of(review.rows)
   claim lists_all_doubtful(review.rows, notice, carried.verdicts)
-  claim review.rows.size - tally.weak - tally.unplaced
-    == old (review.rows.size - tally.weak - tally.unplaced)
+  claim review.rows.size - listed_count(tally) == old (review.rows.size - listed_count(tally))
+  claim tally.weak + tally.unplaced
+    == old (tally.weak + tally.unplaced) + carried.verdicts.count(each => not is_settled(each))
   claim marked.is_for_people() == (old marked).is_for_people()
   claim review.is_for_people() == (old review).is_for_people()
 
   rows = review_rows(notice, carried.verdicts)
-  marked.add([notice.id, if rows.is_empty() { "no" } else { "yes" }, carried.marked])
+  needs_review = carried.verdicts.any(verdict => verdict.needs_review())
+  marked.add([notice.id, if needs_review { "yes" } else { "no" }, carried.marked])
   spec first = review.rows.size
   for count, row in rows {
     invariant review.rows.size == first + count and (old review.rows).is_prefix_of(review.rows)
@@ -115,7 +148,9 @@ fn add_notice(
   for count, verdict in carried.verdicts {
     invariant tally.weak + tally.unplaced
       == old (tally.weak + tally.unplaced)
-        + carried.verdicts[..count].count(each => not is_sure(each))
+        + carried.verdicts[..count].count(each => not is_settled(each))
+    invariant listed_count(tally)
+      == listed_count(old tally) + carried.verdicts[..count].count(each => is_listed(each))
 
     tally.add(verdict)
   }
@@ -123,26 +158,29 @@ fn add_notice(
 
 // The row of the file has the notice's id, whether it needs review, and its marked translation.
 spec fn shows(row: [List<u8>], notice: Notice, carried: Carried) -> Bool {
-  flag = if carried.verdicts.all(verdict => is_sure(verdict)) { "no" } else { "yes" }
+  flag = if carried.verdicts.all(verdict => is_settled(verdict)) { "no" } else { "yes" }
   row.size == 3
     and row[0] == notice.id.bytes
     and row[1] == flag.bytes
     and row[2] == carried.marked.bytes
 }
 
-// Each span that isn't sure has a row in the file, with its notice's id, its number and its status.
+// Each span that's dropped or isn't settled has a row in the file, with its notice's id, its number
+// and its status. If its decision wasn't followed, the row says why.
 spec fn shows_all_doubtful(rows: [List<List<u8>>], notice: Notice, verdicts: [Verdict]) -> Bool {
   every at, verdict in verdicts {
-    is_sure(verdict) or any row in rows {
+    not is_listed(verdict) or any row in rows {
       row.size == 8
         and csv.reads_back_as(row[0], notice.id, true)
         and csv.reads_back_as(row[1], "{at + 1}", true)
         and csv.reads_back_as(row[3], status_of(verdict), true)
+        and (verdict.ruling is not :decided(:ok(_))
+          or csv.reads_back_as(row[6], clash_reason, true))
     }
   }
 }
 
-pub fn build(notices: [Notice], glossary: Glossary) -> Reports {
+pub fn build(notices: [Notice], glossary: Glossary, reviewed: Decisions = Decisions()) -> Reports {
   // These are the rows that a CSV reader finds, each file's header included.
   spec marked_rows = csv.table_of(result.marked, ',')
   spec listed_rows = csv.table_of(result.review.bytes[3..], ',')
@@ -151,11 +189,16 @@ pub fn build(notices: [Notice], glossary: Glossary) -> Reports {
   claim csv.is_table(result.review.bytes[3..], ',', system.no_limit)
 
   claim marked_rows.size == 1 + notices.size
-  claim listed_rows.size == 1 + result.tally.weak + result.tally.unplaced
+  claim listed_rows.size == 1 + listed_count(result.tally)
   claim every at, notice in notices {
-    carried = carry.carry(notice.original, notice.translation, glossary)
+    carried = carry.carry(notice.original, notice.translation, glossary, reviewed)
     shows(marked_rows[at + 1], notice, carried)
       and shows_all_doubtful(listed_rows, notice, carried.verdicts)
+  }
+
+  claim (result.tally.weak + result.tally.unplaced == 0) == every notice in notices {
+    carried = carry.carry(notice.original, notice.translation, glossary, reviewed)
+    carried.verdicts.all(verdict => is_settled(verdict))
   }
 
   // The translations have to come out unchanged, so only the review is escaped for spreadsheets.
@@ -165,15 +208,20 @@ pub fn build(notices: [Notice], glossary: Glossary) -> Reports {
   marked.add(["id", "needs_review", "translation"])
   review.add(["id", "span", "mark", "status", "original", "translation", "reason", "decision"])
   for count, notice in notices {
-    invariant marked.rows.size == count + 1 and review.rows.size == tally.weak + tally.unplaced + 1
+    invariant marked.rows.size == count + 1 and review.rows.size == listed_count(tally) + 1
     invariant not marked.is_for_people() and review.is_for_people()
     invariant every at in 0..count {
-      done = carry.carry(notices[at].original, notices[at].translation, glossary)
+      done = carry.carry(notices[at].original, notices[at].translation, glossary, reviewed)
       is_row_for(marked.rows[at + 1], notices[at], done)
         and lists_all_doubtful(review.rows, notices[at], done.verdicts)
     }
 
-    carried = carry.carry(notice.original, notice.translation, glossary)
+    invariant (tally.weak + tally.unplaced == 0) == every at in 0..count {
+      done = carry.carry(notices[at].original, notices[at].translation, glossary, reviewed)
+      done.verdicts.all(verdict => is_settled(verdict))
+    }
+
+    carried = carry.carry(notice.original, notice.translation, glossary, reviewed)
     add_notice(edit marked, edit review, edit tally, notice, carried)
   }
 

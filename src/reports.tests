@@ -1,8 +1,16 @@
 import ./inputs
 import ./samples { glossary_of }
 
-fn reports_for(rows: Str) -> Reports {
-  build(inputs.read_notices("id,original,translation\n{rows}"), glossary_of("shoes=zapatos"))
+fn reports_for(rows: Str, decided: Str = "") -> Reports {
+  build(
+    inputs.read_notices("id,original,translation\n{rows}"),
+    glossary_of("shoes=zapatos"),
+    Decisions(inputs.read_decisions("mark,original,translation,decision\n{decided}")),
+  )
+}
+
+fn listed(reports: Reports) -> List<Text> {
+  csv.rows(reports.review, ',')[1..].map(row => row.join(","))
 }
 
 test "weak and unplaced spans are listed, and their notices are flagged" {
@@ -28,6 +36,50 @@ test "weak and unplaced spans are listed, and their notices are flagged" {
     "n3,2,<a>,unplaced,1 2 ⟦3⟧,'1 3 2,it wouldn't nest with the other spans,",
   ]
   expect reports.tally == Tally { sure: 1, weak: 2, unplaced: 2 }
+}
+
+test "a settled span needs no review, and is listed only if it was dropped" {
+  reports = reports_for(
+    "n1,<b>Go</b> in <a>shoes</a>,Vaya con zapatos",
+    "<b>,⟦Go⟧ in shoes,⟦Vaya⟧ con zapatos,ok\n<a>,Go in ⟦shoes⟧,Vaya con ⟦zapatos⟧,DROP",
+  )
+  expect reports.marked.ends_with("n1,no,<b>Vaya</b> con zapatos\n")
+  expect listed(reports)
+    == ["n1,2,<a>,unplaced,Go in ⟦shoes⟧,Vaya con zapatos,the reviewer dropped it,drop"]
+  expect reports.tally == Tally { approved: 1, dropped: 1 }
+}
+
+test "the review says why a decision wasn't followed" {
+  reports = reports_for(
+    "n1,<a>Go</a> in <a>shoes</a>,Vaya con zapatos",
+    "<a>,Go in ⟦shoes⟧,Vaya con ⟦zapatos⟧,ok\n<a>,⟦Go⟧ in shoes,⟦Vaya con zapatos⟧,ok",
+  )
+  expect reports.marked.ends_with("n1,yes,<a>Vaya con zapatos</a>\n")
+  expect listed(reports) == [
+    "n1,2,<a>,unplaced,Go in ⟦shoes⟧,Vaya con zapatos,its decision doesn't nest with an earlier span's,",
+  ]
+  expect reports.tally == Tally { unplaced: 1, approved: 1 }
+}
+
+test "a span whose translation has changed is matched as usual, and always needs review" {
+  reports = reports_for(
+    "n1,<b>Go</b> in <a>shoes</a>,Vaya con zapatos",
+    "<b>,⟦Go⟧ in shoes,⟦Ande⟧ con zapatos,ok\n<a>,Go in ⟦shoes⟧,Ande con zapatos,drop",
+  )
+  changed = "the translation has changed since its decision"
+  expect reports.marked.ends_with("n1,yes,Vaya con <a>zapatos</a>\n")
+  expect listed(reports) == [
+    "n1,1,<b>,unplaced,⟦Go⟧ in shoes,Vaya con zapatos,{changed}; none of its words has a pair,",
+    "n1,2,<a>,weak,Go in ⟦shoes⟧,Vaya con ⟦zapatos⟧,{changed},",
+  ]
+  expect reports.tally == Tally { weak: 1, unplaced: 1 }
+}
+
+test "an undecided span that's narrowed for a decision is weak" {
+  reports =
+    reports_for("n1,<b>1 or 2</b> <b>3</b>,1 y 3 y 2 ya", "<b>,1 or 2 ⟦3⟧,1 y ⟦3 y 2 ya⟧,ok")
+  expect reports.marked.ends_with("n1,yes,<b>1</b> y <b>3 y 2 ya</b>\n")
+  expect reports.review.contains("it was narrowed")
 }
 
 test "a formula is escaped in the review, and left alone in the translation" {

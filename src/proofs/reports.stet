@@ -6,20 +6,22 @@ spec fn are_cells_of(cells: [Text], row: ReviewRow) -> Bool {
     and cells[0] == row.id
     and cells[1] == signed_decimal(row.span)
     and cells[3] == row.status
+    and cells[6] == row.reason
 }
 
 spec fn is_row_for(row: [Text], notice: Notice, carried: Carried) -> Bool {
-  flag = if carried.verdicts.all(verdict => is_sure(verdict)) { "no" } else { "yes" }
+  flag = if carried.verdicts.all(verdict => is_settled(verdict)) { "no" } else { "yes" }
   row.size == 3 and row[0] == notice.id and row[1] == flag and row[2] == carried.marked
 }
 
 spec fn lists_all_doubtful(rows: [List<Text>], notice: Notice, verdicts: [Verdict]) -> Bool {
   every at, verdict in verdicts {
-    is_sure(verdict) or any row in rows {
+    not is_listed(verdict) or any row in rows {
       row.size == 8
         and row[0] == notice.id
         and row[1] == signed_decimal(at + 1)
         and row[3] == status_of(verdict)
+        and (verdict.ruling is not :decided(:ok(_)) or row[6] == clash_reason)
     }
   }
 }
