@@ -1,22 +1,28 @@
-// carry NOTICES --glossary FILE --review FILE [--out FILE]
+// carry NOTICES --glossary FILE --review FILE [--out FILE] [--decisions FILE]...
 //
 // Reads the files, and saves what the reports module builds from them.
 import cli
 import io
 import system
+import ./decisions { Decision, Decisions }
 import ./inputs { InputError }
 import ./reports { Reports }
 
 // Carries the bold spans and links of each original notice onto its plain translation.
 data Options {
-  notices: cli.File,   // a CSV file with the columns id, original and translation
-  glossary: cli.File,  // a CSV file with the columns original and translation
-  review: cli.File,    // where to list the weak and unplaced spans
-  out: cli.File?,      // where to write the marked translations, in place of standard output
+  notices: cli.File,          // a CSV file with the columns id, original and translation
+  glossary: cli.File,         // a CSV file with the columns original and translation
+  review: cli.File,           // where to list the weak and unplaced spans
+  out: cli.File?,             // where to write the marked translations, in place of standard output
+  decisions: List<cli.File>,  // a review with ok or drop in its decision column
 }
 
 Options is cli.Cli {
-  notices as "NOTICES", glossary as "-g --glossary", review as "-r --review", out as "-o --out"
+  notices as "NOTICES",
+  glossary as "-g --glossary",
+  review as "-r --review",
+  out as "-o --out",
+  decisions as "-d --decisions"
 }
 
 // Each case holds the message for the user.
@@ -64,17 +70,28 @@ fn write(file: cli.File?, text: Str) {
   }
 }
 
-fn run(options: Options) -> reports.Tally {
-  // An output is written only once it's known to be neither input.
+fn read_decisions(files: [cli.File]) -> Decisions {
+  var rows = List<Decision>()
+  for file in files { rows.append(read(file, text => inputs.read_decisions(text))) }
+  Decisions(rows)
+}
+
+// `unused` counts the decisions that fit no span.
+data Summary { tally: reports.Tally, unused: Size }
+
+fn run(options: Options) -> Summary {
+  // An output is written only once it's known to be no input.
   claim before write(file, _) {
     if file is some(output) {
-      is_known_apart(output, options.notices) and is_known_apart(output, options.glossary)
+      is_known_apart(output, options.notices)
+        and is_known_apart(output, options.glossary)
+        and every input in options.decisions { is_known_apart(output, input) }
     }
   }
 
   // The review is saved before anything else is written.
   claim before write(file, text) {
-    any reports.build(_, _) returned built {
+    any reports.build(_, _, _) returned built {
       (file == options.review and text == built.review)
         or (file == options.out
           and text == built.marked
@@ -83,29 +100,29 @@ fn run(options: Options) -> reports.Tally {
   }
 
   claim if succeeds {
-    any reports.build(notices, _) returned built {
+    any reports.build(notices, _, _) returned built {
       (any inputs.read_notices(_) returned all_read { all_read == notices })
         and write(options.review, built.review) returned _
         and write(options.out, built.marked) returned _
-        and result == built.tally
+        and result.tally == built.tally
     }
   }
 
   glossary = read(options.glossary, text => inputs.read_glossary(text))
   notices = read(options.notices, text => inputs.read_notices(text))
-  refuse_overwrite(options.review, [options.notices, options.glossary])
-  if options.out is some(out) {
-    refuse_overwrite(out, [options.notices, options.glossary, options.review])
-  }
+  reviewed = read_decisions(options.decisions)
+  input_files = [options.notices, options.glossary] + options.decisions
+  refuse_overwrite(options.review, input_files)
+  if options.out is some(out) { refuse_overwrite(out, input_files + [options.review]) }
 
   // The review goes first, so that no weak match is written without its warning.
-  Reports { marked, review, tally } = reports.build(notices, glossary)
+  Reports { marked, review, tally } = reports.build(notices, glossary, reviewed)
   write(options.review, review)
 
   // If one output is a link to the other, that may only show once the review exists.
   if options.out is some(out) { refuse_overwrite(out, [options.review]) }
   write(options.out, marked)
-  tally
+  Summary { tally, unused: reviewed.count_unused(notices) }
 }
 
 fn report(exit_code: u8, message: Str) -> u8 {
@@ -113,14 +130,14 @@ fn report(exit_code: u8, message: Str) -> u8 {
 }
 
 fn main() -> u8 {
-  claim every run(_) returned tally {
-    result == if tally.weak == 0 and tally.unplaced == 0 { 0 } else { 1 }
+  claim every run(_) returned summary {
+    result == if summary.tally.weak == 0 and summary.tally.unplaced == 0 { 0 } else { 1 }
   }
 
   claim if run failed _ { result >= 2 }
 
   options = cli.read<Options>("carry") catch e { return cli.report(e) }
-  tally = run(options) catch failure {
+  Summary { tally, unused } = run(options) catch failure {
     return match failure {
       :bad_input(message) => report(2, message)
       :write_failed(message) => report(3, message)
@@ -128,5 +145,10 @@ fn main() -> u8 {
   }
 
   exit_code: u8 = if tally.weak == 0 and tally.unplaced == 0 { 0 } else { 1 }
-  report(exit_code, "{tally.sure} sure, {tally.weak} weak, {tally.unplaced} unplaced")
+  var message = "{tally.sure} sure, {tally.weak} weak, {tally.unplaced} unplaced"
+  if not options.decisions.is_empty() {
+    message.add(", {tally.approved + tally.dropped} decided, {unused} unused")
+  }
+
+  report(exit_code, message)
 }

@@ -101,3 +101,48 @@ test "every row comes out in order, whatever its id" (rows: List<(Text, Row)>) w
     expect review[1..].map(cells => (csv.unescape_formula(cells[0]), cells[3])) == doubtful
   })
 }
+
+const columns = "mark,original,translation,decision\n"
+
+test "a review that's filled in settles its spans, and a drop is kept in the next" with scenarios {
+  with_tool(() => {
+    write_file("in", "id,original,translation\nn1,- <b>Stay</b> <a>here</a>,- Quédese aquí\n")
+    expect run_command("in -g words -r first").exit_code == 1
+    var rows = csv.rows(read_file("first") else panic("the review is always written"), ',')
+    (rows[1][5], rows[1][7]) = (rows[1][5].replace("Quédese", "⟦Quédese⟧"), "ok")
+    rows[2][7] = "drop"
+    write_file("filled", rows.map(row => row.join(",")).join("\r\n"))
+    expect run_command("in -g words -r second -d filled") == CommandResult {
+      stdout: "id,needs_review,translation\nn1,no,- <b>Quédese</b> aquí\n",
+      stderr: "carry: 0 sure, 0 weak, 0 unplaced, 2 decided, 0 unused\n",
+    }
+
+    expect run_command("in -g words -r third -d second").stderr
+      == "carry: 0 sure, 0 weak, 1 unplaced, 1 decided, 0 unused\n"
+    expect run_command("in -g words -r third -d first").stderr
+      == "carry: 0 sure, 0 weak, 2 unplaced, 0 decided, 0 unused\n"
+  })
+}
+
+test "a bad decision is reported with its file and line, and nothing is written" with scenarios {
+  with_tool(() => {
+    write_file("good", columns)
+    write_file("bad", "{columns}<b>,⟦Go⟧,Vaya,drop\n<b>,⟦Go⟧,⟦Vaya⟧,maybe\n")
+    expect run_command("in -g words -r review -o out -d good --decisions bad")
+      == refusal("bad: line 3: a decision has to be ok, drop or empty")
+    expect run_command("in -g words -r review -d x") == refusal("x: no such file or folder")
+    expect run_command("in -g words -r review -d words")
+      == refusal("words: line 1: there's no column called mark")
+    expect read_file("review") is none and read_file("out") is none
+  })
+}
+
+test "an output never overwrites any of the decisions" with scenarios {
+  with_tool(() => {
+    for name in ["first", "second"] { write_file(name, columns) }
+    input = each("first", "second")
+    expect run_command("in -g words -d first -d second {each("-r", "-r r -o")} ./{input}")
+      == refusal("writing ./{input} would overwrite {input}")
+    expect read_file(input) == columns and read_file("r") is none
+  })
+}
