@@ -146,3 +146,156 @@ test "an output never overwrites any of the decisions" with scenarios {
     expect read_file(input) == columns and read_file("r") is none
   })
 }
+
+const spanish = """
+  original,translation
+  call,llame
+  now,ahora
+  leave,salga
+  road*,carretera*
+  never,nunca
+  drive,conducir
+  do not,no
+  """
+
+// Runs the notices with a file for each of `decided`. The rows in and out have no header.
+fn expect_run(rows: Str, decided: [Str], exit_code: u8, output: Str, summary: Str) {
+  with_tool(() => {
+    write_file("in", "id,original,translation\n{rows}")
+    write_file("words", spanish)
+    var command = "in -g words -r review"
+    for at, each in decided {
+      write_file("decided{at}", "{columns}{each}")
+      command.add(" -d decided{at}")
+    }
+
+    expect run_command(command) == CommandResult {
+      exit_code,
+      stdout: "id,needs_review,translation\n{output}\n",
+      stderr: "carry: {summary}\n",
+    }
+  })
+}
+
+test "a reissued notice needs no second review" with scenarios {
+  expect_run(
+    """
+      n1,"For more, <a href=""x"">click here</a>.","Para más información, haga clic aquí."
+      n2,Do not call for <b>road updates</b>.,No llame para conocer el estado de las carreteras.
+      n3,"For more, <a href=""x"">click here</a>.","Para más información, haga clic aquí."
+      """,
+    [
+      """
+        "<a href=""x"">","For more, ⟦click here⟧.","Para más información, ⟦haga clic aquí⟧.",ok
+        <b>,Do not call for ⟦road updates⟧.,No llame para conocer ⟦el estado de las carreteras⟧., OK
+        """,
+    ],
+    exit_code: 0,
+    output: """
+      n1,no,"Para más información, <a href=""x"">haga clic aquí</a>."
+      n2,no,No llame para conocer <b>el estado de las carreteras</b>.
+      n3,no,"Para más información, <a href=""x"">haga clic aquí</a>."
+      """,
+    summary: "0 sure, 0 weak, 0 unplaced, 3 decided, 0 unused",
+  )
+}
+
+test "a drop settles its span, and moving the brackets alone doesn't" with scenarios {
+  expect_run(
+    """
+      n1,"<b>Leave now</b>, <b>please</b>.",Salga ahora.
+      n2,Do not call for <b>road updates</b>.,No llame para conocer el estado de las carreteras.
+      """,
+    [
+      """
+        <b>,"Leave now, ⟦please⟧.",Salga ahora.,drop
+        <b>,Do not call for ⟦road updates⟧.,No llame para conocer ⟦el estado de las carreteras⟧.,
+        """,
+    ],
+    exit_code: 1,
+    output: """
+      n1,no,<b>Salga ahora</b>.
+      n2,yes,No llame para conocer el estado de las <b>carreteras</b>.
+      """,
+    summary: "1 sure, 1 weak, 0 unplaced, 1 decided, 0 unused",
+  )
+}
+
+test "a decision isn't used once the translation, the tag or the original changes" with scenarios {
+  expect_run(
+    """
+      n1,<b>Leave now</b>.,"Salga ahora, por favor."
+      n2,"For more, <a href=""y"">click here</a>.","Para más información, haga clic aquí."
+      n3,<b>Call now</b>!,Llame ahora.
+      """,
+    [
+      """
+        <b>,⟦Leave now⟧.,⟦Salga⟧ ahora.,ok
+        "<a href=""x"">","For more, ⟦click here⟧.","Para más información, ⟦haga clic aquí⟧.",ok
+        <b>,⟦Call now⟧.,⟦Llame⟧ ahora.,ok
+        """,
+    ],
+    exit_code: 1,
+    output: """
+      n1,yes,"<b>Salga ahora</b>, por favor."
+      n2,yes,"Para más información, haga clic aquí."
+      n3,no,<b>Llame ahora</b>.
+      """,
+    summary: "1 sure, 1 weak, 1 unplaced, 0 decided, 3 unused",
+  )
+}
+
+test "a later file's decision wins" with scenarios {
+  first = """
+    <b>,You must ⟦never drive⟧ in a storm.,Usted no debe conducir nunca en una tormenta.,drop
+    <b>,'- ⟦Stay put⟧ today,'- ⟦Quédese aquí⟧ hoy,ok
+    <b>,Do not call for ⟦road updates⟧.,No llame para conocer ⟦el estado de las carreteras⟧.,ok
+    """
+  second = """
+    <b>,You must ⟦never drive⟧ in a storm.,Usted ⟦no debe conducir nunca⟧ en una tormenta.,ok
+    <b>,⟦Take⟧ it.,⟦Lléve⟧lo.,ok
+    <b>,Do not call for ⟦road updates⟧.,No llame para conocer ⟦el estado de las carreteras⟧.,Drop
+    """
+  expect_run(
+    """
+      n1,You must <b>never drive</b> in a storm.,Usted no debe conducir nunca en una tormenta.
+      n2,- <b>Stay put</b> today,- Quédese aquí hoy
+      n3,<b>Take</b> it.,Llévelo.
+      n4,Do not call for <b>road updates</b>.,No llame para conocer el estado de las carreteras.
+      """,
+    [first, second],
+    exit_code: 0,
+    output: """
+      n1,no,Usted <b>no debe conducir nunca</b> en una tormenta.
+      n2,no,- <b>Quédese aquí</b> hoy
+      n3,no,<b>Lléve</b>lo.
+      n4,no,No llame para conocer el estado de las carreteras.
+      """,
+    summary: "0 sure, 0 weak, 0 unplaced, 4 decided, 0 unused",
+  )
+}
+
+test "decided spans still nest" with scenarios {
+  expect_run(
+    """
+      n1,"<b>Stay put</b> and <a href=""x"">read this</a>.",Quédese aquí y lea esto.
+      n2,"<a href=""t"">Call</a> or <a href=""x"">click here</a>.",Llame o haga clic aquí.
+      n3,"<b>Leave <a href=""m"">this area</a> now.</b>",Salga de esta zona ahora.
+      """,
+    [
+      """
+        <b>,⟦Stay put⟧ and read this.,⟦Quédese aquí y⟧ lea esto.,ok
+        "<a href=""x"">",Stay put and ⟦read this⟧.,Quédese aquí ⟦y lea esto⟧.,ok
+        "<a href=""x"">",Call or ⟦click here⟧.,⟦Llame o haga clic aquí⟧.,ok
+        "<a href=""m"">",Leave ⟦this area⟧ now.,Salga de ⟦esta zona⟧ ahora.,ok
+        """,
+    ],
+    exit_code: 1,
+    output: """
+      n1,yes,<b>Quédese aquí y</b> lea esto.
+      n2,yes,"<a href=""x"">Llame o haga clic aquí</a>."
+      n3,no,"<b>Salga de <a href=""m"">esta zona</a> ahora.</b>"
+      """,
+    summary: "1 sure, 0 weak, 2 unplaced, 3 decided, 0 unused",
+  )
+}
