@@ -28,3 +28,35 @@ batch 0 > notices.csv
 batch 1 > expected.csv
 "$PROGRAM" notices.csv --glossary glossary.csv --review review.csv --out marked.csv
 cmp expected.csv marked.csv
+
+# These spans have no pair, so they all go to review, where each is bracketed and taken back in. The
+# long notice has just 200, since each of its rows has both whole texts.
+review_batch() {
+  awk -v marks="$1" '
+    function original(n) { return "<b>Stay</b> at " n ". " }
+    function translation(n) { return (marks ? "<b>Siga</b>" : "Siga") " en " n ". " }
+    BEGIN {
+      print marks ? "id,needs_review,translation" : "id,original,translation"
+      for (i = 0; i < 20000; i++) print i "," (marks ? "no" : original(i)) "," translation(i)
+      printf "long,%s", marks ? "no" : ""
+      if (!marks) for (i = 0; i < 200; i++) printf "%s", original(i)
+      printf ","
+      for (i = 0; i < 200; i++) printf "%s", translation(i)
+      print ""
+    }'
+}
+
+review_batch 0 > notices.csv
+review_batch 1 > expected.csv
+code=0
+"$PROGRAM" notices.csv -g glossary.csv -r review.csv -o marked.csv || code=$?
+[ "$code" = 1 ]
+awk -F '","' -v OFS='","' 'NR > 1 {
+  number = $1 == "\"long" ? $2 - 1 : substr($1, 2)
+  at = index($6, "Siga en " number ".")
+  $6 = substr($6, 1, at - 1) "⟦Siga⟧" substr($6, at + 4)
+  $8 = "ok\""
+} { print }' review.csv > decisions.csv
+"$PROGRAM" notices.csv -g glossary.csv -d decisions.csv -r review.csv -o marked.csv 2> summary
+cmp expected.csv marked.csv
+grep -qF '20200 decided, 0 unused' summary

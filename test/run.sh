@@ -34,6 +34,15 @@ for link in soft.csv hard.csv; do
 done
 cmp notices.csv before.csv
 
+# Every file of decisions can be read, and none is overwritten through a link.
+printf 'mark,original,translation,decision\n<b>,Boil ⟦water⟧.,Hierva ⟦el agua⟧.,ok\n' > first.csv
+cp review.csv second.csv
+expect_exit 0 "$PROGRAM" notices.csv -g glossary.csv -r review.csv -d first.csv -d second.csv
+expect_text out 'n1,no,Hierva <b>el agua</b>.'
+ln -s first.csv alias.csv
+expect_exit 2 "$PROGRAM" notices.csv -g glossary.csv -r alias.csv -d first.csv -d second.csv
+expect_text err 'would overwrite first.csv'
+
 # The review isn't lost through a link to an output that doesn't exist yet.
 ln -s new.csv dangling.csv
 expect_exit 2 "$PROGRAM" notices.csv -g glossary.csv -r dangling.csv -o new.csv
