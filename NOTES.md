@@ -1,11 +1,13 @@
 # Notes
 
 ## Open questions
-There are none, but one known bug is left for a later ticket. An ordinary repeated word doesn't follow its number, as a sign and a "pm" do. So with the row `zone,区`, `Zone 5 or <b>Zone 10</b>` is wrongly sure on `5<b>区或10</b>区`.
+Should the spans of a notice that's set aside be in the review? The ticket for `--keep-going` doesn't say, and its cases set aside only notices with no spans. SPEC.md has every span placed or listed as unplaced, so they're listed, and the summary counts them as unplaced.
+
+One known bug is left for a later ticket. An ordinary repeated word doesn't follow its number, as a sign and a "pm" do. So with the row `zone,区`, `Zone 5 or <b>Zone 10</b>` is wrongly sure on `5<b>区或10</b>区`.
 
 ## Rules that must always hold
 1. Removing the added marks gives back the translation exactly.
-2. Every span of an original is either placed or listed as unplaced.
+2. Every span of an original is either placed or listed as unplaced, even if its notice is set aside.
 3. Placed spans nest properly: none cross, no link is inside a link, and a span that was inside another stays inside it.
 4. A span with no supporting word pair is never placed, unless the reviewer placed it.
 5. A weak match always reaches the reviewer. In particular, a "not" or a number never drops out of a span unnoticed.
@@ -16,14 +18,16 @@ There are none, but one known bug is left for a later ticket. An ordinary repeat
 10. A decision is used only on the very texts that the reviewer saw.
 11. The decision that wins is followed exactly, or the review says why not.
 12. No decision changes a translation's text or breaks the nesting.
+13. Every notice has its row, in order, and one that was set aside never says `no`.
+14. A notice that's set aside changes nothing for any other notice, in either output.
 
 Rules 5, 7, 8 and 9, and the rules below on pairs, stretches and weak matches, cover only undecided spans.
 
 ## Other rules
-- Marks are the HTML tags `<b>`, `<strong>` and `<a …>`. A translation with something like a tag in it, such as `<b>` or `<SUBURB>`, refuses the run.
+- Marks are the HTML tags `<b>`, `<strong>` and `<a …>`. A translation with something like a tag in it, such as `<b>` or `<SUBURB>`, is refused.
 - A weak match is marked before it's reviewed, and its notice is flagged.
 - A tag is a `<` followed by an ASCII letter, `/`, `!` or `?`, as in a browser. An original with an unknown, unclosed or crossed tag, or a link in a link, is refused. So is a tag with a stray quotation mark, or with a `>` in a quoted value, which has to be written `&gt;`.
-- One bad row refuses the whole run, with its line number. Extra columns are ignored, and ids needn't be unique.
+- One bad row refuses the whole run, with its line number, unless `--keep-going` sets it aside. Extra columns are ignored, and ids needn't be unique.
 - An opening tag is copied as it was written, and a closing tag is written in small letters. Entities such as `&amp;` aren't decoded.
 - The review is always written, even if it's empty, and before the translations.
 - Case never matters in the glossary. Accents do, except in Greek, Arabic and Hebrew.
@@ -63,3 +67,11 @@ Rules 5, 7, 8 and 9, and the rules below on pairs, stretches and weak matches, c
 - A run exits with 0 if no notice needs review. With `--decisions`, the summary counts the spans that were settled, which are counted nowhere else, and the rows that fit no span. A row that lost to a later one isn't unused, and one whose translation has changed is.
 - A run is refused for any other decision, for an original or an `ok` translation without exactly one ⟦ and one later ⟧, and for a `drop` translation that has brackets but not one such pair.
 - It's also refused if an `ok` translation's brackets hold nothing but white space, or part a letter from its accent. An accent is anything that's shown as one character with its letter, and not an unseen joiner.
+
+### Keeping going
+- With `--keep-going`, a notice that would be refused for the tags in its original or its translation is set aside. Its row says `yes`, and has the translation as it was given, with any tags of its own. The run exits with 1.
+- Anything else still refuses the run, including a row with too many or too few cells.
+- Standard error gets the message that would have refused the run, for each such notice in order, and then the summary. If both texts are bad, that's the original's message. A run that's refused, or can't write an output, prints only why.
+- With the option, the summary ends with the number of notices that were set aside, even if that's 0.
+- Each span of such a notice is `unplaced` in the review, with that message in its reason. If the original's tags can't be read, each `<b`, `<strong` or `<a` tag counts as a span, even one with no `>`. Its row shows the original with all its tags, and that one in brackets.
+- No decision is used on a notice that's set aside, so one that fits no other notice counts as unused.
