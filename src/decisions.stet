@@ -1,5 +1,5 @@
 // Keeps the reviewer's decisions, and finds the one for each span. All ranges count bytes.
-import ./inputs { Notice }
+import ./inputs { NoticeRow }
 import ./marks { Marked, Span }
 import ./ranges { Range }
 
@@ -111,10 +111,11 @@ pub fn Decisions.rulings(self, original: Marked, translation: Str) -> List<Rulin
   })
 }
 
-// Counts the rows that fit no span. One that lost to a later row does fit.
-pub fn Decisions.count_unused(self, notices: [Notice]) -> Size {
+// Counts the rows that fit no span of a usable notice. One that lost to a later row does fit.
+pub fn Decisions.count_unused(self, notices: [NoticeRow]) -> Size {
   var used = Set<Size>()
-  for notice in notices {
+  for given in notices {
+    :usable(notice) = given else continue
     spots = @by_original.get(notice.original.text) else continue
     for span in notice.original.spans {
       translations = spots.get(spot_of(span)) else continue

@@ -32,7 +32,7 @@ test "the last row that fits wins" {
 }
 
 test "a row is unused if it fits no span, and not if it only lost" {
-  notices = [Notice { id: "n1", original: marks.parse("<b>Go</b> go"), translation: "Vaya" }]
+  notices = inputs.read_notices("id,original,translation\nn1,<b>Go</b> go,Vaya")
   outdated = Decision { ..dropped, translation: "Váyase" }
   elsewhere = Decision { ..dropped, place: range(3, 5) }
   reviewed = Decisions([dropped, outdated, elsewhere, outdated, dropped])

@@ -12,6 +12,11 @@ pub data Notice { id: Text, original: Marked, translation: PlainText }
 
 pub data InputError { line: Size, message: Text }
 
+// A notice whose tags would have refused the run. Its translation is as it was given.
+pub data SetAside { id: Text, translation: Text, error: InputError }
+
+pub type NoticeRow = usable(Notice) | set_aside(SetAside)
+
 // Passes `handle` the cells of the named columns in each row, and the line on which the row starts.
 fn each_row(text: Str, columns: [Str], handle: fn([Str], Size) fails InputError) {
   {
@@ -41,19 +46,33 @@ pub fn read_glossary(text: Str) -> Glossary {
   glossary
 }
 
-pub fn read_notices(text: Str) -> List<Notice> {
-  var notices = List<Notice>()
-  each_row(text, ["id", "original", "translation"], (cells, line) => {
-    original = marks.parse(cells[1]) catch error {
-      fail InputError { line, message: "in the original, {error.message()}" }
-    }
+fn read_notice(id: Str, marked: Str, translation: Str, line: Size) -> NoticeRow {
+  original = marks.parse(marked) catch mistake {
+    error = InputError { line, message: "in the original, {mistake.message()}" }
+    return :set_aside(SetAside { id, translation, error })
+  }
 
-    translation = PlainText.of(cells[2])
-      else fail InputError { line, message: "the translation has a < that starts a tag" }
-    notices.push(Notice { id: cells[0], original, translation })
+  plain = PlainText.of(translation) else {
+    error = InputError { line, message: "the translation has a < that starts a tag" }
+    return :set_aside(SetAside { id, translation, error })
+  }
+
+  :usable(Notice { id, original, translation: plain })
+}
+
+pub fn read_notices(text: Str, keep_going: Bool = false) -> List<NoticeRow> {
+  claim if succeeds and not keep_going { result.all(row => row is :usable(_)) }
+
+  var rows = List<NoticeRow>()
+  each_row(text, ["id", "original", "translation"], (cells, line) => {
+    invariant keep_going or rows.all(row => row is :usable(_))
+
+    row = read_notice(cells[0], cells[1], cells[2], line)
+    if not keep_going and row is :set_aside(notice) { fail notice.error }
+    rows.push(row)
   })
 
-  notices
+  rows
 }
 
 fn read_bracketed(cell: Str, column: Str, line: Size) -> (Text, Range) {

@@ -3,8 +3,8 @@ const header = "id,original,translation\n"
 test "columns are found by name, as a spreadsheet writes them" {
   notices =
     read_notices("\u{feff}Translation,notes, ID,original\r\n\" a,\r\n\"\"b\",x,n1,<b>Go</b>\r\n")
-  expect notices.map(notice => (notice.id, notice.original.text, notice.translation))
-    == [("n1", "Go", " a,\r\n\"b")]
+  expect notices is [:usable(notice)]
+    and (notice.id, notice.original.text, notice.translation) == ("n1", "Go", " a,\r\n\"b")
 }
 
 test "a mistake in a notice is reported with its line" {
@@ -19,6 +19,25 @@ test "a mistake in a notice is reported with its line" {
   }
 
   expect read_notices("{header}1,Go,Vaya,ya\n") fails InputError { line: 2, .. }
+}
+
+test "a notice is set aside with the very mistake that would have refused the run" {
+  row = each("<p>Go,a", "<b>Go,a", "Go</b>,a", "<a><a>Go,a", "Go <b,a", "Go,<X>", "<p>,<X>")
+  text = "{header}1,\"a\nb\",c\n2,{row}\n3,Go,Vaya\n"
+  var refusal: InputError? = none
+  _ = read_notices(text) catch error { refusal = error }
+  expect read_notices(text, keep_going: true) is [:usable(_), :set_aside(notice), :usable(_)]
+    and notice.error == refusal
+}
+
+test "the first mistake is the one that's reported, and only tags can be set aside" {
+  text = "{header}1,<p>,<X>\n2,{each("Go", "Go,Vaya,ya", "\"Go,Vaya")}\n"
+  expect read_notices(text) fails InputError {
+    line: 2,
+    message: "in the original, <p> isn't <b>, <strong> or <a>",
+  }
+
+  expect read_notices(text, keep_going: true) fails InputError { line: 3, .. }
 }
 
 test "a file needs its header, even if it has no rows" {

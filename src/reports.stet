@@ -6,7 +6,7 @@ import system
 import ./carry { Carried, Verdict }
 import ./decisions { Decisions }
 import ./glossary { Glossary }
-import ./inputs { Notice }
+import ./inputs { Notice, NoticeRow, SetAside }
 import ./review_cells
 import ./sheets { Sheet }
 
@@ -27,13 +27,14 @@ fn ReviewRow.cells(self) -> List<Text> {
 
 pub data Reports { marked: Text, review: Text, tally: Tally }
 
-// Each span is counted once. The last two are those that a decision settled.
+// Each span is counted once. `approved` and `dropped` are those that a decision settled.
 pub data Tally {
   sure: Size = 0,
   weak: Size = 0,
   unplaced: Size = 0,
   approved: Size = 0,
   dropped: Size = 0,
+  set_aside: Size = 0,  // This counts notices.
 }
 
 fn Tally.add(edit self, verdict: Verdict) {
@@ -115,6 +116,8 @@ fn review_rows(notice: Notice, verdicts: [Verdict]) -> List<ReviewRow> {
   rows
 }
 
+spec fn open_count(tally: Tally) -> Int { tally.weak + tally.unplaced + tally.set_aside }
+
 spec fn listed_count(tally: Tally) -> Int { tally.weak + tally.unplaced + tally.dropped }
 
 fn add_notice(
@@ -131,6 +134,7 @@ fn add_notice(
   claim review.rows.size - listed_count(tally) == old (review.rows.size - listed_count(tally))
   claim tally.weak + tally.unplaced
     == old (tally.weak + tally.unplaced) + carried.verdicts.count(each => not is_settled(each))
+  claim tally.set_aside == old tally.set_aside
   claim marked.is_for_people() == (old marked).is_for_people()
   claim review.is_for_people() == (old review).is_for_people()
 
@@ -154,6 +158,11 @@ fn add_notice(
 
     tally.add(verdict)
   }
+}
+
+fn add_set_aside(edit marked: Sheet, edit tally: Tally, notice: SetAside) {
+  marked.add([notice.id, "yes", notice.translation])
+  tally.set_aside += 1
 }
 
 // The row of the file has the notice's id, whether it needs review, and its marked translation.
@@ -180,7 +189,19 @@ spec fn shows_all_doubtful(rows: [List<List<u8>>], notice: Notice, verdicts: [Ve
   }
 }
 
-pub fn build(notices: [Notice], glossary: Glossary, reviewed: Decisions = Decisions()) -> Reports {
+// The row of the file has the notice's id, says that it needs review, and adds nothing to it.
+spec fn shows_as_given(row: [List<u8>], notice: SetAside) -> Bool {
+  row.size == 3
+    and row[0] == notice.id.bytes
+    and row[1] == "yes".bytes
+    and row[2] == notice.translation.bytes
+}
+
+pub fn build(
+  notices: [NoticeRow],
+  glossary: Glossary,
+  reviewed: Decisions = Decisions(),
+) -> Reports {
   // These are the rows that a CSV reader finds, each file's header included.
   spec marked_rows = csv.table_of(result.marked, ',')
   spec listed_rows = csv.table_of(result.review.bytes[3..], ',')
@@ -190,15 +211,22 @@ pub fn build(notices: [Notice], glossary: Glossary, reviewed: Decisions = Decisi
 
   claim marked_rows.size == 1 + notices.size
   claim listed_rows.size == 1 + listed_count(result.tally)
-  claim every at, notice in notices {
-    carried = carry.carry(notice.original, notice.translation, glossary, reviewed)
-    shows(marked_rows[at + 1], notice, carried)
-      and shows_all_doubtful(listed_rows, notice, carried.verdicts)
+  claim every at, given in notices {
+    match given {
+      :usable(notice) => {
+        carried = carry.carry(notice.original, notice.translation, glossary, reviewed)
+        shows(marked_rows[at + 1], notice, carried)
+          and shows_all_doubtful(listed_rows, notice, carried.verdicts)
+      }
+      :set_aside(notice) => shows_as_given(marked_rows[at + 1], notice)
+    }
   }
 
-  claim (result.tally.weak + result.tally.unplaced == 0) == every notice in notices {
-    carried = carry.carry(notice.original, notice.translation, glossary, reviewed)
-    carried.verdicts.all(verdict => is_settled(verdict))
+  claim result.tally.set_aside == notices.count(given => given is :set_aside(_))
+  claim (open_count(result.tally) == 0) == every given in notices {
+    given is :usable(notice)
+      and carry.carry(notice.original, notice.translation, glossary, reviewed).verdicts
+        .all(verdict => is_settled(verdict))
   }
 
   // The translations have to come out unchanged, so only the review is escaped for spreadsheets.
@@ -207,22 +235,34 @@ pub fn build(notices: [Notice], glossary: Glossary, reviewed: Decisions = Decisi
   var tally = Tally {}
   marked.add(["id", "needs_review", "translation"])
   review.add(["id", "span", "mark", "status", "original", "translation", "reason", "decision"])
-  for count, notice in notices {
+  for count, given in notices {
     invariant marked.rows.size == count + 1 and review.rows.size == listed_count(tally) + 1
     invariant not marked.is_for_people() and review.is_for_people()
     invariant every at in 0..count {
-      done = carry.carry(notices[at].original, notices[at].translation, glossary, reviewed)
-      is_row_for(marked.rows[at + 1], notices[at], done)
-        and lists_all_doubtful(review.rows, notices[at], done.verdicts)
+      match notices[at] {
+        :usable(notice) => {
+          done = carry.carry(notice.original, notice.translation, glossary, reviewed)
+          is_row_for(marked.rows[at + 1], notice, done)
+            and lists_all_doubtful(review.rows, notice, done.verdicts)
+        }
+        :set_aside(notice) => is_row_as_given(marked.rows[at + 1], notice)
+      }
     }
 
-    invariant (tally.weak + tally.unplaced == 0) == every at in 0..count {
-      done = carry.carry(notices[at].original, notices[at].translation, glossary, reviewed)
-      done.verdicts.all(verdict => is_settled(verdict))
+    invariant tally.set_aside == notices[..count].count(each => each is :set_aside(_))
+    invariant (open_count(tally) == 0) == every at in 0..count {
+      notices[at] is :usable(notice)
+        and carry.carry(notice.original, notice.translation, glossary, reviewed).verdicts
+          .all(verdict => is_settled(verdict))
     }
 
-    carried = carry.carry(notice.original, notice.translation, glossary, reviewed)
-    add_notice(edit marked, edit review, edit tally, notice, carried)
+    match given {
+      :usable(notice) => {
+        carried = carry.carry(notice.original, notice.translation, glossary, reviewed)
+        add_notice(edit marked, edit review, edit tally, notice, carried)
+      }
+      :set_aside(notice) => add_set_aside(edit marked, edit tally, notice)
+    }
   }
 
   // Without a byte-order mark, Excel garbles every language but English.

@@ -3,7 +3,7 @@ import ./samples { glossary_of }
 
 fn reports_for(rows: Str, decided: Str = "") -> Reports {
   build(
-    inputs.read_notices("id,original,translation\n{rows}"),
+    inputs.read_notices("id,original,translation\n{rows}", keep_going: true),
     glossary_of("shoes=zapatos"),
     Decisions(inputs.read_decisions("mark,original,translation,decision\n{decided}")),
   )
@@ -80,6 +80,13 @@ test "an undecided span that's narrowed for a decision is weak" {
     reports_for("n1,<b>1 or 2</b> <b>3</b>,1 y 3 y 2 ya", "<b>,1 or 2 ⟦3⟧,1 y ⟦3 y 2 ya⟧,ok")
   expect reports.marked.ends_with("n1,yes,<b>1</b> y <b>3 y 2 ya</b>\n")
   expect reports.review.contains("it was narrowed")
+}
+
+test "a notice that's set aside keeps its row, with its translation as it was given" {
+  reports = reports_for("n1,<p>Go</p>,= Vaya \nn2,<b>shoes</b>,zapatos\nn3,Go,<b>Vaya</b> a <X>")
+  expect reports.marked.lines()[1..]
+    == ["n1,yes,= Vaya ", "n2,no,<b>zapatos</b>", "n3,yes,<b>Vaya</b> a <X>"]
+  expect listed(reports).is_empty() and reports.tally == Tally { sure: 1, set_aside: 2 }
 }
 
 test "a formula is escaped in the review, and left alone in the translation" {

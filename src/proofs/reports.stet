@@ -14,6 +14,10 @@ spec fn is_row_for(row: [Text], notice: Notice, carried: Carried) -> Bool {
   row.size == 3 and row[0] == notice.id and row[1] == flag and row[2] == carried.marked
 }
 
+spec fn is_row_as_given(row: [Text], notice: SetAside) -> Bool {
+  row.size == 3 and row[0] == notice.id and row[1] == "yes" and row[2] == notice.translation
+}
+
 spec fn lists_all_doubtful(rows: [List<Text>], notice: Notice, verdicts: [Verdict]) -> Bool {
   every at, verdict in verdicts {
     not is_listed(verdict) or any row in rows {
