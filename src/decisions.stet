@@ -15,11 +15,11 @@ pub type Ruling =
   | decided(Choice)
 
 // A span of an original that's known from the context.
-data Spot { mark: Text, place: Range }
+pub data Spot { mark: Text, place: Range }
 
 fn Decision.spot(self) -> Spot { Spot { mark: @mark, place: @place } }
 
-fn spot_of(span: Span) -> Spot { Spot { mark: span.opening, place: span.range } }
+pub fn spot_of(span: Span) -> Spot { Spot { mark: span.opening, place: span.range } }
 
 // The position of the last row for each translation of each span of one original.
 type LastRows = Map<Spot, Map<Text, Size>>

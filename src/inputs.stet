@@ -1,7 +1,7 @@
 // Reads the CSV files that a run starts from.
 import csv
 import unicode
-import ./decisions { Choice, Decision }
+import ./decisions { Choice, Decision, Spot }
 import ./glossary { Glossary }
 import ./marks { Marked, PlainText }
 import ./ranges { Range }
@@ -12,8 +12,14 @@ pub data Notice { id: Text, original: Marked, translation: PlainText }
 
 pub data InputError { line: Size, message: Text }
 
-// A notice whose tags would have refused the run. Its translation is as it was given.
-pub data SetAside { id: Text, translation: Text, error: InputError }
+// A notice whose tags would have refused the run.
+pub data SetAside {
+  id: Text,
+  original: Text,     // without its tags, if they could be read
+  spans: List<Spot>,  // If they couldn't, each span's place is that of its opening tag.
+  translation: Text,  // as it was given
+  error: InputError,
+}
 
 pub type NoticeRow = usable(Notice) | set_aside(SetAside)
 
@@ -49,12 +55,14 @@ pub fn read_glossary(text: Str) -> Glossary {
 fn read_notice(id: Str, marked: Str, translation: Str, line: Size) -> NoticeRow {
   original = marks.parse(marked) catch mistake {
     error = InputError { line, message: "in the original, {mistake.message()}" }
-    return :set_aside(SetAside { id, translation, error })
+    spans = marks.find_openings(marked).map(tag => Spot { mark: tag.of_text(marked), place: tag })
+    return :set_aside(SetAside { id, original: marked, spans, translation, error })
   }
 
   plain = PlainText.of(translation) else {
     error = InputError { line, message: "the translation has a < that starts a tag" }
-    return :set_aside(SetAside { id, translation, error })
+    spans = original.spans.map(span => decisions.spot_of(span))
+    return :set_aside(SetAside { id, original: original.text, spans, translation, error })
   }
 
   :usable(Notice { id, original, translation: plain })

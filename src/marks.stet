@@ -158,6 +158,21 @@ pub fn parse(marked: Str) -> Marked {
   Marked { text, spans }
 }
 
+// Finds each tag that would open a span, in a text that `parse` refuses. A tag that's missing its >
+// ends before the next <, so that it can't hide another.
+pub fn find_openings(marked: Str) -> List<Range> {
+  var openings = List<Range>()
+  for start in 0..marked.size {
+    if not has_tag_at(marked, start) or marked[start + 1] == '/' { continue }
+    limit = start + 1 + marked.bytes[start + 1..].find_or_end('<')
+    end = if marked[start..limit].find('>') is some(at) { start + at + 1 } else { limit }
+    _ = element_of(marked[start..end]) catch _ { continue }
+    openings.push(Range { start, end })
+  }
+
+  openings
+}
+
 data Insertion { at: Size, tag: Tag }
 
 fn Span.closing(self) -> Insertion { Insertion { at: @range.end, tag: "</{@element.name}>" } }

@@ -105,3 +105,24 @@ test "a tag is copied whole or refused, whatever its attributes" (attributes: Li
 test "any text is either read or refused" (before: Text, after: Text) {
   _ = parse("{before}<{each("", "b>", "/a", "a href=\"")}{after}") catch _ { return }
 }
+
+fn openings_in(marked: Str) -> List<Text> {
+  find_openings(marked).map(tag => copy tag.of_text(marked))
+}
+
+test "every opening tag is found in a text that's refused" {
+  expect openings_in("<p><B>é</p> <strong><a href=x>") == ["<B>", "<strong>", "<a href=x>"]
+  expect openings_in("x<y <b>1</b> <a href='é here</a> <b") == ["<b>", "<a href='é here", "<b"]
+  expect openings_in("<br><article></b></a> < b> <!b> <").is_empty()
+}
+
+test "a stray tag hides no span, wherever it is" (spans: List<(Element, Bool)>) {
+  stray = each("<p>", "</b>", "<p class='x", "x<y ", "<!--", "</")
+  var marked = ""
+  for (element, has_stray) in spans {
+    if has_stray { marked.add(stray) }
+    marked.add("<{element.name}>水</{element.name}>")
+  }
+
+  expect openings_in(marked + stray) == spans.map(((element, _)) => "<{element.name}>")
+}

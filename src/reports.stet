@@ -4,7 +4,7 @@ part proofs/reports
 import csv
 import system
 import ./carry { Carried, Verdict }
-import ./decisions { Decisions }
+import ./decisions { Decisions, Spot }
 import ./glossary { Glossary }
 import ./inputs { Notice, NoticeRow, SetAside }
 import ./review_cells
@@ -160,8 +160,23 @@ fn add_notice(
   }
 }
 
-fn add_set_aside(edit marked: Sheet, edit tally: Tally, notice: SetAside) {
+fn set_aside_row(notice: SetAside, number: Size, span: Spot) -> ReviewRow {
+  ReviewRow {
+    id: notice.id,
+    span: number,
+    mark: span.mark,
+    status: "unplaced",
+    original: review_cells.show(notice.original, span.place),
+    translation: review_cells.show(notice.translation, none),
+    reason: "its notice was set aside: {notice.error.message}",
+    decision: "",
+  }
+}
+
+fn add_set_aside(edit marked: Sheet, edit review: Sheet, edit tally: Tally, notice: SetAside) {
   marked.add([notice.id, "yes", notice.translation])
+  for index, span in notice.spans { review.add(set_aside_row(notice, index + 1, span).cells()) }
+  tally.unplaced += notice.spans.size
   tally.set_aside += 1
 }
 
@@ -197,6 +212,18 @@ spec fn shows_as_given(row: [List<u8>], notice: SetAside) -> Bool {
     and row[2] == notice.translation.bytes
 }
 
+// Each of the notice's spans has a row in the file, which says that it's unplaced.
+spec fn shows_all_unplaced(rows: [List<List<u8>>], notice: SetAside) -> Bool {
+  every at in 0..notice.spans.size {
+    any row in rows {
+      row.size == 8
+        and csv.reads_back_as(row[0], notice.id, true)
+        and csv.reads_back_as(row[1], "{at + 1}", true)
+        and csv.reads_back_as(row[3], "unplaced", true)
+    }
+  }
+}
+
 pub fn build(
   notices: [NoticeRow],
   glossary: Glossary,
@@ -218,7 +245,8 @@ pub fn build(
         shows(marked_rows[at + 1], notice, carried)
           and shows_all_doubtful(listed_rows, notice, carried.verdicts)
       }
-      :set_aside(notice) => shows_as_given(marked_rows[at + 1], notice)
+      :set_aside(notice) =>
+        shows_as_given(marked_rows[at + 1], notice) and shows_all_unplaced(listed_rows, notice)
     }
   }
 
@@ -245,7 +273,8 @@ pub fn build(
           is_row_for(marked.rows[at + 1], notice, done)
             and lists_all_doubtful(review.rows, notice, done.verdicts)
         }
-        :set_aside(notice) => is_row_as_given(marked.rows[at + 1], notice)
+        :set_aside(notice) =>
+          is_row_as_given(marked.rows[at + 1], notice) and lists_all_unplaced(review.rows, notice)
       }
     }
 
@@ -261,7 +290,7 @@ pub fn build(
         carried = carry.carry(notice.original, notice.translation, glossary, reviewed)
         add_notice(edit marked, edit review, edit tally, notice, carried)
       }
-      :set_aside(notice) => add_set_aside(edit marked, edit tally, notice)
+      :set_aside(notice) => add_set_aside(edit marked, edit review, edit tally, notice)
     }
   }
 

@@ -89,6 +89,27 @@ test "a notice that's set aside keeps its row, with its translation as it was gi
   expect listed(reports).is_empty() and reports.tally == Tally { sure: 1, set_aside: 2 }
 }
 
+test "the spans of a notice that's set aside are unplaced, whichever text is at fault" {
+  reports = reports_for("""
+    n1,<b>Go in <a>shoes</a></b>,Vaya a <X>
+    n2,<p><b>shoes</b> <a>now,zapatos
+    """)
+  in_translation = "its notice was set aside: the translation has a < that starts a tag"
+  in_original = "its notice was set aside: in the original, <p> isn't <b>, <strong> or <a>"
+  expect listed(reports) == [
+    "n1,1,<b>,unplaced,⟦Go in shoes⟧,Vaya a <X>,{in_translation},",
+    "n1,2,<a>,unplaced,Go in ⟦shoes⟧,Vaya a <X>,{in_translation},",
+    "n2,1,<b>,unplaced,<p>⟦<b>⟧shoes</b> <a>now,zapatos,{in_original},",
+    "n2,2,<a>,unplaced,<p><b>shoes</b> ⟦<a>⟧now,zapatos,{in_original},",
+  ]
+  expect reports.tally == Tally { unplaced: 4, set_aside: 2 }
+}
+
+test "no decision is used on a notice that's set aside, and the review says why" {
+  decided = each("<b>,⟦Go⟧,⟦Vaya⟧ a <X>,ok", "<b>,⟦Go⟧,Vaya a <X>,drop")
+  expect reports_for("n1,<b>Go</b>,Vaya a <X>", decided) == reports_for("n1,<b>Go</b>,Vaya a <X>")
+}
+
 test "a formula is escaped in the review, and left alone in the translation" {
   reports = reports_for("n1,=A1 <b>go</b>,=A1")
   expect reports.marked.ends_with("n1,yes,=A1\n")

@@ -29,3 +29,14 @@ spec fn lists_all_doubtful(rows: [List<Text>], notice: Notice, verdicts: [Verdic
     }
   }
 }
+
+spec fn lists_all_unplaced(rows: [List<Text>], notice: SetAside) -> Bool {
+  every at in 0..notice.spans.size {
+    any row in rows {
+      row.size == 8
+        and row[0] == notice.id
+        and row[1] == signed_decimal(at + 1)
+        and row[3] == "unplaced"
+    }
+  }
+}
