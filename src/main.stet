@@ -1,4 +1,4 @@
-// carry NOTICES --glossary FILE --review FILE [--out FILE] [--decisions FILE]...
+// carry NOTICES --glossary FILE --review FILE [--out FILE] [--decisions FILE]... [--keep-going]
 //
 // Reads the files, and saves what the reports module builds from them.
 import cli
@@ -15,6 +15,7 @@ data Options {
   review: cli.File,           // where to list the weak and unplaced spans
   out: cli.File?,             // where to write the marked translations, in place of standard output
   decisions: List<cli.File>,  // a review with ok or drop in its decision column
+  keep_going: Bool,           // set aside a notice with bad tags, and carry on with the rest
 }
 
 Options is cli.Cli {
@@ -22,7 +23,8 @@ Options is cli.Cli {
   glossary as "-g --glossary",
   review as "-r --review",
   out as "-o --out",
-  decisions as "-d --decisions"
+  decisions as "-d --decisions",
+  keep_going as "-k --keep-going"
 }
 
 // Each case holds the message for the user.
@@ -32,11 +34,13 @@ type Failure = bad_input(Text) | write_failed(Text)
 claim never uses files except [files.read, write]
 claim never uses write except [run]
 
+fn describe(file: cli.File, error: InputError) -> Text {
+  "{file.text()}: line {error.line}: {error.message}"
+}
+
 fn read<T: Owned>(file: cli.File, parse: fn(Str) -> T fails InputError) -> T {
   text = io.read_text(file.path()) catch e { fail Failure.bad_input(e.unquoted()) }
-  parse(text) catch e {
-    fail Failure.bad_input("{file.text()}: line {e.line}: {e.message}")
-  }
+  parse(text) catch e { fail Failure.bad_input(describe(file, e)) }
 }
 
 spec fn is_known_apart(output: cli.File, other: cli.File) -> Bool {
@@ -76,8 +80,8 @@ fn read_decisions(files: [cli.File]) -> Decisions {
   Decisions(rows)
 }
 
-// `unused` counts the decisions that fit no span.
-data Summary { tally: reports.Tally, unused: Size }
+// `unused` counts the decisions that fit no span, and `mistakes` has one for each notice set aside.
+data Summary { tally: reports.Tally, unused: Size, mistakes: List<InputError> }
 
 fn run(options: Options) -> Summary {
   // An output is written only once it's known to be no input.
@@ -101,7 +105,9 @@ fn run(options: Options) -> Summary {
 
   claim if succeeds {
     any reports.build(notices, _, _) returned built {
-      (any inputs.read_notices(_) returned all_read { all_read == notices })
+      (any inputs.read_notices(_, keep_going) returned all_read {
+        all_read == notices and keep_going == options.keep_going
+      })
         and write(options.review, built.review) returned _
         and write(options.out, built.marked) returned _
         and result.tally == built.tally
@@ -109,7 +115,7 @@ fn run(options: Options) -> Summary {
   }
 
   glossary = read(options.glossary, text => inputs.read_glossary(text))
-  notices = read(options.notices, text => inputs.read_notices(text))
+  notices = read(options.notices, text => inputs.read_notices(text, options.keep_going))
   reviewed = read_decisions(options.decisions)
   input_files = [options.notices, options.glossary] + options.decisions
   refuse_overwrite(options.review, input_files)
@@ -122,33 +128,45 @@ fn run(options: Options) -> Summary {
   // If one output is a link to the other, that may only show once the review exists.
   if options.out is some(out) { refuse_overwrite(out, [options.review]) }
   write(options.out, marked)
-  Summary { tally, unused: reviewed.count_unused(notices) }
+  mistakes =
+    notices.filter_map(row => if row is :set_aside(notice) { some(notice.error) } else { none })
+  Summary { tally, unused: reviewed.count_unused(notices), mistakes }
 }
 
+fn log(message: Str) { Log.line("carry: {system.unquoted_line(message)}") }
+
 fn report(exit_code: u8, message: Str) -> u8 {
-  io.report(exit_code, "carry: {system.unquoted_line(message)}")
+  log(message)
+  exit_code
 }
 
 fn main() -> u8 {
   claim every run(_) returned summary {
-    result == if summary.tally.weak == 0 and summary.tally.unplaced == 0 { 0 } else { 1 }
+    result == if reports.flagged_count(summary.tally) == 0 { 0 } else { 1 }
   }
 
   claim if run failed _ { result >= 2 }
 
   options = cli.read<Options>("carry") catch e { return cli.report(e) }
-  Summary { tally, unused } = run(options) catch failure {
+  Summary { tally, unused, mistakes } = run(options) catch failure {
     return match failure {
       :bad_input(message) => report(2, message)
       :write_failed(message) => report(3, message)
     }
   }
 
-  exit_code: u8 = if tally.weak == 0 and tally.unplaced == 0 { 0 } else { 1 }
+  for mistake in mistakes { log(describe(options.notices, mistake)) }
+  exit_code: u8 = if tally.weak == 0 and tally.unplaced == 0 and tally.set_aside == 0 {
+    0
+  } else {
+    1
+  }
+
   var message = "{tally.sure} sure, {tally.weak} weak, {tally.unplaced} unplaced"
   if not options.decisions.is_empty() {
     message.add(", {tally.approved + tally.dropped} decided, {unused} unused")
   }
 
+  if options.keep_going { message.add(", {tally.set_aside} set aside") }
   report(exit_code, message)
 }

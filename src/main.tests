@@ -299,3 +299,152 @@ test "decided spans still nest" with scenarios {
     summary: "1 sure, 0 weak, 2 unplaced, 3 decided, 0 unused",
   )
 }
+
+const stray_tag = "in the original, <p> isn't <b>, <strong> or <a>"
+const left_behind = "the translation has a < that starts a tag"
+
+// Runs the notices with these options. The rows in and out have no header.
+fn expect_batch(rows: Str, options: Str, exit_code: u8, output: Str, messages: [Str]) {
+  with_tool(() => {
+    write_file("in", "id,original,translation\n{rows}")
+    write_file("words", spanish)
+    write_file(
+      "decided",
+      "{columns}<b>,Do not call for ⟦road updates⟧.,No llame para conocer ⟦el estado de las carreteras⟧.,ok",
+    )
+    expect run_command("in -g words -r review {options}") == CommandResult {
+      exit_code,
+      stdout: if exit_code == 2 { "" } else { "id,needs_review,translation\n{output}\n" },
+      stderr: messages.map(message => "carry: {message}\n").join(""),
+    }
+  })
+}
+
+test "a stray tag refuses the run, unless it's told to keep going" with scenarios {
+  rows = """
+    n1,<b>Leave now</b>.,Salga ahora.
+    n2,<p>Stay safe.</p>,Cuídese.
+    n3,"Call <a href=""t"">132 500</a>.",Llame al 132 500.
+    """
+  option = each("--keep-going", "-k", "")
+  if option.is_empty() {
+    return expect_batch(rows, option, 2, "", ["in: line 3: {stray_tag}"])
+  }
+
+  expect_batch(
+    rows,
+    option,
+    exit_code: 1,
+    output: """
+      n1,no,<b>Salga ahora</b>.
+      n2,yes,Cuídese.
+      n3,no,"Llame al <a href=""t"">132 500</a>."
+      """,
+    messages: ["in: line 3: {stray_tag}", "2 sure, 0 weak, 0 unplaced, 1 set aside"],
+  )
+}
+
+test "a translation that's set aside keeps its own tag" with scenarios {
+  expect_batch(
+    "n1,<b>Leave now</b>.,Salga ahora.\nn2,Roads are closed in Yass.,Carreteras cerradas en <SUBURB>.",
+    "-k",
+    exit_code: 1,
+    output: "n1,no,<b>Salga ahora</b>.\nn2,yes,Carreteras cerradas en <SUBURB>.",
+    messages: ["in: line 3: {left_behind}", "1 sure, 0 weak, 0 unplaced, 1 set aside"],
+  )
+}
+
+test "a run that sets nothing aside says so, and can exit with 0" with scenarios {
+  expect_batch(
+    """
+      n1,<b>Leave now</b>.,Salga ahora.
+      n2,Stay < 5 km from home.,Quédese a < 5 km de casa.
+      n3,"Call <a href=""t"">132 500</a>.",Llame al 132 500.
+      """,
+    "-k",
+    exit_code: 0,
+    output: """
+      n1,no,<b>Salga ahora</b>.
+      n2,no,Quédese a < 5 km de casa.
+      n3,no,"Llame al <a href=""t"">132 500</a>."
+      """,
+    messages: ["2 sure, 0 weak, 0 unplaced, 0 set aside"],
+  )
+}
+
+test "each notice that's set aside gets a line, in order, before the summary" with scenarios {
+  expect_batch(
+    """
+      n1,Roads are closed.<br>Stay home.,"Carreteras cerradas.
+      Quédese en casa, ""por favor""."
+      n2,Do not call for <b>road updates</b>.,No llame para conocer el estado de las carreteras.
+      n3,"Stay safe. <p class=""x",Cuídese.
+      n4,<b>Leave now</b>.,Salga ahora.
+      n5,<h1>Flood warning</h1>,Alerta de inundación
+      """,
+    "--keep-going",
+    exit_code: 1,
+    output: """
+      n1,yes,"Carreteras cerradas.
+      Quédese en casa, ""por favor""."
+      n2,yes,No llame para conocer el estado de las <b>carreteras</b>.
+      n3,yes,Cuídese.
+      n4,no,<b>Salga ahora</b>.
+      n5,yes,Alerta de inundación
+      """,
+    messages: [
+      "in: line 2: in the original, <br> isn't <b>, <strong> or <a>",
+      "in: line 5: in the original, a tag is missing its > or a quotation mark",
+      "in: line 7: in the original, <h1> isn't <b>, <strong> or <a>",
+      "1 sure, 1 weak, 0 unplaced, 3 set aside",
+    ],
+  )
+}
+
+test "a tag with a line break in it still gets just one line" with scenarios {
+  expect_batch(
+    "n1,\"<p\nclass=x><b>Go</b>\",Vaya",
+    "-k",
+    exit_code: 1,
+    output: "n1,yes,Vaya",
+    messages: [
+      `in: line 2: in the original, <p\x0aclass=x> isn't <b>, <strong> or <a>`,
+      "0 sure, 0 weak, 1 unplaced, 1 set aside",
+    ],
+  )
+}
+
+test "the other notices are decided as usual, and those counts come first" with scenarios {
+  expect_batch(
+    """
+      n1,<p>Stay safe.</p>,Cuídese.
+      n2,Do not call for <b>road updates</b>.,No llame para conocer el estado de las carreteras.
+      """,
+    "-k --decisions decided",
+    exit_code: 1,
+    output: "n1,yes,Cuídese.\nn2,no,No llame para conocer <b>el estado de las carreteras</b>.",
+    messages: [
+      "in: line 2: {stray_tag}",
+      "0 sure, 0 weak, 0 unplaced, 1 decided, 0 unused, 1 set aside",
+    ],
+  )
+}
+
+test "anything else still refuses a run that keeps going, and nothing is written" with scenarios {
+  with_tool(() => {
+    batch = "{notices}n2,<p>Stay safe.</p>,Cuídese.\n"
+    write_file("in", batch)
+    write_file("broken", "{batch}n3,\"Stay safe.,Cuídese.\n")
+    write_file("half", "{glossary}fire,\n")
+    write_file("bad", "{columns}<b>,⟦Go⟧,⟦Vaya⟧,maybe\n")
+    (arguments, message) = each(
+      ("broken -g words -o out", "broken: line 4: {csv.ErrorKind.unclosed_quote.message()}"),
+      ("words -g words -o out", "words: line 1: there's no column called id"),
+      ("in -g half -o out", "half: line 3: an entry needs a word in each language"),
+      ("in -g words -o out -d bad", "bad: line 2: a decision has to be ok, drop or empty"),
+      ("in -g words -o in", "writing in would overwrite in"),
+    )
+    expect run_command("{arguments} -r review -k") == refusal(message)
+    expect read_file("review") is none and read_file("out") is none and read_file("in") == batch
+  })
+}

@@ -116,7 +116,7 @@ fn review_rows(notice: Notice, verdicts: [Verdict]) -> List<ReviewRow> {
   rows
 }
 
-spec fn open_count(tally: Tally) -> Int { tally.weak + tally.unplaced + tally.set_aside }
+pub spec fn flagged_count(tally: Tally) -> Int { tally.weak + tally.unplaced + tally.set_aside }
 
 spec fn listed_count(tally: Tally) -> Int { tally.weak + tally.unplaced + tally.dropped }
 
@@ -251,7 +251,7 @@ pub fn build(
   }
 
   claim result.tally.set_aside == notices.count(given => given is :set_aside(_))
-  claim (open_count(result.tally) == 0) == every given in notices {
+  claim (flagged_count(result.tally) == 0) == every given in notices {
     given is :usable(notice)
       and carry.carry(notice.original, notice.translation, glossary, reviewed).verdicts
         .all(verdict => is_settled(verdict))
@@ -279,7 +279,7 @@ pub fn build(
     }
 
     invariant tally.set_aside == notices[..count].count(each => each is :set_aside(_))
-    invariant (open_count(tally) == 0) == every at in 0..count {
+    invariant (flagged_count(tally) == 0) == every at in 0..count {
       notices[at] is :usable(notice)
         and carry.carry(notice.original, notice.translation, glossary, reviewed).verdicts
           .all(verdict => is_settled(verdict))
