@@ -110,6 +110,46 @@ test "no decision is used on a notice that's set aside, and the review says why"
   expect reports_for("n1,<b>Go</b>,Vaya a <X>", decided) == reports_for("n1,<b>Go</b>,Vaya a <X>")
 }
 
+table Piece | text: Str {
+  span      | "<b>shoes</b>"
+  unpaired  | "<a>Go</a>"
+  word      | "zapatos"
+  unclosed  | "<b>"
+  unopened  | "</b>"
+  unknown   | "<X>"
+  broken    | "<a é=\""
+  awkward   | ",\r\n'="
+}
+
+// Each of a notice's texts is a few pieces. Ids and texts are often the same as another's.
+data Draft { id: Bool, original: [Piece?; 3], translation: [Piece?; 2] }
+
+fn reports_of(drafts: [Draft]) -> Reports {
+  var writer = csv.Writer.for_programs(',')
+  for draft in drafts {
+    writer.write_row(["{draft.id}", joined(draft.original), joined(draft.translation)])
+  }
+
+  reports_for(writer.take_text(), "<a>,⟦Go⟧,⟦zapatos⟧,ok\n<b>,⟦shoes⟧,<X>,drop")
+}
+
+fn joined(pieces: [Piece?]) -> Text { pieces.map(piece => piece?.text else "").join("") }
+
+test "each notice comes out in both files as it would alone" (drafts: List<Draft>) {
+  var expected = reports_of([])
+  for draft in drafts {
+    alone = reports_of([draft])
+    expected.marked.add(alone.marked.cut('\n').1 else panic("there's a header"))
+    expected.review.add(alone.review.cut('\n').1 else panic("there's a header"))
+    if alone.tally.set_aside == 1 {
+      expect csv.rows(alone.marked, ',')[1..] == [["{draft.id}", "yes", joined(draft.translation)]]
+    }
+  }
+
+  together = reports_of(drafts)
+  expect together.marked == expected.marked and together.review == expected.review
+}
+
 test "a formula is escaped in the review, and left alone in the translation" {
   reports = reports_for("n1,=A1 <b>go</b>,=A1")
   expect reports.marked.ends_with("n1,yes,=A1\n")

@@ -29,6 +29,18 @@ batch 1 > expected.csv
 "$PROGRAM" notices.csv --glossary glossary.csv --review review.csv --out marked.csv
 cmp expected.csv marked.csv
 
+# Every notice is followed by one that's set aside, for its original or its translation in turn.
+awk 'NR > 1 { print; $0 = NR % 2 ? "bad,<p><b>Go</b>,Vaya" : "bad,<b>Go</b>,<X>" } { print }' \
+  notices.csv > mixed.csv
+code=0
+"$PROGRAM" mixed.csv -g glossary.csv -r review.csv -o marked.csv -k 2> messages || code=$?
+[ "$code" = 1 ]
+grep -v '^bad,yes,' marked.csv | cmp expected.csv -
+[ "$(grep -c '^bad,yes,' marked.csv)" = 20001 ]
+[ "$(grep -c '^"bad","1","<b>","unplaced"' review.csv)" = 20001 ]
+[ "$(grep -c '^carry: mixed.csv: line ' messages)" = 20001 ]
+tail -n 1 messages | grep -qxF 'carry: 22000 sure, 0 weak, 20001 unplaced, 20001 set aside'
+
 # These spans have no pair, so they all go to review, where each is bracketed and taken back in. The
 # long notice has just 200, since each of its rows has both whole texts.
 review_batch() {
