@@ -174,8 +174,23 @@ fn set_aside_row(notice: SetAside, number: Size, span: Spot) -> ReviewRow {
 }
 
 fn add_set_aside(edit marked: Sheet, edit review: Sheet, edit tally: Tally, notice: SetAside) {
+  claim marked.rows.size == old marked.rows.size + 1 and (old marked.rows).is_prefix_of(marked.rows)
+  claim is_row_as_given(marked.rows[marked.rows.size - 1], notice)
+  claim (old review.rows).is_prefix_of(review.rows) and lists_all_unplaced(review.rows, notice)
+  claim review.rows.size - listed_count(tally) == old (review.rows.size - listed_count(tally))
+  claim tally.set_aside == old tally.set_aside + 1
+  claim marked.is_for_people() == (old marked).is_for_people()
+  claim review.is_for_people() == (old review).is_for_people()
+
   marked.add([notice.id, "yes", notice.translation])
-  for index, span in notice.spans { review.add(set_aside_row(notice, index + 1, span).cells()) }
+  spec first = review.rows.size
+  for count, span in notice.spans {
+    invariant review.rows.size == first + count and (old review.rows).is_prefix_of(review.rows)
+    invariant every at in 0..count { is_unplaced_row(review.rows[first + at], notice, at + 1) }
+
+    review.add(set_aside_row(notice, count + 1, span).cells())
+  }
+
   tally.unplaced += notice.spans.size
   tally.set_aside += 1
 }
@@ -239,14 +254,16 @@ pub fn build(
   claim marked_rows.size == 1 + notices.size
   claim listed_rows.size == 1 + listed_count(result.tally)
   claim every at, given in notices {
-    match given {
-      :usable(notice) => {
-        carried = carry.carry(notice.original, notice.translation, glossary, reviewed)
-        shows(marked_rows[at + 1], notice, carried)
-          and shows_all_doubtful(listed_rows, notice, carried.verdicts)
-      }
-      :set_aside(notice) =>
-        shows_as_given(marked_rows[at + 1], notice) and shows_all_unplaced(listed_rows, notice)
+    if given is :usable(notice) {
+      carried = carry.carry(notice.original, notice.translation, glossary, reviewed)
+      shows(marked_rows[at + 1], notice, carried)
+        and shows_all_doubtful(listed_rows, notice, carried.verdicts)
+    }
+  }
+
+  claim every at, given in notices {
+    if given is :set_aside(notice) {
+      shows_as_given(marked_rows[at + 1], notice) and shows_all_unplaced(listed_rows, notice)
     }
   }
 
@@ -267,14 +284,16 @@ pub fn build(
     invariant marked.rows.size == count + 1 and review.rows.size == listed_count(tally) + 1
     invariant not marked.is_for_people() and review.is_for_people()
     invariant every at in 0..count {
-      match notices[at] {
-        :usable(notice) => {
-          done = carry.carry(notice.original, notice.translation, glossary, reviewed)
-          is_row_for(marked.rows[at + 1], notice, done)
-            and lists_all_doubtful(review.rows, notice, done.verdicts)
-        }
-        :set_aside(notice) =>
-          is_row_as_given(marked.rows[at + 1], notice) and lists_all_unplaced(review.rows, notice)
+      if notices[at] is :usable(notice) {
+        done = carry.carry(notice.original, notice.translation, glossary, reviewed)
+        is_row_for(marked.rows[at + 1], notice, done)
+          and lists_all_doubtful(review.rows, notice, done.verdicts)
+      }
+    }
+
+    invariant every at in 0..count {
+      if notices[at] is :set_aside(notice) {
+        is_row_as_given(marked.rows[at + 1], notice) and lists_all_unplaced(review.rows, notice)
       }
     }
 

@@ -30,13 +30,15 @@ spec fn lists_all_doubtful(rows: [List<Text>], notice: Notice, verdicts: [Verdic
   }
 }
 
+spec fn is_unplaced_row(row: [Text], notice: SetAside, number: Int) -> Bool {
+  row.size == 8
+    and row[0] == notice.id
+    and row[1] == signed_decimal(number)
+    and row[3] == "unplaced"
+}
+
 spec fn lists_all_unplaced(rows: [List<Text>], notice: SetAside) -> Bool {
   every at in 0..notice.spans.size {
-    any row in rows {
-      row.size == 8
-        and row[0] == notice.id
-        and row[1] == signed_decimal(at + 1)
-        and row[3] == "unplaced"
-    }
+    any row in rows { is_unplaced_row(row, notice, at + 1) }
   }
 }
