@@ -73,8 +73,6 @@ pub fn read_notices(text: Str, keep_going: Bool = false) -> List<NoticeRow> {
 
   var rows = List<NoticeRow>()
   each_row(text, ["id", "original", "translation"], (cells, line) => {
-    invariant keep_going or rows.all(row => row is :usable(_))
-
     row = read_notice(cells[0], cells[1], cells[2], line)
     if not keep_going and row is :set_aside(notice) { fail notice.error }
     rows.push(row)

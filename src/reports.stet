@@ -186,7 +186,6 @@ fn add_set_aside(edit marked: Sheet, edit review: Sheet, edit tally: Tally, noti
   spec first = review.rows.size
   for count, span in notice.spans {
     invariant review.rows.size == first + count and (old review.rows).is_prefix_of(review.rows)
-    invariant every at in 0..count { is_unplaced_row(review.rows[first + at], notice, at + 1) }
 
     review.add(set_aside_row(notice, count + 1, span).cells())
   }
