@@ -59,3 +59,56 @@ These follow the written rules, or are gaps that README.md or NOTES.md names. I 
 - **A review that's filled in where it lies is overwritten** by the next run with the same `--review`, with no warning, unless it's also given to `--decisions`.
 - **The shell's redirections aren't checked.** `--review r.csv > r.csv` loses the translations, and `>> notices.csv` adds them to the input.
 - **A second `--glossary` silently replaces the first,** though `--decisions` adds up.
+
+## 2027-01-08, at 688b573
+
+The code hasn't changed since the review above, so its bugs stand, and aren't listed again.
+
+**Tried** on the built program, where that review didn't look: about 200 notices written by hand, with phrases that share a word, road and place names, digits inside other words, entities, and a few in German, Korean, Persian, Thai and Greek; 700 lists built from a known answer; lists of up to 200 towns, in order and shuffled; decisions beside undecided spans; odd CSV (blank lines, CR, NUL, UTF-16, semicolons, joined files); standard input, and closed or full outputs; the program's own review as its input; and 5,000 notices with a glossary of 50,000 rows. Nothing panicked, overwrote an input or took over 6 seconds. I found no bug in reading or writing the files.
+
+### Bugs, worst first
+
+Each is one notice, run with samples/glossary-es.csv unless it says otherwise. In all of them the row says `no` and the review is empty, apart from the cases that say they're reviewed.
+
+**1. Where two phrases share a word, as in "flood warning and storm warning", the first one's span takes the second one's word.**
+- Original: `Read the <a href="/flood">flood warning</a> and the storm warning.`
+- Translation: `Lea la alerta de inundación y la alerta de tormenta.`
+- Right: `<a href="/flood">alerta de inundación</a>`, or review. The translation is word for word, the glossary has every word of both phrases, and SPEC.md finds the stretch "even when the word order differs".
+- Got: `Lea la alerta de <a href="/flood">inundación y la alerta</a> de tormenta.` The link reads "flood and the warning".
+- Likewise `Avoid <b>Bruxner Road</b> and Wyrallah Road.` gives `Evite la carretera <b>Bruxner y la carretera</b> Wyrallah.` It happens with the Arabic sample's glossary too.
+- It's no rare case. In 700 such lists of two to four warnings, the last two, which "and" joins, were never marked rightly. The first of the two was sure and wrong all 200 times, and the second was wrong but reviewed.
+- If both phrases are links, only the second is in the review. Once that's dropped, the row says `no`, with the first still wrong.
+- A repeated number goes the same way. With the row `days,días`, `Wait <b>3</b> days with 3 litres.` gives `Con <b>3</b> litros espere 3 días.`
+- README.md's known bug is only about a word that's repeated with two numbers, so it doesn't warn of this.
+
+**2. A marked number lands on part of another number, or of a word.**
+- Original: `Call <a href="tel:000">000</a> or pay $10,000.`, with samples/glossary-zh.csv.
+- Translation: `请拨打三个零或支付10，000元。`, which spells out Triple Zero, and has a full-width comma.
+- Right: unplaced. By NOTES.md, numbers match "with any grouping", a phone number "matches only as a whole", and a sure span never takes in an outside number (rule 8).
+- Got: `请拨打三个零或支付10，<a href="tel:000">000</a>元。` The emergency number's link is on the end of the sum. So too with `$10'000`.
+- Likewise `Pack <b>2</b> P2 masks.` gives `Prepare dos mascarillas P<b>2</b>.`, though the original has that 2 outside the span.
+- Full-width dots and colons also keep `<b>2.5</b>` from pairing with `２．５`, and `<b>6:30</b>` with `6：30`. These two are reviewed.
+
+**3. The name "Don", and the A of a road's number, drop out of their spans.**
+- Original: `Avoid the <a href="/don">Don River</a> today.`, with the row `river,río` added.
+- Translation: `Evite el río Don hoy.`
+- Right: `<a href="/don">río Don</a>`, as it is for the Tweed River. "Don" has a capital in both texts and isn't a common English word, so by NOTES.md it's a name. Queensland and Tasmania each have a Don River.
+- Got: `Evite el <a href="/don">río</a> Don hoy.`
+- `<b>A32</b> is closed.` gives `La A<b>32</b> está cerrada.`, and `Go to <b>12a</b> today.` gives `Vaya al <b>12</b>a hoy.` NOTES.md has a span placed on whole words, and `<b>M32</b>` does stay whole.
+
+**4. A leading symbol such as ⚠ or ☎ drops out of its span, even with no space after it.** The last review's bug 4 needs a space, or a `*`.
+- Original: `Call <a href=x>☎132 500</a> today.` Translation: `Llame al ☎132 500 hoy.`
+- Right: `<a href=x>☎132 500</a>`, by NOTES.md's rule on a symbol that both texts have on the same side.
+- Got: `Llame al ☎<a href=x>132 500</a> hoy.` So too with `Now <b>⚠Leave Lismore</b> today.`
+
+### For the owner to decide
+
+These follow the written rules. I saw each, and each could hurt a user.
+
+- **A review that's given as the notices is accepted,** since it has the same three columns. Every row then says `no`, has no marks and keeps its brackets, as in `el estado de las ⟦carreteras⟧.`, and the run exits with 0.
+- **A notice that nobody translated can say `no`.** That's so for an empty translation of an original with no spans, and for `<b>Leave Lismore</b> now.` with the translation `Leave Lismore now.`
+- **A small word drops out of a sure span, even if it carries the meaning.** `Leave <b>by 6 pm</b> today.` gives `antes de las <b>6 de la tarde</b>`. With `stay,quédese`, `Please <b>stay in</b> tonight.` gives `<b>quédese</b> dentro`.
+- **In Chinese, a sure span can be on part of an unrelated word.** With the sample's glossary, `Leave <b>before</b> the flood.` gives `目<b>前</b>请趁洪水未到离开。`, where 目前 is "at present". `Pack <b>3</b> kits by March.` gives `请在<b>3</b>月之前收拾三个包。`, where 3月 is "March".
+- **A minus that's written as an entity isn't a sign.** With rows for its two words, `<b>Expect &minus;5 degrees</b>.` is sure on `Se esperan 5 grados.`
+- **A span's punctuation can be traded for half a pair of brackets.** `<b>Warning:</b> leave now.` gives `【<b>警报】</b>请离开。`
+- **A decision is lost if an editor changes the line endings inside a cell** from CRLF to LF. Its span goes back to review, with no hint of why.
