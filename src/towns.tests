@@ -1,5 +1,8 @@
 // Checks that words which are repeated for several towns stay with their own town.
-import ./samples { expect_sure, expect_weak }
+import random
+import ./carry
+import ./marks
+import ./samples { expect_sure, expect_weak, glossary_of }
 
 const entries = "flood=inundación; warning=alerta; boil=hierva; water=agua; "
   + "flood=洪水; warning=警报; Lismore=利斯莫尔; Ballina=巴利纳"
@@ -45,4 +48,92 @@ test "links under headings are sure only if the headings keep their order" {
   original = warnings("Lismore\n#\nBallina\n#")
   expect_sure(original, in_order("Lismore\n#\nBallina\n#"), entries)
   expect_weak(original, in_order("Ballina\n#\nLismore\n#"), entries)
+}
+
+// @ stands for the town, and # for the words that every town has. `is_own` says that the town is in
+// their sentence or line, and isn't in any other town's.
+table Layout | original: Str                | translation: Str             | joint: Str | is_own: Bool {
+  colon      | "@: #."                      | "@: #."                      | " "        | true
+  moved      | "In @, #."                   | "#, en @."                   | " "        | true
+  lines      | "@: #"                       | "@: #"                       | "\n"       | true
+  one_line   | "@! #!"                      | "¡@! ¡#!"                    | "\r\n"     | true
+  split      | "@: #."                      | "@! #!"                      | "\n"       | true
+  far        | "@: 1, 2, 3, 4, 5, 6, 7, #." | "#, 1, 2, 3, 4, 5, 6, 7: @." | " "        | true
+  headings   | "@\n#"                       | "@\n#"                       | "\n"       | false
+  sentences  | "@! #!"                      | "¡@! ¡#!"                    | " "        | false
+  clauses    | "@: #"                       | "@: #"                       | "; "       | false
+}
+
+// The ways to say which town is meant. * stands for the letters or digits that differ.
+table Label | original: Str | translation: Str {
+  copied    | "Town*"       | "Town*"
+  listed    | "Town*"       | "pueblo*"
+  postcode  | "24*"         | "24*"
+  ordinary  | "town*"       | "pueblo*"
+}
+
+fn Label.spelled(self, form: Str, town: Size) -> Text {
+  if self == :postcode { return form.replace("*", town.zero_pad(2)) }
+  form.replace("*", "{Char(u8(97 + town / 26))}{Char(u8(97 + town % 26))}")
+}
+
+data Bulletin { layout: Layout, label: Label, is_phrase: Bool, has_intro: Bool }
+
+// Each town's link has its number.
+fn Bulletin.write(self, towns: [Size], is_original: Bool) -> Text {
+  (frame, form, phrase, word) = if is_original {
+    (@layout.original, @label.original, "flood warning", "warning")
+  } else {
+    (@layout.translation, @label.translation, "alerta de inundación", "alerta")
+  }
+
+  names = towns.map(town => @label.spelled(form, town))
+  parts = List.filled_by(towns.size, at => {
+    link = "<a {towns[at]}>{if @is_phrase { phrase } else { word }}</a>"
+    frame.replace("@", names[at]).replace("#", link)
+  })
+
+  intro = if @has_intro { "{names.sorted().join(", ")}\n" } else { "" }
+  intro + parts.join(@layout.joint)
+}
+
+// The translation has the towns in this order.
+fn Bulletin.check(self, order: [Size]) {
+  towns = order.sorted()
+  rows = towns.map(town => "{Label.ordinary.spelled("town*=pueblo*", town)}")
+  glossary = glossary_of("{entries}; {if @label == :copied { "" } else { rows.join(";") }}")
+  expected = marks.parse(@write(order, is_original: false))
+  carried = carry.carry(marks.parse(@write(towns, is_original: true)), expected.text, glossary)
+  for at, town in order {
+    verdict = carried.verdicts[town]
+    is_kept = order.is_sorted() and @layout is :headings | :sentences
+    if is_kept or (@layout.is_own and not @has_intro) { expect not verdict.needs_review() }
+    if not verdict.needs_review() { expect verdict.outcome == :placed(expected.spans[at].range) }
+  }
+}
+
+test "a sure link is beside its own town, and is sure if they share a sentence or a line" (
+  bulletin: Bulletin,
+  seed: u64,
+) {
+  var rng = random.new(seed)
+  var order = List.filled_by(2 + rng.below(5), town => Size(town))
+  bulletin.check(order)
+  rng.shuffle(edit order)
+  bulletin.check(order)
+}
+
+test "that holds for a long list of towns too" {
+  bulletin = Bulletin {
+    layout: each(Layout.all),
+    label: each(Label.all),
+    is_phrase: true,
+    has_intro: false,
+  }
+
+  var order = List.filled_by(70, town => Size(town)), rng = random.new(1)
+  order.swap(0, 69)
+  bulletin.check(order)
+  rng.shuffle(edit order)
+  bulletin.check(order)
 }
