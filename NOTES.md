@@ -20,8 +20,9 @@ One known bug is left for a later ticket. An ordinary repeated word doesn't foll
 12. No decision changes a translation's text or breaks the nesting.
 13. Every notice has its row, in order, and one that was set aside never says `no`.
 14. A notice that's set aside changes nothing for any other notice, in either output.
+15. A sure span never goes to another town's or another phrase's copy of its words, where paired words tell them apart.
 
-Rules 5, 7, 8 and 9, and the rules below on pairs, stretches and weak matches, cover only undecided spans.
+Rules 5, 7, 8, 9 and 15, and the rules below on pairs, stretches and weak matches, cover only undecided spans.
 
 ## Other rules
 - Marks are the HTML tags `<b>`, `<strong>` and `<a …>`. A translation with something like a tag in it, such as `<b>` or `<SUBURB>`, is refused.
@@ -50,6 +51,10 @@ Rules 5, 7, 8 and 9, and the rules below on pairs, stretches and weak matches, c
 - If a sign, an "am" or a "pm" could be paired in several places, it goes with its own number: in that number's clause, with no other number between, and in the same order as the other numbers' do. One that's next to its number beats one that isn't.
 - A time, however it's written, or a signed number is weak, as a repeated word that could be paired another way, if its translated "am", "pm" or sign is nearer to another number in its clause, outside the stretch, that could own it. That's an equal number, one whose same "am", "pm" or sign has no pair, or one that has no such sign in the original and is next to the sign's translation.
 - Addresses match with or without `https://` and `www.`.
+- A repeated word follows a name or a number that only its own sentence or line has in the original, whatever their order. Failing that, it follows any other paired word that only they have, or the sentence that shares the most words with its own. If another copy's sentence has such a tie too, and the neighbors don't settle it, the match is weak.
+- For that, a word that the glossary pairs is a name if the original gives it a capital, unless it starts its sentence and its clause goes on.
+- A pair is in an unrelated sentence if each of its two sentences, or lines, has a name or a number of its own that the other lacks, and one of those has changed sides.
+- Where only position tells two copies apart, as under headings, the span is weak if a name or a number that's between them in the original isn't between them in the translation. A number that was spelled out counts as missing, and any paired word outside the two copies' clauses counts as a name. If just one text has the second copy, those words have to stay on their side of the first.
 - A longer glossary phrase beats a shorter one, unless a span covers only part of it. If the shorter is a synonym somewhere else, the match is weak unless the neighbors favor the longer.
 - A span is placed as one stretch of whole words. In scripts without spaces, a stretch can end at any character.
 - A span takes in punctuation only if the original's does, or to complete a pair of brackets or quotation marks. It takes in a symbol that isn't a sign if both texts have it on the same side, as in .5, ±5 or 5°.

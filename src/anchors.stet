@@ -33,6 +33,16 @@ pub fn Alignment.pairs_in(self, span: Range) -> List<Pair> {
   owners.map(owner => @pairing.pairs[owner])
 }
 
+// Returns the words that the original's word at `at` is paired with.
+pub fn Alignment.translation_of(self, at: Size) -> Range? {
+  @pairing.pairs[try @pairing.owners.original[at]].words.translation
+}
+
+// Returns the words that the translation's word at `at` is paired with.
+pub fn Alignment.source_of(self, at: Size) -> Range? {
+  @pairing.pairs[try @pairing.owners.translation[at]].words.original
+}
+
 // Returns the words in this part of the original that have no pair, apart from fillers.
 pub fn Alignment.unpaired_in(self, part: Range) -> List<Word> {
   var unpaired = List<Word>()

@@ -5,6 +5,8 @@ import ./companions
 import ./digit_runs { Run }
 import ./edges
 import ./english
+import ./order
+import ./pairs { Match }
 import ./ranges { Range }
 import ./sureness
 import ./words { Word }
@@ -52,11 +54,19 @@ fn has_unsure_edges(alignment: Alignment, anchored: Anchored, stretch: Range) ->
   not is_accounted_for
 }
 
-// A rival that lies in both the span and the stretch would change nothing.
-fn is_ambiguous(anchored: Anchored, stretch: Range) -> Bool {
-  anchored.pairs.any(pair => pair.rivals.any(rival => {
-    not (anchored.span.contains(rival.original) and stretch.contains(rival.translation))
-  }))
+// Another way to pair a word changes nothing if it lies in both the span and the stretch.
+fn would_matter(other: Match, span: Range, stretch: Range) -> Bool {
+  not (span.contains(other.original) and stretch.contains(other.translation))
+}
+
+fn is_ambiguous(alignment: Alignment, anchored: Anchored, stretch: Range) -> Bool {
+  anchored.pairs.any(pair => {
+    pair.rivals.any(rival => would_matter(rival, anchored.span, stretch))
+      or pair.twins.any(twin => {
+        would_matter(twin, anchored.span, stretch)
+          and order.has_changed(alignment, pair.words, twin)
+      })
+  })
 }
 
 // Returns the companion with this key, of the number that's translated at `translated`.
@@ -208,7 +218,7 @@ fn applies(doubt: Doubt, alignment: Alignment, anchored: Anchored, stretch: Rang
     :few_pairs => has_few_pairs(alignment, span)
     :unsure_edges => has_unsure_edges(alignment, anchored, stretch)
     :ambiguous =>
-      is_ambiguous(anchored, stretch) or has_doubtful_companion(alignment, span, stretch)
+      is_ambiguous(alignment, anchored, stretch) or has_doubtful_companion(alignment, span, stretch)
     :stray => alignment.pairs_in(span).any(pair => pair.is_stray)
     :mixed => is_mixed(alignment, span, stretch) or has_outside_number(alignment, span, stretch)
     :too_long => stretch.size() > 2 * alignment.translated_size(span.size() + 1)

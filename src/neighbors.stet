@@ -60,16 +60,21 @@ pub fn survey(mentions: [Mention], text: [Word]) -> List<Surroundings> {
   })
 }
 
-// Returns 0 if nothing suggests that the two mentions belong together. Which side a neighbor is on
-// doesn't count, because word order differs between languages.
-pub fn Surroundings.likeness(self, other: Surroundings) -> Int {
-  var likeness = 0
-  if @sentences_above == other.sentences_above { likeness += sentence_weight }
-  if @sentences_below == other.sentences_below { likeness += sentence_weight }
+// `total` is 0 if nothing suggests that two mentions belong together. `in_clause` is the part of it
+// that's from neighbors in the clauses of both.
+pub data Likeness { total: Int = 0, in_clause: Int = 0 }
+
+// Which side a neighbor is on doesn't count, because word order differs between languages.
+pub fn Surroundings.likeness(self, other: Surroundings) -> Likeness {
+  var likeness = Likeness {}
+  if @sentences_above == other.sentences_above { likeness.total += sentence_weight }
+  if @sentences_below == other.sentences_below { likeness.total += sentence_weight }
   for neighbor in @neighbors {
     // The nearest neighbors come first.
     twin = other.neighbors.first_where(each => each.terms.any(term => neighbor.terms.has(term)))
-    likeness += min(neighbor.weight, (twin else continue).weight)
+    weight = min(neighbor.weight, (twin else continue).weight)
+    likeness.total += weight
+    if weight > other_clause_weight { likeness.in_clause += weight }
   }
 
   likeness

@@ -1,16 +1,14 @@
 // Pairs words of an original with words of its translation. Where a term occurs more than once, its
-// neighbors decide which occurrence goes with which.
+// sentence and its neighbors decide which occurrence goes with which.
 import ./companions
 import ./evidence
 import ./glossary { Glossary }
-import ./neighbors
+import ./neighbors { Likeness }
 import ./ranges { Range }
+import ./search
+import ./sentences { Kinship, Layout }
 import ./terms
 import ./words { Passage }
-
-// A repeated term is compared with this many occurrences on each side of where it's expected, which
-// keeps a long text from taking quadratic time.
-const search_width = 24
 
 // A smaller lead in likeness doesn't settle a choice between two occurrences.
 const clear_lead = 2
@@ -29,35 +27,67 @@ pub spec fn Match.is_genuine(
 
 pub data Pair {
   words: Match,
-  is_stray: Bool,       // It's in another sentence, and no neighbor agrees with it.
+  is_stray: Bool,  // It's in another sentence, and no neighbor agrees with it or a name disagrees.
   rivals: List<Match>,  // These would have used the same words about as well.
+  twins: List<Match>,  // So would these, but for their position.
 }
 
 data Candidate {
   words: Match,
-  likeness: Int,
-  cuts_span: Bool,  // A span starts or ends inside its phrase.
-  drift: Int,       // how far it is from where it would be if the word order were kept
+  likeness: Likeness,
+  kinship: Kinship,
+  sentences: (Size, Size),  // in the original and in the translation
+  cuts_span: Bool,          // A span starts or ends inside its phrase.
+  drift: Int,               // how far it is from where it would be if the word order were kept
 }
 
 fn Candidate.size(self) -> Int { @words.original.size() + @words.translation.size() }
 
-fn Candidate.is_stray(self) -> Bool { @likeness == 0 }
+fn Candidate.is_stray(self) -> Bool {
+  @kinship.is_foreign or (@likeness.total == 0 and not @kinship.is_named())
+}
 
 // The lowest is chosen first.
-fn Candidate.rank(self) -> (Bool, Bool, Int, Int, Int) {
-  (@is_stray(), @cuts_span, -@size(), -@likeness, @drift)
+fn Candidate.rank(self) -> (Bool, Bool, Int, (Int, Int), Int, Int) {
+  (bond, sentence_bond) = @kinship.closeness()
+  (@is_stray(), @cuts_span, -@size(), (-bond, -sentence_bond), -@likeness.total, @drift)
 }
 
 fn reads_more_than(part: Range, other: Range) -> Bool {
   part.overlaps(other) and part.size() > other.size()
 }
 
-// Length settles a choice between a phrase and a part of it, but not between two synonyms.
-fn Candidate.clearly_beats(self, other: Candidate) -> Bool {
+fn Candidate.has_better_neighbors(self, other: Candidate) -> Bool {
+  @likeness.in_clause >= other.likeness.in_clause + clear_lead
+}
+
+// What settles a choice between two candidates, if anything does.
+type Lead = no_lead | by_position | by_words
+
+fn Candidate.lead_over(self, other: Candidate) -> Lead {
+  if @kinship.is_foreign != other.kinship.is_foreign {
+    return if @kinship.is_foreign { :no_lead } else { :by_words }
+  }
+
+  // Length settles a choice between a phrase and a part of it, but not between two synonyms.
   reads_more = reads_more_than(@words.original, other.words.original)
     or reads_more_than(@words.translation, other.words.translation)
-  (reads_more and @size() > other.size()) or @likeness >= other.likeness + clear_lead
+  if reads_more and @size() > other.size() { return :by_words }
+
+  // A closer bond settles it, unless the other has one too. Only a name's overrules the neighbors.
+  (own, others) = (@kinship.closeness(), other.kinship.closeness())
+  if @sentences != other.sentences {
+    if own < others { return :no_lead }
+    is_disputed = other.kinship.has_sentence_bond()
+      or (not @kinship.is_named() and other.has_better_neighbors(self))
+    if own > others and not is_disputed { return :by_words }
+  }
+
+  if @likeness.total < other.likeness.total + clear_lead { return :no_lead }
+  has_more_words = own > others
+    or @kinship.shared_count > other.kinship.shared_count
+    or @has_better_neighbors(other)
+  if has_more_words { :by_words } else { :by_position }
 }
 
 fn candidates_for(
@@ -71,34 +101,30 @@ fn candidates_for(
   shared = terms.find_shared(original, translation, glossary)
   around_original = neighbors.survey(shared.original, original.words)
   around_translation = neighbors.survey(shared.translation, translation.words)
-  var by_term = Map<Size, List<Size>>()
-  for index, mention in shared.translation {
-    invariant every term, indexes in by_term {
-      every each in indexes { each < index and shared.translation[each].term == term }
-    }
-
-    by_term.get_or_insert(mention.term, []).push(index)
-  }
-
+  options = search.options_for(shared, original.words.size, translation.words.size)
+  layout = Layout(shared, options, original, translation)
   var candidates = List<Candidate>()
   for index, mention in shared.original {
     invariant every each in candidates { each.words.is_genuine(original, translation, glossary) }
 
-    occurrences = by_term.get(mention.term) else panic("a shared term is in both texts")
-    expected = mention.words.start * translation.words.size / original.words.size
-    middle = occurrences.partition_point(each => shared.translation[each].words.start < expected)
+    expected = search.expected_start(mention, original.words.size, translation.words.size)
     var cuts_span = false
     for at in mention.words.start + 1..mention.words.end {
       if span_edges.has(at) { cuts_span = true }
     }
 
-    for other in occurrences[max(middle - search_width, 0)..].first_items(2 * search_width) {
+    for other in options[index] {
       invariant every each in candidates { each.words.is_genuine(original, translation, glossary) }
 
       found = shared.translation[other].words
       candidates.push(Candidate {
         words: Match { original: mention.words, translation: found },
         likeness: around_original[index].likeness(around_translation[other]),
+        kinship: layout.kinship(shared, index, other),
+        sentences: (
+          original.words[mention.words.start].sentence,
+          translation.words[found.start].sentence,
+        ),
         cuts_span,
         drift: (found.start - expected).abs(),
       })
@@ -207,16 +233,25 @@ fn choose(original: Passage, translation: Passage, candidates: [Candidate]) -> P
     if not owners.of(candidate.words).is_empty() { continue }
     owners.assign(candidate.words, pairs.size)
     chosen.push(candidate)
-    pairs.push(Pair { words: candidate.words, is_stray: candidate.is_stray(), rivals: [] })
+    pairs.push(Pair {
+      words: candidate.words,
+      is_stray: candidate.is_stray(),
+      rivals: [],
+      twins: [],
+    })
   }
 
   for candidate in candidates {
     winners = owners.of(candidate.words)
-    if winners.any(winner => chosen[winner].clearly_beats(candidate)) { continue }
+    leads = winners.map(winner => chosen[winner].lead_over(candidate))
+    if leads.has(:by_words) { continue }
     for winner in winners {
       invariant every pair in pairs { is_offered(pair.words, candidates) }
 
-      if not candidate.words.overlaps_on_both_sides(pairs[winner].words) {
+      if candidate.words.overlaps_on_both_sides(pairs[winner].words) { continue }
+      if leads.has(:by_position) {
+        pairs[winner].twins.push(candidate.words)
+      } else {
         pairs[winner].rivals.push(candidate.words)
       }
     }

@@ -86,7 +86,7 @@ test "no word is in two pairs" (left: List<Token>, right: List<Token>) {
 }
 
 // Up to this size, every occurrence of a term is compared with every other.
-type ShortText = List<Token> where it.size <= search_width
+type ShortText = List<Token> where it.size <= search.width
 
 // The claims would allow a pairing with no pairs.
 test "two words that could be paired aren't both left over" (left: ShortText, right: ShortText) {

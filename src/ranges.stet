@@ -12,6 +12,12 @@ pub fn Range.overlaps(self, other: Range) -> Bool {
   max(@start, other.start) < min(@end, other.end)
 }
 
+// Returns what lies between two ranges, which is nothing if they overlap.
+pub fn Range.gap_to(self, other: Range) -> Range {
+  start = min(@end, other.end)
+  Range { start, end: max(start, max(@start, other.start)) }
+}
+
 pub fn Range.of_text(self, text: Str) -> Str { text[@start..@end] }
 
 expect Range { start: 0, end: 2 }.overlaps(Range { start: 1, end: 3 })

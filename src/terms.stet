@@ -24,15 +24,15 @@ type Term =
 
 data Sighting { term: Term, words: Range }
 
-// Two mentions of the same term have the same `term`.
-pub data Mention { term: Size, words: Range }
+// Two mentions of the same term have the same `term`. A copied one needed no glossary.
+pub data Mention { term: Size, words: Range, is_copied: Bool }
 
 // Each list runs from left to right, and has only the terms that the other has too.
 pub data Shared { original: List<Mention>, translation: List<Mention> }
 
 // A name is carried over with its capital. Common words are ruled out, since "No" or "Do" may start
 // a sentence in both languages by chance.
-fn is_name(word: Word, text: Str) -> Bool {
+pub fn is_name(word: Word, text: Str) -> Bool {
   claim result == evidence.is_name(word, text)
 
   chars = word.range.of_text(text).char_list()
@@ -131,7 +131,11 @@ fn mentions_of(sightings: [Sighting], ids: Map<Term, Size>) -> List<Mention> {
     }
   }
 
-  sightings.filter_map(each => Mention { term: try ids.get(each.term), words: each.words })
+  sightings.filter_map(each => Mention {
+    term: try ids.get(each.term),
+    words: each.words,
+    is_copied: each.term is not :entry(_),
+  })
 }
 
 pub fn find_shared(original: Passage, translation: Passage, glossary: Glossary) -> Shared {

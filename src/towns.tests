@@ -50,15 +50,16 @@ test "links under headings are sure only if the headings keep their order" {
   expect_weak(original, in_order("Ballina\n#\nLismore\n#"), entries)
 }
 
-// @ stands for the town, and # for the words that every town has. `is_own` says that the town is in
-// their sentence or line, and isn't in any other town's.
+// A full stop before a small letter wouldn't end a sentence. @ stands for the town, and # for the
+// words that every town has. `is_own` says that the town is in their sentence or line, and isn't in
+// any other town's.
 table Layout | original: Str                | translation: Str             | joint: Str | is_own: Bool {
-  colon      | "@: #."                      | "@: #."                      | " "        | true
-  moved      | "In @, #."                   | "#, en @."                   | " "        | true
+  colon      | "@: #!"                      | "@: #!"                      | " "        | true
+  moved      | "In @, #!"                   | "#, en @!"                   | " "        | true
   lines      | "@: #"                       | "@: #"                       | "\n"       | true
   one_line   | "@! #!"                      | "¡@! ¡#!"                    | "\r\n"     | true
-  split      | "@: #."                      | "@! #!"                      | "\n"       | true
-  far        | "@: 1, 2, 3, 4, 5, 6, 7, #." | "#, 1, 2, 3, 4, 5, 6, 7: @." | " "        | true
+  split      | "@: #!"                      | "@! #!"                      | "\n"       | true
+  far        | "@: 1, 2, 3, 4, 5, 6, 7, #!" | "#, 1, 2, 3, 4, 5, 6, 7: @!" | " "        | true
   headings   | "@\n#"                       | "@\n#"                       | "\n"       | false
   sentences  | "@! #!"                      | "¡@! ¡#!"                    | " "        | false
   clauses    | "@: #"                       | "@: #"                       | "; "       | false
@@ -107,7 +108,8 @@ fn Bulletin.check(self, order: [Size]) {
   for at, town in order {
     verdict = carried.verdicts[town]
     is_kept = order.is_sorted() and @layout is :headings | :sentences
-    if is_kept or (@layout.is_own and not @has_intro) { expect not verdict.needs_review() }
+    is_told = @layout.is_own and not @has_intro and (@label != :ordinary or @is_phrase)
+    if is_kept or is_told { expect not verdict.needs_review() }
     if not verdict.needs_review() { expect verdict.outcome == :placed(expected.spans[at].range) }
   }
 }
@@ -136,4 +138,39 @@ test "that holds for a long list of towns too" {
   bulletin.check(order)
   rng.shuffle(edit order)
   bulletin.check(order)
+}
+
+test "a name outweighs a neighbor that the translation has only for the other town" {
+  expect_sure(
+    "Lismore: <b>boil</b> water. {each("Ballina", "Elsewhere")}: boil water.",
+    "Ballina: hierva agua. Lismore: <b>hierva</b> el líquido.",
+    entries,
+  )
+}
+
+test "a link isn't sure on another town's words when its own were reworded" {
+  (original, translation) = each(
+    (warnings("Lismore: #. Ballina: #."), "Ballina: alerta de inundación. Lismore: aviso."),
+    (warnings("Lismore: #. Ballina: alert."), "Ballina: alerta de inundación. Lismore: aviso."),
+    (warnings("Lismore\n#\nBallina\n#"), "Ballina\nalerta de inundación\nLismore\naviso"),
+    (
+      warnings("Lismore\n#\nBallina\nalert"),
+      "Ballina\nalerta de inundación\nLismore\nalerta de inundación",
+    ),
+  )
+  carried = carry.carry(marks.parse(original), translation, glossary_of(entries))
+  expect carried.verdicts[0].needs_review()
+}
+
+test "a span stays sure when the translator only moves a full stop" {
+  expect_sure(
+    "Go to Lismore and <b>boil water</b>. Then call 000.",
+    "Vaya a Lismore. <b>Hierva agua</b> y llame al 000.",
+    entries,
+  )
+  expect_sure(
+    "In Lismore, take it and <b>boil water</b>.",
+    "En Lismore tome el agua. <b>Hierva el agua</b>.",
+    entries,
+  )
 }

@@ -1,4 +1,4 @@
-// Splits text in any language into words, and notes where its clauses and sentences begin.
+// Splits text in any language into words, and notes where its clauses, sentences and lines begin.
 import unicode
 import ./ranges { Range }
 import ./signs { Side }
@@ -12,6 +12,7 @@ pub data Word {
   key: Text,     // the same for two spellings of one word or number
   clause: Size,  // counted from the start of the text, and not of the sentence
   sentence: Size,
+  line: Size,
   is_label: Bool,   // It's a lone capital that follows a word or a number, as in "Zone A".
   is_dotted: Bool,  // It's an "a.m." or a "p.m.", whose key has no dots.
 }
@@ -101,9 +102,10 @@ pub fn Passage.clause_count(self) -> Int {
 // between a letter and its accent.
 pub data Glyph { range: Range, base: Char }
 
-type Pause = no_pause | clause | sentence
+type Pause = no_pause | clause | sentence | line
 
-const sentence_ends: List<Char> = "!?。！？؟۔।॥።។။\n\r\u{2028}\u{2029}".char_list()
+const line_ends: List<Char> = "\n\r\u{2028}\u{2029}".char_list()
+const sentence_ends: List<Char> = "!?。！？؟۔।॥።។။".char_list()
 const clause_ends: List<Char> = ",;:()[]–—…•|、，；：（）،؛፣፤၊·".char_list()
 const address_symbols: List<Char> = ".-_/:@?=&#%+~".char_list()
 
@@ -276,6 +278,7 @@ fn address_key(address: Str) -> Text {
 // `between` is what parts a word from the one before it, and `next` is its first character.
 fn pause_for(between: Str, next: Char) -> Pause {
   chars = between.char_list()
+  if chars.any(char => line_ends.has(char)) { return :line }
   if chars.any(char => sentence_ends.has(char)) { return :sentence }
 
   // A dot before a small letter belongs to an abbreviation.
@@ -299,12 +302,13 @@ fn add_word(edit words: List<Word>, text: Str, glyphs: [Glyph], kind: Kind, take
   claim words[words.size - 1].kind == kind and words[words.size - 1].key == old key
 
   range = range_of(glyphs)
-  (clause, sentence) = match words.last() {
-    none => (0, 0)
+  (clause, sentence, line) = match words.last() {
+    none => (0, 0, 0)
     some(last) => match pause_for(text_after(last, text, range.start), glyphs[0].base) {
-      :no_pause => (last.clause, last.sentence)
-      :clause => (last.clause + 1, last.sentence)
-      :sentence => (last.clause + 1, last.sentence + 1)
+      :no_pause => (last.clause, last.sentence, last.line)
+      :clause => (last.clause + 1, last.sentence, last.line)
+      :sentence => (last.clause + 1, last.sentence + 1, last.line)
+      :line => (last.clause + 1, last.sentence + 1, last.line + 1)
     }
   }
 
@@ -314,7 +318,7 @@ fn add_word(edit words: List<Word>, text: Str, glyphs: [Glyph], kind: Kind, take
     and last.clause == clause
     and unicode.trim(text[last.range.end..range.start]) is "" | "-"
   is_dotted = dotted_size(glyphs) == glyphs.size
-  words.push(Word { range, kind, key, clause, sentence, is_label, is_dotted })
+  words.push(Word { range, kind, key, clause, sentence, line, is_label, is_dotted })
 }
 
 fn range_of(glyphs: [Glyph]) -> Range {
