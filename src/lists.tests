@@ -1,5 +1,8 @@
 // Checks that each copy of a repeated word goes with the words of its own phrase.
-import ./samples { expect_sure }
+import random
+import ./carry
+import ./marks
+import ./samples { expect_sure, glossary_of }
 
 const entries = "flood=inundación; storm=tormenta; fire=incendio; warning=alerta; road=carretera; "
   + "days=días; litres=litros; zone=区"
@@ -30,4 +33,92 @@ test "a phrase doesn't take its neighbor's word" {
     ("Zone 5 or <b>Zone 10</b>", "5区或<b>10区</b>"),
   )
   expect_sure(original, expected, "{entries}; {each("or=或", "")}")
+}
+
+// The ways to word one item of a list. # stands for the word that only it has.
+table English | text: Str {
+  before      | "# warning"
+  after       | "warning #"
+  linked      | "warning for #"
+  long_before | "# flood warning"
+  long_after  | "flood warning for #"
+  middle      | "flood # warning"
+}
+
+table Wording | short: Str    | long: Str {
+  after       | "alerta de #" | "alerta de inundación de #"
+  before      | "#警报"       | "#洪水警报"
+  middle      | "alerta #"    | "alerta de # de inundación"
+}
+
+// `last` is before the last item.
+table Joint | original: Str | translation: Str | last: Str {
+  both      | " and the "   | " y la "         | " y la "
+  either    | " or "        | " o "            | " o "
+  commas    | ", "          | ", "             | ", "
+  mixed     | ", "          | ", "             | " y "
+  merged    | ", "          | " y "            | " y "
+  slashes   | "/"           | "/"              | "/"
+}
+
+// `has_context` pairs the words before and after the list too, and `has_joint` its "and" or "or".
+data Listing {
+  english: English,
+  wording: Wording,
+  joint: Joint,
+  has_context: Bool,
+  has_joint: Bool,
+}
+
+// The translation has the items in this order. Each is a link, which has to be sure and right.
+fn Listing.check(self, order: [Int]) {
+  form = if @english.text.contains("flood") { @wording.long } else { @wording.short }
+  originals = order.sorted().map(item => "<a {item}>{@english.text.replace("#", "{item}")}</a>")
+  items = order.map(item => "<a {item}>{form.replace("#", "{item}")}</a>")
+  list = items[..items.size - 1].join(@joint.translation) + @joint.last + items[items.size - 1]
+  expect_sure(
+    "Read {originals.join(@joint.original)} today.",
+    "Lea {list} hoy.",
+    "{entries}; flood=洪水; warning=警报; {if @has_context { "read=lea; today=hoy" } else { "" }}; "
+      + if @has_joint { "and=y; or=o" } else { "" },
+  )
+}
+
+test "each item of a list keeps its own copies, in any wording and order" (
+  listing: Listing,
+  seed: u64,
+) {
+  var rng = random.new(seed)
+  var order = List.filled_by(2 + rng.below(5), item => Int(item))
+  listing.check(order)
+  rng.shuffle(edit order)
+  listing.check(order)
+}
+
+test "that holds for a long list too" {
+  listing = Listing {
+    english: each(English.before, English.long_after),
+    wording: each(Wording.all),
+    joint: each(Joint.both, Joint.commas),
+    has_context: true,
+    has_joint: false,
+  }
+
+  var order = List.filled_by(70, item => Int(item)), rng = random.new(1)
+  listing.check(order)
+  rng.shuffle(edit order)
+  listing.check(order)
+}
+
+test "a span goes to review if two ways fit equally well" {
+  (original, translation) = each(
+    ("<b>flood warning</b> and a warning", "alerta de inundación y alerta"),
+    (
+      "<b>flood warning</b> and storm warning and a warning",
+      "alerta de inundación y alerta de tormenta y alerta",
+    ),
+    ("<b>flood warning</b> and storm warning", "inundación y alerta de tormenta"),
+  )
+  expect carry.carry(marks.parse(original), translation, glossary_of(entries)).verdicts[0]
+    .needs_review()
 }
