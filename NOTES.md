@@ -3,8 +3,6 @@
 ## Open questions
 Should the spans of a notice that's set aside be in the review? The ticket for `--keep-going` doesn't say, and its cases set aside only notices with no spans. SPEC.md has every span placed or listed as unplaced, so they're listed, and the summary counts them as unplaced.
 
-One known bug is left for a later ticket. An ordinary repeated word doesn't follow its number, as a sign and a "pm" do. So with the row `zone,区`, `Zone 5 or <b>Zone 10</b>` is wrongly sure on `5<b>区或10</b>区`.
-
 ## Rules that must always hold
 1. Removing the added marks gives back the translation exactly.
 2. Every span of an original is either placed or listed as unplaced, even if its notice is set aside.
@@ -55,6 +53,8 @@ Rules 5, 7, 8, 9 and 15, and the rules below on pairs, stretches and weak matche
 - For that, a word that the glossary pairs is a name if the original gives it a capital, unless it starts its sentence and its clause goes on.
 - A pair is in an unrelated sentence if each of its two sentences, or lines, has a name or a number of its own that the other lacks, and one of those has changed sides.
 - Where only position tells two copies apart, as under headings, the span is weak if a name or a number that's between them in the original isn't between them in the translation. A number that was spelled out counts as missing, and any paired word outside the two copies' clauses counts as a name. If just one text has the second copy, those words have to stay on their side of the first.
+- Within a sentence, each copy of a repeated word or number goes where every phrase's paired words stay side by side, in any order. If two such ways overlap, or two phrases need the same copy, the match is weak.
+- A phrase ends with its clause, at a `/` or an `&`, and at and, or, nor, but, plus, then, before, after, until, unless, if, when and while. If the translation parts its words, smaller parts of it are tried: the part that's shaped like the next item of a list, then words with nothing between them, and then each word with either neighbor.
 - A longer glossary phrase beats a shorter one, unless a span covers only part of it. If the shorter is a synonym somewhere else, the match is weak unless the neighbors favor the longer.
 - A span is placed as one stretch of whole words. In scripts without spaces, a stretch can end at any character.
 - A span takes in punctuation only if the original's does, or to complete a pair of brackets or quotation marks. It takes in a symbol that isn't a sign if both texts have it on the same side, as in .5, ±5 or 5°.

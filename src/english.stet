@@ -17,6 +17,10 @@ const negations: Set<Text> = word_set(
     + "shant shouldnt mustnt mightnt neednt oughtnt darent aint"
 )
 
+// Words that stand between two phrases, and belong to neither.
+const joiners: Set<Text> =
+  word_set("and or nor but plus then before after until unless if when while")
+
 fn word_set(list: Str) -> Set<Text> { Set.of(list.words().map(word => "{word}")) }
 
 // The verb in "I am" is a filler, and the same letters in "6 am" or "a.m." aren't. Nor is the A of
@@ -24,6 +28,8 @@ fn word_set(list: Str) -> Set<Text> { Set.of(list.words().map(word => "{word}"))
 pub fn is_filler(word: Word) -> Bool {
   word.kind == :letters and not word.is_label and not word.is_dotted and fillers.has(word.key)
 }
+
+pub fn is_joiner(word: Word) -> Bool { joiners.has(word.key) }
 
 // Some apostrophes count as letters, so a contraction that's typed with one stays whole.
 pub fn is_negation(key: Str) -> Bool {

@@ -61,7 +61,8 @@ table Joint | original: Str | translation: Str | last: Str {
   slashes   | "/"           | "/"              | "/"
 }
 
-// `has_context` pairs the words before and after the list too, and `has_joint` its "and" or "or".
+// `has_context` puts paired words before and after the list, and `has_joint` pairs its "and" or
+// "or".
 data Listing {
   english: English,
   wording: Wording,
@@ -76,11 +77,12 @@ fn Listing.check(self, order: [Int]) {
   originals = order.sorted().map(item => "<a {item}>{@english.text.replace("#", "{item}")}</a>")
   items = order.map(item => "<a {item}>{form.replace("#", "{item}")}</a>")
   list = items[..items.size - 1].join(@joint.translation) + @joint.last + items[items.size - 1]
+  (original, translation) = if @has_context { ("Read # today.", "Lea # hoy.") } else { ("#", "#") }
+  joints = if @has_joint { "and=y; or=o" } else { "" }
   expect_sure(
-    "Read {originals.join(@joint.original)} today.",
-    "Lea {list} hoy.",
-    "{entries}; flood=洪水; warning=警报; {if @has_context { "read=lea; today=hoy" } else { "" }}; "
-      + if @has_joint { "and=y; or=o" } else { "" },
+    original.replace("#", originals.join(@joint.original)),
+    translation.replace("#", list),
+    "{entries}; flood=洪水; warning=警报; read=lea; today=hoy; {joints}",
   )
 }
 

@@ -1,4 +1,5 @@
 // Measures how alike the surroundings of two mentions are.
+import ./ranges { Range }
 import ./terms { Mention }
 import ./words { Word }
 
@@ -14,22 +15,29 @@ const sentence_weight = 2
 data Neighbor { terms: List<Size>, weight: Size }
 
 // Mentions that overlap, such as a phrase and a word in it, which together count as one neighbor.
-data Cluster { terms: List<Size>, clause: Size, sentence: Size }
+pub data Cluster { terms: List<Size>, words: Range, clause: Size, sentence: Size }
 
 pub type Surroundings { neighbors: List<Neighbor>, sentences_above: Size, sentences_below: Size }
 
 // Also returns the cluster that each mention is in.
-fn clusters_of(mentions: [Mention], text: [Word]) -> (List<Cluster>, List<Size>) {
+pub fn clusters_of(mentions: [Mention], text: [Word]) -> (List<Cluster>, List<Size>) {
   var clusters = List<Cluster>(), homes = List<Size>(), end = 0
   for mention in mentions {
     if mention.words.start >= end {
       word = text[mention.words.start]
-      clusters.push(Cluster { terms: [], clause: word.clause, sentence: word.sentence })
+      clusters.push(Cluster {
+        terms: [],
+        words: mention.words,
+        clause: word.clause,
+        sentence: word.sentence,
+      })
     }
 
-    clusters[clusters.size - 1].terms.push_unique(mention.term)
-    homes.push(clusters.size - 1)
     end = max(end, mention.words.end)
+    edit cluster = clusters[clusters.size - 1]
+    cluster.terms.push_unique(mention.term)
+    cluster.words.end = end
+    homes.push(clusters.size - 1)
   }
 
   (clusters, homes)

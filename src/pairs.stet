@@ -1,11 +1,13 @@
 // Pairs words of an original with words of its translation. Where a term occurs more than once, its
-// sentence and its neighbors decide which occurrence goes with which.
+// sentence, its phrase and its neighbors decide which occurrence goes with which.
 import ./companions
 import ./evidence
 import ./glossary { Glossary }
 import ./neighbors { Likeness }
+import ./phrases { Phrasing }
 import ./ranges { Range }
 import ./search
+import ./seating { Fit }
 import ./sentences { Kinship, Layout }
 import ./terms
 import ./words { Passage }
@@ -36,6 +38,7 @@ data Candidate {
   words: Match,
   likeness: Likeness,
   kinship: Kinship,
+  fit: Fit,
   sentences: (Size, Size),  // in the original and in the translation
   cuts_span: Bool,          // A span starts or ends inside its phrase.
   drift: Int,               // how far it is from where it would be if the word order were kept
@@ -48,9 +51,17 @@ fn Candidate.is_stray(self) -> Bool {
 }
 
 // The lowest is chosen first.
-fn Candidate.rank(self) -> (Bool, Bool, Int, (Int, Int), Int, Int) {
+fn Candidate.rank(self) -> (Bool, Bool, Int, (Int, Int), Bool, Int, Int) {
   (bond, sentence_bond) = @kinship.closeness()
-  (@is_stray(), @cuts_span, -@size(), (-bond, -sentence_bond), -@likeness.total, @drift)
+  (
+    @is_stray(),
+    @cuts_span,
+    -@size(),
+    (-bond, -sentence_bond),
+    @fit == :misfit,
+    -@likeness.total,
+    @drift,
+  )
 }
 
 fn reads_more_than(part: Range, other: Range) -> Bool {
@@ -73,6 +84,9 @@ fn Candidate.lead_over(self, other: Candidate) -> Lead {
   reads_more = reads_more_than(@words.original, other.words.original)
     or reads_more_than(@words.translation, other.words.translation)
   if reads_more and @size() > other.size() { return :by_words }
+
+  if other.fit == :misfit and @fit != :misfit { return :by_words }
+  if @sentences == other.sentences and (other.fit == :tied or @fit == :misfit) { return :no_lead }
 
   // A closer bond settles it, unless the other has one too. Only a name's overrules the neighbors.
   (own, others) = (@kinship.closeness(), other.kinship.closeness())
@@ -103,6 +117,7 @@ fn candidates_for(
   around_translation = neighbors.survey(shared.translation, translation.words)
   options = search.options_for(shared, original.words.size, translation.words.size)
   layout = Layout(shared, options, original, translation)
+  phrasing = Phrasing(shared, options, original, translation)
   var candidates = List<Candidate>()
   for index, mention in shared.original {
     invariant every each in candidates { each.words.is_genuine(original, translation, glossary) }
@@ -117,14 +132,14 @@ fn candidates_for(
       invariant every each in candidates { each.words.is_genuine(original, translation, glossary) }
 
       found = shared.translation[other].words
+      homes =
+        (original.words[mention.words.start].sentence, translation.words[found.start].sentence)
       candidates.push(Candidate {
         words: Match { original: mention.words, translation: found },
         likeness: around_original[index].likeness(around_translation[other]),
         kinship: layout.kinship(shared, index, other),
-        sentences: (
-          original.words[mention.words.start].sentence,
-          translation.words[found.start].sentence,
-        ),
+        fit: phrasing.fit(homes, index, other),
+        sentences: homes,
         cuts_span,
         drift: (found.start - expected).abs(),
       })

@@ -58,10 +58,8 @@ test "a time keeps its own number, when another time has the same one" {
   expect_sure("Open 6 am to <b>6 pm</b>.", "Abre hasta las <b>6 pm</b> desde las 6 am.")
 }
 
-test "a translated pm isn't sure with the number of another time" {
-  original = marks.parse("Open 6 am to <b>6 pm</b>.")
-  carried = carry.carry(original, "上午6点至下午6点开放", glossary_of("am=上午; pm=下午"))
-  expect carried.verdicts[0].doubts == [:ambiguous]
+test "a translated pm keeps its own number, when another time has the same one" {
+  expect_sure("Open 6 am to <b>6 pm</b>.", "上午6点至<b>下午6</b>点开放", "am=上午; pm=下午")
 }
 
 test "of two afternoons, each time keeps its own translated pm" {
@@ -78,14 +76,12 @@ test "a time isn't sure with the only translated pm, if that's nearer to another
   expect carried.verdicts[0].needs_review()
 }
 
-test "a dotted time, or one in words, isn't sure with the hour of another" {
-  glossary = glossary_of("am=上午; pm=下午; a.m.=上午; p.m.=下午; six=六")
-  (original, translation) = each(
-    ("Open 6 a.m. to <b>6 p.m.</b>", "上午6点至下午6点开放"),
-    ("Open six am to <b>six pm</b>", "上午六点至下午六点开放"),
+test "a dotted time, or one in words, keeps its own hour too" {
+  (original, expected) = each(
+    ("Open 6 a.m. to <b>6 p.m.</b>", "上午6点至<b>下午6</b>点开放"),
+    ("Open six am to <b>six pm</b>", "上午六点至<b>下午六</b>点开放"),
   )
-  expect carry.carry(marks.parse(original), translation, glossary).verdicts[0].doubts
-    == [:ambiguous]
+  expect_sure(original, expected, "am=上午; pm=下午; a.m.=上午; p.m.=下午; six=六")
 }
 
 test "an unpaired am or pm goes to review, even in a whole clause" {
