@@ -1,5 +1,7 @@
 // Checks that a sure span keeps its negation with the words that it negates.
-import ./samples { expect_sure, expect_weak }
+import ./carry
+import ./marks
+import ./samples { expect_sure, expect_weak, glossary_of }
 
 const entries = "do not=no; not=no; drink=beb*; water=agua; drive=condu*; safe=segur*; "
   + "do not=nicht; drink=trinken; water=Wasser; drive=fahren"
@@ -26,4 +28,34 @@ test "a negation may keep its side, stay next to its words, or move within a who
     ("<b>Do not drive</b>.", "<b>Fahren Sie nicht</b>."),
   )
   expect_sure(original, expected, entries)
+}
+
+// What the translation has between the negation and the other words.
+table Between | text: Str {
+  nothing     | " "
+  word        | " ya "
+  comma       | ", "
+  stop        | "! "
+}
+
+test "a span is sure just if its negation stays with its words, wherever it's put" {
+  negation = each("do not", "never", "don't", "without")
+  (span, was_first) = each(("{negation} drink water", true), ("drink water {negation}", false))
+  is_whole_clause = each(false, true)
+  between = each(Between.all)
+  is_first = each(true, false)
+  words = each("beba agua", "agua de beber")
+  original = if is_whole_clause { "<b>{span}</b>" } else { "Now <b>{span}</b> here" }
+  stretch = if is_first { "no{between.text}{words}" } else { "{words}{between.text}no" }
+  translation = if is_whole_clause { stretch } else { "Hoy {stretch} aquí" }
+
+  glossary = glossary_of("{negation}=no; drink=beb*; water=agua; now=hoy; here=aquí")
+  verdict = carry.carry(marks.parse(original), translation, glossary).verdicts[0]
+  is_together = match between {
+    :nothing => true
+    :word => is_first == was_first or is_whole_clause
+    :comma | :stop => false
+  }
+
+  expect verdict.needs_review() == not is_together
 }
