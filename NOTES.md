@@ -32,6 +32,7 @@ Rules 5, 7, 8, 9 and 15, and the rules below on pairs, stretches and weak matche
 - Case never matters in the glossary. Accents do, except in Greek, Arabic and Hebrew.
 - A `*` in the glossary never stands for part of a number, an address or a time's "am" or "pm", and never makes a negation of another word. So `flood*` doesn't match floodsafe.com.au, and `can*` doesn't match "cannot", but `no*` matches "not".
 - The negations are no, not, never, neither, nor, none, noone, nothing, nobody, nowhere, cannot, without and n't, with any apostrophe or with none, as in "dont".
+- A negation is in another clause if its translation's clause has none of the span's other paired words from its own. It's on their other side if it's before or after all of those that are there, and has changed sides with the nearest.
 - A soft hyphen, a joiner or a direction mark between two letters is ignored. A zero-width space ends a word.
 - A name is a word of two or more letters that starts with a capital in both texts, and isn't a common English word like "Do" or "No".
 - A lone capital that follows a word or a number in its clause is a word that counts, as in "Zone A" and also in "Make A Plan". It pairs only by the glossary.

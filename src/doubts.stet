@@ -9,13 +9,14 @@ import ./order
 import ./pairs { Match }
 import ./ranges { Range }
 import ./sureness
-import ./words { Word }
+import ./words { Passage, Word }
 
 pub table Doubt | message: Str {
   lost_negation | "a negation has no pair"
   lost_number   | "a number or an address has no pair"
   lost_sign     | "a number's sign has no pair"
   lost_meridiem | "a time's am or pm has no pair"
+  far_negation  | "a negation is parted from its words"
   few_pairs     | "fewer than half of its words have a pair"
   unsure_edges  | "words with no pair leave its edges unsure"
   ambiguous     | "a repeated word could be paired another way"
@@ -29,6 +30,46 @@ pub table Doubt | message: Str {
 fn has_unpaired(alignment: Alignment, span: Range, is_wanted: fn(Size) -> Bool) -> Bool {
   for at in span.start..span.end {
     if alignment.pairing.owners.original[at] is none and is_wanted(at) { return true }
+  }
+
+  false
+}
+
+// Returns true if the translation parts the word at `at` from the span's other paired words in its
+// clause. It's in another clause, or is on their other side with an unpaired word between.
+fn is_parted(alignment: Alignment, span: Range, at: Size) -> Bool {
+  Alignment { original, translation, pairing } = alignment
+  found = alignment.translation_of(at) else return false
+  clause = original.clause(original.words[at].clause)
+  others = alignment.pairs_in(Range {
+    start: max(span.start, clause.start),
+    end: min(span.end, clause.end),
+  })
+    .map(pair => pair.words)
+    .filter(words => words.translation != found)
+  if others.is_empty() { return false }
+
+  landing = translation.whole_clauses(found)
+  near = others.filter(words => landing.overlaps(words.translation))
+  nearest = near.min_by(words => found.gap_to(words.translation).size()) else return true
+  leads = found.start < nearest.translation.start
+  gap = found.gap_to(nearest.translation)
+  near.all(words => (found.start < words.translation.start) == leads)
+    and leads != (at < nearest.original.start)
+    and pairing.owners.translation[gap.start..gap.end].any(owner => owner is none)
+}
+
+fn is_one_clause(passage: Passage, part: Range) -> Bool {
+  passage.clause(passage.words[part.start].clause) == part
+}
+
+// The pair of such a negation may be another clause's, as in "Evite beberla mientras no hierva".
+fn has_far_negation(alignment: Alignment, span: Range, stretch: Range) -> Bool {
+  Alignment { original, translation, .. } = alignment
+  for at in span.start..span.end {
+    if english.is_negation(original.words[at].key) and is_parted(alignment, span, at) {
+      return not (is_one_clause(original, span) and is_one_clause(translation, stretch))
+    }
   }
 
   false
@@ -215,6 +256,7 @@ fn applies(doubt: Doubt, alignment: Alignment, anchored: Anchored, stretch: Rang
     :lost_number => has_unpaired(alignment, span, at => text[at].kind is :number | :address)
     :lost_sign => has_unpaired(alignment, span, at => text[at].is_sign())
     :lost_meridiem => has_unpaired(alignment, span, at => english.is_time_of_day(text, at))
+    :far_negation => has_far_negation(alignment, span, stretch)
     :few_pairs => has_few_pairs(alignment, span)
     :unsure_edges => has_unsure_edges(alignment, anchored, stretch)
     :ambiguous =>

@@ -59,3 +59,15 @@ test "a span is sure just if its negation stays with its words, wherever it's pu
 
   expect verdict.needs_review() == not is_together
 }
+
+test "the review says that a negation was parted, even from the middle of its span" {
+  original = marks.parse("Now <b>water is not safe</b> until boiled.")
+  carried = carry.carry(original, "Hoy el agua es segura si no hierve.", glossary_of(entries))
+  expect carried.verdicts[0].doubts.map(doubt => doubt.message)
+    == ["a negation is parted from its words"]
+}
+
+test "a negation isn't parted from the words of another clause, or from none" {
+  expect_sure("<b>Drink water, do not drive</b> now", "<b>No conduzca, beba agua</b> ya", entries)
+  expect_sure("<b>Do not</b> drink water", "Beber agua ya <b>no</b>", entries)
+}
