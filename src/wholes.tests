@@ -42,3 +42,56 @@ test "a code stays whole, unless the original's mark parts it" {
 test "a label and its colon are no part of an address" {
   expect_sure("See <a>ses.nsw.gov.au</a>", "Sitio:<a>ses.nsw.gov.au</a>")
 }
+
+// Something that's read as one, and its last digits, which are a number too.
+table Whole | original: Str | translation: Str | end: Str {
+  comma     | "10,000"      | "10，000"        | "000"
+  millions  | "2,500,750"   | "2，500，750"    | "750"
+  mixed     | "1,250.75"    | "1,250．75"      | "75"
+  swiss     | "40 900"      | "40'900"         | "900"
+  curly     | "30’600"      | "30.600"         | "600"
+  both      | "80'400"      | "80’400"         | "400"
+  dot       | "2.5"         | "２．５"         | "5"
+  time      | "6:30"        | "6：30"          | "30"
+  mask      | "P2"          | "P2"             | "2"
+  road      | "A32"         | "a32"            | "32"
+  smoke     | "PM2.8"       | "PM2,8"          | "8"
+  wide      | "N95"         | "Ｎ９５"         | "95"
+}
+
+test "a mark takes all of a number or a code, or none of it" {
+  whole = each(Whole.all)
+  (before, after) = each(("Vea ", " hoy."), ("请看", "。"), ("", ""), ("7，", "，4"), ("(", ")"))
+  translation = "{before}{whole.translation}{after}"
+  expect_sure("See <b>{whole.original}</b> now", "{before}<b>{whole.translation}</b>{after}")
+  expect is_unplaced("See <b>{whole.end}</b> or {whole.original} now", translation)
+  expect is_unplaced("See {whole.original} or <b>{whole.end}</b> now", translation)
+  expect_sure(
+    "See {whole.original} or <b>{whole.end}</b> now",
+    "{translation} o <b>{whole.end}</b>",
+  )
+}
+
+test "the glossary pairs all of a number or a code, or none of it" {
+  whole = each(Whole.all)
+  row = "{whole.original} kit=equipo {whole.translation}"
+  expect_sure("A <b>{whole.original} kit</b> now", "Un <b>equipo {whole.translation}</b> ya", row)
+  expect is_unplaced(
+    "<b>Some</b> {whole.original}",
+    whole.translation,
+    "some={whole.end}; some=p; some=a",
+  )
+}
+
+test "an address is found after any label, and keeps its own colons" {
+  label = each("Sitio", "Información", "Aquí", "E-mail", "Tel.", "24/7", "Sitio:web", "网站")
+  address = each(
+    "ses.gov.au",
+    "https://ses.gov.au/a:b",
+    "ses.gov.au:8080",
+    "help@ses.gov.au",
+    "mailto:help@ses.gov.au",
+  )
+  expect_sure("See <a>{address}</a>", "{label}:<a>{address}</a>")
+  expect_sure("{label}:<a>{address}</a>", "Vea <a>{address}</a>")
+}
