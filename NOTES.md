@@ -37,6 +37,8 @@ Rules 5, 7, 8, 9 and 15, and the rules below on pairs, stretches and weak matche
 - A name is a word of two or more letters that starts with a capital in both texts, and isn't a common English word like "Do" or "No".
 - A lone capital that follows a word or a number in its clause is a word that counts, as in "Zone A" and also in "Make A Plan". It pairs only by the glossary.
 - Numbers match in any script's digits and with any grouping: 132 500 equals ١٣٢٥٠٠, and 2.5 equals 2,5. A comma or a dot before exactly three digits is read as grouping. A phone number matches only as a whole. A character such as ½, ² or Ⅲ is a number of its own, and matches only itself.
+- Digits that are joined by `，`, `．` or `：`, or by a `'` or `’` before exactly three digits, are one number if the original has that number. The original's own are one if the translation has it, and no mark is inside it. The longest such reading wins.
+- Latin letters followed by a number, as in `P2` or `PM2.5`, are one word if both texts have it and no mark of the original is inside any copy of it. It ends at a space, case doesn't matter, and it counts as a number wherever these rules speak of one. It pairs only with itself, or by a glossary row that has all of it.
 - A sign is a minus or a plus that touches a number, or a percent or currency sign on either side of one, with at most one space between. A minus comes before its number, and never straight after a letter or a digit, so `COVID-19`, `100-200` and `6-am` have none. Nor has `6 a.m.-7 p.m.`, or `降至-5`, so a `<b>-5</b>` that's translated that way goes to review.
 - The minus of `-$5` or `-.5` is a sign, though it touches no digit. So are the `$` of `$-5` and `$.50`, and the plus of `50%+`.
 - A sign that touches one number belongs to no other. One that's equally near two, as in `5 $ 10`, may pair as either's.
@@ -49,7 +51,7 @@ Rules 5, 7, 8, 9 and 15, and the rules below on pairs, stretches and weak matche
 - The last dot of "p.m." is part of the word, so a stretch that ends with one takes it in. Where that dot ends a span and its sentence, it's also the span's punctuation: `<b>at 6 p.m.</b>` gives `<b>a las 6 pm.</b>`.
 - If a sign, an "am" or a "pm" could be paired in several places, it goes with its own number: in that number's clause, with no other number between, and in the same order as the other numbers' do. One that's next to its number beats one that isn't.
 - A time, however it's written, or a signed number is weak, as a repeated word that could be paired another way, if its translated "am", "pm" or sign is nearer to another number in its clause, outside the stretch, that could own it. That's an equal number, one whose same "am", "pm" or sign has no pair, or one that has no such sign in the original and is next to the sign's translation.
-- Addresses match with or without `https://` and `www.`.
+- Addresses match with or without `https://` and `www.`. Whatever is before a colon at the start of one is a label, and no part of it, unless it's `mailto` or the colon is followed by `//`.
 - A repeated word follows a name or a number that only its own sentence or line has in the original, whatever their order. Failing that, it follows any other paired word that only they have, or the sentence that shares the most words with its own. If another copy's sentence has such a tie too, and the neighbors don't settle it, the match is weak.
 - For that, a word that the glossary pairs is a name if the original gives it a capital, unless it starts its sentence and its clause goes on.
 - A pair is in an unrelated sentence if each of its two sentences, or lines, has a name or a number of its own that the other lacks, and one of those has changed sides.

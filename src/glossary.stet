@@ -49,11 +49,27 @@ spec fn stands_for(pattern: Pattern, word: Word) -> Bool {
     and (sureness.is_negation(pattern.key) or not sureness.is_negation(word.key))
 }
 
+// The list is read before any notice, so it has a code such as P2 in pieces.
+fn are_pieces_of(patterns: [Pattern], word: Word) -> Bool {
+  patterns.size == word.pieces.size and patterns.map(pattern => pattern.key) == word.pieces
+}
+
+// The first `count` patterns are the words from `start` to `end`, one for one or in their pieces.
+spec fn spells_up_to(phrase: [Pattern], count: Int, text: [Word], start: Int, end: Int) -> Bool {
+  if count <= 0 { return end == start }
+  if not (count <= phrase.size and 0 <= start < end <= text.size) { return false }
+  word = text[end - 1]
+  size = word.pieces.size
+  (stands_for(phrase[count - 1], word) and spells_up_to(phrase, count - 1, text, start, end - 1))
+    or (0 < size <= count
+      and are_pieces_of(phrase[count - size..count], word)
+      and spells_up_to(phrase, count - size, text, start, end - 1))
+}
+
 // This part of the text is the phrase, word for word.
 spec fn spells(phrase: [Pattern], text: [Word], part: Range) -> Bool {
   part.start < part.end <= text.size
-    and part.end - part.start == phrase.size
-    and every at, pattern in phrase { stands_for(pattern, text[part.start + at]) }
+    and spells_up_to(phrase, phrase.size, text, part.start, part.end)
 }
 
 pub spec fn Glossary.has_original(self, entry: Int, text: [Word], part: Range) -> Bool {
@@ -150,18 +166,29 @@ fn Pattern.matches(self, word: Word) -> Bool {
 fn match_at(phrase: Phrase, text: [Word], start: Size) -> Range? {
   claim if result is some(part) { spells(phrase, text, part) }
 
-  for index, pattern in phrase {
-    invariant index == 0 or start + index <= text.size
+  var count: Size = 0, end = start
+  while count < phrase.size {
+    invariant count <= phrase.size and (count == 0 or start < end <= text.size)
+    invariant spells_up_to(phrase, count, text, start, end)
 
-    word = try text.get(start + index)
-    if pattern.is_dotted and not english.is_time_of_day(text, start + index) { return none }
-    follows_pause = index > 0
-      and text[start + index - 1].clause != word.clause
-      and not text[start + index - 1].is_dotted
-    if not pattern.matches(word) or (follows_pause and not pattern.follows_pause) { return none }
+    (pattern, word) = (phrase[count], try text.get(end))
+    if pattern.is_dotted and not english.is_time_of_day(text, end) { return none }
+    follows_pause =
+      count > 0 and text[end - 1].clause != word.clause and not text[end - 1].is_dotted
+    if follows_pause and not pattern.follows_pause { return none }
+    size = word.pieces.size
+    if pattern.matches(word) {
+      count += 1
+    } else if 0 < size <= phrase.size - count and are_pieces_of(phrase[count..count + size], word) {
+      count += size
+    } else {
+      return none
+    }
+
+    end += 1
   }
 
-  Range { start, end: start + phrase.size }
+  Range { start, end }
 }
 
 pub fn Glossary.new() -> Glossary { Glossary {} }

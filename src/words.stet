@@ -3,7 +3,8 @@ import unicode
 import ./ranges { Range }
 import ./signs { Side }
 
-// A meridiem is the "am" or "pm" of a time, so the word before it is always a number.
+// A meridiem is the "am" or "pm" of a time, so the word before it is always a number. A code such
+// as P2 counts as a number, if it's read as one word.
 pub type Kind = letters | number | address | meridiem | sign(Side)
 
 pub data Word {
@@ -13,9 +14,14 @@ pub data Word {
   clause: Size,  // counted from the start of the text, and not of the sentence
   sentence: Size,
   line: Size,
-  is_label: Bool,   // It's a lone capital that follows a word or a number, as in "Zone A".
-  is_dotted: Bool,  // It's an "a.m." or a "p.m.", whose key has no dots.
+  is_label: Bool,           // It's a lone capital that follows a word or a number, as in "Zone A".
+  is_dotted: Bool,          // It's an "a.m." or a "p.m.", whose key has no dots.
+  pieces: List<Text> = [],  // for one of the `Wholes`, the keys that it has when it's read apart
 }
+
+// The keys of the words that are read as one only because the other text has them: a code such as
+// P2, or a number with a full-width separator or an apostrophe in it.
+pub type Wholes = all | only(Set<Text>)
 
 pub fn Word.is_sign(self) -> Bool { @kind is :sign(_) }
 
@@ -43,10 +49,14 @@ spec fn are_times_whole(words: [Word]) -> Bool {
   }
 }
 
-pub fn Passage.new(text: Str, partings: Set<Size> = Set()) -> Passage {
+pub fn Passage.new(
+  text: Str,
+  partings: Set<Size> = Set(),
+  wholes: Wholes = :only(Set()),
+) -> Passage {
   claim result.text == text
 
-  Passage { text, words: split(text, partings) }
+  Passage { text, words: split(text, partings, wholes) }
 }
 
 // Returns the bytes from the first of these words to the last. There has to be at least one.
@@ -244,9 +254,76 @@ fn read_number(glyphs: [Glyph], partings: Set<Size>) -> (Size, Text) {
   (size, key)
 }
 
+// These may be inside a number, but are as often between two.
+fn doubtful_joint(separator: Char, after: Str) -> Str? {
+  match separator {
+    '，' | '．' | '\'' | '’' if after.size == 3 => ""
+    '，' | '．' | '：' if after.size > 0 => "."
+    else => none
+  }
+}
+
+// Returns true if the second word may be the rest of the first, in one of the `Wholes`.
+pub fn may_join(text: Str, first: Word, second: Word) -> Bool {
+  second.kind == :number and match text[first.range.end..second.range.start].char_list() {
+    [] => unicode.script(first.range.of_text(text).char_list()[0]) == :latin
+    [separator] => first.kind == :number and doubtful_joint(separator, "000") is not none
+    else => false
+  }
+}
+
+// Returns the size and the key of the longest of the `wholes` that the glyphs start with. No key
+// is longer than `longest`.
+fn read_whole(
+  text: Str,
+  glyphs: [Glyph],
+  partings: Set<Size>,
+  wholes: Wholes,
+  longest: Size,
+) -> (Size, Text)? {
+  if longest == 0 { return none }
+  is_code = unicode.is_letter(glyphs[0].base) and unicode.script(glyphs[0].base) == :latin
+  var size: Size = if is_code { letters_size(glyphs) } else { 0 }
+  first_digits = leading_digits(glyphs[size..])
+  if first_digits.is_empty() { return none }
+  var key = if is_code { letters_key(range_of(glyphs[..size]).of_text(text)) } else { "" }
+  key += first_digits
+  size += first_digits.size
+
+  var found: (Size, Text)? = none, is_joined = is_code
+  while key.size <= longest {
+    // A code ends at a space, as in "M1 24 hours".
+    separator = match glyphs.get(size) {
+      some(glyph)
+        if not partings.has(glyph.range.start) and not (is_code and glyph.base.is_space()) =>
+          some(glyph.base)
+      else => none
+    }
+
+    digits = if separator is none { "" } else { leading_digits(glyphs[size + 1..]) }
+    if separator is some(char) and joint(key, char, digits) is some(plain) {
+      key += plain + digits
+    } else {
+      if is_joined and (wholes is not :only(keys) or keys.has(key)) { found = (size, key) }
+      key += (doubtful_joint(separator else break, digits) else break) + digits
+      is_joined = true
+    }
+
+    size += 1 + digits.size
+  }
+
+  found
+}
+
 fn Glyph.is_ascii_word(self) -> Bool { @base is 'a'..='z' | 'A'..='Z' | '0'..='9' }
 
 fn Glyph.fits_address(self) -> Bool { @is_ascii_word() or address_symbols.has(@base) }
+
+// Takes what's before a colon and what's after it.
+fn is_scheme(before: [Glyph], after: [Glyph]) -> Bool {
+  after.first_items(2).map(glyph => glyph.base) == ['/', '/']
+    or before.map(glyph => glyph.base.lower_ascii()) == "mailto".char_list()
+}
 
 // Returns the size of the web or mail address that starts at `at`. An address is known by a dot and
 // two small letters, as in .au, which "p.m." and "5.30pm" don't have.
@@ -254,11 +331,18 @@ fn address_size(glyphs: [Glyph], at: Size) -> Size? {
   // Only the first word of a run like a-b-c is tried as an address, so that it's scanned once.
   if not glyphs[at].is_ascii_word() or follows_address_part(glyphs[..at]) { return none }
   rest = glyphs[at..]
-  run = rest[..rest.find_where(glyph => not glyph.fits_address()) else rest.size]
-  for dot in 1..run.size - 2 {
-    if run[dot - 1].is_ascii_word()
-        and run[dot].base == '.'
-        and run[dot + 1..dot + 3].all(glyph => glyph.base is 'a'..='z') {
+  var has_scheme = false
+  for dot in 1..rest.size - 2 {
+    if not rest[dot].fits_address() { break }
+    if rest[dot].base == ':' and not has_scheme {
+      if not is_scheme(rest[..dot], rest[dot + 1..]) { break }  // It's a label, as in "Web:ses.au".
+      has_scheme = true
+    }
+
+    if rest[dot - 1].is_ascii_word()
+        and rest[dot].base == '.'
+        and rest[dot + 1..dot + 3].all(glyph => glyph.base is 'a'..='z') {
+      run = rest[..rest.find_where(glyph => not glyph.fits_address()) else rest.size]
       return 1 + (try run.find_last_where(glyph => glyph.is_ascii_word()))
     }
   }
@@ -326,10 +410,15 @@ fn range_of(glyphs: [Glyph]) -> Range {
 }
 
 // `partings` are the byte offsets of spaces that are known to part two numbers.
-pub fn split(text: Str, partings: Set<Size> = Set()) -> List<Word> {
+pub fn split(text: Str, partings: Set<Size> = Set(), wholes: Wholes = :only(Set())) -> List<Word> {
   claim are_in_order(result), are_times_whole(result)
 
   glyphs = glyphs_of(text)
+  longest: Size = match wholes {
+    :all => Size.largest()
+    :only(keys) => keys.map(key => key.size).max() else 0
+  }
+
   var words = List<Word>(), at = 0
   while at < glyphs.size {
     invariant every word in words { at > 0 and word.range.end <= glyphs[at - 1].range.end }
@@ -338,6 +427,11 @@ pub fn split(text: Str, partings: Set<Size> = Set()) -> List<Word> {
     if address_size(glyphs, at) is some(size) {
       key = address_key(range_of(rest[..size]).of_text(text))
       add_word(edit words, text, rest[..size], :address, key)
+      at += size
+    } else if read_whole(text, rest, partings, wholes, longest) is some((size, key)) {
+      add_word(edit words, text, rest[..size], :number, key)
+      words[words.size - 1].pieces =
+        split(range_of(rest[..size]).of_text(text)).map(word => word.key)
       at += size
     } else if unicode.is_digit(rest[0].base) {
       (size, key) = read_number(rest, partings)
@@ -363,6 +457,7 @@ pub fn split(text: Str, partings: Set<Size> = Set()) -> List<Word> {
 }
 
 fn follows_address_part(before: [Glyph]) -> Bool {
+  if before.last()?.base == ':' { return false }
   last = before.last_where(glyph => not address_symbols.has(glyph.base)) else return false
   last.is_ascii_word()
 }
