@@ -448,3 +448,45 @@ test "anything else still refuses a run that keeps going, and nothing is written
     expect read_file("review") is none and read_file("out") is none and read_file("in") == batch
   })
 }
+
+const unsure_notices = """
+  id,original,translation
+  n1,"For more, <a href=""x"">click here</a>.","Para más información, haga clic aquí."
+  n2,Do not call for <b>road updates</b>.,No llame por el estado de la carretera.
+  """
+
+const link_ok = `n1,1,"<a href=""x"">",unplaced,"For more, ⟦click here⟧.","Para más información, ⟦haga clic aquí⟧.",,ok`
+
+// `road` is the last word of the translation.
+fn road_row(road: Str, decision: Str) -> Text {
+  "n2,1,<b>,weak,Do not call for ⟦road updates⟧.,No llame por el estado de la {road}.,,{decision}"
+}
+
+fn review_of(rows: [Str]) -> Text { "{empty_review}{rows.join("\n")}\n" }
+
+fn loss(line: Int) -> CommandResult {
+  refusal("review: line {line}: a decision would be lost, since no --decisions file has it")
+}
+
+test "a rerun doesn't replace a review until it's given each decision in it" with scenarios {
+  with_tool(() => {
+    write_file("in", unsure_notices)
+    write_file("words", spanish)
+    filled = review_of([road_row("carretera", "drop"), link_ok])
+    write_file("review", filled)
+    write_file("half", review_of([road_row("⟦carretera⟧", "drop")]))
+    write_file("all", review_of([link_ok, road_row("⟦carretera⟧", "drop")]))
+    expect run_command("in -g words -r review -o out") == loss(line: 2)
+    expect run_command("in -g words -r review -d half") == loss(line: 3)
+    expect read_file("review") == filled and read_file("out") is none
+    expect run_command("in -g words -r review -d all") == CommandResult {
+      stdout: """
+        id,needs_review,translation
+        n1,no,"Para más información, <a href=""x"">haga clic aquí</a>."
+        n2,no,No llame por el estado de la carretera.
+
+        """,
+      stderr: "carry: 0 sure, 0 weak, 0 unplaced, 2 decided, 0 unused\n",
+    }
+  })
+}
