@@ -490,3 +490,47 @@ test "a rerun doesn't replace a review until it's given each decision in it" wit
     }
   })
 }
+
+// What a reviewer may leave in a row. Rows with the same `meaning` have the same decision.
+table Answer | road: Str     | decision: Str | meaning: Str? | is_valid: Bool {
+  blank      | "⟦carretera⟧" | ""            | none          | true
+  spaces     | "carretera"   | " "           | none          | true
+  ok         | "⟦carretera⟧" | "ok"          | "ok"          | true
+  loud_ok    | "⟦carretera⟧" | " OK"         | "ok"          | true
+  moved      | "⟦carre⟧tera" | "ok"          | "moved"       | true
+  reworded   | "⟦ruta⟧"      | "ok"          | "reworded"    | true
+  drop       | "⟦carretera⟧" | "drop"        | "drop"        | true
+  bare_drop  | "carretera"   | "Drop"        | "drop"        | true
+  unfinished | "carretera"   | "ok"          | "unfinished"  | false
+  remark     | "⟦carretera⟧" | "ask Ana"     | "remark"      | false
+}
+
+fn answered(answers: [Answer]) -> Text {
+  empty_review + answers.map(answer => road_row(answer.road, answer.decision) + "\n").join("")
+}
+
+test "a review is replaced just if every decision in it was given to the run" (
+  in_review: List<Answer>,
+  first: List<Answer>,
+  second: List<Answer>,
+  is_reissued: Bool,
+) with scenarios {
+  given = [first, second].map(answers => answers.filter(answer => answer.is_valid))
+  kept = given.join([]).map(answer => answer.meaning)
+  with_tool(() => {
+    write_file("in", if is_reissued { unsure_notices } else { notices })
+    write_file("review", answered(in_review))
+    for at, answers in given { write_file("given{at}", answered(answers)) }
+    command = "in -g words -r review -o out -d given0 -d given1"
+    result = run_command(command)
+    if in_review.find_where(answer => answer.meaning is not none and not kept.has(answer.meaning))
+        is some(at) {
+      expect result == loss(line: at + 2)
+      expect read_file("review") == answered(in_review) and read_file("out") is none
+    } else {
+      // The new review may have a drop of its own, which mustn't hold up the next run.
+      expect result.exit_code < 2 and read_file("out") is not none
+      expect run_command(command) == result
+    }
+  })
+}
