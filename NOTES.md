@@ -1,7 +1,7 @@
 # Notes
 
 ## Open questions
-Should the spans of a notice that's set aside be in the review? The ticket for `--keep-going` doesn't say, and its cases set aside only notices with no spans. SPEC.md has every span placed or listed as unplaced, so they're listed, and the summary counts them as unplaced.
+Does a review with a damaged row still "read as a review"? The ticket doesn't say. Losing a decision costs more than a refused run, so the rows that can be read still count, whatever their length, up to the first place where the file isn't CSV.
 
 ## Rules that must always hold
 1. Removing the added marks gives back the translation exactly.
@@ -19,6 +19,7 @@ Should the spans of a notice that's set aside be in the review? The ticket for `
 13. Every notice has its row, in order, and one that was set aside never says `no`.
 14. A notice that's set aside changes nothing for any other notice, in either output.
 15. A sure span never goes to another town's or another phrase's copy of its words, where paired words tell them apart.
+16. A run never loses a decision that's in the review it replaces.
 
 Rules 5, 7, 8, 9 and 15, and the rules below on pairs, stretches and weak matches, cover only undecided spans.
 
@@ -28,7 +29,7 @@ Rules 5, 7, 8, 9 and 15, and the rules below on pairs, stretches and weak matche
 - A tag is a `<` followed by an ASCII letter, `/`, `!` or `?`, as in a browser. An original with an unknown, unclosed or crossed tag, or a link in a link, is refused. So is a tag with a stray quotation mark, or with a `>` in a quoted value, which has to be written `&gt;`.
 - One bad row refuses the whole run, with its line number, unless `--keep-going` sets it aside. Extra columns are ignored, and ids needn't be unique.
 - An opening tag is copied as it was written, and a closing tag is written in small letters. Entities such as `&amp;` aren't decoded.
-- The review is always written, even if it's empty, and before the translations.
+- Unless the run is refused, the review is always written, even if it's empty, and before the translations.
 - Case never matters in the glossary. Accents do, except in Greek, Arabic and Hebrew.
 - A `*` in the glossary never stands for part of a number, an address or a time's "am" or "pm", and never makes a negation of another word. So `flood*` doesn't match floodsafe.com.au, and `can*` doesn't match "cannot", but `no*` matches "not".
 - The negations are no, not, never, neither, nor, none, noone, nothing, nobody, nowhere, cannot, without and n't, with any apostrophe or with none, as in "dont".
@@ -75,6 +76,7 @@ Rules 5, 7, 8, 9 and 15, and the rules below on pairs, stretches and weak matche
 - A run exits with 0 if no notice needs review. With `--decisions`, the summary counts the spans that were settled, which are counted nowhere else, and the rows that fit no span. A row that lost to a later one isn't unused, and one whose translation has changed is.
 - A run is refused for any other decision, for an original or an `ok` translation without exactly one ⟦ and one later ⟧, and for a `drop` translation that has brackets but not one such pair.
 - It's also refused if an `ok` translation's brackets hold nothing but white space, or part a letter from its accent. An accent is anything that's shown as one character with its letter, and not an unseen joiner.
+- A file reads as a review if it's UTF-8, and its first row, read as CSV, has the four columns that decisions need. Two decisions are the same if their opening tag, original, place, translation and choice are, with an `ok`'s brackets. One that's given counts even if it's unused or loses to a later one.
 
 ### Keeping going
 - With `--keep-going`, a notice that would be refused for the tags in its original or its translation is set aside. Its row says `yes`, and has the translation as it was given, with any tags of its own. The run exits with 1.

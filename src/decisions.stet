@@ -1,5 +1,5 @@
 // Keeps the reviewer's decisions, and finds the one for each span. All ranges count bytes.
-import ./inputs { NoticeRow }
+import ./inputs { Answer, NoticeRow }
 import ./marks { Marked, Span }
 import ./ranges { Range }
 
@@ -109,6 +109,19 @@ pub fn Decisions.rulings(self, original: Marked, translation: Str) -> List<Rulin
     translations = spots.get(spot_of(span)) else return Ruling.undecided
     if translations.get(translation) is some(at) { :decided(@rows[at].choice) } else { :outdated }
   })
+}
+
+// Each answer is a decision that's among these rows.
+pub spec fn Decisions.has_all(self, answers: [Answer]) -> Bool {
+  every answer in answers { answer.decision is some(row) and @rows.has(row) }
+}
+
+// Returns the line of the first answer that isn't among these decisions.
+pub fn Decisions.find_missing(self, answers: [Answer]) -> Size? {
+  claim (result is none) == @has_all(answers)
+
+  given = Set.of(@rows)
+  answers.first_where(answer => not (answer.decision is some(row) and given.has(row)))?.line
 }
 
 // Counts the rows that fit no span of a usable notice. One that lost to a later row does fit.

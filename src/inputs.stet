@@ -23,11 +23,13 @@ pub data SetAside {
 
 pub type NoticeRow = usable(Notice) | set_aside(SetAside)
 
+fn column_name(heading: Str) -> Text { heading.trim().lower_ascii() }
+
 // Passes `handle` the cells of the named columns in each row, and the line on which the row starts.
 fn each_row(text: Str, columns: [Str], handle: fn([Str], Size) fails InputError) {
   {
     var reader = csv.named_reader(text, ',')
-    reader.rename_columns(name => name.trim().lower_ascii())
+    reader.rename_columns(name => column_name(name))
     var positions = List<Size>()
     for column in columns {
       position = reader.names.find_where(name => name == column)
@@ -111,17 +113,47 @@ fn read_choice(word: Str, cell: Str, line: Size) -> (Text, Choice) {
   }
 }
 
+const decision_columns: List<Text> = ["mark", "original", "translation", "decision"]
+
+// Takes the cells of those columns. Returns none if the row has no decision.
+fn read_decision(cells: [Str], line: Size) -> Decision? {
+  word = unicode.trim(cells[3])
+  if word.is_empty() { return none }
+  (translation, choice) = read_choice(word, cells[2], line)
+  (original, place) = read_bracketed(cells[1], "original", line)
+  Decision { mark: review_cells.unguarded(cells[0]), original, place, translation, choice }
+}
+
 // Reads a review, and skips the rows that have no decision.
 pub fn read_decisions(text: Str) -> List<Decision> {
   var rows = List<Decision>()
-  each_row(text, ["mark", "original", "translation", "decision"], (cells, line) => {
-    word = unicode.trim(cells[3])
-    if word.is_empty() { return }
-    (translation, choice) = read_choice(word, cells[2], line)
-    (original, place) = read_bracketed(cells[1], "original", line)
-    mark = review_cells.unguarded(cells[0])
-    rows.push(Decision { mark, original, place, translation, choice })
+  each_row(text, decision_columns.map(name => name[..]), (cells, line) => {
+    if read_decision(cells, line) is some(row) { rows.push(row) }
   })
 
   rows
+}
+
+// A row with something in its `decision` column. `decision` is none if it can't be understood.
+pub data Answer { line: Size, decision: Decision? }
+
+// Finds the reviewer's work in a file, which has none if it lacks a review's columns. A mistake in
+// one row mustn't cost the others, so this reads rows of any length, as far as the text is CSV.
+pub fn read_answers(text: Str) -> List<Answer> {
+  var reader = csv.reader(text, ','), answers = List<Answer>()
+  if not (reader.next() catch _ { false }) { return [] }
+  names = reader.row.map(name => column_name(name))
+  positions = decision_columns.filter_map(column => names.find(column))
+  if positions.size < decision_columns.size { return [] }
+  while reader.next() catch _ { false } {
+    cells = positions.map(at => if at < reader.row.size { reader.row[at][..] } else { "" })
+    decision = (read_decision(cells, reader.line) else continue) catch _ {
+      answers.push(Answer { line: reader.line, decision: none })
+      continue
+    }
+
+    answers.push(Answer { line: reader.line, decision })
+  }
+
+  answers
 }

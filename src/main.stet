@@ -5,7 +5,7 @@ import cli
 import io
 import system
 import ./decisions { Decision, Decisions }
-import ./inputs { InputError }
+import ./inputs { Answer, InputError }
 import ./reports { Reports }
 
 // Carries the bold spans and links of each original notice onto its plain translation.
@@ -65,6 +65,29 @@ fn refuse_overwrite(output: cli.File, others: [cli.File]) {
   }
 }
 
+// Only an ordinary file is read, since a pipe or a terminal would wait for input.
+fn answers_in(review: cli.File) -> List<Answer> {
+  text = {
+    if io.stat(review.path())?.kind != :file { return [] }
+    io.read_text(review.path())
+  } catch e {
+    if e.reason is :not_utf8 | :denied { return [] }
+    fail Failure.bad_input(e.unquoted())
+  }
+
+  inputs.read_answers(text)
+}
+
+fn refuse_loss(review: cli.File, reviewed: Decisions) {
+  claim if succeeds {
+    any answers_in(file) returned answers { file == review and reviewed.has_all(answers) }
+  }
+
+  line = reviewed.find_missing(answers_in(review)) else return
+  message = "a decision would be lost, since no --decisions file has it"
+  fail Failure.bad_input(describe(review, InputError { line, message }))
+}
+
 fn write(file: cli.File?, text: Str) {
   claim never uses files except [io.save_or_print]
   claim before io.save_or_print(path, _) { path == file?.path() }
@@ -90,6 +113,15 @@ fn run(options: Options) -> Summary {
       is_known_apart(output, options.notices)
         and is_known_apart(output, options.glossary)
         and every input in options.decisions { is_known_apart(output, input) }
+    }
+  }
+
+  // Nothing is written unless the run was given every decision that's in the old review.
+  claim before write(_, _) {
+    any read_decisions(files) returned given {
+      files == options.decisions and any answers_in(file) returned answers {
+        file == options.review and given.has_all(answers)
+      }
     }
   }
 
@@ -121,8 +153,10 @@ fn run(options: Options) -> Summary {
   refuse_overwrite(options.review, input_files)
   if options.out is some(out) { refuse_overwrite(out, input_files + [options.review]) }
 
-  // The review goes first, so that no weak match is written without its warning.
   Reports { marked, review, tally } = reports.build(notices, glossary, reviewed)
+  refuse_loss(options.review, reviewed)
+
+  // The review goes first, so that no weak match is written without its warning.
   write(options.review, review)
 
   // If one output is a link to the other, that may only show once the review exists.

@@ -119,7 +119,7 @@ test "a review that's filled in settles its spans, and a drop is kept in the nex
 
     expect run_command("in -g words -r third -d second").stderr
       == "carry: 0 sure, 0 weak, 1 unplaced, 1 decided, 0 unused\n"
-    expect run_command("in -g words -r third -d first").stderr
+    expect run_command("in -g words -r fourth -d first").stderr
       == "carry: 0 sure, 0 weak, 2 unplaced, 0 decided, 0 unused\n"
   })
 }
@@ -492,7 +492,7 @@ test "a rerun doesn't replace a review until it's given each decision in it" wit
 }
 
 // What a reviewer may leave in a row. Rows with the same `meaning` have the same decision.
-table Answer | road: Str     | decision: Str | meaning: Str? | is_valid: Bool {
+table Reply  | road: Str     | decision: Str | meaning: Str? | is_valid: Bool {
   blank      | "⟦carretera⟧" | ""            | none          | true
   spaces     | "carretera"   | " "           | none          | true
   ok         | "⟦carretera⟧" | "ok"          | "ok"          | true
@@ -505,14 +505,14 @@ table Answer | road: Str     | decision: Str | meaning: Str? | is_valid: Bool {
   remark     | "⟦carretera⟧" | "ask Ana"     | "remark"      | false
 }
 
-fn answered(answers: [Answer]) -> Text {
+fn answered(answers: [Reply]) -> Text {
   empty_review + answers.map(answer => road_row(answer.road, answer.decision) + "\n").join("")
 }
 
 test "a review is replaced just if every decision in it was given to the run" (
-  in_review: List<Answer>,
-  first: List<Answer>,
-  second: List<Answer>,
+  in_review: List<Reply>,
+  first: List<Reply>,
+  second: List<Reply>,
   is_reissued: Bool,
 ) with scenarios {
   given = [first, second].map(answers => answers.filter(answer => answer.is_valid))
@@ -532,5 +532,28 @@ test "a review is replaced just if every decision in it was given to the run" (
       expect result.exit_code < 2 and read_file("out") is not none
       expect run_command(command) == result
     }
+  })
+}
+
+test "a damaged row doesn't cost the decisions that can still be read" with scenarios {
+  with_tool(() => {
+    (rows, line) = each(("n0,1\n{link_ok}", 3), ("{link_ok},extra", 2), ("{link_ok}\nn2,\"Go", 2))
+    write_file("review", review_of([rows]))
+    expect run_command("in -g words -r review") == loss(line)
+  })
+}
+
+test "a file that doesn't read as a review is replaced" with scenarios {
+  with_tool(() => {
+    contents: List<u8> = each(
+      [],
+      concat(["id,decision\nn1,ok\n"]),
+      concat([review_of([link_ok]).replace(",", ";")]),
+      concat([review_of(["n1,\"Go,ok"])]),
+      concat([review_of([link_ok]), [0xff]]),
+    )
+    write_file("review", contents)
+    expect run_command("in -g words -r review").exit_code == 0
+    expect read_file("review") == empty_review
   })
 }

@@ -69,6 +69,14 @@ awk -F '","' -v OFS='","' 'NR > 1 {
   $6 = substr($6, 1, at - 1) "⟦Siga⟧" substr($6, at + 4)
   $8 = "ok\""
 } { print }' review.csv > decisions.csv
+
+# The review was filled in where it lay, and is replaced only once the run has its decisions.
+cp decisions.csv review.csv
+sed '$d' decisions.csv > all_but_one.csv
+code=0
+"$PROGRAM" notices.csv -g glossary.csv -d all_but_one.csv -r review.csv 2> summary || code=$?
+[ "$code" = 2 ]
+grep -qF 'review.csv: line 20201: a decision would be lost' summary
 "$PROGRAM" notices.csv -g glossary.csv -d decisions.csv -r review.csv -o marked.csv 2> summary
 cmp expected.csv marked.csv
 grep -qF '20200 decided, 0 unused' summary

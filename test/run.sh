@@ -48,5 +48,19 @@ ln -s new.csv dangling.csv
 expect_exit 2 "$PROGRAM" notices.csv -g glossary.csv -r dangling.csv -o new.csv
 expect_text new.csv 'id,span,mark'
 
+# A review that's filled in is kept, even behind a link, and one that's a pipe isn't read.
+cp first.csv filled.csv
+ln -s filled.csv latest.csv
+expect_exit 2 "$PROGRAM" notices.csv -g glossary.csv -r latest.csv
+expect_text err 'latest.csv: line 2: a decision would be lost'
+cmp first.csv filled.csv
+mkfifo pipe
+timeout 20 cat pipe > piped.csv &
+expect_exit 0 timeout 20 "$PROGRAM" notices.csv -g glossary.csv -r pipe
+wait
+expect_text piped.csv 'id,span,mark'
+expect_exit 0 "$PROGRAM" notices.csv -g glossary.csv -r /dev/stdout -o marked.csv
+expect_text out 'id,span,mark'
+
 expect_exit 0 "$PROGRAM" --help
 expect_text out usage
