@@ -124,3 +124,9 @@ test "a span goes to review if two ways fit equally well" {
   expect carry.carry(marks.parse(original), translation, glossary_of(entries)).verdicts[0]
     .needs_review()
 }
+
+test "a list that's repeated under many headings stays sure under each" {
+  original = "Stop\n<b>flood warning</b> and <a>storm warning</a>\n"
+  expected = "Alto\n<b>alerta de inundación</b> y <a>alerta de tormenta</a>\n"
+  expect_sure(original.repeat(40), expected.repeat(40), entries)
+}

@@ -104,6 +104,26 @@ fn Candidate.lead_over(self, other: Candidate) -> Lead {
   if has_more_words { :by_words } else { :by_position }
 }
 
+// The neighbors of a misfit still speak for its sentence, so the copy that fits there gets as much
+// credit. Otherwise it could lose to a copy in a sentence just like it.
+fn credit_fitting_copies(edit candidates: [Candidate]) {
+  claim every at, candidate in candidates { candidate.words == (old candidates)[at].words }
+
+  var best = Map<(Range, Size), Likeness>()
+  for candidate in candidates {
+    if candidate.fit != :misfit { continue }
+    edit known = best.get_or_insert((candidate.words.original, candidate.sentences.1), Likeness {})
+    if known.total < candidate.likeness.total { known = candidate.likeness }
+  }
+
+  for edit candidate in candidates {
+    credit = best.get((candidate.words.original, candidate.sentences.1)) else continue
+    if candidate.fit == :seated and candidate.likeness.total < credit.total {
+      candidate.likeness = credit
+    }
+  }
+}
+
 fn candidates_for(
   original: Passage,
   translation: Passage,
@@ -146,6 +166,7 @@ fn candidates_for(
     }
   }
 
+  credit_fitting_copies(edit candidates)
   candidates
 }
 

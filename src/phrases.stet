@@ -189,6 +189,6 @@ pub fn Phrasing.new(
 
 // Judges pairing the original's mention at `index` with the translation's at `other`.
 pub fn Phrasing.fit(self, sentences: (Size, Size), index: Size, other: Size) -> Fit {
-  seating = @seatings.get(sentences) else return :fits
+  seating = @seatings.get(sentences) else return :open
   seating.fit(Seat { original: @original[index], translation: @translation[other] })
 }

@@ -8,7 +8,8 @@ pub data Seat { original: Size, translation: Size }
 pub type Way = List<Seat>
 
 pub type Fit =
-  | fits
+  | seated  // It's the only way that fits.
+  | open    // The phrases don't say.
   | tied    // It's one of two ways that fit equally well.
   | misfit  // One of its two clusters has to go with another.
 
@@ -77,5 +78,7 @@ pub fn Seating.note_ties(edit self) {
 }
 
 pub fn Seating.fit(self, seat: Seat) -> Fit {
-  if not @allows(seat) { :misfit } else if @ties.has(seat) { :tied } else { :fits }
+  if not @allows(seat) { return :misfit }
+  if @taken.has(seat.original) { return :seated }
+  if @ties.has(seat) { :tied } else { :open }
 }
