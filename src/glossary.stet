@@ -152,13 +152,16 @@ fn Pattern.matches(self, word: Word) -> Bool {
 
   key = word.key
   prove if key.ends_with(@key) { appears_at(key, @key, key.size - @key.size) }
-  takes_star = word.kind == :letters and (english.is_negation(@key) or not english.is_negation(key))
-  match (@allows_prefix and takes_star, @allows_ending and takes_star) {
+  has_letters = match (@allows_prefix, @allows_ending) {
     (false, false) => key == @key
     (false, true) => key.starts_with(@key)
     (true, false) => key.ends_with(@key)
     (true, true) => key.contains(@key)
   }
+
+  if not has_letters { return false }
+  key == @key
+    or (word.kind == :letters and (english.is_negation(@key) or not english.is_negation(key)))
 }
 
 // A phrase runs across punctuation only where the list has some too, or where that may be just the
