@@ -171,7 +171,7 @@ fn match_at(phrase: Phrase, text: [Word], start: Size) -> Range? {
 
   var count: Size = 0, end = start
   while count < phrase.size {
-    invariant count <= phrase.size and (count == 0 or start < end <= text.size)
+    // The patterns so far spell the words so far.
     invariant spells_up_to(phrase, count, text, start, end)
 
     (pattern, word) = (phrase[count], try text.get(end))

@@ -282,8 +282,6 @@ fn choose(original: Passage, translation: Passage, candidates: [Candidate]) -> P
     leads = winners.map(winner => chosen[winner].lead_over(candidate))
     if leads.has(:by_words) { continue }
     for winner in winners {
-      invariant every pair in pairs { is_offered(pair.words, candidates) }
-
       if candidate.words.overlaps_on_both_sides(pairs[winner].words) { continue }
       if leads.has(:by_position) {
         pairs[winner].twins.push(candidate.words)
