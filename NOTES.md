@@ -56,7 +56,7 @@ Rules 5, 7, 8, 9 and 15, and the rules below on pairs, stretches and weak matche
 - A repeated word follows a name or a number that only its own sentence or line has in the original, whatever their order. Failing that, it follows any other paired word that only they have, or the sentence that shares the most words with its own. If another copy's sentence has such a tie too, and the neighbors don't settle it, the match is weak.
 - For that, a word that the glossary pairs is a name if the original gives it a capital, unless it starts its sentence and its clause goes on.
 - A pair is in an unrelated sentence if each of its two sentences, or lines, has a name or a number of its own that the other lacks, and one of those has changed sides.
-- Where only position tells two copies apart, as under headings, the span is weak if a name or a number that's between them in the original isn't between them in the translation. A number that was spelled out counts as missing, and any paired word outside the two copies' clauses counts as a name. If just one text has the second copy, those words have to stay on their side of the first.
+- Where only position tells two copies apart, as under headings, the span is weak if a name or a number that's between them in the original isn't between them in the translation. A number that was spelled out counts as missing, and any paired word outside the two copies' clauses counts as a name. If just one text has the second copy, those words have to stay on their side of the first. Position settles nothing between two sentences if one has a name or a number of its own, and they share none.
 - Within a sentence, each copy of a repeated word or number goes where every phrase's paired words stay side by side, in any order. If two such ways overlap, or two phrases need the same copy, the match is weak.
 - A phrase ends with its clause, at a `/` or an `&`, and at and, or, nor, but, plus, then, before, after, until, unless, if, when and while. If the translation parts its words, smaller parts of it are tried: the part that's shaped like the next item of a list, then words with nothing between them, and then each word with either neighbor.
 - A longer glossary phrase beats a shorter one, unless a span covers only part of it. If the shorter is a synonym somewhere else, the match is weak unless the neighbors favor the longer.

@@ -101,7 +101,8 @@ fn Candidate.lead_over(self, other: Candidate) -> Lead {
   has_more_words = own > others
     or @kinship.shared_count > other.kinship.shared_count
     or @has_better_neighbors(other)
-  if has_more_words { :by_words } else { :by_position }
+  if has_more_words { return :by_words }
+  if @kinship.lacks_name and @sentences != other.sentences { :no_lead } else { :by_position }
 }
 
 // The neighbors of a misfit still speak for its sentence, so the copy that fits there gets as much

@@ -15,6 +15,7 @@ pub type Kinship {
   by_sentence: Bond = :loose,
   by_line: Bond = :loose,
   pub readonly is_foreign: Bool = false,  // Each is beside a name that the other isn't.
+  pub readonly lacks_name: Bool = false,  // At least one is.
   pub readonly shared_count: Size = 0,    // how many terms their sentences share
 }
 
@@ -162,25 +163,32 @@ fn divide(
 }
 
 // What one division says about two mentions.
-data Reading { bond: Bond = :loose, is_foreign: Bool = false, overlap: Overlap? = none }
+data Reading {
+  bond: Bond = :loose,
+  is_foreign: Bool = false,
+  lacks_name: Bool = false,
+  overlap: Overlap? = none,
+}
 
 fn Division.read(self, shared: Shared, index: Size, other: Size) -> Reading {
   (mention, found) = (shared.original[index], shared.translation[other])
   (from, to) = (@original.homes[index], @translation.homes[other])
   overlap = @overlaps[(from, to)]
 
+  var unshared =
+    [@original.parts[from].landmark, @translation.parts[to].landmark].filter_map(term => term)
+  if overlap.bond == :named { unshared.clear() }
+
   // If no name has changed sides, the translator may only have moved a full stop.
-  is_foreign = overlap.bond != :named
-    and @original.parts[from].landmark is some(own)
-    and @translation.parts[to].landmark is some(stranger)
-    and [own, stranger].any(term => {
-      (@original.starts[term] < mention.words.start)
-        != (@translation.starts[term] < found.words.start)
-    })
+  is_foreign = unshared.size == 2 and unshared.any(term => {
+    (@original.starts[term] < mention.words.start)
+      != (@translation.starts[term] < found.words.start)
+  })
 
   Reading {
     bond: if @spread[mention.term] > 1 { overlap.bond } else { :loose },
     is_foreign,
+    lacks_name: not unshared.is_empty(),
     overlap,
   }
 }
@@ -210,6 +218,7 @@ pub fn Layout.kinship(self, shared: Shared, index: Size, other: Size) -> Kinship
     by_line: by_line.bond,
     is_foreign: by_sentence.is_foreign
       or (by_line.is_foreign and by_sentence.overlap?.bond != :named),
+    lacks_name: by_sentence.lacks_name or by_line.lacks_name,
     shared_count: by_sentence.overlap?.size else 0,
   }
 }

@@ -152,6 +152,11 @@ test "a link isn't sure on another town's words when its own were reworded" {
   (original, translation) = each(
     (warnings("Lismore: #. Ballina: #."), "Ballina: alerta de inundación. Lismore: aviso."),
     (warnings("Lismore: #. Ballina: alert."), "Ballina: alerta de inundación. Lismore: aviso."),
+    (warnings("Lismore: #. Elsewhere: #."), "Otros: alerta de inundación. Lismore: aviso."),
+    (
+      warnings("Ballina: alert. Elsewhere: #."),
+      "Otros: alerta de inundación. Ballina: alerta de inundación.",
+    ),
     (warnings("Lismore\n#\nBallina\n#"), "Ballina\nalerta de inundación\nLismore\naviso"),
     (
       warnings("Lismore\n#\nBallina\nalert"),
