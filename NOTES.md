@@ -1,27 +1,19 @@
 # Notes
 
-## Open questions
-Does a review with a damaged row still "read as a review"? The ticket doesn't say. Losing a decision costs more than a refused run, so the rows that can be read still count, whatever their length, up to the first place where the file isn't CSV.
-
 ## Rules that must always hold
-1. Removing the added marks gives back the translation exactly.
+1. Removing the added marks gives back the translation exactly, whatever the reviewer decided.
 2. Every span of an original is either placed or listed as unplaced, even if its notice is set aside.
-3. Placed spans nest properly: none cross, no link is inside a link, and a span that was inside another stays inside it.
+3. Placed spans nest properly, whatever the reviewer decided: none cross, no link is inside a link, and a span that was inside another stays inside it.
 4. A span with no supporting word pair is never placed, unless the reviewer placed it.
-5. A weak match always reaches the reviewer. In particular, a "not" or a number never drops out of a span unnoticed.
-6. A run never overwrites the files that it was given to read.
-7. A time's "am" or "pm", however it's spelled, never drops out of a span unnoticed. One with no pair always goes to review, as a "not" does.
-8. A sure span never takes in a number that the original has outside that span, beyond a space, if it's in digits or the glossary pairs it.
-9. A number's sign never drops out of a span unnoticed. One with no pair always goes to review, even in a whole clause.
-10. A decision is used only on the very texts that the reviewer saw.
-11. The decision that wins is followed exactly, or the review says why not.
-12. No decision changes a translation's text or breaks the nesting.
-13. Every notice has its row, in order, and one that was set aside never says `no`.
-14. A notice that's set aside changes nothing for any other notice, in either output.
-15. A sure span never goes to another town's or another phrase's copy of its words, where paired words tell them apart.
-16. A run never loses a decision that's in the review it replaces.
+5. A weak match always reaches the reviewer. In particular, a "not", a number, a number's sign, or a time's "am" or "pm" in any spelling never drops out of a span unnoticed. One with no pair always goes to review, even in a whole clause.
+6. A sure span never takes in a number that the original has outside that span, beyond a space, if it's in digits or the glossary pairs it.
+7. A sure span never goes to another town's or another phrase's copy of its words, where paired words tell them apart.
+8. A decision is used only on the very texts that the reviewer saw. The one that wins is followed exactly, or the review says why not.
+9. Every notice has its row, in order. One that's set aside never says `no`, and changes nothing for any other notice, in either output.
+10. A run never overwrites the files that it was given to read.
+11. A run never loses a decision that's in the review it replaces. A damaged review still protects the decisions that can be read: rows of any length count, up to the first place where the file isn't CSV.
 
-Rules 5, 7, 8, 9 and 15, and the rules below on pairs, stretches and weak matches, cover only undecided spans.
+Rules 5 to 7, and the rules below on pairs, stretches and weak matches, cover only undecided spans.
 
 ## Other rules
 - Marks are the HTML tags `<b>`, `<strong>` and `<a …>`. A translation with something like a tag in it, such as `<b>` or `<SUBURB>`, is refused.
