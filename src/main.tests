@@ -158,33 +158,41 @@ const spanish = """
   do not,no
   """
 
-// Runs the notices with a file for each of `decided`. The rows in and out have no header.
-fn expect_run(rows: Str, decided: [Str], exit_code: u8, output: Str, summary: Str) {
+// Runs the notices with these options, and with a file for each of `decided`. No rows, in or out,
+// have a header.
+fn expect_batch(
+  rows: Str,
+  options: Str = "",
+  decided: [Str] = [],
+  exit_code: u8,
+  output: Str,
+  messages: [Str],
+) {
   with_tool(() => {
     write_file("in", "id,original,translation\n{rows}")
     write_file("words", spanish)
-    var command = "in -g words -r review"
-    for at, each in decided {
-      write_file("decided{at}", "{columns}{each}")
-      command.add(" -d decided{at}")
+    var command = "in -g words -r review {options}"
+    for at, filled in decided {
+      write_file("decided{at}", "{columns}{filled}")
+      command.add(" {each("-d", "--decisions")} decided{at}")
     }
 
     expect run_command(command) == CommandResult {
       exit_code,
-      stdout: "id,needs_review,translation\n{output}\n",
-      stderr: "carry: {summary}\n",
+      stdout: if exit_code == 2 { "" } else { "id,needs_review,translation\n{output}\n" },
+      stderr: messages.map(message => "carry: {message}\n").join(""),
     }
   })
 }
 
 test "a reissued notice needs no second review" with scenarios {
-  expect_run(
+  expect_batch(
     """
       n1,"For more, <a href=""x"">click here</a>.","Para más información, haga clic aquí."
       n2,Do not call for <b>road updates</b>.,No llame para conocer el estado de las carreteras.
       n3,"For more, <a href=""x"">click here</a>.","Para más información, haga clic aquí."
       """,
-    [
+    decided: [
       """
         "<a href=""x"">","For more, ⟦click here⟧.","Para más información, ⟦haga clic aquí⟧.",ok
         <b>,Do not call for ⟦road updates⟧.,No llame para conocer ⟦el estado de las carreteras⟧., OK
@@ -196,17 +204,17 @@ test "a reissued notice needs no second review" with scenarios {
       n2,no,No llame para conocer <b>el estado de las carreteras</b>.
       n3,no,"Para más información, <a href=""x"">haga clic aquí</a>."
       """,
-    summary: "0 sure, 0 weak, 0 unplaced, 3 decided, 0 unused",
+    messages: ["0 sure, 0 weak, 0 unplaced, 3 decided, 0 unused"],
   )
 }
 
 test "a drop settles its span, and moving the brackets alone doesn't" with scenarios {
-  expect_run(
+  expect_batch(
     """
       n1,"<b>Leave now</b>, <b>please</b>.",Salga ahora.
       n2,Do not call for <b>road updates</b>.,No llame para conocer el estado de las carreteras.
       """,
-    [
+    decided: [
       """
         <b>,"Leave now, ⟦please⟧.",Salga ahora.,drop
         <b>,Do not call for ⟦road updates⟧.,No llame para conocer ⟦el estado de las carreteras⟧.,
@@ -217,18 +225,18 @@ test "a drop settles its span, and moving the brackets alone doesn't" with scena
       n1,no,<b>Salga ahora</b>.
       n2,yes,No llame para conocer el estado de las <b>carreteras</b>.
       """,
-    summary: "1 sure, 1 weak, 0 unplaced, 1 decided, 0 unused",
+    messages: ["1 sure, 1 weak, 0 unplaced, 1 decided, 0 unused"],
   )
 }
 
 test "a decision isn't used once the translation, the tag or the original changes" with scenarios {
-  expect_run(
+  expect_batch(
     """
       n1,<b>Leave now</b>.,"Salga ahora, por favor."
       n2,"For more, <a href=""y"">click here</a>.","Para más información, haga clic aquí."
       n3,<b>Call now</b>!,Llame ahora.
       """,
-    [
+    decided: [
       """
         <b>,⟦Leave now⟧.,⟦Salga⟧ ahora.,ok
         "<a href=""x"">","For more, ⟦click here⟧.","Para más información, ⟦haga clic aquí⟧.",ok
@@ -241,7 +249,7 @@ test "a decision isn't used once the translation, the tag or the original change
       n2,yes,"Para más información, haga clic aquí."
       n3,no,<b>Llame ahora</b>.
       """,
-    summary: "1 sure, 1 weak, 1 unplaced, 0 decided, 3 unused",
+    messages: ["1 sure, 1 weak, 1 unplaced, 0 decided, 3 unused"],
   )
 }
 
@@ -256,14 +264,14 @@ test "a later file's decision wins" with scenarios {
     <b>,⟦Take⟧ it.,⟦Lléve⟧lo.,ok
     <b>,Do not call for ⟦road updates⟧.,No llame para conocer ⟦el estado de las carreteras⟧.,Drop
     """
-  expect_run(
+  expect_batch(
     """
       n1,You must <b>never drive</b> in a storm.,Usted no debe conducir nunca en una tormenta.
       n2,- <b>Stay put</b> today,- Quédese aquí hoy
       n3,<b>Take</b> it.,Llévelo.
       n4,Do not call for <b>road updates</b>.,No llame para conocer el estado de las carreteras.
       """,
-    [first, second],
+    decided: [first, second],
     exit_code: 0,
     output: """
       n1,no,Usted <b>no debe conducir nunca</b> en una tormenta.
@@ -271,18 +279,18 @@ test "a later file's decision wins" with scenarios {
       n3,no,<b>Lléve</b>lo.
       n4,no,No llame para conocer el estado de las carreteras.
       """,
-    summary: "0 sure, 0 weak, 0 unplaced, 4 decided, 0 unused",
+    messages: ["0 sure, 0 weak, 0 unplaced, 4 decided, 0 unused"],
   )
 }
 
 test "decided spans still nest" with scenarios {
-  expect_run(
+  expect_batch(
     """
       n1,"<b>Stay put</b> and <a href=""x"">read this</a>.",Quédese aquí y lea esto.
       n2,"<a href=""t"">Call</a> or <a href=""x"">click here</a>.",Llame o haga clic aquí.
       n3,"<b>Leave <a href=""m"">this area</a> now.</b>",Salga de esta zona ahora.
       """,
-    [
+    decided: [
       """
         <b>,⟦Stay put⟧ and read this.,⟦Quédese aquí y⟧ lea esto.,ok
         "<a href=""x"">",Stay put and ⟦read this⟧.,Quédese aquí ⟦y lea esto⟧.,ok
@@ -296,29 +304,12 @@ test "decided spans still nest" with scenarios {
       n2,yes,"<a href=""x"">Llame o haga clic aquí</a>."
       n3,no,"<b>Salga de <a href=""m"">esta zona</a> ahora.</b>"
       """,
-    summary: "1 sure, 0 weak, 2 unplaced, 3 decided, 0 unused",
+    messages: ["1 sure, 0 weak, 2 unplaced, 3 decided, 0 unused"],
   )
 }
 
 const stray_tag = "in the original, <p> isn't <b>, <strong> or <a>"
 const left_behind = "the translation has a < that starts a tag"
-
-// Runs the notices with these options. The rows in and out have no header.
-fn expect_batch(rows: Str, options: Str, exit_code: u8, output: Str, messages: [Str]) {
-  with_tool(() => {
-    write_file("in", "id,original,translation\n{rows}")
-    write_file("words", spanish)
-    write_file(
-      "decided",
-      "{columns}<b>,Do not call for ⟦road updates⟧.,No llame para conocer ⟦el estado de las carreteras⟧.,ok",
-    )
-    expect run_command("in -g words -r review {options}") == CommandResult {
-      exit_code,
-      stdout: if exit_code == 2 { "" } else { "id,needs_review,translation\n{output}\n" },
-      stderr: messages.map(message => "carry: {message}\n").join(""),
-    }
-  })
-}
 
 test "a stray tag refuses the run, unless it's told to keep going" with scenarios {
   rows = """
@@ -328,12 +319,12 @@ test "a stray tag refuses the run, unless it's told to keep going" with scenario
     """
   option = each("--keep-going", "-k", "")
   if option.is_empty() {
-    return expect_batch(rows, option, 2, "", ["in: line 3: {stray_tag}"])
+    return expect_batch(rows, exit_code: 2, output: "", messages: ["in: line 3: {stray_tag}"])
   }
 
   expect_batch(
     rows,
-    option,
+    options: option,
     exit_code: 1,
     output: """
       n1,no,<b>Salga ahora</b>.
@@ -347,7 +338,7 @@ test "a stray tag refuses the run, unless it's told to keep going" with scenario
 test "a translation that's set aside keeps its own tag" with scenarios {
   expect_batch(
     "n1,<b>Leave now</b>.,Salga ahora.\nn2,Roads are closed in Yass.,Carreteras cerradas en <SUBURB>.",
-    "-k",
+    options: "-k",
     exit_code: 1,
     output: "n1,no,<b>Salga ahora</b>.\nn2,yes,Carreteras cerradas en <SUBURB>.",
     messages: ["in: line 3: {left_behind}", "1 sure, 0 weak, 0 unplaced, 1 set aside"],
@@ -361,7 +352,7 @@ test "a run that sets nothing aside says so, and can exit with 0" with scenarios
       n2,Stay < 5 km from home.,Quédese a < 5 km de casa.
       n3,"Call <a href=""t"">132 500</a>.",Llame al 132 500.
       """,
-    "-k",
+    options: "-k",
     exit_code: 0,
     output: """
       n1,no,<b>Salga ahora</b>.
@@ -382,7 +373,7 @@ test "each notice that's set aside gets a line, in order, before the summary" wi
       n4,<b>Leave now</b>.,Salga ahora.
       n5,<h1>Flood warning</h1>,Alerta de inundación
       """,
-    "--keep-going",
+    options: "--keep-going",
     exit_code: 1,
     output: """
       n1,yes,"Carreteras cerradas.
@@ -404,7 +395,7 @@ test "each notice that's set aside gets a line, in order, before the summary" wi
 test "a tag with a line break in it still gets just one line" with scenarios {
   expect_batch(
     "n1,\"<p\nclass=x><b>Go</b>\",Vaya",
-    "-k",
+    options: "-k",
     exit_code: 1,
     output: "n1,yes,Vaya",
     messages: [
@@ -420,7 +411,10 @@ test "the other notices are decided as usual, and those counts come first" with 
       n1,<p>Stay safe.</p>,Cuídese.
       n2,Do not call for <b>road updates</b>.,No llame para conocer el estado de las carreteras.
       """,
-    "-k --decisions decided",
+    options: "-k",
+    decided: [
+      "<b>,Do not call for ⟦road updates⟧.,No llame para conocer ⟦el estado de las carreteras⟧.,ok",
+    ],
     exit_code: 1,
     output: "n1,yes,Cuídese.\nn2,no,No llame para conocer <b>el estado de las carreteras</b>.",
     messages: [

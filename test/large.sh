@@ -8,24 +8,29 @@ awk 'BEGIN {
   for (i = 0; i < 20000; i++) print "term " i ",palabra* " i
 }' > glossary.csv
 
-# Each translation reverses its original. With marks=1, this prints the expected result.
+# Writes notices.csv, and the result that's expected to expected.csv. It takes an original and its
+# marked translation, each with %d for a number, and how many of them the long notice has.
 batch() {
-  awk -v marks="$1" '
-    function original(n) { return "<b>Call " n "</b> now. " }
-    function translation(n) { return marks ? "Ahora <b>" n " llame</b>. " : "Ahora " n " llame. " }
+  awk -v original="$1" -v marked="$2" -v count="$3" '
+    function row(id, from, to) {
+      print id ",no," to > "expected.csv"
+      gsub(/<\/?b>/, "", to)
+      print id "," from "," to > "notices.csv"
+    }
     BEGIN {
-      print marks ? "id,needs_review,translation" : "id,original,translation"
-      for (i = 0; i < 20000; i++) print i "," (marks ? "no" : original(i)) "," translation(i)
-      printf "long,%s", marks ? "no" : ""
-      if (!marks) for (i = 0; i < 2000; i++) printf "%s", original(i)
-      printf ","
-      for (i = 0; i < 2000; i++) printf "%s", translation(i)
-      print ""
+      print "id,original,translation" > "notices.csv"
+      print "id,needs_review,translation" > "expected.csv"
+      for (i = 0; i < 20000; i++) row(i, sprintf(original, i), sprintf(marked, i))
+      for (i = 0; i < count; i++) {
+        long_original = long_original sprintf(original, i)
+        long_marked = long_marked sprintf(marked, i)
+      }
+      row("long", long_original, long_marked)
     }'
 }
 
-batch 0 > notices.csv
-batch 1 > expected.csv
+# Each translation reverses its original.
+batch '<b>Call %d</b> now. ' 'Ahora <b>%d llame</b>. ' 2000
 "$PROGRAM" notices.csv --glossary glossary.csv --review review.csv --out marked.csv
 cmp expected.csv marked.csv
 
@@ -43,23 +48,7 @@ tail -n 1 messages | grep -qxF 'carry: 22000 sure, 0 weak, 20001 unplaced, 20001
 
 # These spans have no pair, so they all go to review, where each is bracketed and taken back in. The
 # long notice has just 200, since each of its rows has both whole texts.
-review_batch() {
-  awk -v marks="$1" '
-    function original(n) { return "<b>Stay</b> at " n ". " }
-    function translation(n) { return (marks ? "<b>Siga</b>" : "Siga") " en " n ". " }
-    BEGIN {
-      print marks ? "id,needs_review,translation" : "id,original,translation"
-      for (i = 0; i < 20000; i++) print i "," (marks ? "no" : original(i)) "," translation(i)
-      printf "long,%s", marks ? "no" : ""
-      if (!marks) for (i = 0; i < 200; i++) printf "%s", original(i)
-      printf ","
-      for (i = 0; i < 200; i++) printf "%s", translation(i)
-      print ""
-    }'
-}
-
-review_batch 0 > notices.csv
-review_batch 1 > expected.csv
+batch '<b>Stay</b> at %d. ' '<b>Siga</b> en %d. ' 200
 code=0
 "$PROGRAM" notices.csv -g glossary.csv -r review.csv -o marked.csv || code=$?
 [ "$code" = 1 ]
