@@ -148,7 +148,6 @@ test "an output never overwrites any of the decisions" with scenarios {
 }
 
 const spanish = """
-  original,translation
   call,llame
   now,ahora
   leave,salga
@@ -162,6 +161,7 @@ const spanish = """
 // have a header.
 fn expect_batch(
   rows: Str,
+  entries: Str = spanish,
   options: Str = "",
   decided: [Str] = [],
   exit_code: u8,
@@ -170,7 +170,7 @@ fn expect_batch(
 ) {
   with_tool(() => {
     write_file("in", "id,original,translation\n{rows}")
-    write_file("words", spanish)
+    write_file("words", "original,translation\n{entries}")
     var command = "in -g words -r review {options}"
     for at, filled in decided {
       write_file("decided{at}", "{columns}{filled}")
@@ -181,6 +181,110 @@ fn expect_batch(
       exit_code,
       stdout: if exit_code == 2 { "" } else { "id,needs_review,translation\n{output}\n" },
       stderr: messages.map(message => "carry: {message}\n").join(""),
+    }
+  })
+}
+
+test "marks follow their words, with their own tags and punctuation" with scenarios {
+  expect_batch(
+    """
+      n1,"<STRONG>Call <a href=""tel:000"" lang=""en"">000</a></STRONG> in an emergency.",En una emergencia llame al 000.
+      n2,<b>Leave!</b> Now.,¡Salga! Ahora.
+      n3,<b>Leave</b>! Now.,¡Salga! Ahora.
+      n4,"If you live in <b>Lismore</b>, pack your <a href=""/kit"">emergency kit</a>.",如果您住在利斯莫尔，请收拾好应急包。
+      """,
+    entries: """
+      call,llame
+      emergency,emergencia
+      leave,salga
+      now,ahora
+      Lismore,利斯莫尔
+      emergency kit,应急包
+      pack,收拾好
+      """,
+    exit_code: 0,
+    output: """
+      n1,no,"En una emergencia <STRONG>llame al <a href=""tel:000"" lang=""en"">000</a></strong>."
+      n2,no,<b>¡Salga!</b> Ahora.
+      n3,no,¡<b>Salga</b>! Ahora.
+      n4,no,"如果您住在<b>利斯莫尔</b>，请收拾好<a href=""/kit"">应急包</a>。"
+      """,
+    messages: ["6 sure, 0 weak, 0 unplaced"],
+  )
+}
+
+test "a star, a number or an address pairs only with what it stands for" with scenarios {
+  expect_batch(
+    """
+      n1,Avoid <b>floods</b> today.,Evite las inundaciones hoy.
+      n2,"Call <a href=""tel:132500"">132 500</a> today.",اتصل بالرقم ١٣٢٥٠٠ اليوم.
+      n3,"See <a href=""/ses"">https://www.ses.nsw.gov.au</a> today.",Vea ses.nsw.gov.au hoy.
+      n4,"See <a href=""/fs"">floodsafe.com.au</a> today.",Vea las inundaciones hoy.
+      n5,You <b>cannot</b> go today.,Puede irse hoy.
+      """,
+    entries: "flood*,inundaci*\ncan*,pued*\ntoday,hoy\nsee,vea\navoid,evite",
+    exit_code: 1,
+    output: """
+      n1,no,Evite las <b>inundaciones</b> hoy.
+      n2,no,"اتصل بالرقم <a href=""tel:132500"">١٣٢٥٠٠</a> اليوم."
+      n3,no,"Vea <a href=""/ses"">ses.nsw.gov.au</a> hoy."
+      n4,yes,Vea las inundaciones hoy.
+      n5,yes,Puede irse hoy.
+      """,
+    messages: ["3 sure, 0 weak, 2 unplaced"],
+  )
+}
+
+test "a copy that only position picks is marked, and goes to review" with scenarios {
+  expect_batch(
+    """
+      n1,"Lismore
+      <a href=""/lismore"">flood warning</a>
+      Ballina
+      <a href=""/ballina"">flood warning</a>","Ballina
+      alerta de inundación
+      Lismore
+      alerta de inundación"
+      n2,Boil <b>water</b>,agua o agua
+      """,
+    entries: "flood,inundación\nwarning,alerta\nwater,agua",
+    exit_code: 1,
+    output: """
+      n1,yes,"Ballina
+      <a href=""/lismore"">alerta de inundación</a>
+      Lismore
+      <a href=""/ballina"">alerta de inundación</a>"
+      n2,yes,<b>agua</b> o agua
+      """,
+    messages: ["0 sure, 3 weak, 0 unplaced"],
+  )
+}
+
+test "a span that can't nest or has no pair goes to review" with scenarios {
+  expect_batch(
+    """
+      n1,"<b>1, 2</b>, <b>3, 4</b>","1, 3, 2, 4"
+      n2,"<a href=""/x"">1 or 2</a> or <a href=""/y"">3</a>",1 o 3 o 2
+      n3,Call <b>now</b> 000,Llame ya 000
+      """,
+    entries: "call,llame",
+    exit_code: 1,
+    output: """
+      n1,yes,"<b>1, <b>3</b>, 2</b>, 4"
+      n2,yes,"<a href=""/x"">1 o 3 o 2</a>"
+      n3,yes,Llame ya 000
+      """,
+    messages: ["0 sure, 3 weak, 2 unplaced"],
+  )
+}
+
+test "a spreadsheet's notices are read, and a translation isn't escaped" with scenarios {
+  with_tool(() => {
+    row = `" = agua, ""ya"" &amp; < 5 ",x,n1,= <b>water</b>`
+    write_file("in", "\u{feff}Translation,notes, ID,original\r\n{row}\r\n")
+    expect run_command("in -g words -r review") == CommandResult {
+      stdout: "id,needs_review,translation\n" + `n1,no," = <b>agua</b>, ""ya"" &amp; < 5 "` + "\n",
+      stderr: "carry: 1 sure, 0 weak, 0 unplaced\n",
     }
   })
 }
@@ -465,7 +569,7 @@ fn loss(line: Int) -> CommandResult {
 test "a rerun doesn't replace a review until it's given each decision in it" with scenarios {
   with_tool(() => {
     write_file("in", unsure_notices)
-    write_file("words", spanish)
+    write_file("words", "original,translation\n{spanish}")
     filled = review_of([road_row("carretera", "drop"), link_ok])
     write_file("review", filled)
     write_file("half", review_of([road_row("⟦carretera⟧", "drop")]))
@@ -531,9 +635,15 @@ test "a review is replaced just if every decision in it was given to the run" (
 
 test "a damaged row doesn't cost the decisions that can still be read" with scenarios {
   with_tool(() => {
-    (rows, line) = each(("n0,1\n{link_ok}", 3), ("{link_ok},extra", 2), ("{link_ok}\nn2,\"Go", 2))
+    (rows, line) = each(
+      ("n0,1\nn1,1,<b>,weak,Boil ⟦water⟧.,Hierva ⟦el agua⟧.,,ok", 3),
+      ("n0,1\n{link_ok}", 3),
+      ("{link_ok},extra", 2),
+      ("{link_ok}\nn2,\"Go", 2),
+    )
     write_file("review", review_of([rows]))
     expect run_command("in -g words -r review") == loss(line)
+    expect read_file("review") == review_of([rows])
   })
 }
 
@@ -547,7 +657,8 @@ test "a file that doesn't read as a review is replaced" with scenarios {
       concat([review_of([link_ok]), [0xff]]),
     )
     write_file("review", contents)
-    expect run_command("in -g words -r review").exit_code == 0
+    expect run_command("in -g words -r review")
+      == CommandResult { stdout: marked, stderr: "carry: 1 sure, 0 weak, 0 unplaced\n" }
     expect read_file("review") == empty_review
   })
 }
