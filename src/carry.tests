@@ -1,4 +1,4 @@
-import ./samples { glossary_of }
+import ./helpers { glossary_of }
 
 fn carried(original: Str, translation: Str, entries: Str) -> Carried {
   carry(marks.parse(original), translation, glossary_of(entries))

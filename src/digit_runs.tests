@@ -2,7 +2,7 @@
 import random
 import ./carry
 import ./marks
-import ./samples { bold_if, expect_sure, glossary_of }
+import ./helpers { bold_if, expect_sure, glossary_of }
 
 const link = `<a href="tel:132500">132 500</a>`
 

@@ -1,7 +1,7 @@
 import unicode
 import ./carry
 import ./marks
-import ./samples { glossary_of }
+import ./helpers { glossary_of }
 
 // Returns the doubts about the last span, which has to be placed.
 fn doubts(original: Str, translation: Str, entries: Str = "") -> List<Doubt> {

@@ -2,7 +2,7 @@
 import random
 import ./carry
 import ./marks
-import ./samples { expect_sure, glossary_of }
+import ./helpers { expect_sure, glossary_of }
 
 const entries = "flood=inundación; storm=tormenta; fire=incendio; warning=alerta; road=carretera; "
   + "days=días; litres=litros; zone=区"

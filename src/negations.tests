@@ -1,7 +1,7 @@
 // Checks that a sure span keeps its negation with the words that it negates.
 import ./carry
 import ./marks
-import ./samples { expect_sure, expect_weak, glossary_of }
+import ./helpers { expect_sure, expect_weak, glossary_of }
 
 const entries = "do not=no; not=no; drink=beb*; water=agua; drive=condu*; safe=segur*; "
   + "do not=nicht; drink=trinken; water=Wasser; drive=fahren"

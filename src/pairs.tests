@@ -1,4 +1,4 @@
-import ./samples { glossary_of }
+import ./helpers { glossary_of }
 
 // Writes each pair as its original words and the position of their translation. A ? follows a pair
 // that has rivals, and a ! follows a stray one.

@@ -6,7 +6,7 @@ import ./carry { Carried }
 import ./decisions { Decision, Decisions }
 import ./marks
 import ./ranges { Range }
-import ./samples { glossary_of }
+import ./helpers { glossary_of }
 
 const entries = "go=走; not=别; water=agua; go water=vaya ya"
 

@@ -1,34 +1,28 @@
-// Glossaries and checks that the tests share.
-import ./carry { Verdict }
-import ./glossary { Glossary }
-import ./marks
+// Checks that the files in samples/ come out as they're shown.
+import ./decisions { Decisions }
+import ./inputs
+import ./reports { Tally, build }
 
-// Reads entries written as "water=agua; leave now=salga ahora".
-pub fn glossary_of(entries: Str) -> Glossary {
-  var glossary = Glossary()
-  for entry in entries.split(';') {
-    (original, some(translation)) = entry.cut('=') else continue
-    glossary.add(original, translation)
-  }
+const sample_files: [(Str, Str)] = embed "../samples/"
 
-  glossary
+fn sample(name: Str) -> Text {
+  (_, text) =
+    sample_files.first_where(((each, _)) => each == name) else panic("there's no such sample")
+  text
 }
 
-// Strips the marks from `expected`, and checks that they're put back.
-fn restore_marks(original: Str, expected: Str, entries: Str) -> List<Verdict> {
-  carried = carry.carry(marks.parse(original), marks.parse(expected).text, glossary_of(entries))
-  expect carried.marked == expected
-  carried.verdicts
+test "the samples come out as shown" {
+  language = each("es", "zh", "ar")
+  notices = inputs.read_notices(sample("notices-{language}.csv"))
+  glossary = inputs.read_glossary(sample("glossary-{language}.csv"))
+  expect build(notices, glossary).marked == sample("marked-{language}.csv")
 }
 
-pub fn expect_sure(original: Str, expected: Str, entries: Str = "") {
-  expect not restore_marks(original, expected, entries).any(verdict => verdict.needs_review())
-}
-
-pub fn expect_weak(original: Str, expected: Str, entries: Str = "") {
-  expect restore_marks(original, expected, entries).all(verdict => not verdict.doubts.is_empty())
-}
-
-pub fn bold_if(is_bold: Bool, text: Str) -> Text {
-  if is_bold { "<b>{text}</b>" } else { text }
+test "the sample's decisions settle its review" {
+  notices = inputs.read_notices(sample("notices-es.csv"))
+  reviewed = Decisions(inputs.read_decisions(sample("decisions-es.csv")))
+  reports = build(notices, inputs.read_glossary(sample("glossary-es.csv")), reviewed)
+  expect reports.tally == Tally { sure: 8, approved: 3 } and reviewed.count_unused(notices) == 0
+  expect reports.marked.contains("conocer <b>el estado de las carreteras</b>.")
+  expect reports.marked.contains("<b>Permanezca en el interior</b> y")
 }

@@ -1,7 +1,7 @@
 // Checks that a number keeps its sign.
 import ./carry
 import ./marks
-import ./samples { bold_if, expect_sure, expect_weak, glossary_of }
+import ./helpers { bold_if, expect_sure, expect_weak, glossary_of }
 
 const weather = "expect=esperan; tonight=esta noche; dams=presas; today=hoy; claim=solicite; "
   + "people=personas; must=deben; leave=salir"

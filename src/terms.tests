@@ -1,4 +1,4 @@
-import ./samples { glossary_of }
+import ./helpers { glossary_of }
 
 // Lists every two mentions of one term.
 fn shared(original_text: Str, translation_text: Str, entries: Str = "") -> List<Text> {

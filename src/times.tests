@@ -2,7 +2,7 @@
 import random
 import ./carry
 import ./marks
-import ./samples { bold_if, expect_sure, expect_weak, glossary_of }
+import ./helpers { bold_if, expect_sure, expect_weak, glossary_of }
 
 const roads = "roads=carreteras; close=cierran"
 const leave = "leave=salga; before=antes"

@@ -2,7 +2,7 @@
 import random
 import ./carry
 import ./marks
-import ./samples { expect_sure, expect_weak, glossary_of }
+import ./helpers { expect_sure, expect_weak, glossary_of }
 
 const entries = "flood=inundación; warning=alerta; boil=hierva; water=agua; "
   + "flood=洪水; warning=警报; Lismore=利斯莫尔; Ballina=巴利纳"

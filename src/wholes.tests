@@ -1,7 +1,7 @@
 // Checks that a mark never lands on part of a number or a code, and that an address has no label.
 import ./carry
 import ./marks
-import ./samples { expect_sure, glossary_of }
+import ./helpers { expect_sure, glossary_of }
 
 fn is_unplaced(original: Str, translation: Str, entries: Str = "") -> Bool {
   carry.carry(marks.parse(original), translation, glossary_of(entries)).verdicts[0].outcome
