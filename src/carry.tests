@@ -1,13 +1,4 @@
-import ./helpers { glossary_of }
-
-fn carried(original: Str, translation: Str, entries: Str) -> Carried {
-  carry(marks.parse(original), translation, glossary_of(entries))
-}
-
-// Strips the marks from `expected`, and checks that they're put back.
-fn expect_marks(original: Str, expected: Str, entries: Str = "") {
-  expect carried(original, marks.parse(expected).text, entries).marked == expected
-}
+import ./helpers { carried, expect_marks, verdict_on }
 
 test "a span follows its words when their order changes" {
   expect_marks(
@@ -48,12 +39,11 @@ test "the right one of two equal words is marked" {
 test "a span with no pair stays unplaced, even if its neighbors leave only one place for it" {
   result = carried("Call <b>now</b> 000", "Llame ya 000", "call=llame")
   expect result.marked == "Llame ya 000" and result.verdicts[0].outcome == :no_pair
-  expect carried("<b>Go</b>", each("Vaya", ""), "").verdicts[0].outcome == :no_pair
+  expect verdict_on("<b>Go</b>", each("Vaya", "")).outcome == :no_pair
 }
 
 test "a span with no word has no pair, even in the middle of a glossary phrase" {
-  result = carried("Leave<b> </b>now", "Váyase", "leave now=váyase")
-  expect result.verdicts[0].outcome == :no_pair
+  expect verdict_on("Leave<b> </b>now", "Váyase", "leave now=váyase").outcome == :no_pair
 }
 
 test "a span keeps all of its words when the translation puts others between them" {

@@ -1,8 +1,6 @@
 // Checks that a span doesn't run into the number beside it.
 import random
-import ./carry
-import ./marks
-import ./helpers { bold_if, expect_sure, glossary_of }
+import ./helpers { bold_if, expect_sure, verdict_on }
 
 const link = `<a href="tel:132500">132 500</a>`
 
@@ -17,14 +15,12 @@ test "a phone link is found when the number beside it has moved" {
 
 test "a phone number doesn't match inside a longer one" {
   after = each("", " 24/7")
-  original = marks.parse("Call {link}{after}.")
-  carried = carry.carry(original, "Llame al 1800 132 500{after}.", glossary_of("call=llame"))
-  expect carried.verdicts[0].outcome == :no_pair
+  verdict = verdict_on("Call {link}{after}.", "Llame al 1800 132 500{after}.", "call=llame")
+  expect verdict.outcome == :no_pair
 }
 
 test "the translation isn't parted where it has no space" {
-  carried = carry.carry(marks.parse("{link} 24/7"), "132 50024/7", glossary_of(""))
-  expect carried.verdicts[0].outcome == :no_pair
+  expect verdict_on("{link} 24/7", "132 50024/7").outcome == :no_pair
 }
 
 test "a mark that isn't at a space doesn't part a number" {
@@ -42,15 +38,14 @@ test "a span isn't sure if it takes in an outside number that was split, joined 
     ("<b>Call now</b> 132 500 (24 hours)", "Llame al 132 500 24 horas ahora"),
     ("<b>Call now</b>. The number is 000.", "Llame al 000 ahora. El número es 000."),
   )
-  carried = carry.carry(marks.parse(original), translation, glossary_of("call=llame; now=ahora"))
-  expect carried.verdicts[0].doubts == [:mixed]
+  expect verdict_on(original, translation, "call=llame; now=ahora").doubts == [:mixed]
 }
 
 test "a span isn't sure if it takes in an outside number that was written in other digits" {
   (time, translated) = each(("10:30", "10点30分"), ("6 pm", "18点"))
-  original = marks.parse("<b>Roads close</b>{each(" at", ". At")} {time}.")
-  carried = carry.carry(original, "道路于{translated}关闭。", glossary_of("roads=道路; close=关闭"))
-  expect carried.verdicts[0].doubts == [:mixed]
+  original = "<b>Roads close</b>{each(" at", ". At")} {time}."
+  expect verdict_on(original, "道路于{translated}关闭。", "roads=道路; close=关闭").doubts
+    == [:mixed]
 }
 
 test "a number that translates a word of the span isn't an outside one" {
@@ -109,7 +104,6 @@ fn jumble(edit rng: random.Rng, take parts: List<Text>) -> Text {
 
 test "a sure span has its own numbers and no others, wherever the translation puts them" {
   var rng = random.new(1), sure_count = 0
-  glossary = glossary_of("call=llame; now=ahora")
   for _ in 0..5_000 {
     numbers = some_numbers(edit rng)
     inside = numbers.first_items(rng.below(3))
@@ -119,7 +113,7 @@ test "a sure span has its own numbers and no others, wherever the translation pu
     spellings = numbers.map(number => one_of(edit rng, [number.text, number.respelled]))
     translation = jumble(edit rng, spellings + ["llame", "ahora"])
 
-    verdict = carry.carry(marks.parse(original), translation, glossary).verdicts[0]
+    verdict = verdict_on(original, translation, "call=llame; now=ahora")
     if verdict.outcome is :placed(stretch) and not verdict.needs_review() {
       sure_count += 1
       for at, spelling in spellings {

@@ -1,8 +1,6 @@
 // Checks that each copy of a repeated word goes with the words of its own phrase.
 import random
-import ./carry
-import ./marks
-import ./helpers { expect_sure, glossary_of }
+import ./helpers { expect_sure, verdict_on }
 
 const entries = "flood=inundación; storm=tormenta; fire=incendio; warning=alerta; road=carretera; "
   + "days=días; litres=litros; zone=区"
@@ -121,8 +119,7 @@ test "a span goes to review if two ways fit equally well" {
     ),
     ("<b>flood warning</b> and storm warning", "inundación y alerta de tormenta"),
   )
-  expect carry.carry(marks.parse(original), translation, glossary_of(entries)).verdicts[0]
-    .needs_review()
+  expect verdict_on(original, translation, entries).needs_review()
 }
 
 test "a list that's repeated under many headings stays sure under each" {

@@ -1,7 +1,5 @@
 // Checks that a sure span keeps its negation with the words that it negates.
-import ./carry
-import ./marks
-import ./helpers { expect_sure, expect_weak, glossary_of }
+import ./helpers { expect_sure, expect_weak, verdict_on }
 
 const entries = "do not=no; not=no; drink=beb*; water=agua; drive=condu*; safe=segur*; "
   + "do not=nicht; drink=trinken; water=Wasser; drive=fahren"
@@ -49,8 +47,8 @@ test "a span is sure just if its negation stays with its words, wherever it's pu
   stretch = if is_first { "no{between.text}{words}" } else { "{words}{between.text}no" }
   translation = if is_whole_clause { stretch } else { "Hoy {stretch} aquí" }
 
-  glossary = glossary_of("{negation}=no; drink=beb*; water=agua; now=hoy; here=aquí")
-  verdict = carry.carry(marks.parse(original), translation, glossary).verdicts[0]
+  verdict =
+    verdict_on(original, translation, "{negation}=no; drink=beb*; water=agua; now=hoy; here=aquí")
   is_together = match between {
     :nothing => true
     :word => is_first == was_first or is_whole_clause
@@ -61,10 +59,9 @@ test "a span is sure just if its negation stays with its words, wherever it's pu
 }
 
 test "the review says that a negation was parted, even from the middle of its span" {
-  original = marks.parse("Now <b>water is not safe</b> until boiled.")
-  carried = carry.carry(original, "Hoy el agua es segura si no hierve.", glossary_of(entries))
-  expect carried.verdicts[0].doubts.map(doubt => doubt.message)
-    == ["a negation is parted from its words"]
+  original = "Now <b>water is not safe</b> until boiled."
+  verdict = verdict_on(original, "Hoy el agua es segura si no hierve.", entries)
+  expect verdict.doubts.map(doubt => doubt.message) == ["a negation is parted from its words"]
 }
 
 test "a negation isn't parted from the words of another clause, or from none" {

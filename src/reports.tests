@@ -1,5 +1,5 @@
-import ./inputs
 import ./helpers { glossary_of }
+import ./inputs
 
 fn reports_for(rows: Str, decided: Str = "") -> Reports {
   build(

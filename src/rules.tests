@@ -3,10 +3,10 @@
 import random
 import unicode
 import ./carry { Carried }
-import ./decisions { Decision, Decisions }
+import ./decisions { Decision }
+import ./helpers { carried }
 import ./marks
 import ./ranges { Range }
-import ./helpers { glossary_of }
 
 const entries = "go=走; not=别; water=agua; go water=vaya ya"
 
@@ -108,8 +108,7 @@ fn translated(pieces: [Piece]) -> Text { pieces.map(piece => piece.translation).
 fn check_rules(steps: [Step], pieces: [Piece], rows: List<Decision> = []) {
   (original, spans) = write_original(steps)
   translation = translated(pieces)
-  Carried { marked, verdicts } =
-    carry.carry(marks.parse(original), translation, glossary_of(entries), Decisions(rows))
+  Carried { marked, verdicts } = carried(original, translation, entries, rows)
   (plain, found) = read_result(marked, spans)
 
   expect plain == translation
@@ -156,13 +155,13 @@ test "the rules hold when the translation reorders the words" (steps: List<Step>
 const symbols = "- + $ % . , ( \u{a0} \u{301} 6 p.m. a.m x.au 走"
 
 test "no punctuation at a span's edges makes its stretch cut a word" {
-  glossary = glossary_of("-=走; $=走; pm=走")
   edge = each(symbols.words().list())
-  original = marks.parse("<b>{edge}{edge}5{edge}{edge}</b>")
+  original = "<b>{edge}{edge}5{edge}{edge}</b>"
   for near in symbols.words() {
     for far in symbols.words() {
       translation = "{far}{near}5{near}{far}"
-      expect marks.parse(carry.carry(original, translation, glossary).marked).text == translation
+      marked = carried(original, translation, "-=走; $=走; pm=走").marked
+      expect marks.parse(marked).text == translation
     }
   }
 }

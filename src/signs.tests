@@ -1,7 +1,6 @@
 // Checks that a number keeps its sign.
-import ./carry
+import ./helpers { bold_if, expect_sure, expect_weak, verdict_on }
 import ./marks
-import ./helpers { bold_if, expect_sure, expect_weak, glossary_of }
 
 const weather = "expect=esperan; tonight=esta noche; dams=presas; today=hoy; claim=solicite; "
   + "people=personas; must=deben; leave=salir"
@@ -59,11 +58,6 @@ const amounts: List<List<Text>> = [
   ["€#", "# €"],
 ]
 
-fn is_sure(original: Str, translation: Str, entries: Str = weather) -> Bool {
-  carried = carry.carry(marks.parse(original), translation, glossary_of(entries))
-  not carried.verdicts[0].needs_review()
-}
-
 test "a signed number is sure just if the translation has the same sign, and then it's marked" {
   (original, frame) = each(
     ("Expect <b>N</b> today.", "Se esperan <b>N</b> hoy."),
@@ -79,7 +73,7 @@ test "a signed number is sure just if the translation has the same sign, and the
       if spellings.has(other) {
         expect_sure(marked, expected, weather)
       } else {
-        expect not is_sure(marked, marks.parse(expected).text)
+        expect verdict_on(marked, marks.parse(expected).text, weather).needs_review()
       }
     }
   }
@@ -89,7 +83,7 @@ test "no currency's sign drops out unnoticed" {
   for code in 0..0x20000 {
     char = Char.of(u32(code)) else continue
     if unicode.category(char) == :currency_symbol {
-      expect not is_sure("Claim <b>{char}5</b> today", "Solicite 5 hoy")
+      expect verdict_on("Claim <b>{char}5</b> today", "Solicite 5 hoy", weather).needs_review()
       expect_sure("Claim <b>{char}5</b> today", "Solicite <b>5 {char}</b> hoy", weather)
     }
   }
@@ -98,12 +92,12 @@ test "no currency's sign drops out unnoticed" {
 test "a sign doesn't pair with that of another number" {
   spelling = each(amounts.join([]))
   original = "<b>Expect {spelling.replace("#", "5")} or 7 today</b>."
-  expect not is_sure(original, "Se esperan 5 o {spelling.replace("#", "7")} hoy.")
+  expect verdict_on(original, "Se esperan 5 o {spelling.replace("#", "7")} hoy.", weather)
+    .needs_review()
 }
 
 test "the review says that a sign has no pair" {
-  original = marks.parse("<b>Expect -5 today</b>.")
-  doubts = carry.carry(original, "Se esperan 5 hoy.", glossary_of(weather)).verdicts[0].doubts
+  doubts = verdict_on("<b>Expect -5 today</b>.", "Se esperan 5 hoy.", weather).doubts
   expect doubts.map(doubt => doubt.message) == ["a number's sign has no pair"]
 }
 
@@ -147,7 +141,7 @@ test "a sign that touches one number belongs to no other" {
   expect signs_in("5 -10") == "-10"
   expect signs_in("$5-$10") == "$5 $10"
   expect signs_in("5+$10") == "+5 $10"
-  expect not is_sure("Claim <b>$5</b> today", "Solicite 5 $10 hoy")
+  expect verdict_on("Claim <b>$5</b> today", "Solicite 5 $10 hoy", weather).needs_review()
 }
 
 test "a sign with a space on each side may be either number's" {
@@ -160,11 +154,11 @@ test "a number keeps both of its signs" {
   expect_sure(original, "Se esperan <b>{kept}</b> hoy", weather)
   for sign in ["-", "+", "$", "%"] {
     if kept.contains(sign) {
-      expect not is_sure(original, "Se esperan {kept.replace(sign, "")} hoy")
+      expect verdict_on(original, "Se esperan {kept.replace(sign, "")} hoy", weather).needs_review()
     }
   }
 
-  expect not is_sure("Expect <b>-.5</b> today", "Se esperan .5 hoy")
+  expect verdict_on("Expect <b>-.5</b> today", "Se esperan .5 hoy", weather).needs_review()
 }
 
 test "a signed number doesn't go to an equal one with another sign or none" {
@@ -189,10 +183,8 @@ test "a loose symbol is still marked if the translation makes a sign of it" {
 test "a sign's row serves each of its spellings, and no other sign" {
   (row, spellings) =
     each(("−", amounts[0]), ("+", amounts[1] + amounts[2]), (" ٪", amounts[3]), ("$", amounts[4]))
-  glossary = glossary_of("{row}=x")
   for spelling in amounts.join([]) {
-    original = marks.parse("At <b>{spelling.replace("#", "5")}</b>")
-    verdict = carry.carry(original, "A 5 x", glossary).verdicts[0]
+    verdict = verdict_on("At <b>{spelling.replace("#", "5")}</b>", "A 5 x", "{row}=x")
     expect verdict.doubts.has(:lost_sign) == not spellings.has(spelling)
   }
 }
@@ -218,15 +210,17 @@ test "in a row of amounts, a span has its own number and its own translated sign
 }
 
 test "a span isn't sure with the translated sign of a number outside it" {
-  expect not is_sure("Claim 10 dollars or <b>$5</b>", "Solicite 10 dólares o 5", worded)
-  expect not is_sure("Expect -10 to <b>-5</b>", "Se esperan 10 grados bajo cero a 5", worded)
+  expect verdict_on("Claim 10 dollars or <b>$5</b>", "Solicite 10 dólares o 5", worded)
+    .needs_review()
+  expect verdict_on("Expect -10 to <b>-5</b>", "Se esperan 10 grados bajo cero a 5", worded)
+    .needs_review()
 }
 
 test "of two equal numbers, a sure span has nothing of the other" {
   signed = each("5 bajo cero", "5 grados bajo cero", "bajo cero 5")
-  original = marks.parse(each("<b>-5</b> to 5", "5 to <b>-5</b>"))
+  original = each("<b>-5</b> to 5", "5 to <b>-5</b>")
   translation = each("{signed} a 5", "5 a {signed}")
-  verdict = carry.carry(original, translation, glossary_of(worded)).verdicts[0]
+  verdict = verdict_on(original, translation, worded)
   if verdict.outcome is :placed(stretch) and not verdict.needs_review() {
     expect stretch.of_text(translation) == signed
   }

@@ -1,8 +1,7 @@
 // Checks that a time keeps its "am" or "pm".
 import random
-import ./carry
+import ./helpers { bold_if, carried, expect_sure, expect_weak, verdict_on }
 import ./marks
-import ./helpers { bold_if, expect_sure, expect_weak, glossary_of }
 
 const roads = "roads=carreteras; close=cierran"
 const leave = "leave=salga; before=antes"
@@ -71,9 +70,8 @@ test "a copied pm doesn't take the translated one of the next time" {
 }
 
 test "a time isn't sure with the only translated pm, if that's nearer to another time" {
-  original = marks.parse("Open 6 pm to <b>7 pm</b>")
-  carried = carry.carry(original, "Mở 6 giờ chiều đến 7", glossary_of("pm=chiều"))
-  expect carried.verdicts[0].needs_review()
+  original = "Open 6 pm to <b>7 pm</b>"
+  expect verdict_on(original, "Mở 6 giờ chiều đến 7", "pm=chiều").needs_review()
 }
 
 test "a dotted time, or one in words, keeps its own hour too" {
@@ -86,10 +84,10 @@ test "a dotted time, or one in words, keeps its own hour too" {
 
 test "an unpaired am or pm goes to review, even in a whole clause" {
   (half, other) = each(("am", "pm"), ("pm", "am"))
-  original = marks.parse("<b>Leave before 6 {half}</b>.")
+  original = "<b>Leave before 6 {half}</b>."
   expected = "<b>Salga antes de las 6{each(" {other}", "", " de la mañana")}</b>."
-  carried = carry.carry(original, marks.parse(expected).text, glossary_of(leave))
-  expect carried.marked == expected and carried.verdicts[0].doubts == [:lost_meridiem]
+  result = carried(original, marks.parse(expected).text, leave)
+  expect result.marked == expected and result.verdicts[0].doubts == [:lost_meridiem]
 }
 
 test "a whole clause is sure once its am or pm has a pair" {
@@ -111,30 +109,26 @@ test "the am or pm of a time in words goes to review until the glossary pairs it
   half = each("am", "pm", "a.m.")
   original = "You must <b>leave before {hour} {half}</b>"
   entries = "{leave}; {hour}=seis"
-  carried = carry.carry(marks.parse(original), "Salga antes de las seis", glossary_of(entries))
-  expect carried.verdicts[0].doubts.has(:lost_meridiem)
+  expect verdict_on(original, "Salga antes de las seis", entries).doubts.has(:lost_meridiem)
   expect_sure(original, "<b>Salga antes de las seis del día</b>", "{entries}; {half}=del día")
 }
 
 test "an unpaired am or pm goes to review, whatever is between it and its hour" {
   time = each("6-HALF", "6\u{2060}HALF", "6 (HALF)", "6 in the HALF", "6ish HALF")
   half = each("am", "pm", "a.m.")
-  original = marks.parse("You must <b>leave before {time.replace("HALF", half)}</b>")
-  carried = carry.carry(original, "Salga antes de las 6 del día", glossary_of(leave))
-  expect carried.verdicts[0].doubts.has(:lost_meridiem)
+  original = "You must <b>leave before {time.replace("HALF", half)}</b>"
+  expect verdict_on(original, "Salga antes de las 6 del día", leave).doubts.has(:lost_meridiem)
 }
 
 test "the am of a time isn't taken for the verb when I follows it" {
-  original = marks.parse("<b>Leave before 6{each("-am", " (am)", " am")}</b> I said")
-  carried = carry.carry(original, "Salga antes de las 6", glossary_of(leave))
-  expect carried.verdicts[0].doubts.has(:lost_meridiem)
+  original = "<b>Leave before 6{each("-am", " (am)", " am")}</b> I said"
+  expect verdict_on(original, "Salga antes de las 6", leave).doubts.has(:lost_meridiem)
 }
 
 test "an am or pm that's spelled oddly, or dotted beside I, isn't lost" {
   time = each("6 a m", "6 p-m", "6 p.  m.", "6 ａ.ｍ.", "6 in the a.m. i", "6 or so P.M.")
-  original = marks.parse("<b>Leave before {time}</b>")
-  carried = carry.carry(original, "Salga antes de las 6 del día P.M.", glossary_of(leave))
-  expect carried.verdicts[0].doubts.has(:lost_meridiem)
+  original = "<b>Leave before {time}</b>"
+  expect verdict_on(original, "Salga antes de las 6 del día P.M.", leave).doubts.has(:lost_meridiem)
 }
 
 test "the last dot of a time stands for a full stop only where it is one" {
@@ -228,9 +222,8 @@ test "a sure span has its time of day, and am and pm get the same doubts" (
   has_row = each(false, true)
   doubts = Half.all.map(half => {
     time = Time { hour, half }.spelled(spelling)
-    glossary = glossary_of(if has_row { "{leave}; {half.name}=del día" } else { "{leave}" })
-    carried = carry.carry(marks.parse(original.replace("TIME", time)), translation, glossary)
-    verdict = carried.verdicts[0]
+    entries = if has_row { "{leave}; {half.name}=del día" } else { "{leave}" }
+    verdict = verdict_on(original.replace("TIME", time), translation, entries)
     if not verdict.needs_review() {
       expect verdict.outcome is :placed(stretch) and stretch.of_text(translation).contains("día")
     }
@@ -248,8 +241,8 @@ test "an am or a pm pairs only with that of the same time" (
 ) {
   other = Time { hour: each(Hour.all), half: each(Half.all) }
   original = time.spelled(spelling).replace(time.hour.text, "{time.hour.text}<b>") + "</b>"
-  carried = carry.carry(marks.parse(original), other.spelled(other_spelling), glossary_of(""))
-  expect (carried.verdicts[0].outcome is :placed(_)) == (time == other)
+  verdict = verdict_on(original, other.spelled(other_spelling))
+  expect (verdict.outcome is :placed(_)) == (time == other)
 }
 
 test "a glossary row for one spelling serves them all, on both of its sides" (
@@ -295,8 +288,7 @@ test "of two translated times, a sure span has nothing of the other" {
   translation = each([morning, evening], [evening, morning]).join(language.joint)
 
   dotted = halves.replace("am=", "a.m.=").replace("pm=", "p.m.=")
-  glossary = glossary_of("{halves}; {dotted}; six=六; seven=七")
-  verdict = carry.carry(marks.parse(original), translation, glossary).verdicts[0]
+  verdict = verdict_on(original, translation, "{halves}; {dotted}; six=六; seven=七")
   if not is_same_hour { expect not verdict.needs_review() }
   if verdict.outcome is :placed(stretch) and not verdict.needs_review() {
     own = if marks_morning { morning } else { evening }

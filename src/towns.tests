@@ -1,8 +1,7 @@
 // Checks that words which are repeated for several towns stay with their own town.
 import random
-import ./carry
+import ./helpers { carried, expect_sure, expect_weak, verdict_on }
 import ./marks
-import ./helpers { expect_sure, expect_weak, glossary_of }
 
 const entries = "flood=inundación; warning=alerta; boil=hierva; water=agua; "
   + "flood=洪水; warning=警报; Lismore=利斯莫尔; Ballina=巴利纳"
@@ -102,11 +101,11 @@ fn Bulletin.write(self, towns: [Size], is_original: Bool) -> Text {
 fn Bulletin.check(self, order: [Size]) {
   towns = order.sorted()
   rows = towns.map(town => "{Label.ordinary.spelled("town*=pueblo*", town)}")
-  glossary = glossary_of("{entries}; {if @label == :copied { "" } else { rows.join(";") }}")
+  all_entries = "{entries}; {if @label == :copied { "" } else { rows.join(";") }}"
   expected = marks.parse(@write(order, is_original: false))
-  carried = carry.carry(marks.parse(@write(towns, is_original: true)), expected.text, glossary)
+  verdicts = carried(@write(towns, is_original: true), expected.text, all_entries).verdicts
   for at, town in order {
-    verdict = carried.verdicts[town]
+    verdict = verdicts[town]
     is_kept = order.is_sorted() and @layout is :headings | :sentences
     is_told = @layout.is_own and not @has_intro and (@label != :ordinary or @is_phrase)
     if is_kept or is_told { expect not verdict.needs_review() }
@@ -163,8 +162,7 @@ test "a link isn't sure on another town's words when its own were reworded" {
       "Ballina\nalerta de inundación\nLismore\nalerta de inundación",
     ),
   )
-  carried = carry.carry(marks.parse(original), translation, glossary_of(entries))
-  expect carried.verdicts[0].needs_review()
+  expect verdict_on(original, translation, entries).needs_review()
 }
 
 test "a span stays sure when the translator only moves a full stop" {

@@ -1,20 +1,17 @@
 // Checks that a mark never lands on part of a number or a code, and that an address has no label.
-import ./carry
-import ./marks
-import ./helpers { expect_sure, glossary_of }
-
-fn is_unplaced(original: Str, translation: Str, entries: Str = "") -> Bool {
-  carry.carry(marks.parse(original), translation, glossary_of(entries)).verdicts[0].outcome
-    == :no_pair
-}
+import ./helpers { expect_sure, verdict_on }
 
 test "a marked number doesn't land on the end of a sum or a code" {
-  expect is_unplaced(
+  expect verdict_on(
     "Call <a>000</a> or pay $10,000.",
     "请拨打三个零或支付10，000元。",
     "call=拨打; pay=支付",
-  )
-  expect is_unplaced("Pack <b>2</b> P2 masks.", "Prepare dos mascarillas P2.", "pack=prepare")
+  ).outcome == :no_pair
+  expect verdict_on(
+    "Pack <b>2</b> P2 masks.",
+    "Prepare dos mascarillas P2.",
+    "pack=prepare",
+  ).outcome == :no_pair
   expect_sure("Pack <b>2</b> P2 masks.", "Prepare <b>2</b> mascarillas P2.", "pack=prepare")
 }
 
@@ -64,8 +61,10 @@ test "a mark takes all of a number or a code, or none of it" {
   (before, after) = each(("Vea ", " hoy."), ("请看", "。"), ("", ""), ("7，", "，4"), ("(", ")"))
   translation = "{before}{whole.translation}{after}"
   expect_sure("See <b>{whole.original}</b> now", "{before}<b>{whole.translation}</b>{after}")
-  expect is_unplaced("See <b>{whole.end}</b> or {whole.original} now", translation)
-  expect is_unplaced("See {whole.original} or <b>{whole.end}</b> now", translation)
+  expect verdict_on("See <b>{whole.end}</b> or {whole.original} now", translation).outcome
+    == :no_pair
+  expect verdict_on("See {whole.original} or <b>{whole.end}</b> now", translation).outcome
+    == :no_pair
   expect_sure(
     "See {whole.original} or <b>{whole.end}</b> now",
     "{translation} o <b>{whole.end}</b>",
@@ -76,11 +75,11 @@ test "the glossary pairs all of a number or a code, or none of it" {
   whole = each(Whole.all)
   row = "{whole.original} kit=equipo {whole.translation}"
   expect_sure("A <b>{whole.original} kit</b> now", "Un <b>equipo {whole.translation}</b> ya", row)
-  expect is_unplaced(
+  expect verdict_on(
     "<b>Some</b> {whole.original}",
     whole.translation,
     "some={whole.end}; some=p; some=a",
-  )
+  ).outcome == :no_pair
 }
 
 test "an address is found after any label, and keeps its own colons" {
