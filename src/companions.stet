@@ -45,9 +45,10 @@ fn in_step(take matches: List<Near>, take owners: Owners) -> List<Near> {
   matches.filter(each => owners.of(each.words).size == 1)
 }
 
-// `matches` are all the ways to pair a companion by itself. Returns those that would take a word
-// from a nearer one. `draft` is a first pairing, which shows where the numbers went.
-pub fn find_misfits(
+// `matches` are all the ways to pair a companion by itself. Returns the intruders among them,
+// which would take a word from a match that's nearer to its number. `draft` is a first pairing,
+// which shows where the numbers went.
+pub fn find_intruders(
   original: Passage,
   translation: Passage,
   draft: Pairing,

@@ -103,9 +103,9 @@ fn would_matter(other: Match, span: Range, stretch: Range) -> Bool {
 fn is_ambiguous(alignment: Alignment, anchored: Anchored, stretch: Range) -> Bool {
   anchored.pairs.any(pair => {
     pair.rivals.any(rival => would_matter(rival, anchored.span, stretch))
-      or pair.twins.any(twin => {
-        would_matter(twin, anchored.span, stretch)
-          and order.has_changed(alignment, pair.words, twin)
+      or pair.position_rivals.any(rival => {
+        would_matter(rival, anchored.span, stretch)
+          and order.has_changed(alignment, pair.words, rival)
       })
   })
 }
@@ -149,7 +149,7 @@ fn has_nearer_number(alignment: Alignment, at: Size, number: Size, stretch: Rang
     if stretch.start <= other < stretch.end { continue }
     word = translation.words[other]
     could_own_it = match companion_for(alignment, other, companion.key) {
-      some(twin) => pairing.owners.original[twin] is none
+      some(its_own) => pairing.owners.original[its_own] is none
 
       // The original may have put this number's sign in words.
       none => companion.is_sign()

@@ -79,8 +79,9 @@ pub fn Surroundings.likeness(self, other: Surroundings) -> Likeness {
   if @sentences_below == other.sentences_below { likeness.total += sentence_weight }
   for neighbor in @neighbors {
     // The nearest neighbors come first.
-    twin = other.neighbors.first_where(each => each.terms.any(term => neighbor.terms.has(term)))
-    weight = min(neighbor.weight, (twin else continue).weight)
+    counterpart =
+      other.neighbors.first_where(each => each.terms.any(term => neighbor.terms.has(term)))
+    weight = min(neighbor.weight, (counterpart else continue).weight)
     likeness.total += weight
     if weight > other_clause_weight { likeness.in_clause += weight }
   }

@@ -42,18 +42,18 @@ fn up_to(other: Range?, own: Range, is_ahead: Bool, text_size: Size) -> Range {
   }
 }
 
-// `twin` would pair one side of `own` with another copy. Returns true if a signpost between the
+// `rival` would pair one side of `own` with another copy. Returns true if a signpost between the
 // two copies in the original isn't between them in the translation.
-pub fn has_changed(alignment: Alignment, own: Match, twin: Match) -> Bool {
+pub fn has_changed(alignment: Alignment, own: Match, rival: Match) -> Bool {
   Alignment { original, translation, .. } = alignment
-  (other, translated) = if twin.original.overlaps(own.original) {
-    (alignment.source_of(twin.translation.start), some(twin.translation))
+  (other, translated) = if rival.original.overlaps(own.original) {
+    (alignment.source_of(rival.translation.start), some(rival.translation))
   } else {
-    (some(twin.original), alignment.translation_of(twin.original.start))
+    (some(rival.original), alignment.translation_of(rival.original.start))
   }
 
   is_ahead =
-    twin.original.start >= own.original.end or twin.translation.start >= own.translation.end
+    rival.original.start >= own.original.end or rival.translation.start >= own.translation.end
   from = up_to(other, own.original, is_ahead, original.words.size)
   to = up_to(translated, own.translation, is_ahead, translation.words.size)
   if other is some(second) {

@@ -31,7 +31,7 @@ pub data Pair {
   words: Match,
   is_stray: Bool,  // It's in another sentence, and no neighbor agrees with it or a name disagrees.
   rivals: List<Match>,  // These would have used the same words about as well.
-  twins: List<Match>,  // So would these, but for their position.
+  position_rivals: List<Match>,  // So would these, but for their position.
 }
 
 data Candidate {
@@ -58,7 +58,7 @@ fn Candidate.rank(self) -> (Bool, Bool, Int, (Int, Int), Bool, Int, Int) {
     @cuts_span,
     -@size(),
     (-bond, -sentence_bond),
-    @fit == :misfit,
+    @fit == :ruled_out,
     -@likeness.total,
     @drift,
   )
@@ -85,8 +85,10 @@ fn Candidate.lead_over(self, other: Candidate) -> Lead {
     or reads_more_than(@words.translation, other.words.translation)
   if reads_more and @size() > other.size() { return :by_words }
 
-  if other.fit == :misfit and @fit != :misfit { return :by_words }
-  if @sentences == other.sentences and (other.fit == :tied or @fit == :misfit) { return :no_lead }
+  if other.fit == :ruled_out and @fit != :ruled_out { return :by_words }
+  if @sentences == other.sentences and (other.fit == :tied or @fit == :ruled_out) {
+    return :no_lead
+  }
 
   // A closer bond settles it, unless the other has one too. Only a name's overrules the neighbors.
   (own, others) = (@kinship.closeness(), other.kinship.closeness())
@@ -105,14 +107,14 @@ fn Candidate.lead_over(self, other: Candidate) -> Lead {
   if @kinship.lacks_name and @sentences != other.sentences { :no_lead } else { :by_position }
 }
 
-// The neighbors of a misfit still speak for its sentence, so the copy that fits there gets as much
-// credit. Otherwise it could lose to a copy in a sentence just like it.
+// The neighbors of a copy that's ruled out still speak for its sentence, so the copy that fits
+// there gets as much credit. Otherwise it could lose to a copy in a sentence just like it.
 fn credit_fitting_copies(edit candidates: [Candidate]) {
   claim every at, candidate in candidates { candidate.words == (old candidates)[at].words }
 
   var best = Map<(Range, Size), Likeness>()
   for candidate in candidates {
-    if candidate.fit != :misfit { continue }
+    if candidate.fit != :ruled_out { continue }
     edit known = best.get_or_insert((candidate.words.original, candidate.sentences.1), Likeness {})
     if known.total < candidate.likeness.total { known = candidate.likeness }
   }
@@ -274,7 +276,7 @@ fn choose(original: Passage, translation: Passage, candidates: [Candidate]) -> P
       words: candidate.words,
       is_stray: candidate.is_stray(),
       rivals: [],
-      twins: [],
+      position_rivals: [],
     })
   }
 
@@ -285,7 +287,7 @@ fn choose(original: Passage, translation: Passage, candidates: [Candidate]) -> P
     for winner in winners {
       if candidate.words.overlaps_on_both_sides(pairs[winner].words) { continue }
       if leads.has(:by_position) {
-        pairs[winner].twins.push(candidate.words)
+        pairs[winner].position_rivals.push(candidate.words)
       } else {
         pairs[winner].rivals.push(candidate.words)
       }
@@ -314,9 +316,9 @@ pub fn pair_words(
   of_companions = candidates
     .map(candidate => candidate.words)
     .filter(words => companions.is_companion(original.words, words.original))
-  misfits = companions.find_misfits(original, translation, draft, of_companions)
-  if misfits.is_empty() { return draft }
-  candidates.retain(candidate => not misfits.has(candidate.words))
+  intruders = companions.find_intruders(original, translation, draft, of_companions)
+  if intruders.is_empty() { return draft }
+  candidates.retain(candidate => not intruders.has(candidate.words))
   prove every each in candidates { each.words.is_genuine(original, translation, glossary) }
   choose(original, translation, candidates)
 }

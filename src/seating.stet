@@ -8,10 +8,10 @@ pub data Seat { original: Size, translation: Size }
 pub type Way = List<Seat>
 
 pub type Fit =
-  | seated  // It's the only way that fits.
-  | open    // The phrases don't say.
-  | tied    // It's one of two ways that fit equally well.
-  | misfit  // One of its two clusters has to go with another.
+  | seated     // It's the only way that fits.
+  | open       // The phrases don't say.
+  | tied       // It's one of two ways that fit equally well.
+  | ruled_out  // One of its two clusters has to go with another.
 
 pub type Seating {
   taken: Map<Size, Size> = Map(),   // the seat of each cluster of the original that has to have one
@@ -78,7 +78,7 @@ pub fn Seating.note_ties(edit self) {
 }
 
 pub fn Seating.fit(self, seat: Seat) -> Fit {
-  if not @allows(seat) { return :misfit }
+  if not @allows(seat) { return :ruled_out }
   if @taken.has(seat.original) { return :seated }
   if @ties.has(seat) { :tied } else { :open }
 }
