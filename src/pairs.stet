@@ -1,19 +1,11 @@
 // Pairs words of an original with words of its translation. Where a term occurs more than once, its
 // sentence, its phrase and its neighbors decide which occurrence goes with which.
+import ./candidates { Candidate, candidates_for }
 import ./companions
 import ./evidence
 import ./glossary { Glossary }
-import ./neighbors { Likeness }
-import ./phrases { Phrasing }
 import ./ranges { Range }
-import ./search
-import ./seating { Fit }
-import ./sentences { Kinship, Layout }
-import ./terms
 import ./words { Passage }
-
-// A smaller lead in likeness doesn't settle a choice between two occurrences.
-const clear_lead = 2
 
 // Both ranges count words.
 pub data Match { original: Range, translation: Range }
@@ -32,145 +24,6 @@ pub data Pair {
   is_stray: Bool,  // It's in another sentence, and no neighbor agrees with it or a name disagrees.
   rivals: List<Match>,  // These would have used the same words about as well.
   position_rivals: List<Match>,  // So would these, but for their position.
-}
-
-data Candidate {
-  words: Match,
-  likeness: Likeness,
-  kinship: Kinship,
-  fit: Fit,
-  sentences: (Size, Size),  // in the original and in the translation
-  cuts_span: Bool,          // A span starts or ends inside its phrase.
-  drift: Int,               // how far it is from where it would be if the word order were kept
-}
-
-fn Candidate.size(self) -> Int { @words.original.size() + @words.translation.size() }
-
-fn Candidate.is_stray(self) -> Bool {
-  @kinship.is_foreign or (@likeness.total == 0 and not @kinship.is_named())
-}
-
-// The lowest is chosen first.
-fn Candidate.rank(self) -> (Bool, Bool, Int, (Int, Int), Bool, Int, Int) {
-  (bond, sentence_bond) = @kinship.closeness()
-  (
-    @is_stray(),
-    @cuts_span,
-    -@size(),
-    (-bond, -sentence_bond),
-    @fit == :ruled_out,
-    -@likeness.total,
-    @drift,
-  )
-}
-
-fn reads_more_than(part: Range, other: Range) -> Bool {
-  part.overlaps(other) and part.size() > other.size()
-}
-
-fn Candidate.has_better_neighbors(self, other: Candidate) -> Bool {
-  @likeness.in_clause >= other.likeness.in_clause + clear_lead
-}
-
-// What settles a choice between two candidates, if anything does.
-type Lead = no_lead | by_position | by_words
-
-fn Candidate.lead_over(self, other: Candidate) -> Lead {
-  if @kinship.is_foreign != other.kinship.is_foreign {
-    return if @kinship.is_foreign { :no_lead } else { :by_words }
-  }
-
-  // Length settles a choice between a phrase and a part of it, but not between two synonyms.
-  reads_more = reads_more_than(@words.original, other.words.original)
-    or reads_more_than(@words.translation, other.words.translation)
-  if reads_more and @size() > other.size() { return :by_words }
-
-  if other.fit == :ruled_out and @fit != :ruled_out { return :by_words }
-  if @sentences == other.sentences and (other.fit == :tied or @fit == :ruled_out) {
-    return :no_lead
-  }
-
-  // A closer bond settles it, unless the other has one too. Only a name's overrules the neighbors.
-  (own, others) = (@kinship.closeness(), other.kinship.closeness())
-  if @sentences != other.sentences {
-    if own < others { return :no_lead }
-    is_disputed = other.kinship.has_sentence_bond()
-      or (not @kinship.is_named() and other.has_better_neighbors(self))
-    if own > others and not is_disputed { return :by_words }
-  }
-
-  if @likeness.total < other.likeness.total + clear_lead { return :no_lead }
-  has_more_words = own > others
-    or @kinship.shared_count > other.kinship.shared_count
-    or @has_better_neighbors(other)
-  if has_more_words { return :by_words }
-  if @kinship.lacks_name and @sentences != other.sentences { :no_lead } else { :by_position }
-}
-
-// The neighbors of a copy that's ruled out still speak for its sentence, so the copy that fits
-// there gets as much credit. Otherwise it could lose to a copy in a sentence just like it.
-fn credit_fitting_copies(edit candidates: [Candidate]) {
-  claim every at, candidate in candidates { candidate.words == (old candidates)[at].words }
-
-  var best = Map<(Range, Size), Likeness>()
-  for candidate in candidates {
-    if candidate.fit != :ruled_out { continue }
-    edit known = best.get_or_insert((candidate.words.original, candidate.sentences.1), Likeness {})
-    if known.total < candidate.likeness.total { known = candidate.likeness }
-  }
-
-  for edit candidate in candidates {
-    credit = best.get((candidate.words.original, candidate.sentences.1)) else continue
-    if candidate.fit == :seated and candidate.likeness.total < credit.total {
-      candidate.likeness = credit
-    }
-  }
-}
-
-fn candidates_for(
-  original: Passage,
-  translation: Passage,
-  glossary: Glossary,
-  span_edges: Set<Size>,
-) -> List<Candidate> {
-  claim every candidate in result { candidate.words.is_genuine(original, translation, glossary) }
-
-  shared = terms.find_shared(original, translation, glossary)
-  around_original = neighbors.survey(shared.original, original.words)
-  around_translation = neighbors.survey(shared.translation, translation.words)
-  options = search.options_for(shared, original.words.size, translation.words.size)
-  layout = Layout(shared, options, original, translation)
-  phrasing = Phrasing(shared, options, original, translation)
-  var candidates = List<Candidate>()
-  for index, mention in shared.original {
-    invariant every each in candidates { each.words.is_genuine(original, translation, glossary) }
-
-    expected = search.expected_start(mention, original.words.size, translation.words.size)
-    var cuts_span = false
-    for at in mention.words.start + 1..mention.words.end {
-      if span_edges.has(at) { cuts_span = true }
-    }
-
-    for other in options[index] {
-      invariant every each in candidates { each.words.is_genuine(original, translation, glossary) }
-
-      found = shared.translation[other].words
-      homes =
-        (original.words[mention.words.start].sentence, translation.words[found.start].sentence)
-      candidates.push(Candidate {
-        words: Match { original: mention.words, translation: found },
-        likeness: around_original[index].likeness(around_translation[other]),
-        kinship: layout.kinship(shared, index, other),
-        fit: phrasing.fit(homes, index, other),
-        sentences: homes,
-        cuts_span,
-        drift: (found.start - expected).abs(),
-      })
-    }
-  }
-
-  credit_fitting_copies(edit candidates)
-  candidates
 }
 
 // Says which pair, if any, each word is in.

@@ -1,4 +1,5 @@
 import ./helpers { glossary_of }
+import ./search
 
 // Writes each pair as its original words and the position of their translation. A ? follows a pair
 // that has rivals, and a ! follows a stray one.

@@ -4,10 +4,11 @@ import ./terms { Mention, Shared }
 import ./words { Passage, Word }
 
 // What ties two sentences, from the weakest to the strongest.
-type Bond =
-  | loose
-  | worded  // They share a word that's in no other, or more words than either does with another.
-  | named   // They share a name or a number that's in no other.
+table Bond | distance: Int {
+  loose    | 2
+  worded   | 1  // They share a word that's in no other, or more words than either does with another.
+  named    | 0  // They share a name or a number that's in no other.
+}
 
 // What the sentences and lines of two mentions say about pairing them. A bond counts only for a
 // term that's repeated, since it's there to tell the copies apart.
@@ -19,9 +20,16 @@ pub type Kinship {
   pub readonly shared_count: Size = 0,    // how many terms their sentences share
 }
 
-// The greater is the closer, and (0, 0) is no bond at all.
-pub fn Kinship.closeness(self) -> (Int, Int) {
-  (max(Int(@by_sentence), Int(@by_line)), Int(@by_sentence))
+// The lower is the closer. Of two bonds that are equally strong, a sentence's beats a line's.
+pub data Distance { by_best_bond: Int, by_sentence: Int }
+
+Distance is Ordered
+
+pub fn Kinship.distance(self) -> Distance {
+  Distance {
+    by_best_bond: min(@by_sentence.distance, @by_line.distance),
+    by_sentence: @by_sentence.distance,
+  }
 }
 
 pub fn Kinship.is_named(self) -> Bool { @by_sentence == :named or @by_line == :named }
