@@ -8,7 +8,7 @@ import ./ranges { Range }
 import ./search
 import ./seating { Fit }
 import ./sentences { Distance, Kinship, Layout }
-import ./terms
+import ./terms { Shared }
 import ./words { Passage }
 
 // A smaller lead in likeness doesn't settle a choice between two copies.
@@ -129,26 +129,91 @@ fn Candidate.lead_by_neighbors(self, other: Candidate) -> Lead {
   if @kinship.lacks_name and @sentences != other.sentences { :no_lead } else { :by_position }
 }
 
-// The neighbors of a copy that's ruled out still speak for its sentence, so the copy that fits
-// there gets as much credit. Otherwise it could lose to a copy in a sentence just like it.
-fn credit_fitting_copies(edit candidates: [Candidate]) {
-  claim every at, candidate in candidates { candidate.words == (old candidates)[at].words }
-
-  var best = Map<(Range, Size), Likeness>()
-  for candidate in candidates {
-    if candidate.fit != :ruled_out { continue }
-    edit known = best.get_or_insert((candidate.words.original, candidate.sentences.1), Likeness {})
-    if known.total < candidate.likeness.total { known = candidate.likeness }
-  }
-
-  for edit candidate in candidates {
-    credit = best.get((candidate.words.original, candidate.sentences.1)) else continue
-    if candidate.fit == :seated and candidate.likeness.total < credit.total {
-      candidate.likeness = credit
-    }
-  }
+// A mention of the original and a copy in the translation, as their own surroundings show them.
+// `index` and `other` are their positions among each text's mentions.
+data Comparison {
+  index: Size,
+  other: Size,
+  words: Match,
+  sentences: (Size, Size),
+  fit: Fit,
+  likeness: Likeness,
 }
 
+// It's of a mention and one of that mention's options.
+spec fn Comparison.is_among(self, shared: Shared, options: [List<Size>]) -> Bool {
+  @index < shared.original.size
+    and @index < options.size
+    and @other < shared.translation.size
+    and options[@index].has(@other)
+    and @words.original == shared.original[@index].words
+    and @words.translation == shared.translation[@other].words
+}
+
+fn compare(
+  shared: Shared,
+  options: [List<Size>],
+  original: Passage,
+  translation: Passage,
+) -> List<Comparison> {
+  claim every each in result { each.is_among(shared, options) }
+
+  around_original = neighbors.survey(shared.original, original.words)
+  around_translation = neighbors.survey(shared.translation, translation.words)
+  phrasing = Phrasing(shared, options, original, translation)
+  var comparisons = List<Comparison>()
+  comparisons.reserve(options.sum(others => others.size))
+  for index, mention in shared.original {
+    for other in options[index] {
+      found = shared.translation[other].words
+      sentences =
+        (original.words[mention.words.start].sentence, translation.words[found.start].sentence)
+      comparisons.push(Comparison {
+        index,
+        other,
+        words: Match { original: mention.words, translation: found },
+        sentences,
+        fit: phrasing.fit(sentences, index, other),
+        likeness: around_original[index].likeness(around_translation[other]),
+      })
+    }
+  }
+
+  comparisons
+}
+
+// For some words of the original and a sentence of the translation, the best likeness among the
+// copies there that the phrases rule out.
+type RuledOut = Map<(Range, Size), Likeness>
+
+fn best_ruled_out(comparisons: [Comparison]) -> RuledOut {
+  var best = RuledOut()
+  for each in comparisons {
+    if each.fit != :ruled_out { continue }
+    edit known = best.get_or_insert((each.words.original, each.sentences.1), Likeness {})
+    if known.total < each.likeness.total { known = each.likeness }
+  }
+
+  best
+}
+
+// The neighbors of a copy that's ruled out still speak for its sentence, so the copy that's seated
+// there is at least as alike. Otherwise it could lose to a copy in a sentence just like it.
+fn Comparison.fair_likeness(self, ruled_out: RuledOut) -> Likeness {
+  if @fit != :seated { return @likeness }
+  best = ruled_out.get((@words.original, @sentences.1)) else return @likeness
+  if best.total > @likeness.total { best } else { @likeness }
+}
+
+fn is_cut(phrase: Range, span_edges: Set<Size>) -> Bool {
+  for at in phrase.start + 1..phrase.end {
+    if span_edges.has(at) { return true }
+  }
+
+  false
+}
+
+// `span_edges` are the words of the original at which a span starts or ends.
 pub fn candidates_for(
   original: Passage,
   translation: Passage,
@@ -158,39 +223,21 @@ pub fn candidates_for(
   claim every candidate in result { candidate.words.is_genuine(original, translation, glossary) }
 
   shared = terms.find_shared(original, translation, glossary)
-  around_original = neighbors.survey(shared.original, original.words)
-  around_translation = neighbors.survey(shared.translation, translation.words)
   options = search.options_for(shared, original.words.size, translation.words.size)
   layout = Layout(shared, options, original, translation)
-  phrasing = Phrasing(shared, options, original, translation)
-  var candidates = List<Candidate>()
-  for index, mention in shared.original {
-    invariant every each in candidates { each.words.is_genuine(original, translation, glossary) }
-
+  comparisons = compare(shared, options, original, translation)
+  ruled_out = best_ruled_out(comparisons)
+  comparisons.map(each => {
+    mention = shared.original[each.index]
     expected = search.expected_start(mention, original.words.size, translation.words.size)
-    var cuts_span = false
-    for at in mention.words.start + 1..mention.words.end {
-      if span_edges.has(at) { cuts_span = true }
+    Candidate {
+      words: each.words,
+      likeness: each.fair_likeness(ruled_out),
+      kinship: layout.kinship(shared, each.index, each.other),
+      fit: each.fit,
+      sentences: each.sentences,
+      cuts_span: is_cut(mention.words, span_edges),
+      drift: (each.words.translation.start - expected).abs(),
     }
-
-    for other in options[index] {
-      invariant every each in candidates { each.words.is_genuine(original, translation, glossary) }
-
-      found = shared.translation[other].words
-      homes =
-        (original.words[mention.words.start].sentence, translation.words[found.start].sentence)
-      candidates.push(Candidate {
-        words: Match { original: mention.words, translation: found },
-        likeness: around_original[index].likeness(around_translation[other]),
-        kinship: layout.kinship(shared, index, other),
-        fit: phrasing.fit(homes, index, other),
-        sentences: homes,
-        cuts_span,
-        drift: (found.start - expected).abs(),
-      })
-    }
-  }
-
-  credit_fitting_copies(edit candidates)
-  candidates
+  })
 }

@@ -12,7 +12,7 @@ pub fn numbers_of(text: [Word], at: Size) -> List<Size> {
   if at > 0 and english.is_time_of_day(text, at) { [at - 1] } else { signs.numbers_of(text, at) }
 }
 
-pub fn is_companion(text: [Word], part: Range) -> Bool {
+fn is_companion(text: [Word], part: Range) -> Bool {
   part.size() == 1 and not numbers_of(text, part.start).is_empty()
 }
 
@@ -45,15 +45,16 @@ fn in_step(take matches: List<Near>, take owners: Owners) -> List<Near> {
   matches.filter(each => owners.of(each.words).size == 1)
 }
 
-// `matches` are all the ways to pair a companion by itself. Returns the intruders among them,
-// which would take a word from a match that's nearer to its number. `draft` is a first pairing,
-// which shows where the numbers went.
+// Returns the intruders among the candidates. One pairs a companion by itself, and would take a
+// word from a match that's nearer to its number. `draft` is a first pairing, which shows where the
+// numbers went.
 pub fn find_intruders(
   original: Passage,
   translation: Passage,
   draft: Pairing,
-  matches: [Match],
+  candidates: [Match],
 ) -> Set<Match> {
+  matches = candidates.filter(words => is_companion(original.words, words.original))
   near = matches.flat_map(words => {
     numbers_of(original.words, words.original.start).filter_map(number => {
       pair = draft.pairs[try draft.owners.original[number]]

@@ -1,5 +1,19 @@
-// Pairs words of an original with words of its translation. Where a term occurs more than once, its
-// sentence, its phrase and its neighbors decide which occurrence goes with which.
+// Pairs words of an original with words of its translation.
+//
+// terms.stet finds what both texts mention. The hard part is a term that's mentioned more than
+// once, since each mention has to get the right one of its copies. That takes these steps:
+// 1. search.stet lists the copies that are worth comparing with each mention. Each is a candidate.
+// 2. Three kinds of evidence are gathered for each candidate, apart from one another:
+//    - Its kinship, from sentences.stet, says whether its two sentences or lines go together.
+//    - Its fit, from phrases.stet, says whether it keeps a phrase's words side by side within them.
+//      That module lists the ways to place each phrase, and seating.stet deduces which are left.
+//    - Its likeness, from neighbors.stet, says how many of the same terms are around both.
+// 3. candidates.stet ranks them by that evidence. `choose` pairs the best first, and notes as a
+//    pair's rivals the losers that it has no clear lead over.
+// 4. A sign, an "am" or a "pm" has to follow its number, whose pair is known only now. If
+//    companions.stet finds candidates that don't, the choice is made again without them.
+// 5. Once a span is placed, doubts.stet sends it to review if a rival would have moved it. A rival
+//    that lost only by its position counts just if order.stet finds that the order has changed.
 import ./candidates { Candidate, candidates_for }
 import ./companions
 import ./evidence
@@ -166,10 +180,14 @@ pub fn pair_words(
   prove every each in candidates { each.words.is_genuine(original, translation, glossary) }
   draft = choose(original, translation, candidates)
 
-  of_companions = candidates
-    .map(candidate => candidate.words)
-    .filter(words => companions.is_companion(original.words, words.original))
-  intruders = companions.find_intruders(original, translation, draft, of_companions)
+  // The draft shows where the numbers went, and so which matches of their companions are wrong.
+  // Leaving those out frees words for other candidates, so everything is chosen again.
+  intruders = companions.find_intruders(
+    original,
+    translation,
+    draft,
+    candidates.map(candidate => candidate.words),
+  )
   if intruders.is_empty() { return draft }
   candidates.retain(candidate => not intruders.has(candidate.words))
   prove every each in candidates { each.words.is_genuine(original, translation, glossary) }

@@ -183,12 +183,14 @@ fn Division.read(self, shared: Shared, index: Size, other: Size) -> Reading {
   (from, to) = (@original.homes[index], @translation.homes[other])
   overlap = @overlaps[(from, to)]
 
-  var unshared =
-    [@original.parts[from].landmark, @translation.parts[to].landmark].filter_map(term => term)
-  if overlap.bond == :named { unshared.clear() }
+  unshared: [Size?; 2] = if overlap.bond == :named {
+    [none, none]
+  } else {
+    [@original.parts[from].landmark, @translation.parts[to].landmark]
+  }
 
   // If no name has changed sides, the translator may only have moved a full stop.
-  is_foreign = unshared.size == 2 and unshared.any(term => {
+  is_foreign = unshared is [some(own), some(others)] and [own, others].any(term => {
     (@original.starts[term] < mention.words.start)
       != (@translation.starts[term] < found.words.start)
   })
@@ -196,7 +198,7 @@ fn Division.read(self, shared: Shared, index: Size, other: Size) -> Reading {
   Reading {
     bond: if @spread[mention.term] > 1 { overlap.bond } else { :loose },
     is_foreign,
-    lacks_name: not unshared.is_empty(),
+    lacks_name: unshared.any(term => term is not none),
     overlap,
   }
 }
