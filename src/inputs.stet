@@ -3,10 +3,10 @@ import csv
 import unicode
 import ./decisions { Choice, Decision, Spot }
 import ./glossary { Glossary }
+import ./glyphs
 import ./marks { Marked, PlainText }
 import ./ranges { Range }
 import ./review_cells { Contents }
-import ./words
 
 pub data Notice { id: Text, original: Marked, translation: PlainText }
 
@@ -98,7 +98,7 @@ fn read_choice(word: Str, cell: Str, line: Size) -> (Text, Choice) {
         fail InputError { line, message: "the brackets hold nothing but white space" }
       }
 
-      if words.parts_accent(text, stretch.start) or words.parts_accent(text, stretch.end) {
+      if glyphs.parts_accent(text, stretch.start) or glyphs.parts_accent(text, stretch.end) {
         fail InputError { line, message: "a bracket parts a letter from its accent" }
       }
 

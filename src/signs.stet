@@ -1,6 +1,7 @@
 // Tells a number's sign from any other hyphen or symbol, and says which number it belongs to.
 import unicode
-import ./words { Glyph, Word }
+import ./glyphs { Glyph }
+import ./words { Word }
 
 // Where a sign is, seen from its number. One that's as near to two numbers belongs to both.
 pub type Side = before | after | between

@@ -1,7 +1,12 @@
 // Splits text in any language into words, and notes where its clauses, sentences and lines begin.
 import unicode
+import ./addresses
+import ./glyphs { Glyph, glyphs_of, range_of }
+import ./letters
+import ./pauses
 import ./ranges { Range }
 import ./signs { Side }
+import ./times
 
 // A meridiem is the "am" or "pm" of a time, so the word before it is always a number. A code such
 // as P2 counts as a number, if it's read as one word.
@@ -108,120 +113,11 @@ pub fn Passage.clause_count(self) -> Int {
   if @words.last() is some(last) { last.clause + 1 } else { 0 }
 }
 
-// A character as a reader sees it. Words are made of whole glyphs, so that a mark never comes
-// between a letter and its accent.
-pub data Glyph { range: Range, base: Char }
-
-type Pause = no_pause | clause | sentence | line
-
-const line_ends: List<Char> = "\n\r\u{2028}\u{2029}".char_list()
-const sentence_ends: List<Char> = "!?。！？؟۔।॥።។။".char_list()
-const clause_ends: List<Char> = ",;:()[]–—…•|、，；：（）،؛፣፤၊·".char_list()
-const address_symbols: List<Char> = ".-_/:@?=&#%+~".char_list()
-
-// These look like apostrophes, but Unicode calls them letters. A key has U+02BC for any of them.
-const letter_apostrophes: List<Char> =
-  "\u{2b9}\u{2bb}\u{2bc}\u{2bd}\u{2c8}\u{2ca}\u{2cb}\u{a78c}".char_list()
-
-spec fn are_glyphs_in_order(glyphs: [Glyph]) -> Bool {
-  every later in 0..glyphs.size {
-    glyphs[later].range.start < glyphs[later].range.end
-      and every earlier in 0..later { glyphs[earlier].range.end <= glyphs[later].range.start }
-  }
-}
-
-fn glyphs_of(text: Str) -> List<Glyph> {
-  claim are_glyphs_in_order(result)
-
-  var glyphs = List<Glyph>(), start: Size = 0
-  for grapheme in unicode.graphemes(text) {
-    var rest = grapheme
-    base = rest.next_char() else panic("a grapheme isn't empty")
-    glyphs.push(Glyph { range: Range { start, end: start + grapheme.size }, base })
-    start += grapheme.size
-  }
-
-  glyphs
-}
-
-// These scripts put no spaces between words, so each glyph counts as a word, and the glossary finds
-// the real words as phrases.
-fn is_unspaced(script: unicode.Script) -> Bool {
-  script is :han | :hiragana | :katakana | :thai | :lao | :khmer | :myanmar | :tibetan
-}
-
-// A soft hyphen, a joiner or a direction mark may be inside a word, but a zero-width space ends
-// one.
-pub fn Glyph.is_unseen(self) -> Bool { unicode.is_default_ignorable(@base) and @base != '\u{200b}' }
-
-// Returns true if a mark at this byte would be inside a letter's glyph. A joiner may be left
-// behind.
-pub fn parts_accent(text: Str, at: Size) -> Bool {
-  start = unicode.grapheme_start(text, at)
-  if start == at { return false }
-  glyph = unicode.first_graphemes(text[start..], 1)
-  glyph[..at - start].chars.any(char => unicode.is_letter(char))
-    and not glyph[at - start..].chars.all(char => unicode.is_default_ignorable(char))
-}
-
-// A change of script ends a word, which parts a name from its particle in "Lismore에서".
-fn letters_size(glyphs: [Glyph]) -> Size {
-  script = unicode.script(glyphs[0].base)
-  if is_unspaced(script) or script == :common { return 1 }
-  var size: Size = 1
-  for at, glyph in glyphs {
-    if glyph.is_unseen() { continue }
-    other = unicode.script(glyph.base)
-    if not unicode.is_letter(glyph.base) or (other != script and other != :common) { break }
-    size = at + 1
-  }
-
-  size
-}
-
-// Ignores case, and the accents that writers of Greek, Arabic and Hebrew may leave out. Other
-// accents count, since in Vietnamese they tell words apart.
-fn letters_key(word: Str) -> Text {
-  var key = "", drops_accents = false
-  for char in unicode.nfkd(unicode.fold_full(word.replace("İ", "i"))).chars {
-    is_accent = unicode.category(char) == :nonspacing_mark
-    if not is_accent {
-      drops_accents = unicode.script(char) is :greek | :arabic | :hebrew
-    }
-
-    if (is_accent and drops_accents) or unicode.is_default_ignorable(char) { continue }
-    key.push_char(if letter_apostrophes.has(char) { '\u{2bc}' } else { char })
-  }
-
-  key
-}
-
-// Returns the size of the "a.m." or "p.m." that the glyphs start with. It may have a space in the
-// middle, and may lack its last dot.
-fn dotted_size(glyphs: [Glyph]) -> Size? {
-  if glyphs[0].base is not 'a' | 'A' | 'p' | 'P' or glyphs.get(1)?.base != '.' { return none }
-  m_at = if unicode.category((try glyphs.get(2)).base) == :space_separator { 3 } else { 2 }
-  if (try glyphs.get(m_at)).base is not 'm' | 'M' or letters_size(glyphs[m_at..]) > 1 {
-    return none
-  }
-
-  match glyphs.get(m_at + 1)?.base {
-    some('.') => m_at + 2
-    some('0'..='9') => none  // "Zone A. M1 is closed."
-    else => m_at + 1
-  }
-}
-
 // Returns the size and the key of the word that the glyphs start with, whose first is a letter.
 fn read_letters(text: Str, glyphs: [Glyph]) -> (Size, Text) {
-  if dotted_size(glyphs) is some(size) { return (size, "{glyphs[0].base.lower_ascii()}m") }
-  size = letters_size(glyphs)
-  (size, letters_key(range_of(glyphs[..size]).of_text(text)))
-}
-
-// `before` is the text up to the word, and `last` is the last word in it.
-fn is_meridiem(key: Str, before: Str, last: Word) -> Bool {
-  key is "am" | "pm" and last.kind == :number and unicode.trim(before[last.range.end..]).is_empty()
+  if times.dotted_size(glyphs) is some(size) { return (size, "{glyphs[0].base.lower_ascii()}m") }
+  size = letters.size_of(glyphs)
+  (size, letters.key_of(range_of(glyphs[..size]).of_text(text)))
 }
 
 fn leading_digits(glyphs: [Glyph]) -> Text {
@@ -283,10 +179,10 @@ fn read_whole(
 ) -> (Size, Text)? {
   if longest == 0 { return none }
   is_code = unicode.is_letter(glyphs[0].base) and unicode.script(glyphs[0].base) == :latin
-  var size: Size = if is_code { letters_size(glyphs) } else { 0 }
+  var size: Size = if is_code { letters.size_of(glyphs) } else { 0 }
   first_digits = leading_digits(glyphs[size..])
   if first_digits.is_empty() { return none }
-  var key = if is_code { letters_key(range_of(glyphs[..size]).of_text(text)) } else { "" }
+  var key = if is_code { letters.key_of(range_of(glyphs[..size]).of_text(text)) } else { "" }
   key += first_digits
   size += first_digits.size
 
@@ -315,69 +211,9 @@ fn read_whole(
   found
 }
 
-fn Glyph.is_ascii_word(self) -> Bool { @base is 'a'..='z' | 'A'..='Z' | '0'..='9' }
-
-fn Glyph.fits_address(self) -> Bool { @is_ascii_word() or address_symbols.has(@base) }
-
-// Takes what's before a colon and what's after it.
-fn is_scheme(before: [Glyph], after: [Glyph]) -> Bool {
-  after.first_items(2).map(glyph => glyph.base) == ['/', '/']
-    or before.map(glyph => glyph.base.lower_ascii()) == "mailto".char_list()
-}
-
-// Returns the size of the web or mail address that starts at `at`. An address is known by a dot and
-// two small letters, as in .au, which "p.m." and "5.30pm" don't have.
-fn address_size(glyphs: [Glyph], at: Size) -> Size? {
-  // Only the first word of a run like a-b-c is tried as an address, so that it's scanned once.
-  if not glyphs[at].is_ascii_word() or follows_address_part(glyphs[..at]) { return none }
-  rest = glyphs[at..]
-  var has_scheme = false
-  for dot in 1..rest.size - 2 {
-    if not rest[dot].fits_address() { break }
-    if rest[dot].base == ':' and not has_scheme {
-      if not is_scheme(rest[..dot], rest[dot + 1..]) { break }  // It's a label, as in "Web:ses.au".
-      has_scheme = true
-    }
-
-    if rest[dot - 1].is_ascii_word()
-        and rest[dot].base == '.'
-        and rest[dot + 1..dot + 3].all(glyph => glyph.base is 'a'..='z') {
-      run = rest[..rest.find_where(glyph => not glyph.fits_address()) else rest.size]
-      return 1 + (try run.find_last_where(glyph => glyph.is_ascii_word()))
-    }
-  }
-
-  none
-}
-
 pub fn starts_number(glyphs: [Glyph], at: Size) -> Bool {
   unicode.category(glyphs[at].base) is :decimal_number | :letter_number | :other_number
-    and address_size(glyphs, at) is none
-}
-
-fn address_key(address: Str) -> Text {
-  address.lower_ascii().trim_prefix("https://").trim_prefix("http://").trim_prefix("www.")
-}
-
-// `between` is what parts a word from the one before it, and `next` is its first character.
-fn pause_for(between: Str, next: Char) -> Pause {
-  chars = between.char_list()
-  if chars.any(char => line_ends.has(char)) { return :line }
-  if chars.any(char => sentence_ends.has(char)) { return :sentence }
-
-  // A dot before a small letter belongs to an abbreviation.
-  if chars.has('.') and not unicode.is_lower(next) { return :sentence }
-  if chars.any(char => clause_ends.has(char)) or between.contains(" - ") { return :clause }
-  :no_pause
-}
-
-// Returns what parts a word from the next, which starts at `end`. That includes its own last dot,
-// unless a comma or a dash shows that the sentence goes on.
-fn text_after(word: Word, text: Str, end: Size) -> Str {
-  between = text[word.range.end..end]
-  may_end_sentence = word.has_last_dot(text)
-    and unicode.trim(between).char_list().first() is not some(',' | '-' | '–')
-  if may_end_sentence { text[word.range.end - 1..end] } else { between }
+    and addresses.size_at(glyphs, at) is none
 }
 
 fn add_word(edit words: List<Word>, text: Str, glyphs: [Glyph], kind: Kind, take key: Text) {
@@ -388,7 +224,7 @@ fn add_word(edit words: List<Word>, text: Str, glyphs: [Glyph], kind: Kind, take
   range = range_of(glyphs)
   (clause, sentence, line) = match words.last() {
     none => (0, 0, 0)
-    some(last) => match pause_for(text_after(last, text, range.start), glyphs[0].base) {
+    some(last) => match pauses.after(last, text, range.start, glyphs[0].base) {
       :no_pause => (last.clause, last.sentence, last.line)
       :clause => (last.clause + 1, last.sentence, last.line)
       :sentence => (last.clause + 1, last.sentence + 1, last.line)
@@ -401,12 +237,8 @@ fn add_word(edit words: List<Word>, text: Str, glyphs: [Glyph], kind: Kind, take
     and words.last() is some(last)
     and last.clause == clause
     and unicode.trim(text[last.range.end..range.start]) is "" | "-"
-  is_dotted = dotted_size(glyphs) == glyphs.size
+  is_dotted = times.dotted_size(glyphs) == glyphs.size
   words.push(Word { range, kind, key, clause, sentence, line, is_label, is_dotted })
-}
-
-fn range_of(glyphs: [Glyph]) -> Range {
-  Range { start: glyphs[0].range.start, end: glyphs[glyphs.size - 1].range.end }
 }
 
 // `partings` are the byte offsets of spaces that are known to part two numbers.
@@ -424,8 +256,8 @@ pub fn split(text: Str, partings: Set<Size> = Set(), wholes: Wholes = :only(Set(
     invariant every word in words { at > 0 and word.range.end <= glyphs[at - 1].range.end }
 
     rest = glyphs[at..]
-    if address_size(glyphs, at) is some(size) {
-      key = address_key(range_of(rest[..size]).of_text(text))
+    if addresses.size_at(glyphs, at) is some(size) {
+      key = addresses.key_of(range_of(rest[..size]).of_text(text))
       add_word(edit words, text, rest[..size], :address, key)
       at += size
     } else if read_whole(text, rest, partings, wholes, longest) is some((size, key)) {
@@ -442,7 +274,8 @@ pub fn split(text: Str, partings: Set<Size> = Set(), wholes: Wholes = :only(Set(
       at += 1
     } else if unicode.is_letter(rest[0].base) {
       (size, key) = read_letters(text, rest)
-      ends_time = words.last() is some(last) and is_meridiem(key, text[..rest[0].range.start], last)
+      ends_time =
+        words.last() is some(last) and times.is_meridiem(key, text[..rest[0].range.start], last)
       add_word(edit words, text, rest[..size], if ends_time { :meridiem } else { :letters }, key)
       at += size
     } else if signs.read(glyphs, at, words) is some((key, side)) {
@@ -454,10 +287,4 @@ pub fn split(text: Str, partings: Set<Size> = Set(), wholes: Wholes = :only(Set(
   }
 
   words
-}
-
-fn follows_address_part(before: [Glyph]) -> Bool {
-  if before.last()?.base == ':' { return false }
-  last = before.last_where(glyph => not address_symbols.has(glyph.base)) else return false
-  last.is_ascii_word()
 }
