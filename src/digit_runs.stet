@@ -2,8 +2,9 @@
 // two. Only the original's marks can show where one ends. And only the other text can show that
 // "10，000" or "P2" is one word.
 import unicode
+import ./numerals { Wholes }
 import ./ranges { Range }
-import ./words { Passage, Wholes, Word }
+import ./words { Passage, Word }
 
 // A space inside a number. `range` counts bytes of the text.
 data Space { range: Range, digits_before: Size }
@@ -36,7 +37,7 @@ fn starts_of(spaces: [(Text, Space)]) -> Set<Size> {
 
 fn may_have_wholes(passage: Passage) -> Bool {
   for at in 1..passage.words.size {
-    if words.may_join(passage.text, passage.words[at - 1], passage.words[at]) { return true }
+    if numerals.may_join(passage.text, passage.words[at - 1], passage.words[at]) { return true }
   }
 
   false
@@ -45,9 +46,9 @@ fn may_have_wholes(passage: Passage) -> Bool {
 // Returns the keys of the original's numbers and codes, both before and after its marks part them
 // at a space. One that's read apart because a mark is inside it is left out.
 fn numbers_in(original: Passage, span_edges: Set<Size>) -> Set<Text> {
-  joined = Passage(original.text, wholes: :all)
+  joined = Passage(original.text, wholes: Wholes.all())
   partings = starts_of(marked_spaces(joined, span_edges))
-  parted = words.split(original.text, partings, :all)
+  parted = words.split(original.text, partings, Wholes.all())
   cut = Set.of(parted.filter_map(word => {
     is_cut = not word.pieces.is_empty()
       and span_edges.any(edge => word.range.start < edge < word.range.end)
@@ -59,7 +60,7 @@ fn numbers_in(original: Passage, span_edges: Set<Size>) -> Set<Text> {
 }
 
 // A text, and the words in it that were read as one because the other text has them.
-data Joined { passage: Passage, wholes: Wholes = :only(Set()) }
+data Joined { passage: Passage, wholes: Wholes = Wholes.only(Set()) }
 
 fn Joined.parted_at(take self, partings: Set<Size>) -> Passage {
   if partings.is_empty() { @passage } else { Passage(@passage.text, partings, @wholes) }
@@ -78,11 +79,11 @@ fn read_joined(
   }
 
   in_original = numbers_in(original, span_edges)
-  translated = Passage(translation_text, wholes: :only(in_original))
+  translated = Passage(translation_text, wholes: Wholes.only(in_original))
   in_both = Wholes.only(Set.of(translated.words.map(word => word.key)).intersection(in_original))
   (
     Joined { passage: Passage(original_text, wholes: in_both), wholes: in_both },
-    Joined { passage: translated, wholes: :only(in_original) },
+    Joined { passage: translated, wholes: Wholes.only(in_original) },
   )
 }
 

@@ -1,6 +1,7 @@
 // Tells a number's sign from any other hyphen or symbol, and says which number it belongs to.
 import unicode
 import ./glyphs { Glyph }
+import ./numerals
 import ./words { Word }
 
 // Where a sign is, seen from its number. One that's as near to two numbers belongs to both.
@@ -50,7 +51,7 @@ fn gap_size(glyphs: [Glyph], at: Size, key: Str, step: Int, is_number: fn(Size) 
 pub fn read(glyphs: [Glyph], at: Size, earlier: [Word]) -> (Text, Side)? {
   key = try key_of(glyphs[at].base)
   last = earlier.last_where(word => not word.is_sign())
-  ahead = gap_size(glyphs, at, key, 1, other => words.starts_number(glyphs, other))
+  ahead = gap_size(glyphs, at, key, 1, other => numerals.starts_number(glyphs, other))
   if key == "-" {
     is_hyphen =
       next_seen(glyphs, at, -1) is some(previous) and last?.range.end == glyphs[previous].range.end

@@ -3,6 +3,7 @@ import unicode
 import ./addresses
 import ./glyphs { Glyph, glyphs_of, range_of }
 import ./letters
+import ./numerals { Wholes }
 import ./pauses
 import ./ranges { Range }
 import ./signs { Side }
@@ -21,12 +22,8 @@ pub data Word {
   line: Size,
   is_label: Bool,           // It's a lone capital that follows a word or a number, as in "Zone A".
   is_dotted: Bool,          // It's an "a.m." or a "p.m.", whose key has no dots.
-  pieces: List<Text> = [],  // for one of the `Wholes`, the keys that it has when it's read apart
+  pieces: List<Text> = [],  // for a whole, such as P2, the keys that it has when it's read apart
 }
-
-// The keys of the words that are read as one only because the other text has them: a code such as
-// P2, or a number with a full-width separator or an apostrophe in it.
-pub type Wholes = all | only(Set<Text>)
 
 pub fn Word.is_sign(self) -> Bool { @kind is :sign(_) }
 
@@ -57,7 +54,7 @@ spec fn are_times_whole(words: [Word]) -> Bool {
 pub fn Passage.new(
   text: Str,
   partings: Set<Size> = Set(),
-  wholes: Wholes = :only(Set()),
+  wholes: Wholes = Wholes.only(Set()),
 ) -> Passage {
   claim result.text == text
 
@@ -120,103 +117,14 @@ fn read_letters(text: Str, glyphs: [Glyph]) -> (Size, Text) {
   (size, letters.key_of(range_of(glyphs[..size]).of_text(text)))
 }
 
-fn leading_digits(glyphs: [Glyph]) -> Text {
-  var digits = ""
-  for glyph in glyphs { digits.add_int(unicode.digit_value(glyph.base) else break) }
-  digits
-}
-
-// Says how a separator between two groups of digits is written in a number's key, or returns none
-// if it parts two numbers. So 132 500, 132-500 and 132500 are equal, as are 2.5 and 2,5.
-fn joint(before: Str, separator: Char, after: Str) -> Str? {
-  match separator {
-    ',' | '.' | '٬' if after.size == 3 => ""
-    ',' | '.' | '٫' | ':' if after.size > 0 => "."
-    ' ' | '\u{a0}' | '\u{2009}' | '\u{202f}' if after.size >= 2 and not before.has('.') => ""
-    '-' | '\u{2011}' if before.size >= 3 and after.size >= 3 => ""
-    else => none
-  }
-}
-
-// Returns the size and the key of the number that the glyphs start with.
-fn read_number(glyphs: [Glyph], partings: Set<Size>) -> (Size, Text) {
-  var key = leading_digits(glyphs), size = key.size
-  while glyphs.get(size) is some(separator) and not partings.has(separator.range.start) {
-    digits = leading_digits(glyphs[size + 1..])
-    key += (joint(key, separator.base, digits) else break) + digits
-    size += 1 + digits.size
-  }
-
-  (size, key)
-}
-
-// These may be inside a number, but are as often between two.
-fn doubtful_joint(separator: Char, after: Str) -> Str? {
-  match separator {
-    '，' | '．' | '\'' | '’' if after.size == 3 => ""
-    '，' | '．' | '：' if after.size > 0 => "."
-    else => none
-  }
-}
-
-// Returns true if the second word may be the rest of the first, in one of the `Wholes`.
-pub fn may_join(text: Str, first: Word, second: Word) -> Bool {
-  second.kind == :number and match text[first.range.end..second.range.start].char_list() {
-    [] => unicode.script(first.range.of_text(text).char_list()[0]) == :latin
-    [separator] => first.kind == :number and doubtful_joint(separator, "000") is not none
-    else => false
-  }
-}
-
-// Returns the size and the key of the longest of the `wholes` that the glyphs start with. No key
-// is longer than `longest`.
-fn read_whole(
+fn add_word(
+  edit words: List<Word>,
   text: Str,
   glyphs: [Glyph],
-  partings: Set<Size>,
-  wholes: Wholes,
-  longest: Size,
-) -> (Size, Text)? {
-  if longest == 0 { return none }
-  is_code = unicode.is_letter(glyphs[0].base) and unicode.script(glyphs[0].base) == :latin
-  var size: Size = if is_code { letters.size_of(glyphs) } else { 0 }
-  first_digits = leading_digits(glyphs[size..])
-  if first_digits.is_empty() { return none }
-  var key = if is_code { letters.key_of(range_of(glyphs[..size]).of_text(text)) } else { "" }
-  key += first_digits
-  size += first_digits.size
-
-  var found: (Size, Text)? = none, is_joined = is_code
-  while key.size <= longest {
-    // A code ends at a space, as in "M1 24 hours".
-    separator = match glyphs.get(size) {
-      some(glyph)
-        if not partings.has(glyph.range.start) and not (is_code and glyph.base.is_space()) =>
-          some(glyph.base)
-      else => none
-    }
-
-    digits = if separator is none { "" } else { leading_digits(glyphs[size + 1..]) }
-    if separator is some(char) and joint(key, char, digits) is some(plain) {
-      key += plain + digits
-    } else {
-      if is_joined and (wholes is not :only(keys) or keys.has(key)) { found = (size, key) }
-      key += (doubtful_joint(separator else break, digits) else break) + digits
-      is_joined = true
-    }
-
-    size += 1 + digits.size
-  }
-
-  found
-}
-
-pub fn starts_number(glyphs: [Glyph], at: Size) -> Bool {
-  unicode.category(glyphs[at].base) is :decimal_number | :letter_number | :other_number
-    and addresses.size_at(glyphs, at) is none
-}
-
-fn add_word(edit words: List<Word>, text: Str, glyphs: [Glyph], kind: Kind, take key: Text) {
+  kind: Kind,
+  take key: Text,
+  take pieces: List<Text> = [],
+) {
   claim words.size == old words.size + 1 and words[..words.size - 1] == old words
   claim words[words.size - 1].range == range_of(glyphs)
   claim words[words.size - 1].kind == kind and words[words.size - 1].key == old key
@@ -238,19 +146,20 @@ fn add_word(edit words: List<Word>, text: Str, glyphs: [Glyph], kind: Kind, take
     and last.clause == clause
     and unicode.trim(text[last.range.end..range.start]) is "" | "-"
   is_dotted = times.dotted_size(glyphs) == glyphs.size
-  words.push(Word { range, kind, key, clause, sentence, line, is_label, is_dotted })
+  words.push(Word { range, kind, key, clause, sentence, line, is_label, is_dotted, pieces })
 }
 
+fn pieces_of(whole: Str) -> List<Text> { split(whole).map(word => word.key) }
+
 // `partings` are the byte offsets of spaces that are known to part two numbers.
-pub fn split(text: Str, partings: Set<Size> = Set(), wholes: Wholes = :only(Set())) -> List<Word> {
+pub fn split(
+  text: Str,
+  partings: Set<Size> = Set(),
+  wholes: Wholes = Wholes.only(Set()),
+) -> List<Word> {
   claim are_in_order(result), are_times_whole(result)
 
   glyphs = glyphs_of(text)
-  longest: Size = match wholes {
-    :all => Size.largest()
-    :only(keys) => keys.map(key => key.size).max() else 0
-  }
-
   var words = List<Word>(), at = 0
   while at < glyphs.size {
     invariant every word in words { at > 0 and word.range.end <= glyphs[at - 1].range.end }
@@ -260,18 +169,11 @@ pub fn split(text: Str, partings: Set<Size> = Set(), wholes: Wholes = :only(Set(
       key = addresses.key_of(range_of(rest[..size]).of_text(text))
       add_word(edit words, text, rest[..size], :address, key)
       at += size
-    } else if read_whole(text, rest, partings, wholes, longest) is some((size, key)) {
-      add_word(edit words, text, rest[..size], :number, key)
-      words[words.size - 1].pieces =
-        split(range_of(rest[..size]).of_text(text)).map(word => word.key)
-      at += size
-    } else if unicode.is_digit(rest[0].base) {
-      (size, key) = read_number(rest, partings)
-      add_word(edit words, text, rest[..size], :number, key)
-      at += size
-    } else if unicode.category(rest[0].base) is :letter_number | :other_number {
-      add_word(edit words, text, rest[..1], :number, "{rest[0].base}")
-      at += 1
+    } else if numerals.read(text, rest, partings, wholes) is some(numeral) {
+      own = rest[..numeral.size]
+      pieces = if numeral.is_whole { pieces_of(range_of(own).of_text(text)) } else { [] }
+      add_word(edit words, text, own, :number, numeral.key, pieces)
+      at += numeral.size
     } else if unicode.is_letter(rest[0].base) {
       (size, key) = read_letters(text, rest)
       ends_time =
