@@ -1,11 +1,11 @@
 // Carries the spans of one original onto its translation.
 import ./anchors { Alignment }
 import ./decisions { Decisions, Ruling }
-import ./digit_runs
 import ./doubts { Doubt }
 import ./edges
 import ./glossary { Glossary }
 import ./marks { Marked, PlainText, Span }
+import ./numbers_and_codes
 import ./pairs { Match }
 import ./placement { Outcome, Request }
 import ./punctuation
@@ -33,7 +33,7 @@ fn align(original: Marked, translation_text: Str, glossary: Glossary) -> Alignme
     pair.words.is_genuine(result.original, result.translation, glossary)
   }
 
-  (passage, translation) = digit_runs.read_passages(
+  (passage, translation) = numbers_and_codes.read_passages(
     original.text,
     original.spans.map(span => span.range),
     translation_text,

@@ -2,9 +2,9 @@
 // words.
 import ./anchors { Alignment, Anchored }
 import ./companions
-import ./digit_runs { Run }
 import ./edges
 import ./english
+import ./numbers_and_codes { Run }
 import ./order
 import ./pairs { Match }
 import ./ranges { Range }
