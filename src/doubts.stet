@@ -1,15 +1,17 @@
-// Says why a placed span needs a reviewer. A match is weak if it has any doubt. All ranges count
+// Says why a placed span needs a reviewer. A match is weak if it has any doubt. `applies` leads
+// from each doubt to its rule, and the longer rules have modules of their own. All ranges count
 // words.
 import ./anchors { Alignment, Anchored }
 import ./companions
 import ./edges
 import ./english
-import ./numbers_and_codes { Run }
+import ./negations
 import ./order
+import ./outside_numbers
 import ./pairs { Match }
 import ./ranges { Range }
 import ./sureness
-import ./words { Passage, Word }
+import ./words { Word }
 
 pub table Doubt | message: Str {
   lost_negation | "a negation has no pair"
@@ -30,46 +32,6 @@ pub table Doubt | message: Str {
 fn has_unpaired(alignment: Alignment, span: Range, is_wanted: fn(Size) -> Bool) -> Bool {
   for at in span.start..span.end {
     if alignment.pairing.owners.original[at] is none and is_wanted(at) { return true }
-  }
-
-  false
-}
-
-// Returns true if the translation parts the word at `at` from the span's other paired words in its
-// clause. It's in another clause, or is on their other side with an unpaired word between.
-fn is_parted(alignment: Alignment, span: Range, at: Size) -> Bool {
-  Alignment { original, translation, pairing } = alignment
-  found = alignment.translation_of(at) else return false
-  clause = original.clause(original.words[at].clause)
-  others = alignment.pairs_in(Range {
-    start: max(span.start, clause.start),
-    end: min(span.end, clause.end),
-  })
-    .map(pair => pair.words)
-    .filter(words => words.translation != found)
-  if others.is_empty() { return false }
-
-  landing = translation.whole_clauses(found)
-  near = others.filter(words => landing.overlaps(words.translation))
-  nearest = near.min_by(words => found.gap_to(words.translation).size()) else return true
-  leads = found.start < nearest.translation.start
-  gap = found.gap_to(nearest.translation)
-  near.all(words => (found.start < words.translation.start) == leads)
-    and leads != (at < nearest.original.start)
-    and pairing.owners.translation[gap.start..gap.end].any(owner => owner is none)
-}
-
-fn is_one_clause(passage: Passage, part: Range) -> Bool {
-  passage.clause(passage.words[part.start].clause) == part
-}
-
-// The pair of such a negation may be another clause's, as in "Evite beberla mientras no hierva".
-fn has_far_negation(alignment: Alignment, span: Range, stretch: Range) -> Bool {
-  Alignment { original, translation, .. } = alignment
-  for at in span.start..span.end {
-    if english.is_negation(original.words[at].key) and is_parted(alignment, span, at) {
-      return not (is_one_clause(original, span) and is_one_clause(translation, stretch))
-    }
   }
 
   false
@@ -110,70 +72,6 @@ fn is_ambiguous(alignment: Alignment, anchored: Anchored, stretch: Range) -> Boo
   })
 }
 
-// Returns the companion with this key, of the number that's translated at `translated`.
-fn companion_for(alignment: Alignment, translated: Size, key: Str) -> Size? {
-  Alignment { original, pairing, .. } = alignment
-  source = pairing.pairs[try pairing.owners.translation[translated]].words.original
-  for at in max(source.start - 2, 0)..min(source.end + 2, original.words.size) {
-    numbers = companions.numbers_of(original.words, at)
-    if original.words[at].key == key
-        and numbers.any(number => source.start <= number < source.end) {
-      return at
-    }
-  }
-
-  none
-}
-
-// Returns true if the translation of the companion at `at` may be that of a nearer number, outside
-// the stretch. Neighbors alone can swap the sixes of "6 am to 6 pm".
-fn has_nearer_number(alignment: Alignment, at: Size, number: Size, stretch: Range) -> Bool {
-  Alignment { original, translation, pairing } = alignment
-  number_pair = pairing.owners.original[number] else return false
-  pair = pairing.owners.original[at] else return false
-  if pair == number_pair { return false }
-  (own, found) =
-    (pairing.pairs[number_pair].words.translation, pairing.pairs[pair].words.translation)
-
-  // Of two numbers that are equally near, the one before counts as nearer, as in English.
-  nearer = if own.end <= found.start {
-    Range { start: found.end, end: found.end + (found.start - own.end) }
-  } else {
-    Range { start: max(found.start - (own.start - found.end) - 1, 0), end: found.start }
-  }
-
-  companion = original.words[at]
-  clause = translation.whole_clauses(found)
-  own_keys = translation.keys(own) + [original.words[number].key]
-  for other in max(nearer.start, clause.start)..min(nearer.end, clause.end) {
-    if stretch.start <= other < stretch.end { continue }
-    word = translation.words[other]
-    could_own_it = match companion_for(alignment, other, companion.key) {
-      some(its_own) => pairing.owners.original[its_own] is none
-
-      // The original may have put this number's sign in words.
-      none => companion.is_sign()
-        and word.kind == :number
-        and (other == found.start - 1 or other == found.end)
-    }
-
-    if could_own_it or own_keys.has(word.key) { return true }
-  }
-
-  false
-}
-
-fn has_doubtful_companion(alignment: Alignment, span: Range, stretch: Range) -> Bool {
-  for at in span.start..span.end {
-    for number in companions.numbers_of(alignment.original.words, at) {
-      is_in_span = span.start <= number < span.end
-      if is_in_span and has_nearer_number(alignment, at, number, stretch) { return true }
-    }
-  }
-
-  false
-}
-
 // This also finds a glossary phrase that's only partly in the span.
 fn is_mixed(alignment: Alignment, span: Range, stretch: Range) -> Bool {
   claim result or sureness.has_only_own_numbers(alignment, span, stretch)
@@ -181,46 +79,11 @@ fn is_mixed(alignment: Alignment, span: Range, stretch: Range) -> Bool {
   for marked in stretch.start..stretch.end {
     invariant sureness.has_only_own_numbers(alignment, span, Range { ..stretch, end: marked })
 
-    owner = alignment.pairing.owners.translation[marked] else continue
-    source = alignment.pairing.pairs[owner].words.original
+    source = alignment.source_of(marked) else continue
     for at in source.start..source.end {
       is_outside = at < span.start or at >= span.end
       if is_outside and not english.is_filler(alignment.original.words[at]) { return true }
     }
-  }
-
-  false
-}
-
-// A number from outside the span has no pair if the translation repeats it, or if one text runs it
-// together with another, and then its digits give it away. Nor has it one if it was rewritten, as
-// 6 pm is to 18:00.
-fn has_outside_number(alignment: Alignment, span: Range, stretch: Range) -> Bool {
-  claim result or sureness.has_no_rewritten_number(alignment, span, stretch)
-
-  Alignment { original, translation, pairing } = alignment
-  var unpaired = List<Run>()
-  for at in stretch.start..stretch.end {
-    invariant not (unpaired.is_empty()
-      and sureness.has_loose_number(alignment, Range { ..stretch, end: at }))
-
-    word = translation.words[at]
-    if word.kind == :number and pairing.owners.translation[at] is none {
-      unpaired.push(Run(word, translation.text))
-    }
-  }
-
-  if unpaired.is_empty() { return false }
-
-  // A word of the span may have become the number, as "two" does.
-  may_be_own = not alignment.unpaired_in(span).is_empty()
-  (first, last) = (original.words[span.start].sentence, original.words[span.end - 1].sentence)
-  for at, word in original.words {
-    if word.kind != :number or span.start <= at < span.end { continue }
-    is_near = first <= word.sentence <= last
-    if pairing.owners.original[at] is none and (is_near or not may_be_own) { return true }
-    outside = Run(word, original.text)
-    if unpaired.any(run => run.may_share_number(outside)) { return true }
   }
 
   false
@@ -256,13 +119,14 @@ fn applies(doubt: Doubt, alignment: Alignment, anchored: Anchored, stretch: Rang
     :lost_number => has_unpaired(alignment, span, at => text[at].kind is :number | :address)
     :lost_sign => has_unpaired(alignment, span, at => text[at].is_sign())
     :lost_meridiem => has_unpaired(alignment, span, at => english.is_time_of_day(text, at))
-    :far_negation => has_far_negation(alignment, span, stretch)
+    :far_negation => negations.has_far_negation(alignment, span, stretch)
     :few_pairs => has_few_pairs(alignment, span)
     :unsure_edges => has_unsure_edges(alignment, anchored, stretch)
-    :ambiguous =>
-      is_ambiguous(alignment, anchored, stretch) or has_doubtful_companion(alignment, span, stretch)
+    :ambiguous => is_ambiguous(alignment, anchored, stretch)
+      or companions.has_doubtful_companion(alignment, span, stretch)
     :stray => alignment.pairs_in(span).any(pair => pair.is_stray)
-    :mixed => is_mixed(alignment, span, stretch) or has_outside_number(alignment, span, stretch)
+    :mixed => is_mixed(alignment, span, stretch)
+      or outside_numbers.has_outside_number(alignment, span, stretch)
     :too_long => stretch.size() > 2 * alignment.translated_size(span.size() + 1)
     :narrowed => not stretch.contains(edges.widen(alignment, anchored))
   }

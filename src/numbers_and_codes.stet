@@ -11,9 +11,9 @@ import ./ranges { Range }
 import ./words { Passage, Word }
 
 // A space inside a number. `range` counts bytes of the text.
-data Space { range: Range, digits_before: Size }
+pub data Space { range: Range, digits_before: Size }
 
-fn spaces_in(number: Word, text: Str) -> List<Space> {
+pub fn spaces_in(number: Word, text: Str) -> List<Space> {
   var spaces = List<Space>(), digits_before: Size = 0
   for (offset, char) in unicode.char_indices(number.range.of_text(text)) {
     if unicode.is_digit(char) { digits_before += 1 }
@@ -146,27 +146,4 @@ pub fn read_passages(
   (original, translation) =
     join_wholes(Passage(original_text), Passage(translation_text), span_edges)
   part_numbers(original, translation, span_edges)
-}
-
-// A number as it was read. `edges` are the places in its key where a real one could begin or end.
-pub type Run { key: Text, edges: Set<Size> }
-
-pub fn Run.new(number: Word, text: Str) -> Run {
-  var edges = Set<Size>()
-  edges.extend([0, number.key.size])
-  for space in spaces_in(number, text) { edges.add(space.digits_before) }
-  Run { key: number.key, edges }
-}
-
-// Returns true if some whole groups of one run have the same digits as some whole groups of the
-// other. So "132 500 24" may share a number with "13 25 00", but not with "2".
-pub fn Run.may_share_number(self, other: Run) -> Bool {
-  @edges.any(start => other.edges.any(other_start => {
-    for size in 1..=min(@key.size - start, other.key.size - other_start) {
-      if @key[start + size - 1] != other.key[other_start + size - 1] { break }
-      if @edges.has(start + size) and other.edges.has(other_start + size) { return true }
-    }
-
-    false
-  }))
 }
