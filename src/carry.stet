@@ -81,54 +81,13 @@ fn pairs_in_bytes(alignment: Alignment) -> List<Match> {
   matches
 }
 
-// Returns the bytes that punctuation may widen a stretch to. It keeps out of the words on each
-// side, apart from a sign with no pair, which may be a mere symbol in the original.
-fn room_around(alignment: Alignment, stretch: Range) -> Range {
-  words = alignment.translation.words
-  owners = alignment.pairing.owners.translation
-  var start = stretch.start, end = stretch.end
-  while start > 0 and words[start - 1].is_sign() and owners[start - 1] is none { start -= 1 }
-  while end < words.size and words[end].is_sign() and owners[end] is none { end += 1 }
-  Range {
-    start: if start > 0 { words[start - 1].range.end } else { 0 },
-    end: if end < words.size { words[end].range.start } else { alignment.translation.text.size },
-  }
-}
-
-// Returns true if the span ends its sentence with the dot of a "p.m.", and the stretch ends its own
-// with no such dot.
-fn lacks_full_stop(alignment: Alignment, span: Span, stretch: Range) -> Bool {
-  Alignment { original, translation, .. } = alignment
-  last = original.words_in(span.range).end - 1
-  var after = original.text[span.range.end..]
-  original.words[last].has_last_dot(original.text)
-    and original.words[last].range.end <= span.range.end
-    and (after.next_char() else ' ').is_space()
-    and original.ends_sentence(last)
-    and translation.ends_sentence(stretch.end - 1)
-    and not translation.words[stretch.end - 1].has_last_dot(translation.text)
-}
-
-fn with_punctuation(alignment: Alignment, span: Span, stretch: Range) -> Range {
-  Alignment { original, translation, .. } = alignment
-  var worded = original.bytes_of(original.words_in(span.range))
-  if lacks_full_stop(alignment, span, stretch) { worded.end -= 1 }
-  punctuation.include(
-    translation.text,
-    translation.bytes_of(stretch),
-    room_around(alignment, stretch),
-    leading: original.text[min(span.range.start, worded.start)..worded.start],
-    trailing: original.text[worded.end..max(span.range.end, worded.end)],
-  )
-}
-
 // Lists the best stretch, and then narrower ones in case other spans are in its way.
 fn propose(alignment: Alignment, span: Span) -> List<Range> {
   anchored = alignment.anchor(alignment.original.words_in(span.range)) else return []
   var stretches: List<Range> = [edges.widen(alignment, anchored), anchored.core]
   stretches.append(alignment.unbroken_runs(anchored).sorted_by(run => -run.size()))
   stretches.flat_map(stretch => [
-    with_punctuation(alignment, span, stretch),
+    punctuation.extend(alignment, span, stretch),
     alignment.translation.bytes_of(stretch),
   ])
 }

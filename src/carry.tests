@@ -142,6 +142,13 @@ test "a symbol that the translation keeps on a number is marked just if the orig
   expect_marks("At <b>{number}</b> now", "A <b>{number}</b> ya")
 }
 
+test "a dash that's no sign is kept, and a hyphen only as a number's minus" {
+  (dash, hyphen) = (each("-", "−", "–"), each("\u{2010}", "\u{2011}", "－"))
+  expect_marks("To <b>{dash}Yass</b>", "A <b>{each("-", "−", "–")}Yass</b>")
+  expect_marks("To <b>{hyphen}Yass</b>", "A {hyphen}<b>Yass</b>")
+  expect_marks("To <b>{dash}5</b>", "A <b>{hyphen}5</b>")
+}
+
 test "punctuation is marked only if the original's is" {
   expect_marks("<b>Leave!</b> Now.", "<b>¡Salga!</b> Ahora.", "leave=salga")
   expect_marks("<b>Leave</b>! Now.", "¡<b>Salga</b>! Ahora.", "leave=salga")

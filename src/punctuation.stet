@@ -1,5 +1,8 @@
-// Extends a stretch of words over the punctuation that belongs to it. All ranges count bytes.
+// Extends a stretch of words over the punctuation that belongs to it. A stretch that comes with an
+// alignment counts words, and all other ranges count bytes.
 import unicode
+import ./anchors { Alignment }
+import ./marks { Span }
 import ./ranges { Range }
 
 const brackets: List<(Text, Text)> = [
@@ -29,11 +32,14 @@ fn can_trail(glyph: Str) -> Bool {
     | :currency_symbol | :other_symbol
 }
 
-const minuses: List<Text> = ["-", "−", "–"]
+// At a span's edge, any of these stands for any other. A number's minus doesn't depend on this
+// list, since it's a word and is paired, in all six spellings of `signs.key_of`. The other three
+// are hyphens, which this list has never had, so they're marked only as a paired minus.
+const dashes: List<Text> = ["-", "−", "–"]
 
-// Returns true for a sign, as in -5, .5 or 65+, that this edge of the original has too.
-fn is_kept_sign(glyph: Str, edge: Str) -> Bool {
-  if minuses.any(minus => minus == glyph) { return minuses.any(minus => edge.contains(minus)) }
+// Returns true for a symbol, as in ±5, .5 or #5, that this edge of the original has too.
+fn is_kept_symbol(glyph: Str, edge: Str) -> Bool {
+  if dashes.any(dash => dash == glyph) { return dashes.any(dash => edge.contains(dash)) }
   (category_of(glyph) == :math_symbol or glyph is "." | "#" | "@") and edge.contains(glyph)
 }
 
@@ -71,14 +77,15 @@ fn balance(text: Str, stretch: Range) -> Range {
 }
 
 // `leading` and `trailing` are what the original span has before its first word and after its last.
-// The stretch takes in their signs, and as much punctuation as they have, if it's there in `room`.
-pub fn include(text: Str, stretch: Range, room: Range, leading: Str, trailing: Str) -> Range {
+// The stretch takes in their symbols, and as much punctuation as they have, if it's there in
+// `room`.
+fn include(text: Str, stretch: Range, room: Range, leading: Str, trailing: Str) -> Range {
   var range = stretch, spare = unicode.graphemes(leading).list().count(can_lead)
   for _ in unicode.graphemes(leading) {
     glyph = glyph_before(text[room.start..], range.start - room.start) else break
     if spare > 0 and can_lead(glyph) {
       spare -= 1
-    } else if not is_kept_sign(glyph, leading) {
+    } else if not is_kept_symbol(glyph, leading) {
       break
     }
 
@@ -90,7 +97,7 @@ pub fn include(text: Str, stretch: Range, room: Range, leading: Str, trailing: S
     glyph = glyph_after(text[..room.end], range.end) else break
     if spare > 0 and can_trail(glyph) {
       spare -= 1
-    } else if not is_kept_sign(glyph, trailing) {
+    } else if not is_kept_symbol(glyph, trailing) {
       break
     }
 
@@ -98,4 +105,47 @@ pub fn include(text: Str, stretch: Range, room: Range, leading: Str, trailing: S
   }
 
   balance(text, range)
+}
+
+// Returns the bytes that punctuation may widen a stretch to. It keeps out of the words on each
+// side, apart from a sign with no pair, which may be a mere symbol in the original.
+fn room_around(alignment: Alignment, stretch: Range) -> Range {
+  words = alignment.translation.words
+  owners = alignment.pairing.owners.translation
+  var start = stretch.start, end = stretch.end
+  while start > 0 and words[start - 1].is_sign() and owners[start - 1] is none { start -= 1 }
+  while end < words.size and words[end].is_sign() and owners[end] is none { end += 1 }
+  Range {
+    start: if start > 0 { words[start - 1].range.end } else { 0 },
+    end: if end < words.size { words[end].range.start } else { alignment.translation.text.size },
+  }
+}
+
+// Returns true if the span ends its sentence with the dot of a "p.m.", and the stretch ends its own
+// with no such dot.
+fn lacks_full_stop(alignment: Alignment, span: Span, stretch: Range) -> Bool {
+  Alignment { original, translation, .. } = alignment
+  last = original.words_in(span.range).end - 1
+  var after = original.text[span.range.end..]
+  original.words[last].has_last_dot(original.text)
+    and original.words[last].range.end <= span.range.end
+    and (after.next_char() else ' ').is_space()
+    and original.ends_sentence(last)
+    and translation.ends_sentence(stretch.end - 1)
+    and not translation.words[stretch.end - 1].has_last_dot(translation.text)
+}
+
+// Returns the bytes of the stretch, with the punctuation and symbols that the span has at its
+// edges.
+pub fn extend(alignment: Alignment, span: Span, stretch: Range) -> Range {
+  Alignment { original, translation, .. } = alignment
+  var worded = original.bytes_of(original.words_in(span.range))
+  if lacks_full_stop(alignment, span, stretch) { worded.end -= 1 }
+  include(
+    translation.text,
+    translation.bytes_of(stretch),
+    room_around(alignment, stretch),
+    leading: original.text[min(span.range.start, worded.start)..worded.start],
+    trailing: original.text[worded.end..max(span.range.end, worded.end)],
+  )
 }
