@@ -1,4 +1,5 @@
 // Reads the CSV files that a run starts from.
+import arrays
 import csv
 import unicode
 import ./decisions { Choice, Decision, Spot }
@@ -25,19 +26,42 @@ pub type NoticeRow = usable(Notice) | set_aside(SetAside)
 
 fn column_name(heading: Str) -> Text { heading.trim().lower_ascii() }
 
-// Passes `handle` the cells of the named columns in each row, and the line on which the row starts.
-fn each_row(text: Str, columns: [Str], handle: fn([Str], Size) fails InputError) {
-  {
+// A strict reading refuses a column that's named twice, and a row that's longer or shorter than the
+// header. A lenient one allows them, and takes a missing cell to be empty.
+type Strictness = strict | lenient
+
+// Returns a reader that's past the header, and the names of the columns.
+fn read_header(text: Str, strictness: Strictness) -> (csv.Reader, List<Text>) {
+  if strictness == :strict {
     var reader = csv.named_reader(text, ',')
     reader.rename_columns(name => column_name(name))
-    var positions = List<Size>()
-    for column in columns {
-      position = reader.names.find_where(name => name == column)
-        else fail InputError { line: 1, message: "there's no column called {column}" }
-      positions.push(position)
-    }
+    return (reader, reader.names)
+  }
 
-    while reader.next() { handle(positions.map(at => reader.row[at][..]), reader.line) }
+  var reader = csv.reader(text, ',')
+  names = if reader.next() { reader.row.map(name => column_name(name)) } else { [] }
+  (reader, names)
+}
+
+// Passes `handle` the cells of the named columns in each row, and the line on which the row starts.
+fn each_row<n>(
+  text: Str,
+  columns: [Str; n],
+  strictness: Strictness,
+  handle: fn([Str; n], Size) fails InputError,
+) {
+  {
+    var (reader, names) = read_header(text, strictness)
+    positions = arrays.map(columns, column => {
+      names.find_where(name => name == column)
+        else fail InputError { line: 1, message: "there's no column called {column}" }
+    })
+
+    while reader.next() {
+      cells =
+        arrays.map(positions, at => if at < reader.row.size { reader.row[at][..] } else { "" })
+      handle(cells, reader.line)
+    }
   } catch csv.ParseError(error) {
     fail InputError { line: error.line, message: "{error.kind.message()}" }
   }
@@ -45,8 +69,8 @@ fn each_row(text: Str, columns: [Str], handle: fn([Str], Size) fails InputError)
 
 pub fn read_glossary(text: Str) -> Glossary {
   var glossary = Glossary()
-  each_row(text, ["original", "translation"], (cells, line) => {
-    glossary.add(cells[0], cells[1]) catch _ {
+  each_row(text, ["original", "translation"], :strict, ([original, translation], line) => {
+    glossary.add(original, translation) catch _ {
       fail InputError { line, message: "an entry needs a word in each language" }
     }
   })
@@ -74,11 +98,16 @@ pub fn read_notices(text: Str, keep_going: Bool = false) -> List<NoticeRow> {
   claim if succeeds and not keep_going { result.all(row => row is :usable(_)) }
 
   var rows = List<NoticeRow>()
-  each_row(text, ["id", "original", "translation"], (cells, line) => {
-    row = read_notice(cells[0], cells[1], cells[2], line)
-    if not keep_going and row is :set_aside(notice) { fail notice.error }
-    rows.push(row)
-  })
+  each_row(
+    text,
+    ["id", "original", "translation"],
+    :strict,
+    ([id, original, translation], line) => {
+      row = read_notice(id, original, translation, line)
+      if not keep_going and row is :set_aside(notice) { fail notice.error }
+      rows.push(row)
+    },
+  )
 
   rows
 }
@@ -113,47 +142,46 @@ fn read_choice(word: Str, cell: Str, line: Size) -> (Text, Choice) {
   }
 }
 
-const decision_columns: List<Text> = ["mark", "original", "translation", "decision"]
+// A row of a review that has something in its `decision` column.
+data ReviewCells { line: Size, mark: Str, original: Str, translation: Str, decision: Str }
 
-// Takes the cells of those columns. Returns none if the row has no decision.
-fn read_decision(cells: [Str], line: Size) -> Decision? {
-  word = unicode.trim(cells[3])
-  if word.is_empty() { return none }
-  (translation, choice) = read_choice(word, cells[2], line)
-  (original, place) = read_bracketed(cells[1], "original", line)
-  Decision { mark: review_cells.unguarded(cells[0]), original, place, translation, choice }
+// Skips the rows that the reviewer left empty.
+fn each_filled_row(text: Str, strictness: Strictness, handle: fn(ReviewCells) fails InputError) {
+  each_row(text, ["mark", "original", "translation", "decision"], strictness, (cells, line) => {
+    [mark, original, translation, written] = cells
+    decision = unicode.trim(written)
+    if not decision.is_empty() {
+      handle(ReviewCells { line, mark, original, translation, decision })
+    }
+  })
 }
 
-// Reads a review, and skips the rows that have no decision.
+fn read_decision(row: ReviewCells) -> Decision {
+  (translation, choice) = read_choice(row.decision, row.translation, row.line)
+  (original, place) = read_bracketed(row.original, "original", row.line)
+  Decision { mark: review_cells.unguarded(row.mark), original, place, translation, choice }
+}
+
+// Reads a review that's to be followed, so any mistake in it fails.
 pub fn read_decisions(text: Str) -> List<Decision> {
   var rows = List<Decision>()
-  each_row(text, decision_columns.map(name => name[..]), (cells, line) => {
-    if read_decision(cells, line) is some(row) { rows.push(row) }
-  })
-
+  each_filled_row(text, :strict, row => rows.push(read_decision(row)))
   rows
 }
 
 // A row with something in its `decision` column. `decision` is none if it can't be understood.
 pub data Answer { line: Size, decision: Decision? }
 
-// Finds the reviewer's work in a file, which has none if it lacks a review's columns. A mistake in
-// one row mustn't cost the others, so this reads rows of any length, as far as the text is CSV.
+// Finds the reviewer's work in a file that's about to be replaced, so a mistake in one row mustn't
+// cost the others.
 pub fn read_answers(text: Str) -> List<Answer> {
-  var reader = csv.reader(text, ','), answers = List<Answer>()
-  if not (reader.next() catch _ { false }) { return [] }
-  names = reader.row.map(name => column_name(name))
-  positions = decision_columns.filter_map(column => names.find(column))
-  if positions.size < decision_columns.size { return [] }
-  while reader.next() catch _ { false } {
-    cells = positions.map(at => if at < reader.row.size { reader.row[at][..] } else { "" })
-    decision = (read_decision(cells, reader.line) else continue) catch _ {
-      answers.push(Answer { line: reader.line, decision: none })
-      continue
-    }
-
-    answers.push(Answer { line: reader.line, decision })
+  var rows = List<Answer>()
+  each_filled_row(text, :lenient, row => {
+    decision = some(read_decision(row)) catch _ { none }
+    rows.push(Answer { line: row.line, decision })
+  }) catch _ {
+    // The file lacks a review's columns, or stops being CSV here. The rows so far still count.
   }
 
-  answers
+  rows
 }
