@@ -3,23 +3,21 @@ import ./inputs { Answer, NoticeRow }
 import ./marks { Marked, Span }
 import ./ranges { Range }
 
+// A span of an original that's known from the context.
+pub data Spot { mark: Text, place: Range }
+
+pub fn spot_of(span: Span) -> Spot { Spot { mark: span.opening, place: span.range } }
+
 pub type Choice = ok(stretch: Range) | drop
 
 // A row that the reviewer filled in. The texts have no tags or brackets.
-pub data Decision { mark: Text, original: Text, place: Range, translation: Text, choice: Choice }
+pub data Decision { original: Text, spot: Spot, translation: Text, choice: Choice }
 
 // What the reviewer has said about a span.
 pub type Ruling =
   | undecided
   | outdated  // It was decided, but only for another translation.
   | decided(Choice)
-
-// A span of an original that's known from the context.
-pub data Spot { mark: Text, place: Range }
-
-fn Decision.spot(self) -> Spot { Spot { mark: @mark, place: @place } }
-
-pub fn spot_of(span: Span) -> Spot { Spot { mark: span.opening, place: span.range } }
 
 // The position of the last row for each translation of each span of one original.
 type LastRows = Map<Spot, Map<Text, Size>>
@@ -29,7 +27,7 @@ pub type Decisions {
   by_original: Map<Text, LastRows> = Map(),
 }
   claim every at, row in @rows {
-    last_row(@by_original, row.original, row.spot(), row.translation) is some(last) and at <= last
+    last_row(@by_original, row.original, row.spot, row.translation) is some(last) and at <= last
   }
 
   claim every original, spots in @by_original {
@@ -37,7 +35,7 @@ pub type Decisions {
       not translations.is_empty() and every translation, at in translations {
         at < @rows.size
           and @rows[at].original == original
-          and @rows[at].spot() == spot
+          and @rows[at].spot == spot
           and @rows[at].translation == translation
       }
     }
@@ -64,12 +62,12 @@ fn Decisions.add(edit self, take row: Decision) {
   claim @rows == old @rows + [old row]
 
   edit spots = @by_original.get_or_insert(row.original, Map())
-  spots.get_or_insert(row.spot(), Map()).put(row.translation, @rows.size)
+  spots.get_or_insert(row.spot, Map()).put(row.translation, @rows.size)
   @rows.push(row)
 }
 
 spec fn is_about(row: Decision, original: Str, span: Span) -> Bool {
-  row.mark == span.opening and row.original == original and row.place == span.range
+  row.spot.mark == span.opening and row.original == original and row.spot.place == span.range
 }
 
 spec fn fits(row: Decision, original: Str, span: Span, translation: Str) -> Bool {
@@ -96,6 +94,14 @@ pub spec fn is_ruling_on(
   }
 }
 
+// What the rows have on one span.
+type Lookup = no_row | other_translation | last_fit(at: Size)
+
+fn look_up(spots: LastRows, span: Span, translation: Str) -> Lookup {
+  translations = spots.get(spot_of(span)) else return :no_row
+  if translations.get(translation) is some(at) { :last_fit(at) } else { :other_translation }
+}
+
 // Returns the ruling on each span.
 pub fn Decisions.rulings(self, original: Marked, translation: Str) -> List<Ruling> {
   claim result.size == original.spans.size
@@ -105,9 +111,10 @@ pub fn Decisions.rulings(self, original: Marked, translation: Str) -> List<Rulin
 
   spots =
     @by_original.get(original.text) else return List.filled(original.spans.size, Ruling.undecided)
-  original.spans.map(span => {
-    translations = spots.get(spot_of(span)) else return Ruling.undecided
-    if translations.get(translation) is some(at) { :decided(@rows[at].choice) } else { :outdated }
+  original.spans.map(span => match look_up(spots, span, translation) {
+    :no_row => Ruling.undecided
+    :other_translation => :outdated
+    :last_fit(at) => :decided(@rows[at].choice)
   })
 }
 
@@ -131,13 +138,12 @@ pub fn Decisions.count_unused(self, notices: [NoticeRow]) -> Size {
     :usable(notice) = given else continue
     spots = @by_original.get(notice.original.text) else continue
     for span in notice.original.spans {
-      translations = spots.get(spot_of(span)) else continue
-      if translations.get(notice.translation) is some(at) { used.add(at) }
+      if look_up(spots, span, notice.translation) is :last_fit(at) { used.add(at) }
     }
   }
 
   @rows.count(row => {
-    last = last_row(@by_original, row.original, row.spot(), row.translation)
+    last = last_row(@by_original, row.original, row.spot, row.translation)
       else panic("every row can be found")
     not used.has(last)
   })

@@ -1,9 +1,8 @@
 fn range(start: Size, end: Size) -> Range { Range { start, end } }
 
 const dropped = Decision {
-  mark: "<b>",
   original: "Go go",
-  place: range(0, 2),
+  spot: Spot { mark: "<b>", place: range(0, 2) },
   translation: "Vaya",
   choice: :drop,
 }
@@ -34,7 +33,7 @@ test "the last row that fits wins" {
 test "a row is unused if it fits no span, and not if it only lost" {
   notices = inputs.read_notices("id,original,translation\nn1,<b>Go</b> go,Vaya")
   outdated = Decision { ..dropped, translation: "Váyase" }
-  elsewhere = Decision { ..dropped, place: range(3, 5) }
+  elsewhere = Decision { ..dropped, spot: Spot { mark: "<b>", place: range(3, 5) } }
   reviewed = Decisions([dropped, outdated, elsewhere, outdated, dropped])
   expect reviewed.count_unused(notices) == 3 and reviewed.count_unused([]) == 5
 }

@@ -159,7 +159,8 @@ fn each_filled_row(text: Str, strictness: Strictness, handle: fn(ReviewCells) fa
 fn read_decision(row: ReviewCells) -> Decision {
   (translation, choice) = read_choice(row.decision, row.translation, row.line)
   (original, place) = read_bracketed(row.original, "original", row.line)
-  Decision { mark: review_cells.unguarded(row.mark), original, place, translation, choice }
+  spot = Spot { mark: review_cells.unguarded(row.mark), place }
+  Decision { original, spot, translation, choice }
 }
 
 // Reads a review that's to be followed, so any mistake in it fails.

@@ -68,9 +68,8 @@ fn expect_refused(row: Str, message: Text) {
 
 test "a decision is read in any case, and with any spaces around it" {
   dropped = Decision {
-    mark: "<b>",
     original: "Go now",
-    place: Range { start: 3, end: 6 },
+    spot: Spot { mark: "<b>", place: Range { start: 3, end: 6 } },
     translation: "Vaya ya",
     choice: :drop,
   }
@@ -85,7 +84,7 @@ test "a row with no decision is skipped, whatever else is in it" {
 }
 
 test "a mark loses its guard too" {
-  expect decisions_in(`"<a href=x,'=y>",⟦Go⟧,Vaya,drop`)[0].mark == "<a href=x,=y>"
+  expect decisions_in(`"<a href=x,'=y>",⟦Go⟧,Vaya,drop`)[0].spot.mark == "<a href=x,=y>"
 }
 
 test "any other decision is refused" {

@@ -3,7 +3,7 @@
 import random
 import unicode
 import ./carry { Carried }
-import ./decisions { Decision }
+import ./decisions { Decision, Spot }
 import ./helpers { carried }
 import ./marks
 import ./ranges { Range }
@@ -115,7 +115,7 @@ fn check_rules(steps: [Step], pieces: [Piece], rows: List<Decision> = []) {
   expect verdicts.size == spans.size
   for number, span in spans {
     expect found.has(number) == (verdicts[number].outcome is :placed(_))
-    row = rows.first_where(each => each.mark.ends_with(" {number}>"))
+    row = rows.first_where(each => each.spot.mark.ends_with(" {number}>"))
     is_outdated = row is some(given) and given.translation != translation
     choice = if is_outdated { none } else { row?.choice }
     is_settled = choice == :drop or (choice is not none and found.has(number))
@@ -206,9 +206,8 @@ fn random_decisions(edit rng: random.Rng, original: Str, translation: Str) -> Li
     stretch = Range { start: min(first, second), end: max(first, second) }
     if rng.below(2) == 0 { continue }
     rows.push(Decision {
-      mark: span.opening,
       original: parsed.text,
-      place: span.range,
+      spot: Spot { mark: span.opening, place: span.range },
       translation: if rng.below(8) == 0 { "{translation}!" } else { translation },
       choice: if first == second or rng.below(8) == 0 { :drop } else { :ok(stretch) },
     })
