@@ -1,6 +1,6 @@
 // Carries the spans of one original onto its translation.
 import ./anchors { Alignment }
-import ./decisions { Decisions, Ruling }
+import ./decisions { Decisions, ReviewState }
 import ./doubts { Doubt }
 import ./edges
 import ./glossary { Glossary }
@@ -15,10 +15,10 @@ import ./removal
 import ./sureness
 
 // What became of one span of the original. Only a span that the program placed can have doubts.
-pub data Verdict { span: Span, ruling: Ruling, outcome: Outcome, doubts: List<Doubt> }
+pub data Verdict { span: Span, review_state: ReviewState, outcome: Outcome, doubts: List<Doubt> }
 
 pub fn Verdict.needs_review(self) -> Bool {
-  match @ruling {
+  match @review_state {
     :undecided => @outcome is not :placed(_) or not @doubts.is_empty()
     :outdated => true
     :decided(_) => @outcome == :no_room
@@ -93,7 +93,7 @@ fn propose(alignment: Alignment, span: Span) -> List<Range> {
 }
 
 spec fn is_safe_if_sure(verdict: Verdict, alignment: Alignment) -> Bool {
-  if verdict.ruling is not :decided(_)
+  if verdict.review_state is not :decided(_)
       and verdict.outcome is :placed(stretch)
       and verdict.doubts.is_empty() {
     own_words = alignment.original.words_in(verdict.span.range)
@@ -104,12 +104,12 @@ spec fn is_safe_if_sure(verdict: Verdict, alignment: Alignment) -> Bool {
   }
 }
 
-fn judge(alignment: Alignment, span: Span, ruling: Ruling, outcome: Outcome) -> Verdict {
-  claim result.span == span and result.ruling == ruling and result.outcome == outcome
+fn judge(alignment: Alignment, span: Span, review_state: ReviewState, outcome: Outcome) -> Verdict {
+  claim result.span == span and result.review_state == review_state and result.outcome == outcome
   claim is_safe_if_sure(result, alignment)
 
-  verdict = Verdict { span, ruling, outcome, doubts: [] }
-  if ruling is :decided(_) { return verdict }
+  verdict = Verdict { span, review_state, outcome, doubts: [] }
+  if review_state is :decided(_) { return verdict }
   :placed(stretch) = outcome else return verdict
   marked_words = alignment.translation.words_in(stretch)
 
@@ -159,7 +159,7 @@ spec fn has_paired_word(alignment: Alignment, span: Span) -> Bool {
 spec fn clashes(verdicts: [Verdict], at: Int, stretch: Range) -> Bool {
   any earlier in 0..at {
     verdicts[earlier].outcome is :placed(taken)
-      and verdicts[earlier].ruling == :decided(:ok(taken))
+      and verdicts[earlier].review_state == :decided(:ok(taken))
       and not placement.nest_properly(verdicts[earlier].span, taken, verdicts[at].span, stretch)
   }
 }
@@ -184,12 +184,14 @@ pub fn carry(
 
   // A span gets the last decision that was made on these very texts, and no other.
   claim every verdict in result.verdicts {
-    decisions.is_ruling_on(verdict.ruling, reviewed.rows, original.text, verdict.span, translation)
+    decisions.is_state_of(
+      verdict.review_state, reviewed.rows, original.text, verdict.span, translation,
+    )
   }
 
   // That decision is followed exactly, unless it can't nest with an earlier one.
   claim every at, verdict in result.verdicts {
-    match verdict.ruling {
+    match verdict.review_state {
       :decided(:ok(chosen)) => verdict.outcome
         == if clashes(result.verdicts, at, chosen) { :no_room } else { :placed(chosen) }
       :decided(:drop) => verdict.outcome == :dropped
@@ -198,7 +200,7 @@ pub fn carry(
   }
 
   claim every verdict in result.verdicts {
-    if verdict.ruling is not :decided(_) and verdict.outcome is :placed(stretch) {
+    if verdict.review_state is not :decided(_) and verdict.outcome is :placed(stretch) {
       has_evidence(align(original, translation, glossary), glossary, verdict.span, stretch)
     }
   }
@@ -224,10 +226,10 @@ pub fn carry(
   }
 
   alignment = align(original, translation, glossary)
-  rulings = reviewed.rulings(original, translation)
+  review_states = reviewed.review_states(original, translation)
   requests = List.filled_by(original.spans.size, at => {
     span = original.spans[at]
-    Request { span, stretches: propose(alignment, span), ruling: rulings[at] }
+    Request { span, stretches: propose(alignment, span), review_state: review_states[at] }
   })
 
   outcomes = placement.decide(requests, pairs_in_bytes(alignment))
@@ -236,13 +238,13 @@ pub fn carry(
     invariant verdicts.size == index
     invariant every at in 0..index {
       verdicts[at].span == original.spans[at]
-        and verdicts[at].ruling == rulings[at]
+        and verdicts[at].review_state == review_states[at]
         and verdicts[at].outcome == outcomes[at]
     }
 
     invariant every verdict in verdicts { is_safe_if_sure(verdict, alignment) }
 
-    verdicts.push(judge(alignment, original.spans[index], rulings[index], outcome))
+    verdicts.push(judge(alignment, original.spans[index], review_states[index], outcome))
   }
 
   placed = verdicts.filter_map(verdict => verdict.placed_span())

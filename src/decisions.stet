@@ -1,5 +1,9 @@
 // Keeps the reviewer's decisions, and finds the one for each span. All ranges count bytes.
-import ./inputs { Answer, NoticeRow }
+//
+// A decision is always the reviewer's. It says which span it's about, and its action says what to
+// do with it. A span's review state says whether it has one. What the program then made of the span
+// is its verdict, in carry.stet.
+import ./inputs { FilledRow, NoticeRow }
 import ./marks { Marked, Span }
 import ./ranges { Range }
 
@@ -8,16 +12,16 @@ pub data Spot { mark: Text, place: Range }
 
 pub fn spot_of(span: Span) -> Spot { Spot { mark: span.opening, place: span.range } }
 
-pub type Choice = ok(stretch: Range) | drop
+pub type Action = ok(stretch: Range) | drop
 
-// A row that the reviewer filled in. The texts have no tags or brackets.
-pub data Decision { original: Text, spot: Spot, translation: Text, choice: Choice }
+// A row that the reviewer filled in, once it's understood. The texts have no tags or brackets.
+pub data Decision { original: Text, spot: Spot, translation: Text, action: Action }
 
 // What the reviewer has said about a span.
-pub type Ruling =
+pub type ReviewState =
   | undecided
   | outdated  // It was decided, but only for another translation.
-  | decided(Choice)
+  | decided(Action)
 
 // The position of the last row for each translation of each span of one original.
 type LastRows = Map<Spot, Map<Text, Size>>
@@ -74,21 +78,21 @@ spec fn fits(row: Decision, original: Str, span: Span, translation: Str) -> Bool
   is_about(row, original, span) and row.translation == translation
 }
 
-// The ruling is what these rows say about the span. The last one that fits wins.
-pub spec fn is_ruling_on(
-  ruling: Ruling,
+// The state is what these rows say about the span. The last one that fits wins.
+pub spec fn is_state_of(
+  review_state: ReviewState,
   rows: [Decision],
   original: Str,
   span: Span,
   translation: Str,
 ) -> Bool {
-  match ruling {
+  match review_state {
     :undecided => every row in rows { not is_about(row, original, span) }
     :outdated => (any row in rows { is_about(row, original, span) })
       and every row in rows { not fits(row, original, span, translation) }
-    :decided(choice) => any at, row in rows {
+    :decided(action) => any at, row in rows {
       fits(row, original, span, translation)
-        and row.choice == choice
+        and row.action == action
         and every later in at + 1..rows.size { not fits(rows[later], original, span, translation) }
     }
   }
@@ -102,33 +106,33 @@ fn look_up(spots: LastRows, span: Span, translation: Str) -> Lookup {
   if translations.get(translation) is some(at) { :last_fit(at) } else { :other_translation }
 }
 
-// Returns the ruling on each span.
-pub fn Decisions.rulings(self, original: Marked, translation: Str) -> List<Ruling> {
+// Returns each span's state.
+pub fn Decisions.review_states(self, original: Marked, translation: Str) -> List<ReviewState> {
   claim result.size == original.spans.size
   claim every at, span in original.spans {
-    is_ruling_on(result[at], @rows, original.text, span, translation)
+    is_state_of(result[at], @rows, original.text, span, translation)
   }
 
-  spots =
-    @by_original.get(original.text) else return List.filled(original.spans.size, Ruling.undecided)
+  spots = @by_original.get(original.text)
+    else return List.filled(original.spans.size, ReviewState.undecided)
   original.spans.map(span => match look_up(spots, span, translation) {
-    :no_row => Ruling.undecided
+    :no_row => ReviewState.undecided
     :other_translation => :outdated
-    :last_fit(at) => :decided(@rows[at].choice)
+    :last_fit(at) => :decided(@rows[at].action)
   })
 }
 
-// Each answer is a decision that's among these rows.
-pub spec fn Decisions.has_all(self, answers: [Answer]) -> Bool {
-  every answer in answers { answer.decision is some(row) and @rows.has(row) }
+// Each of those rows has a decision that's among these.
+pub spec fn Decisions.has_all(self, filled: [FilledRow]) -> Bool {
+  every each in filled { each.decision is some(row) and @rows.has(row) }
 }
 
-// Returns the line of the first answer that isn't among these decisions.
-pub fn Decisions.find_missing(self, answers: [Answer]) -> Size? {
-  claim (result is none) == @has_all(answers)
+// Returns the line of the first row whose decision isn't among these.
+pub fn Decisions.find_missing(self, filled: [FilledRow]) -> Size? {
+  claim (result is none) == @has_all(filled)
 
   given = Set.of(@rows)
-  answers.first_where(answer => not (answer.decision is some(row) and given.has(row)))?.line
+  filled.first_where(each => not (each.decision is some(row) and given.has(row)))?.line
 }
 
 // Counts the rows that fit no span of a usable notice. One that lost to a later row does fit.

@@ -4,30 +4,33 @@ const dropped = Decision {
   original: "Go go",
   spot: Spot { mark: "<b>", place: range(0, 2) },
   translation: "Vaya",
-  choice: :drop,
+  action: :drop,
 }
 
-fn rulings(rows: List<Decision>, original: Str, translation: Str) -> List<Ruling> {
-  Decisions(rows).rulings(marks.parse(original), translation)
+fn review_states(rows: List<Decision>, original: Str, translation: Str) -> List<ReviewState> {
+  Decisions(rows).review_states(marks.parse(original), translation)
 }
 
 test "a row fits only its own span, whatever other tags the original has" {
-  expect rulings([dropped], "<b>Go</b> <b>go</b>", "Vaya") == [:decided(:drop), :undecided]
+  expect review_states([dropped], "<b>Go</b> <b>go</b>", "Vaya") == [:decided(:drop), :undecided]
   other = each("<B>Go</B> go", "<a>Go</a> go", "<b>Go </b>go", "<b>Go</b> go ", "<b>go</b> go")
-  expect rulings([dropped], other, "Vaya") == [:undecided]
+  expect review_states([dropped], other, "Vaya") == [:undecided]
 }
 
 test "a row for another translation is outdated, unless one fits" {
   changed = each("vaya", "Vaya ", "")
-  expect rulings([dropped], "<b>Go</b> go", changed) == [:outdated]
-  expect rulings([dropped, Decision { ..dropped, translation: changed }], "<b>Go</b> go", "Vaya")
-    == [:decided(:drop)]
+  expect review_states([dropped], "<b>Go</b> go", changed) == [:outdated]
+  expect review_states(
+    [dropped, Decision { ..dropped, translation: changed }],
+    "<b>Go</b> go",
+    "Vaya",
+  ) == [:decided(:drop)]
 }
 
 test "the last row that fits wins" {
-  approved = Decision { ..dropped, choice: :ok(range(0, 4)) }
-  expect rulings([dropped, approved], "<b>Go</b> go", "Vaya") == [:decided(approved.choice)]
-  expect rulings([approved, dropped], "<b>Go</b> go", "Vaya") == [:decided(:drop)]
+  approved = Decision { ..dropped, action: :ok(range(0, 4)) }
+  expect review_states([dropped, approved], "<b>Go</b> go", "Vaya") == [:decided(approved.action)]
+  expect review_states([approved, dropped], "<b>Go</b> go", "Vaya") == [:decided(:drop)]
 }
 
 test "a row is unused if it fits no span, and not if it only lost" {

@@ -2,7 +2,7 @@
 import arrays
 import csv
 import unicode
-import ./decisions { Choice, Decision, Spot }
+import ./decisions { Action, Decision, Spot }
 import ./glossary { Glossary }
 import ./glyphs
 import ./marks { Marked, PlainText }
@@ -119,7 +119,7 @@ fn read_bracketed(cell: Str, column: Str, line: Size) -> (Text, Range) {
 }
 
 // Returns the translation without its brackets, and what the reviewer chose.
-fn read_choice(word: Str, cell: Str, line: Size) -> (Text, Choice) {
+fn read_action(word: Str, cell: Str, line: Size) -> (Text, Action) {
   match word.lower_ascii() {
     "ok" => {
       (text, stretch) = read_bracketed(cell, "translation", line)
@@ -142,7 +142,7 @@ fn read_choice(word: Str, cell: Str, line: Size) -> (Text, Choice) {
   }
 }
 
-// A row of a review that has something in its `decision` column.
+// The cells of a review's row that a decision is read from.
 data ReviewCells { line: Size, mark: Str, original: Str, translation: Str, decision: Str }
 
 // Skips the rows that the reviewer left empty.
@@ -157,10 +157,10 @@ fn each_filled_row(text: Str, strictness: Strictness, handle: fn(ReviewCells) fa
 }
 
 fn read_decision(row: ReviewCells) -> Decision {
-  (translation, choice) = read_choice(row.decision, row.translation, row.line)
+  (translation, action) = read_action(row.decision, row.translation, row.line)
   (original, place) = read_bracketed(row.original, "original", row.line)
   spot = Spot { mark: review_cells.unguarded(row.mark), place }
-  Decision { original, spot, translation, choice }
+  Decision { original, spot, translation, action }
 }
 
 // Reads a review that's to be followed, so any mistake in it fails.
@@ -171,15 +171,15 @@ pub fn read_decisions(text: Str) -> List<Decision> {
 }
 
 // A row with something in its `decision` column. `decision` is none if it can't be understood.
-pub data Answer { line: Size, decision: Decision? }
+pub data FilledRow { line: Size, decision: Decision? }
 
 // Finds the reviewer's work in a file that's about to be replaced, so a mistake in one row mustn't
 // cost the others.
-pub fn read_answers(text: Str) -> List<Answer> {
-  var rows = List<Answer>()
+pub fn read_filled_rows(text: Str) -> List<FilledRow> {
+  var rows = List<FilledRow>()
   each_filled_row(text, :lenient, row => {
     decision = some(read_decision(row)) catch _ { none }
-    rows.push(Answer { line: row.line, decision })
+    rows.push(FilledRow { line: row.line, decision })
   }) catch _ {
     // The file lacks a review's columns, or stops being CSV here. The rows so far still count.
   }

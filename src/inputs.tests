@@ -71,11 +71,11 @@ test "a decision is read in any case, and with any spaces around it" {
     original: "Go now",
     spot: Spot { mark: "<b>", place: Range { start: 3, end: 6 } },
     translation: "Vaya ya",
-    choice: :drop,
+    action: :drop,
   }
 
   expect decisions_in("<b>,Go ⟦now⟧,Vaya ⟦ya⟧,{each("ok", " OK ", "\u{3000}Ok\u{a0}")}")
-    == [Decision { ..dropped, choice: :ok(Range { start: 5, end: 7 }) }]
+    == [Decision { ..dropped, action: :ok(Range { start: 5, end: 7 }) }]
   expect decisions_in("<b>,Go ⟦now⟧,{each("Vaya ya", "⟦Vaya⟧ ya", "Vaya⟦⟧ ya")},Drop") == [dropped]
 }
 

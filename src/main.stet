@@ -5,7 +5,7 @@ import cli
 import io
 import system
 import ./decisions { Decision, Decisions }
-import ./inputs { Answer, InputError }
+import ./inputs { FilledRow, InputError }
 import ./reports { Reports }
 
 // Carries the bold spans and links of each original notice onto its plain translation.
@@ -66,7 +66,7 @@ fn refuse_overwrite(output: cli.File, others: [cli.File]) {
 }
 
 // Only an ordinary file is read, since a pipe or a terminal would wait for input.
-fn answers_in(review: cli.File) -> List<Answer> {
+fn filled_rows_in(review: cli.File) -> List<FilledRow> {
   text = {
     if io.stat(review.path())?.kind != :file { return [] }
     io.read_text(review.path())
@@ -75,15 +75,15 @@ fn answers_in(review: cli.File) -> List<Answer> {
     fail Failure.bad_input(e.unquoted())
   }
 
-  inputs.read_answers(text)
+  inputs.read_filled_rows(text)
 }
 
 fn refuse_loss(review: cli.File, reviewed: Decisions) {
   claim if succeeds {
-    any answers_in(file) returned answers { file == review and reviewed.has_all(answers) }
+    any filled_rows_in(file) returned filled { file == review and reviewed.has_all(filled) }
   }
 
-  line = reviewed.find_missing(answers_in(review)) else return
+  line = reviewed.find_missing(filled_rows_in(review)) else return
   message = "a decision would be lost, since no --decisions file has it"
   fail Failure.bad_input(describe(review, InputError { line, message }))
 }
@@ -119,8 +119,8 @@ fn run(options: Options) -> Summary {
   // Nothing is written unless the run was given every decision that's in the old review.
   claim before write(_, _) {
     any read_decisions(files) returned given {
-      files == options.decisions and any answers_in(file) returned answers {
-        file == options.review and given.has_all(answers)
+      files == options.decisions and any filled_rows_in(file) returned filled {
+        file == options.review and given.has_all(filled)
       }
     }
   }

@@ -603,8 +603,8 @@ table Reply  | road: Str     | decision: Str | meaning: Str? | is_valid: Bool {
   remark     | "⟦carretera⟧" | "ask Ana"     | "remark"      | false
 }
 
-fn answered(answers: [Reply]) -> Text {
-  empty_review + answers.map(answer => road_row(answer.road, answer.decision) + "\n").join("")
+fn replied(replies: [Reply]) -> Text {
+  empty_review + replies.map(reply => road_row(reply.road, reply.decision) + "\n").join("")
 }
 
 test "a review is replaced just if every decision in it was given to the run" (
@@ -613,18 +613,18 @@ test "a review is replaced just if every decision in it was given to the run" (
   second: List<Reply>,
   is_reissued: Bool,
 ) with scenarios {
-  given = [first, second].map(answers => answers.filter(answer => answer.is_valid))
-  kept = given.join([]).map(answer => answer.meaning)
+  given = [first, second].map(replies => replies.filter(reply => reply.is_valid))
+  kept = given.join([]).map(reply => reply.meaning)
   with_tool(() => {
     write_file("in", if is_reissued { unsure_notices } else { notices })
-    write_file("review", answered(in_review))
-    for at, answers in given { write_file("given{at}", answered(answers)) }
+    write_file("review", replied(in_review))
+    for at, replies in given { write_file("given{at}", replied(replies)) }
     command = "in -g words -r review -o out -d given0 -d given1"
     result = run_command(command)
-    if in_review.find_where(answer => answer.meaning is not none and not kept.has(answer.meaning))
+    if in_review.find_where(reply => reply.meaning is not none and not kept.has(reply.meaning))
         is some(at) {
       expect result == loss(line: at + 2)
-      expect read_file("review") == answered(in_review) and read_file("out") is none
+      expect read_file("review") == replied(in_review) and read_file("out") is none
     } else {
       // The new review may have a drop of its own, which mustn't hold up the next run.
       expect result.exit_code < 2 and read_file("out") is not none

@@ -1,12 +1,12 @@
 // Decides where each span goes. Other modules only propose stretches, so the rules here hold
 // whatever they come up with. All ranges count bytes.
-import ./decisions { Ruling }
+import ./decisions { ReviewState }
 import ./marks { Span }
 import ./pairs { Match }
 import ./ranges { Range }
 
 // A span of the original, and the stretches of the translation that it could go on, best first.
-pub data Request { span: Span, stretches: List<Range>, ruling: Ruling = :undecided }
+pub data Request { span: Span, stretches: List<Range>, review_state: ReviewState = :undecided }
 
 pub type Outcome =
   | placed(stretch: Range)
@@ -37,7 +37,7 @@ pub spec fn nest_properly(earlier: Span, first: Range, later: Span, second: Rang
 
 // The reviewer's spans take their turns first, and the others follow.
 spec fn turn_of(requests: [Request], at: Int) -> Int {
-  if requests[at].ruling is :decided(_) { at } else { requests.size + at }
+  if requests[at].review_state is :decided(_) { at } else { requests.size + at }
 }
 
 // On this stretch, the span at `at` nests with each one that was placed before its turn.
@@ -62,8 +62,8 @@ spec fn is_right(
   at: Int,
   pairs: [Match],
 ) -> Bool {
-  Request { span, stretches, ruling } = requests[at]
-  match (ruling, outcome) {
+  Request { span, stretches, review_state } = requests[at]
+  match (review_state, outcome) {
     (:decided(:drop), _) => outcome == :dropped
     (:decided(:ok(chosen)), _) => if fits_among(requests, outcomes, at, chosen) {
       outcome == :placed(chosen)
@@ -123,9 +123,9 @@ fn decide_next(requests: [Request], outcomes: [Outcome], at: Size, pairs: [Match
   proved require at < requests.size and is_turn(requests, outcomes, turn_of(requests, at))
   claim is_right(result, requests, outcomes, at, pairs)
 
-  Request { span, stretches, ruling } = requests[at]
-  if ruling is :decided(choice) {
-    :ok(chosen) = choice else return :dropped
+  Request { span, stretches, review_state } = requests[at]
+  if review_state is :decided(action) {
+    :ok(chosen) = action else return :dropped
     return if has_room(requests, outcomes, at, chosen) { :placed(chosen) } else { :no_room }
   }
 
@@ -158,7 +158,7 @@ pub fn decide(requests: [Request], pairs: [Match]) -> List<Outcome> {
   // A span with no pair is never placed, except by the reviewer.
   claim every at in 0..result.size {
     if result[at] is :placed(stretch) {
-      requests[at].ruling == :decided(:ok(stretch))
+      requests[at].review_state == :decided(:ok(stretch))
         or pairs.any(pair => is_evidence(pair, requests[at].span, stretch))
     }
   }
@@ -176,13 +176,15 @@ pub fn decide(requests: [Request], pairs: [Match]) -> List<Outcome> {
   for at, request in requests {
     invariant is_right_so_far(requests, outcomes, at, pairs)
 
-    if request.ruling is :decided(_) { outcomes[at] = decide_next(requests, outcomes, at, pairs) }
+    if request.review_state is :decided(_) {
+      outcomes[at] = decide_next(requests, outcomes, at, pairs)
+    }
   }
 
   for at, request in requests {
     invariant is_right_so_far(requests, outcomes, requests.size + at, pairs)
 
-    if request.ruling is not :decided(_) {
+    if request.review_state is not :decided(_) {
       outcomes[at] = decide_next(requests, outcomes, at, pairs)
     }
   }

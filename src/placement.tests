@@ -3,12 +3,16 @@ import ./marks
 fn range(start: Size, end: Size) -> Range { Range { start, end } }
 
 // Each of the original's three letters is paired with the byte at 1, 3 or 5.
-fn outcomes(original: Str, stretches: [List<Range>], rulings: [Ruling] = []) -> List<Outcome> {
+fn outcomes(
+  original: Str,
+  stretches: [List<Range>],
+  review_states: [ReviewState] = [],
+) -> List<Outcome> {
   spans = marks.parse(original).spans
   requests = List.filled_by(spans.size, at => Request {
     span: spans[at],
     stretches: stretches[at],
-    ruling: rulings.get(at) else :undecided,
+    review_state: review_states.get(at) else :undecided,
   })
 
   pairs = List.filled_by(3, at => Match {
@@ -46,7 +50,7 @@ test "an inner span stays inside its outer one" {
   expect outcomes("<b>x<a>y</a></b>z", [[range(1, 2)], [range(3, 4)]])[1] == :no_room
 }
 
-fn ok(start: Size, end: Size) -> Ruling { :decided(:ok(range(start, end))) }
+fn ok(start: Size, end: Size) -> ReviewState { :decided(:ok(range(start, end))) }
 
 test "a decision needs no pair, and beats what's proposed" {
   expect outcomes("xyz<b>w</b>", [[]], [ok(4, 5)]) == [:placed(range(4, 5))]

@@ -42,7 +42,7 @@ fn Tally.add(edit self, verdict: Verdict) {
     if verdict.outcome is :placed(_) { @weak += 1 } else { @unplaced += 1 }
   } else if verdict.outcome == :dropped {
     @dropped += 1
-  } else if verdict.ruling is :decided(_) {
+  } else if verdict.review_state is :decided(_) {
     @approved += 1
   } else {
     @sure += 1
@@ -52,7 +52,7 @@ fn Tally.add(edit self, verdict: Verdict) {
 const clash_reason = "its decision doesn't nest with an earlier span's"
 
 fn reason_for(verdict: Verdict) -> Text {
-  if verdict.ruling is :decided(:ok(_)) { return clash_reason }
+  if verdict.review_state is :decided(:ok(_)) { return clash_reason }
   var reasons: List<Str> = match verdict.outcome {
     :placed(_) => verdict.doubts.map(doubt => doubt.message)
     :no_pair => ["none of its words has a pair"]
@@ -60,7 +60,7 @@ fn reason_for(verdict: Verdict) -> Text {
     :dropped => ["the reviewer dropped it"]
   }
 
-  if verdict.ruling == :outdated {
+  if verdict.review_state == :outdated {
     reasons.insert(0, "the translation has changed since its decision")
   }
 
@@ -83,8 +83,8 @@ fn review_row(notice: Notice, number: Size, verdict: Verdict) -> ReviewRow {
 
 // The span is sure, or its decision was followed.
 spec fn is_settled(verdict: Verdict) -> Bool {
-  if verdict.ruling is :decided(_) { return verdict.outcome != :no_room }
-  verdict.ruling != :outdated and verdict.outcome is :placed(_) and verdict.doubts.is_empty()
+  if verdict.review_state is :decided(_) { return verdict.outcome != :no_room }
+  verdict.review_state != :outdated and verdict.outcome is :placed(_) and verdict.doubts.is_empty()
 }
 
 spec fn is_listed(verdict: Verdict) -> Bool {
@@ -102,7 +102,7 @@ fn review_rows(notice: Notice, verdicts: [Verdict]) -> List<ReviewRow> {
       row.id == notice.id
         and row.span == at + 1
         and row.status == status_of(verdict)
-        and (verdict.ruling is not :decided(:ok(_)) or row.reason == clash_reason)
+        and (verdict.review_state is not :decided(:ok(_)) or row.reason == clash_reason)
     }
   }
 
@@ -212,7 +212,7 @@ spec fn shows_all_doubtful(rows: [List<List<u8>>], notice: Notice, verdicts: [Ve
         and csv.reads_back_as(row[0], notice.id, true)
         and csv.reads_back_as(row[1], "{at + 1}", true)
         and csv.reads_back_as(row[3], status_of(verdict), true)
-        and (verdict.ruling is not :decided(:ok(_))
+        and (verdict.review_state is not :decided(:ok(_))
           or csv.reads_back_as(row[6], clash_reason, true))
     }
   }

@@ -117,14 +117,14 @@ fn check_rules(steps: [Step], pieces: [Piece], rows: List<Decision> = []) {
     expect found.has(number) == (verdicts[number].outcome is :placed(_))
     row = rows.first_where(each => each.spot.mark.ends_with(" {number}>"))
     is_outdated = row is some(given) and given.translation != translation
-    choice = if is_outdated { none } else { row?.choice }
-    is_settled = choice == :drop or (choice is not none and found.has(number))
+    action = if is_outdated { none } else { row?.action }
+    is_settled = action == :drop or (action is not none and found.has(number))
     if row is not none { expect verdicts[number].needs_review() == not is_settled }
     placed = found.get(number) else continue
     expect not (span.is_link and placed.inside.any(outer => spans[outer].is_link))
     if span.parent is some(parent) and found.has(parent) { expect placed.inside.has(parent) }
-    if choice is not none {
-      expect choice == :ok(Range { start: placed.start, end: placed.start + placed.text.size })
+    if action is not none {
+      expect action == :ok(Range { start: placed.start, end: placed.start + placed.text.size })
       continue
     }
 
@@ -209,7 +209,7 @@ fn random_decisions(edit rng: random.Rng, original: Str, translation: Str) -> Li
       original: parsed.text,
       spot: Spot { mark: span.opening, place: span.range },
       translation: if rng.below(8) == 0 { "{translation}!" } else { translation },
-      choice: if first == second or rng.below(8) == 0 { :drop } else { :ok(stretch) },
+      action: if first == second or rng.below(8) == 0 { :drop } else { :ok(stretch) },
     })
   }
 

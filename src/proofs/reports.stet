@@ -25,7 +25,7 @@ spec fn lists_all_doubtful(rows: [List<Text>], notice: Notice, verdicts: [Verdic
         and row[0] == notice.id
         and row[1] == signed_decimal(at + 1)
         and row[3] == status_of(verdict)
-        and (verdict.ruling is not :decided(:ok(_)) or row[6] == clash_reason)
+        and (verdict.review_state is not :decided(:ok(_)) or row[6] == clash_reason)
     }
   }
 }
