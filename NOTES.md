@@ -13,23 +13,23 @@
 10. A run never overwrites the files that it was given to read.
 11. A run never loses a decision that's in the review it replaces. A damaged review still protects the decisions that can be read: rows of any length count, up to the first place where the file isn't CSV.
 
-Rules 5 to 7, and the rules below on pairs, stretches and weak matches, cover only undecided spans.
+Rules 5 to 7, and the rules below on pairs, stretches and weak matches, cover only undecided spans. README.md's limits give the cases that they miss, such as a sign that's written as an entity.
 
 ## Other rules
 - Marks are the HTML tags `<b>`, `<strong>` and `<a …>`. A translation with something like a tag in it, such as `<b>` or `<SUBURB>`, is refused.
 - A weak match is marked before it's reviewed, and its notice is flagged.
 - A tag is a `<` followed by an ASCII letter, `/`, `!` or `?`, as in a browser. An original with an unknown, unclosed or crossed tag, or a link in a link, is refused. So is a tag with a stray quotation mark, or with a `>` in a quoted value, which has to be written `&gt;`.
-- One bad row refuses the whole run, with its line number, unless `--keep-going` sets it aside. Extra columns are ignored, and ids needn't be unique.
+- One bad row refuses the whole run, with its line number, unless `--keep-going` sets it aside. Extra columns are ignored, unless two have the same name, and ids needn't be unique.
 - An opening tag is copied as it was written, and a closing tag is written in small letters. Entities such as `&amp;` aren't decoded.
 - Unless the run is refused, the review is always written, even if it's empty, and before the translations.
-- Case never matters in the glossary. Accents do, except in Greek, Arabic and Hebrew.
+- Case doesn't matter in the glossary, except that the Turkish `I` doesn't match `ı`. Accents do, except in Greek, Arabic and Hebrew.
 - A `*` in the glossary never stands for part of a number, an address or a time's "am" or "pm", and never makes a negation of another word. So `flood*` doesn't match floodsafe.com.au, and `can*` doesn't match "cannot", but `no*` matches "not".
 - The negations are no, not, never, neither, nor, none, noone, nothing, nobody, nowhere, cannot, without and n't, with any apostrophe or with none, as in "dont".
 - A negation is in another clause if its translation's clause has none of the span's other paired words from its own. It's on their other side if it's before or after all of those that are there, and has changed sides with the nearest.
 - A soft hyphen, a joiner or a direction mark between two letters is ignored. A zero-width space ends a word.
-- A name is a word of two or more letters that starts with a capital in both texts, and isn't a common English word like "Do" or "No".
+- A name is a word of two or more letters that starts with a capital in both texts, and isn't a common English word like "Do" or "No". Nor is "Don" one, since it starts "don't".
 - A lone capital that follows a word or a number in its clause is a word that counts, as in "Zone A" and also in "Make A Plan". It pairs only by the glossary.
-- Numbers match in any script's digits and with any grouping: 132 500 equals ١٣٢٥٠٠, and 2.5 equals 2,5. A comma or a dot before exactly three digits is read as grouping. A phone number matches only as a whole. A character such as ½, ² or Ⅲ is a number of its own, and matches only itself.
+- Numbers match in any script's digits, however they're grouped: 132 500 equals ١٣٢٥٠٠, and 2.5 equals 2,5. But a comma or a dot groups only before exactly three digits, a hyphen only with three or more on each side, and a space only before two or more. So `1,00,000` isn't 100,000, and `13-25-00` isn't 13 25 00. A phone number matches only as a whole. A character such as ½, ² or Ⅲ is a number of its own, and matches only itself.
 - Digits that are joined by `，`, `．` or `：`, or by a `'` or `’` before exactly three digits, are one number if the original has that number. The original's own are one if the translation has it, and no mark is inside it. The longest such reading wins.
 - Latin letters followed by a number, as in `P2` or `PM2.5`, are one word if both texts have it and no mark of the original is inside any copy of it. It ends at a space, case doesn't matter, and it counts as a number wherever these rules speak of one. It pairs only with itself, or by a glossary row that has all of it.
 - A sign is a minus or a plus that touches a number, or a percent or currency sign on either side of one, with at most one space between. A minus comes before its number, and never straight after a letter or a digit, so `COVID-19`, `100-200` and `6-am` have none. Nor has `6 a.m.-7 p.m.`, or `降至-5`, so a `<b>-5</b>` that's translated that way goes to review.
@@ -52,8 +52,8 @@ Rules 5 to 7, and the rules below on pairs, stretches and weak matches, cover on
 - Within a sentence, each copy of a repeated word or number goes where every phrase's paired words stay side by side, in any order. If two such ways overlap, or two phrases need the same copy, the match is weak.
 - A phrase ends with its clause, at a `/` or an `&`, and at and, or, nor, but, plus, then, before, after, until, unless, if, when and while. If the translation parts its words, smaller parts of it are tried: the part that's shaped like the next item of a list, then words with nothing between them, and then each word with either neighbor.
 - A longer glossary phrase beats a shorter one, unless a span covers only part of it. If the shorter is a synonym somewhere else, the match is weak unless the neighbors favor the longer.
-- A span is placed as one stretch of whole words. In scripts without spaces, a stretch can end at any character.
-- A span takes in punctuation only if the original's does, or to complete a pair of brackets or quotation marks. It takes in a symbol that isn't a sign if both texts have it on the same side, as in .5, ±5 or 5°.
+- A span is placed as one stretch of whole words. In scripts without spaces, a stretch can end at any character. Letters after a number are a word of their own, as in `12a`, and so are those inside an entity.
+- A span takes in punctuation only if the original's does, or to complete a pair of brackets or quotation marks. It takes in a symbol that isn't a sign if both texts have it on the same side, as in .5, ±5 or 5°, but never across a space. Before its words, that holds only for a mathematical or currency symbol, `.`, `#`, `@`, and the dashes `-`, `−` and `–`.
 - Where two spans would cross, the one that opens later in the original is narrowed, or else left unplaced. A span may end up inside another that it wasn't in before.
 
 ### Decisions
