@@ -16,40 +16,38 @@
 Rules 5 to 7, and the rules below on pairs, stretches and weak matches, cover only undecided spans. README.md's limits give the cases that they miss, such as a sign that's written as an entity.
 
 ## Other rules
-- Marks are the HTML tags `<b>`, `<strong>` and `<a …>`. A translation with something like a tag in it, such as `<b>` or `<SUBURB>`, is refused.
-- A weak match is marked before it's reviewed, and its notice is flagged.
-- A tag is a `<` followed by an ASCII letter, `/`, `!` or `?`, as in a browser. An original with an unknown, unclosed or crossed tag, or a link in a link, is refused. So is a tag with a stray quotation mark, or with a `>` in a quoted value, which has to be written `&gt;`.
-- One bad row refuses the whole run, with its line number, unless `--keep-going` sets it aside. Extra columns are ignored, unless two have the same name, and ids needn't be unique.
-- An opening tag is copied as it was written, and a closing tag is written in small letters. Entities such as `&amp;` aren't decoded.
-- Unless the run is refused, the review is always written, even if it's empty, and before the translations.
+- A tag is a `<` followed by an ASCII letter, `/`, `!` or `?`, as in a browser. A translation with one is refused. So is an original with an unknown, unclosed or crossed tag, or a link in a link, and a tag with a stray quotation mark, or with a `>` in a quoted value, which has to be written `&gt;`.
+- One bad row refuses the whole run, with its line number. A row with too many or too few cells does so even with `--keep-going`. Extra columns are ignored, unless two have the same name, and ids needn't be unique.
+- An opening tag is copied as it was written, and a closing tag is written in small letters.
+- Unless the run is refused, the review is always written, even if it's empty.
 - Case doesn't matter in the glossary, except that the Turkish `I` doesn't match `ı`. Accents do, except in Greek, Arabic and Hebrew.
-- A `*` in the glossary never stands for part of a number, an address or a time's "am" or "pm", and never makes a negation of another word. So `flood*` doesn't match floodsafe.com.au, and `can*` doesn't match "cannot", but `no*` matches "not".
+- A `*` in the glossary never stands for part of a time's "am" or "pm". It may lead from one negation to another, so `no*` matches "not".
 - The negations are no, not, never, neither, nor, none, noone, nothing, nobody, nowhere, cannot, without and n't, with any apostrophe or with none, as in "dont".
 - A negation is in another clause if its translation's clause has none of the span's other paired words from its own. It's on their other side if it's before or after all of those that are there, and has changed sides with the nearest.
 - A soft hyphen, a joiner or a direction mark between two letters is ignored. A zero-width space ends a word.
 - A name is a word of two or more letters that starts with a capital in both texts, and isn't a common English word like "Do" or "No". Nor is "Don" one, since it starts "don't".
 - A lone capital that follows a word or a number in its clause is a word that counts, as in "Zone A" and also in "Make A Plan". It pairs only by the glossary.
 - Numbers match in any script's digits, however they're grouped: 132 500 equals ١٣٢٥٠٠, and 2.5 equals 2,5. But a comma or a dot groups only before exactly three digits, a hyphen only with three or more on each side, and a space only before two or more. So `1,00,000` isn't 100,000, and `13-25-00` isn't 13 25 00. A phone number matches only as a whole. A character such as ½, ² or Ⅲ is a number of its own, and matches only itself.
-- Digits that are joined by `，`, `．` or `：`, or by a `'` or `’` before exactly three digits, are one number if the original has that number. The original's own are one if the translation has it, and no mark is inside it. The longest such reading wins.
-- Latin letters followed by a number, as in `P2` or `PM2.5`, are one word if both texts have it and no mark of the original is inside any copy of it. It ends at a space, case doesn't matter, and it counts as a number wherever these rules speak of one. It pairs only with itself, or by a glossary row that has all of it.
+- The separators that join digits only if the other text has the number are `，`, `．` and `：`, and a `'` or `’` before exactly three digits. The original's own join if the translation has the number, and no mark is inside it. The longest such reading wins.
+- A code is Latin letters followed by a number, as in `P2` or `PM2.5`. A mark inside any one copy of it in the original parts them all. It ends at a space, case doesn't matter, and it counts as a number wherever these rules speak of one. It pairs only with itself, or by a glossary row that has all of it.
 - A sign is a minus or a plus that touches a number, or a percent or currency sign on either side of one, with at most one space between. A minus comes before its number, and never straight after a letter or a digit, so `COVID-19`, `100-200` and `6-am` have none. Nor has `6 a.m.-7 p.m.`, or `降至-5`, so a `<b>-5</b>` that's translated that way goes to review.
 - The minus of `-$5` or `-.5` is a sign, though it touches no digit. So are the `$` of `$-5` and `$.50`, and the plus of `50%+`.
 - A sign that touches one number belongs to no other. One that's equally near two, as in `5 $ 10`, may pair as either's.
 - A sign is a word that counts. It pairs with the same sign on the same number: a minus or a plus on the same side, and the others on either side. `-`, `−`, `–`, `－` and Unicode's two hyphens are one sign, and so are `+` and `＋`, and `%`, `％` and `٪`. Each currency sign is its own.
 - A glossary row's original may be one sign alone, as in `$,dólares`, and then pairs only that sign. Its translation still needs a word.
-- Where a span of the original begins or ends on either side of the space between two groups of digits, that space parts two numbers. Wherever the translation has that same whole run of digits, with a space at the same place, it's parted there too.
+- A span that begins or ends on either side of the space between two groups of digits parts the number there. Wherever the translation has that same whole run of digits, with a space at the same place, it's parted there too.
 - An unpaired number in a stretch counts as a word from outside the span if some whole groups of its digits, between spaces, equal some whole groups of a number that the original has outside it. So it does, whatever its digits, if a number outside the span has no pair, unless that's in another sentence and the span has an unpaired word of its own.
-- "am" or "pm" after a number, with nothing or only white space between, is a word that counts, and never a name. `pm`, `p.m.`, `p.m`, `p. m.` and `p. m` are one word, in either case, and so are the same spellings of `am`. It pairs with any of them after the same number, or by a glossary row for any of them. The verb "am" doesn't count, and the row `a.m.` doesn't match it.
-- Any other "am" or "pm" with no pair goes to review too, as in "six a.m.", "6-am" or "6 p m". "am" is the verb only if it has no dots, is beside "I" in its clause, and doesn't follow an hour there.
+- "am" or "pm" after a number, with nothing or only white space between, is a word that counts, and never a name. Its spellings include `p. m` and `a. m`, in either case. It pairs with any of its spellings after the same number, or by a glossary row for any of them. The verb "am" doesn't count, and the row `a.m.` doesn't match it.
+- Any other "am" or "pm" needs a pair too, as in "six a.m.", "6-am" or "6 p m". "am" is the verb only if it has no dots, is beside "I" in its clause, and doesn't follow an hour there.
 - The last dot of "p.m." is part of the word, so a stretch that ends with one takes it in. Where that dot ends a span and its sentence, it's also the span's punctuation: `<b>at 6 p.m.</b>` gives `<b>a las 6 pm.</b>`.
 - If a sign, an "am" or a "pm" could be paired in several places, it goes with its own number: in that number's clause, with no other number between, and in the same order as the other numbers' do. One that's next to its number beats one that isn't.
 - A time, however it's written, or a signed number is weak, as a repeated word that could be paired another way, if its translated "am", "pm" or sign is nearer to another number in its clause, outside the stretch, that could own it. That's an equal number, one whose same "am", "pm" or sign has no pair, or one that has no such sign in the original and is next to the sign's translation.
 - Addresses match with or without `https://` and `www.`. Whatever is before a colon at the start of one is a label, and no part of it, unless it's `mailto` or the colon is followed by `//`.
-- A repeated word follows a name or a number that only its own sentence or line has in the original, whatever their order. Failing that, it follows any other paired word that only they have, or the sentence that shares the most words with its own. If another copy's sentence has such a tie too, and the neighbors don't settle it, the match is weak.
-- For that, a word that the glossary pairs is a name if the original gives it a capital, unless it starts its sentence and its clause goes on.
+- A repeated word with no name or number of its own sentence or line to follow goes with any other paired word that only they have in the original, or with the sentence that shares the most words with its own. If another copy's sentence has such a tie too, and the neighbors don't settle it, the match is weak.
+- In telling copies apart, a word that the glossary pairs is a name if the original gives it a capital, unless it starts its sentence and its clause goes on.
 - A pair is in an unrelated sentence if each of its two sentences, or lines, has a name or a number of its own that the other lacks, and one of those has changed sides.
-- Where only position tells two copies apart, as under headings, the span is weak if a name or a number that's between them in the original isn't between them in the translation. A number that was spelled out counts as missing, and any paired word outside the two copies' clauses counts as a name. If just one text has the second copy, those words have to stay on their side of the first. Position settles nothing between two sentences if one has a name or a number of its own, and they share none.
-- Within a sentence, each copy of a repeated word or number goes where every phrase's paired words stay side by side, in any order. If two such ways overlap, or two phrases need the same copy, the match is weak.
+- Where only position tells two copies apart, a number between them that was spelled out counts as missing, and any paired word outside the two copies' clauses counts as a name. If just one text has the second copy, those names and numbers have to stay on their side of the first. Position settles nothing between two sentences if one has a name or a number of its own, and they share none.
+- A phrase keeps its own copy of a word or a number by having its paired words side by side, in any order. If two such ways overlap, or two phrases need the same copy, the match is weak.
 - A phrase ends with its clause, at a `/` or an `&`, and at and, or, nor, but, plus, then, before, after, until, unless, if, when and while. If the translation parts its words, smaller parts of it are tried: the part that's shaped like the next item of a list, then words with nothing between them, and then each word with either neighbor.
 - A longer glossary phrase beats a shorter one, unless a span covers only part of it. If the shorter is a synonym somewhere else, the match is weak unless the neighbors favor the longer.
 - A span is placed as one stretch of whole words. In scripts without spaces, a stretch can end at any character. Letters after a number are a word of their own, as in `12a`, and so are those inside an entity.
@@ -57,23 +55,17 @@ Rules 5 to 7, and the rules below on pairs, stretches and weak matches, cover on
 - Where two spans would cross, the one that opens later in the original is narrowed, or else left unplaced. A span may end up inside another that it wasn't in before.
 
 ### Decisions
-- The review shows the whole texts, and its last column, `decision`, is empty unless the span was dropped. An unplaced span's translation has no brackets.
-- A decision is `ok` or `drop`, in any case and with any white space around it. A row with none is skipped, whatever else is in it.
-- A row fits a span if the opening tag, the original without its tags, the span's place in it and the translation's text are exactly the same. Ids don't matter. Of several rows that fit, the last one given wins.
+- A decision may be in any case, and have any white space around it. A row with none is skipped, whatever else is in it.
+- A row is compared with the original without its tags, so the original's other spans don't matter.
 - A `'` where the review would put one to guard a cell is no part of the text, on either side of a bracket. The review doubles a text's own `'` in such a place, so a row never stands for two texts.
-- `ok` marks exactly what's bracketed, even part of a word. It needs no pair, beats a sure match and leaves no review row.
-- A dropped span stays in the review as `unplaced`, with `drop` filled in, and doesn't make its notice need review.
-- Of two `ok` spans that can't nest, the one that opens later in the original is unplaced and needs review. An undecided span gives way to every placed `ok` span: it's narrowed or unplaced, and never widened. An empty span at the very end of another counts as inside it.
-- If no row fits a span, but one fits in all but the translation, the span is matched as usual and always needs review.
-- A run exits with 0 if no notice needs review. With `--decisions`, the summary counts the spans that were settled, which are counted nowhere else, and the rows that fit no span. A row that lost to a later one isn't unused, and one whose translation has changed is.
-- A run is refused for any other decision, for an original or an `ok` translation without exactly one ⟦ and one later ⟧, and for a `drop` translation that has brackets but not one such pair.
+- An `ok` may mark part of a word. It needs no pair, and beats a sure match.
+- An undecided span that gives way to a placed `ok` span is narrowed or unplaced, and never widened. An empty span at the very end of another counts as inside it.
+- The summary counts a span that a decision settled as decided, and nowhere else. A row that lost to a later one isn't unused, and one whose translation has changed is.
+- A run is refused for any decision but `ok` or `drop`, for an original or an `ok` translation without exactly one ⟦ and one later ⟧, and for a `drop` translation that has brackets but not one such pair.
 - It's also refused if an `ok` translation's brackets hold nothing but white space, or part a letter from its accent. An accent is anything that's shown as one character with its letter, and not an unseen joiner.
-- A file reads as a review if it's UTF-8, and its first row, read as CSV, has the four columns that decisions need. Two decisions are the same if their opening tag, original, place, translation and choice are, with an `ok`'s brackets. One that's given counts even if it's unused or loses to a later one.
+- A decision in the old review was given to the run if one has the same opening tag, original, place, translation and action, with an `ok`'s brackets. That one counts even if it's unused or loses to a later one.
 
 ### Keeping going
-- With `--keep-going`, a notice that would be refused for the tags in its original or its translation is set aside. Its row says `yes`, and has the translation as it was given, with any tags of its own. The run exits with 1.
-- Anything else still refuses the run, including a row with too many or too few cells.
-- Standard error gets the message that would have refused the run, for each such notice in order, and then the summary. If both texts are bad, that's the original's message. A run that's refused, or can't write an output, prints only why.
-- With the option, the summary ends with the number of notices that were set aside, even if that's 0.
-- Each span of such a notice is `unplaced` in the review, with that message in its reason. If the original's tags can't be read, each `<b`, `<strong` or `<a` tag counts as a span, even one with no `>`. Its row shows the original with all its tags, and that one in brackets.
-- No decision is used on a notice that's set aside, so one that fits no other notice counts as unused.
+- Standard error gets the message that would have refused the run, for each notice that's set aside, in order, and then the summary. If both texts are bad, that's the original's message. A run that's refused, or can't write an output, prints only why.
+- With `--keep-going`, the summary ends with the number of notices that were set aside, even if that's 0.
+- The review gives that message in the reason for each span of such a notice. If the original's tags can't be read, each `<b`, `<strong` or `<a` tag counts as a span, even one with no `>`.
