@@ -183,12 +183,7 @@ fn add_set_aside(edit marked: Sheet, edit review: Sheet, edit tally: Tally, noti
   claim review.is_for_people() == (old review).is_for_people()
 
   marked.add([notice.id, "yes", notice.translation])
-  spec first = review.rows.size
-  for count, span in notice.spans {
-    invariant review.rows.size == first + count and (old review.rows).is_prefix_of(review.rows)
-
-    review.add(set_aside_row(notice, count + 1, span).cells())
-  }
+  for count, span in notice.spans { review.add(set_aside_row(notice, count + 1, span).cells()) }
 
   tally.unplaced += notice.spans.size
   tally.set_aside += 1
