@@ -63,9 +63,9 @@ Rules 5 to 7, and the rules below on pairs, stretches and weak matches, cover on
 - The summary counts a span that a decision settled as decided, and nowhere else. A row that lost to a later one isn't unused, and one whose translation has changed is.
 - A run is refused for any decision but `ok` or `drop`, for an original or an `ok` translation without exactly one ⟦ and one later ⟧, and for a `drop` translation that has brackets but not one such pair.
 - It's also refused if an `ok` translation's brackets hold nothing but white space, or part a letter from its accent. An accent is anything that's shown as one character with its letter, and not an unseen joiner.
-- A decision in the old review was given to the run if one has the same opening tag, original, place, translation and action, with an `ok`'s brackets. That one counts even if it's unused or loses to a later one.
+- A decision in the old review was given to the run if one has the same opening tag, original, place, translation and `ok` or `drop`, with an `ok`'s brackets. That one counts even if it's unused or loses to a later one.
 
 ### Keeping going
 - Standard error gets the message that would have refused the run, for each notice that's set aside, in order, and then the summary. If both texts are bad, that's the original's message. A run that's refused, or can't write an output, prints only why.
 - With `--keep-going`, the summary ends with the number of notices that were set aside, even if that's 0.
-- The review gives that message in the reason for each span of such a notice. If the original's tags can't be read, each `<b`, `<strong` or `<a` tag counts as a span, even one with no `>`.
+- The review gives the same message in the reason for each span of a notice that's set aside. If the original's tags can't be read, each `<b`, `<strong` or `<a` tag counts as a span, even one with no `>`.
