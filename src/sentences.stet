@@ -195,8 +195,9 @@ fn Division.read(self, shared: Shared, index: Size, other: Size) -> Reading {
       != (@translation.starts[term] < found.words.start)
   })
 
+  has_bond = overlap.bond != :loose and @spread[mention.term] > 1
   Reading {
-    bond: if @spread[mention.term] > 1 { overlap.bond } else { :loose },
+    bond: if has_bond { overlap.bond } else { :loose },
     is_foreign,
     lacks_name: unshared.any(term => term is not none),
     overlap,
