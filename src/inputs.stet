@@ -1,5 +1,4 @@
 // Reads the CSV files that a run starts from.
-import arrays
 import csv
 import unicode
 import ./decisions { Action, Decision, Spot }
@@ -52,14 +51,17 @@ fn each_row<n>(
 ) {
   {
     var (reader, names) = read_header(text, strictness)
-    positions = arrays.map(columns, column => {
+    positions = columns.map(column => {
       names.find_where(name => name == column)
         else fail InputError { line: 1, message: "there's no column called {column}" }
     })
 
     while reader.next() {
-      cells =
-        arrays.map(positions, at => if at < reader.row.size { reader.row[at][..] } else { "" })
+      var cells: [Str; n] = [""; n]
+      for column, at in positions {
+        if at < reader.row.size { cells[column] = reader.row[at] }
+      }
+
       handle(cells, reader.line)
     }
   } catch csv.ParseError(error) {
